@@ -1,0 +1,38 @@
+// Tokens, the steps that turn one sequence of them into another, and what those steps cost.
+
+// A grammar only looks at a token's kind. Its text is the caller's, and is carried into the tree.
+// A fixed token is never deleted or replaced.
+pub data Token { kind: Text, text: Text, is_fixed: Bool = false }
+
+// A token that's spelled like its kind, such as "+". The tokens that a repair adds are like this.
+pub fn Token.new(kind: Str, is_fixed: Bool = false) -> Token {
+  Token { kind, text: kind, is_fixed }
+}
+
+// A correction goes through the input from left to right, and keeps, deletes or replaces each token
+// once. Every step but `keep` is an edit.
+pub type Step =
+  | keep(token: Token)
+  | insert(added: Token)
+  | delete(removed: Token)
+  | replace(removed: Token, added: Token)
+
+internal fn Step.is_allowed(self) -> Bool {
+  match self {
+    :keep(_) | :insert(_) => true
+    :delete(removed) | :replace(removed, _) => not removed.is_fixed
+  }
+}
+
+pub type Cost = Int where it >= 0
+
+pub data Costs { insert: Cost = 1, delete: Cost = 1, replace: Cost = 1 }
+
+pub fn Costs.of(self, step: Step) -> Cost {
+  match step {
+    :keep(_) => 0
+    :insert(_) => @insert
+    :delete(_) => @delete
+    :replace(_, _) => @replace
+  }
+}
