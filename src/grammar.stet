@@ -29,6 +29,8 @@ pub type Grammar {
   internal readonly start_row: Size,
   // The row of each rule's body.
   internal readonly body_rows: List<Size>,
+  // For each row, the rows that are made directly from it.
+  internal readonly users: List<List<Size>>,
 }
 
 // Any context-free grammar will do. It may be ambiguous or recursive, and have empty rules.
@@ -37,7 +39,24 @@ pub fn Grammar.new(start: Str, rules: [Rule]) -> Grammar fails UndefinedName {
   start_row = builder.add_symbol(:name(start))
   var body_rows = List<Size>()
   for rule in rules { body_rows.push(builder.add_body(rule.body)) }
-  Grammar { start, rules, rows: builder.rows, start_row, body_rows }
+  users = users_of(builder.rows, body_rows)
+  Grammar { start, rules, rows: builder.rows, start_row, body_rows, users }
+}
+
+fn users_of(rows: [Row], body_rows: [Size]) -> List<List<Size>> {
+  var users = List.filled(rows.size, List<Size>())
+  for user, row in rows {
+    match row {
+      :nothing | :token(_) => {}
+      :name(_, rules) => for rule in rules { users[body_rows[rule]].push(user) }
+      :pair(left, right) => {
+        users[left].push(user)
+        users[right].push(user)
+      }
+    }
+  }
+
+  users
 }
 
 fn rules_by_name(rules: [Rule]) -> Map<Text, List<Size>> {

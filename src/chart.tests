@@ -1,0 +1,40 @@
+import ./samples { arithmetic, brackets, grammar_of, tokens_of }
+
+// The cost and the number of edits that the chart gives for the whole input.
+fn best(rules: Str, text: Str, costs: Costs = Costs {}, max_cost: Cost = 9) -> (i128, i128)? {
+  grammar = grammar_of(rules)
+  input = tokens_of(text)
+  problem = Problem(grammar, input, costs, max_cost)
+  score = fill(problem)[input.size][0].scores[grammar.start_row]
+  if score < problem.too_high { (score / cost_unit, score % cost_unit) } else { none }
+}
+
+test "the score counts the errors" {
+  expect best(arithmetic, "n + n * ( n + n )") == (0, 0)
+  expect best(arithmetic, "n + * n") == (1, 1)
+  expect best(arithmetic, "( ( n + + n") == (2, 2)  // ( ( n ) + n )
+  expect best(arithmetic, "") == (1, 1)
+  expect best(brackets, "") == (0, 0)
+  expect best(brackets, "x y z") == (3, 3)
+}
+
+test "a lower cost beats fewer edits, and fewer edits break a tie" {
+  expect best("S = a", "b", Costs { replace: 3 }) == (2, 2)
+  expect best("S = a", "b", Costs { replace: 2 }) == (2, 1)
+}
+
+test "the limit itself is within the limit" {
+  expect best("S = a b c", "", max_cost: 3) == (3, 3)
+  expect best("S = a b c", "", max_cost: 2) is none
+}
+
+test "a fixed token has to stay" {
+  expect best("S = a; S = b c c c", "b") == (1, 1)
+  expect best("S = a; S = b c c c", "b!") == (3, 3)
+  expect best("S = a", "b!", max_cost: Int.max_value()) is none
+}
+
+test "rules may form a cycle, and may never end" {
+  expect best("S = A; A = B; B = S; B = S S; A = a; S =", "a a b") == (1, 1)
+  expect best("S = S; S = a S", "a") is none
+}
