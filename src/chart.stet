@@ -4,15 +4,21 @@ import ./grammar { Grammar }
 import ./steps { Cost, Costs, Step, Token }
 
 // A score ranks corrections by their cost, and then by their number of edits. It's the cost in
-// these units plus 1 for each edit, and no list is long enough for its edits to add up to a unit.
+// these units, plus 1 for each edit.
 internal const cost_unit: i128 = 1 << 60
+
+// A grammar can call for any number of free insertions. The count stops here, which is more than
+// any list can hold, so that it never carries over into the cost.
+const countless: i128 = 1 << 58
 
 // The score of what can't be done. It's over every limit, and the sum of two scores fits an i128.
 const impossible: i128 = 1 << 124
 
-internal type Score = i128 where 0 <= it <= impossible
+pub type Score = i128 where 0 <= it <= impossible
 
-internal data Problem {
+internal fn has_countless_edits(score: Score) -> Bool { score % cost_unit >= countless }
+
+pub data Problem {
   grammar: read Grammar,
   input: [Token],
   costs: read Costs,
@@ -20,7 +26,7 @@ internal data Problem {
   too_high: Score,
 }
 
-internal fn Problem.new(grammar: Grammar, input: [Token], costs: Costs, max_cost: Cost) -> Problem {
+pub fn Problem.new(grammar: Grammar, input: [Token], costs: Costs, max_cost: Cost) -> Problem {
   Problem { grammar, input, costs, too_high: (i128(max_cost) + 1) * cost_unit }
 }
 
@@ -30,7 +36,7 @@ fn Problem.score(self, step: Step) -> Score {
 }
 
 // How a row derives a stretch.
-internal type Way =
+pub type Way =
   // The stretch is empty, so a token's row inserts its token, and the empty row does nothing.
   | from_empty
   // The stretch is one token, which a token's row keeps or replaces.
@@ -45,12 +51,12 @@ internal type Way =
 
 // Each row's best score and way for one stretch. If a row can't derive the stretch within the
 // limit, its score is `too_high`, and its way means nothing.
-internal data Cell { scores: List<Score>, ways: List<Way> }
+pub data Cell { scores: List<Score>, ways: List<Way> }
 
 // The cells for the stretches of one size, by where they start. A chart has a layer for each size.
-internal type Layer = List<Cell>
+pub type Layer = List<Cell>
 
-internal fn fill(problem: Problem) -> List<Layer> {
+pub fn fill(problem: Problem) -> List<Layer> {
   var layers = List<Layer>()
   for size in 0..problem.input.size + 1 {
     var layer = Layer()
@@ -90,7 +96,7 @@ fn fill_cell(stretch: Stretch) -> Cell {
 // A tie goes to the way that came first. That's what keeps the ways from forming a cycle.
 fn Cell.consider(edit self, row: Size, score: i128, way: Way) {
   if score < @scores[row] {
-    @scores[row] = score
+    @scores[row] = score - max(score % cost_unit - countless, 0)
     @ways[row] = way
   }
 }

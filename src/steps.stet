@@ -36,3 +36,13 @@ pub fn Costs.of(self, step: Step) -> Cost {
     :replace(_, _) => @replace
   }
 }
+
+// The tokens that some steps end with.
+pub fn corrected(steps: [Step]) -> List<Token> {
+  var tokens = List<Token>()
+  for step in steps {
+    if step is :keep(token) | :insert(token) | :replace(_, token) { tokens.push(token) }
+  }
+
+  tokens
+}

@@ -1,0 +1,89 @@
+import ./src/samples { arithmetic, brackets, grammar_of, tokens_of }
+
+fn repaired(rules: Str, text: Str, costs: Costs = Costs {}) -> Repair {
+  repair(grammar_of(rules), tokens_of(text), 20, costs) else panic("there's a correction")
+}
+
+fn Repair.spelled(self) -> Text { @tokens.map(token => token.text).join(" ") }
+
+test "valid input comes back untouched, with its parse" {
+  found = repaired(arithmetic, "n + n! * n")
+  expect found.cost == 0 and found.tokens == tokens_of("n + n! * n")
+  expect found.steps == found.tokens.map(token => Step.keep(token))
+  expect "{found.tree}" == "E[E[T[F[n]]] + T[T[F[n]] * F[n]]]"
+}
+
+test "valid input is untouched even if edits are free" {
+  found = repaired(brackets, "( ( ) )", Costs { insert: 0, delete: 0, replace: 0 })
+  expect found.steps.all(step => step is :keep(_))
+}
+
+test "a node names its rule, and a leaf has the caller's token" {
+  seven = Token { kind: "n", text: "7" }
+  found = try repair(grammar_of("S = x; S = - n"), [seven], 1, Costs { replace: 2 })
+  expect found.tree == :node("S", 1, [:leaf(Token("-")), :leaf(seven)])
+  expect found.steps == [:insert(Token("-")), :keep(seven)]
+}
+
+test "the costs choose among the corrections" {
+  rules = "S = a; S = a b c; S = a d"
+  expect repaired(rules, "a b", Costs { insert: 1, delete: 2, replace: 2 }).spelled() == "a b c"
+  expect repaired(rules, "a b", Costs { insert: 2, delete: 1, replace: 2 }).spelled() == "a"
+  expect repaired(rules, "a b", Costs { insert: 2, delete: 2, replace: 1 }).spelled() == "a d"
+}
+
+// A parser that mends each error where it notices it would change the last three tokens.
+test "an early edit is found when only later tokens show the need for it" {
+  found = repaired("S = a x x x; S = b y y y", "a y y y")
+  expect found.cost == 1 and found.spelled() == "b y y y"
+}
+
+test "a fixed token stays, though that costs more" {
+  found = repaired("S = a x x x; S = b y y y", "a! y y y")
+  expect found.cost == 3 and found.spelled() == "a x x x"
+  expect repaired(brackets, "(! (!").cost == 2
+}
+
+test "there's no correction over the limit, or for a fixed token that can't fit" {
+  expect repair(grammar_of(arithmetic), tokens_of("n +"), 0) is none
+  expect repair(grammar_of(arithmetic), tokens_of("n ?!"), Int.max_value()) is none
+}
+
+test "empty input can be completed, and any input can be emptied" {
+  expect repaired(arithmetic, "").spelled() == "n"
+  expect "{repaired("S =", "a b c").tree}" == "S[]"
+}
+
+test "the largest costs don't overflow" {
+  most = Int.max_value()
+  costs = Costs { insert: most, delete: most, replace: most }
+  expect repair(grammar_of("S = a b"), tokens_of("a"), most, costs)?.cost == most
+  expect repair(grammar_of("S = a b"), [], most, costs) is none
+}
+
+// Each rule uses the next one twice, so the only tree has about 2^levels nodes.
+fn doubling(levels: Size, last_body: Str) -> Grammar {
+  rules = List.filled_by(levels, n => "A{n} = A{n + 1} A{n + 1}")
+  grammar_of("{rules.join(";")}; A{levels} = {last_body}")
+}
+
+test "a tree is refused if it has more than max_nodes nodes" {
+  expect repair(doubling(2, "a"), tokens_of("a a"), 2, max_nodes: 11) is not none
+  expect repair(doubling(2, "a"), tokens_of("a a"), 2, max_nodes: 10) fails TooLarge { .. }
+  expect repair(doubling(200, ""), [], 0, max_nodes: 999) fails TooLarge { max_nodes: 999 }
+}
+
+test "no number of free insertions adds up to a cost" {
+  expect repair(doubling(200, "a"), [], 0, Costs { insert: 0 }) fails TooLarge { .. }
+}
+
+// The only tree is a chain of this many nodes, and then a leaf.
+fn chain(depth: Size) -> Grammar {
+  rules = List.filled_by(depth - 1, n => "A{n} = A{n + 1}")
+  grammar_of("{rules.join(";")}; A{depth - 1} = a")
+}
+
+test "a tree may be deeper than the call stack" {
+  found = try repair(chain(100_000), tokens_of("a"), 0)
+  expect "{found.tree}".count("[") == 100_000
+}

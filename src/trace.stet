@@ -1,0 +1,111 @@
+// Follows the ways in a filled chart, to build the correction that a score stands for.
+
+import ./chart { Layer, Problem, has_countless_edits, step_to }
+import ./steps { Step, Token }
+import ./tree { Tree }
+
+// A few rules can make a tree of any size, even for no input, by each using the next one twice.
+pub data TooLarge { max_nodes: Size }
+
+TooLarge is Shown {
+  fn text(self) -> Text {
+    "the parse tree would have more than max_nodes ({@max_nodes}) nodes"
+  }
+}
+
+// A row and a stretch of the input that it has to derive.
+type Goal { row: Size, start: Size, size: Size }
+
+// How a goal is met: the steps that correct its stretch, and a tree for each symbol of its phrase.
+pub data Piece { steps: List<Step>, trees: List<Tree> }
+
+// A goal that's under way, with the pieces for the first of its subgoals.
+type Frame { goal: Goal, subgoals: List<Goal>, pieces: List<Piece> }
+
+// Returns the piece for the whole input, or none if it's over the limit.
+pub fn best_piece(problem: Problem, layers: [Layer], max_nodes: Size) -> Piece? fails TooLarge {
+  whole = Goal { row: problem.grammar.start_row, start: 0, size: problem.input.size }
+  if layers[whole.size][0].scores[whole.row] >= problem.too_high { return none }
+
+  // A tree can be deeper than the call stack, so this keeps its own.
+  var frame = open(problem, layers, whole), parents = List<Frame>(), nodes = 0
+  loop {
+    Goal { row, start, size } = frame.goal
+    if frame.pieces.is_empty() {
+      nodes += Int(makes_node(problem, layers, frame.goal))
+      if nodes > max_nodes or has_countless_edits(layers[size][start].scores[row]) {
+        fail TooLarge { max_nodes }
+      }
+    }
+
+    if frame.subgoals.get(frame.pieces.size) is some(next) {
+      child = open(problem, layers, next)
+      parents.push(replace(edit frame, child))
+    } else {
+      piece = assemble(problem, layers, frame.goal, take frame.pieces)
+      frame = parents.pop() else return piece
+      frame.pieces.push(piece)
+    }
+  }
+}
+
+fn open(problem: Problem, layers: [Layer], goal: Goal) -> Frame {
+  Frame { goal, subgoals: subgoals_of(problem, layers, goal), pieces: [] }
+}
+
+fn makes_node(problem: Problem, layers: [Layer], goal: Goal) -> Bool {
+  way = layers[goal.size][goal.start].ways[goal.row]
+  way is :from_empty | :from_token | :rule(_) and problem.grammar.rows[goal.row] is not :nothing
+}
+
+fn subgoals_of(problem: Problem, layers: [Layer], goal: Goal) -> List<Goal> {
+  Goal { row, start, size } = goal
+  match (problem.grammar.rows[row], layers[size][start].ways[row]) {
+    (_, :delete_first) => [Goal { row, start: start + 1, size: size - 1 }]
+    (_, :delete_last) => [Goal { row, start, size: size - 1 }]
+    (_, :rule(rule)) => [Goal { row: problem.grammar.body_rows[rule], start, size }]
+    (:pair(left, right), :split(left_size)) => [
+      Goal { row: left, start, size: left_size },
+      Goal { row: right, start: start + left_size, size: size - left_size },
+    ]
+    else => []
+  }
+}
+
+// Makes a goal's piece from those of its subgoals.
+fn assemble(problem: Problem, layers: [Layer], goal: Goal, take pieces: List<Piece>) -> Piece {
+  Goal { row, start, size } = goal
+  match (problem.grammar.rows[row], layers[size][start].ways[row]) {
+    (:nothing, :from_empty) => Piece { steps: [], trees: [] }
+    (:token(kind), :from_empty) => one_step(:insert(Token(kind)))
+    (:token(kind), :from_token) => one_step(step_to(kind, problem.input[start]))
+    (_, :delete_first) => joined(one_step(:delete(problem.input[start])), pieces.remove(0))
+    (_, :delete_last) =>
+      joined(pieces.remove(0), one_step(:delete(problem.input[start + size - 1])))
+    (:pair(_, _), :split(_)) => {
+      first = pieces.remove(0)
+      joined(first, pieces.remove(0))
+    }
+    (:name(name, _), :rule(rule)) => {
+      body = pieces.remove(0)
+      Piece { steps: body.steps, trees: [:node(name, rule, body.trees)] }
+    }
+    else => panic("a row's way suits its shape")
+  }
+}
+
+fn one_step(step: Step) -> Piece {
+  match step {
+    :keep(token) | :insert(token) | :replace(_, token) => Piece {
+      steps: [step],
+      trees: [:leaf(token)],
+    }
+    :delete(_) => Piece { steps: [step], trees: [] }
+  }
+}
+
+fn joined(take first: Piece, take second: Piece) -> Piece {
+  first.steps.append(take second.steps)
+  first.trees.append(take second.trees)
+  first
+}
