@@ -3,6 +3,7 @@
 pub module
 
 import ./src/chart
+import ./src/edits
 import ./src/grammar as grammars
 import ./src/steps
 import ./src/trace
@@ -14,6 +15,7 @@ pub type Grammar = grammars.Grammar
 pub type UndefinedName = grammars.UndefinedName
 pub type Token = steps.Token
 pub type Step = steps.Step
+pub type Edit = edits.Edit
 pub type Cost = steps.Cost
 pub type Costs = steps.Costs
 pub type Tree = tree.Tree
@@ -21,7 +23,9 @@ pub type TooLarge = trace.TooLarge
 
 pub data Repair {
   cost: Cost,
-  // What happens to each token of the input, with the insertions among them.
+  // The changes, from left to right.
+  edits: List<Edit>,
+  // The same changes with the kept tokens among them, as a diff would show them.
   steps: List<Step>,
   tokens: List<Token>,
   tree: Tree,
@@ -42,6 +46,7 @@ pub fn repair(
   var piece = try trace.best_piece(problem, chart.fill(problem), max_nodes)
   Repair {
     cost: piece.steps.sum(step => costs.of(step)),
+    edits: edits.edits_in(piece.steps),
     steps: piece.steps,
     tokens: steps.corrected(piece.steps),
     tree: piece.trees.remove(0),

@@ -8,7 +8,7 @@ fn Repair.spelled(self) -> Text { @tokens.map(token => token.text).join(" ") }
 
 test "valid input comes back untouched, with its parse" {
   found = repaired(arithmetic, "n + n! * n")
-  expect found.cost == 0 and found.tokens == tokens_of("n + n! * n")
+  expect found.cost == 0 and found.edits.is_empty() and found.tokens == tokens_of("n + n! * n")
   expect found.steps == found.tokens.map(token => Step.keep(token))
   expect "{found.tree}" == "E[E[T[F[n]]] + T[T[F[n]] * F[n]]]"
 }
@@ -36,6 +36,7 @@ test "the costs choose among the corrections" {
 test "an early edit is found when only later tokens show the need for it" {
   found = repaired("S = a x x x; S = b y y y", "a y y y")
   expect found.cost == 1 and found.spelled() == "b y y y"
+  expect found.edits == [:replace(0, Token("a"), Token("b"))]
 }
 
 test "a fixed token stays, though that costs more" {

@@ -1,7 +1,7 @@
 // Compares the package with a slow model, which is written from SPEC.md and calls none of its code.
 // The model lists the grammar's short sentences, and aligns the input with each of them.
 
-import nearest { Costs, Grammar, Repair, Rule, Symbol, Token, Tree }
+import nearest { Costs, Edit, Grammar, Repair, Rule, Symbol, Token, Tree }
 import random
 
 // The model only sees sentences of up to this many tokens.
@@ -121,6 +121,19 @@ fn replayed(found: Repair, input: [Token], costs: Costs) -> Price {
   price
 }
 
+fn with_edits(input: [Token], edits: [Edit]) -> List<Token> {
+  var tokens = copy input
+  for change in reverse edits {
+    match change {
+      :insert(at, added) => tokens.insert(at, added)
+      :delete(at, removed) => expect tokens.remove(at) == removed
+      :replace(at, removed, added) => expect replace(edit tokens[at], added) == removed
+    }
+  }
+
+  tokens
+}
+
 // A repair has to be a real correction, and no short sentence may be nearer. So wherever the
 // nearest sentence is a short one, the two agree exactly.
 fn compare(rules: [Rule], language: Set<Sentence>, input: [Token], costs: Costs, max_cost: Size) {
@@ -133,6 +146,7 @@ fn compare(rules: [Rule], language: Set<Sentence>, input: [Token], costs: Costs,
   expect parsed(rules, :name("S"), found.tree) == found.tokens
   price = replayed(found, input, costs)
   expect price.0 == found.cost and found.cost <= max_cost
+  expect price.1 == found.edits.size and with_edits(input, found.edits) == found.tokens
   if found.tokens.size <= longest { expect best == price }
   if best is some(short) { expect price <= short }
 }
