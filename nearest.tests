@@ -32,6 +32,17 @@ test "the costs choose among the corrections" {
   expect repaired(rules, "a b", Costs { insert: 2, delete: 2, replace: 1 }).spelled() == "a d"
 }
 
+test "a token is replaced once, and not by way of a cheaper kind" {
+  costs = Costs {
+    insert: 9,
+    replace: 5,
+    replace_by_kinds: Map.of_pairs([(("a", "b"), 1), (("b", "c"), 1)]),
+  }
+
+  expect repaired("S = c", "a", costs).cost == 5
+  expect repaired("S = c; S = b", "a", costs).spelled() == "b"
+}
+
 // A parser that mends each error where it notices it would change the last three tokens.
 test "an early edit is found when only later tokens show the need for it" {
   found = repaired("S = a x x x; S = b y y y", "a y y y")

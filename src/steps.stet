@@ -26,14 +26,23 @@ internal fn Step.is_allowed(self) -> Bool {
 
 pub type Cost = Int where it >= 0
 
-pub data Costs { insert: Cost = 1, delete: Cost = 1, replace: Cost = 1 }
+// The cost of each kind of edit. The maps override those for particular kinds of token.
+pub data Costs {
+  insert: Cost = 1,
+  delete: Cost = 1,
+  replace: Cost = 1,
+  insert_by_kind: Map<Text, Cost> = Map(),
+  delete_by_kind: Map<Text, Cost> = Map(),
+  // A key is the kind that's removed, and then the kind that's added.
+  replace_by_kinds: Map<(Text, Text), Cost> = Map(),
+}
 
 pub fn Costs.of(self, step: Step) -> Cost {
   match step {
     :keep(_) => 0
-    :insert(_) => @insert
-    :delete(_) => @delete
-    :replace(_, _) => @replace
+    :insert(added) => @insert_by_kind.get(added.kind) else @insert
+    :delete(removed) => @delete_by_kind.get(removed.kind) else @delete
+    :replace(removed, added) => @replace_by_kinds.get((removed.kind, added.kind)) else @replace
   }
 }
 

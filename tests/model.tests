@@ -52,20 +52,33 @@ type Price = (Int, Int)
 
 fn edited(price: Price, cost: Int) -> Price { (price.0 + cost, price.1 + 1) }
 
+fn insertion(costs: Costs, kind: Str) -> Int { costs.insert_by_kind.get(kind) else costs.insert }
+
+fn deletion(costs: Costs, kind: Str) -> Int { costs.delete_by_kind.get(kind) else costs.delete }
+
+fn replacement(costs: Costs, removed: Str, added: Str) -> Int {
+  costs.replace_by_kinds.get((removed, added)) else costs.replace
+}
+
 // The textbook table for an edit distance. An entry is none if a fixed token is in the way.
 fn distance(input: [Token], sentence: [Text], costs: Costs) -> Price? {
   var table = Map.of_pairs([((0, 0), (0, 0))])
   for i in 0..=input.size {
     for j in 0..=sentence.size {
       var options = List<Price>()
-      if table.get((i, j - 1)) is some(price) { options.push(edited(price, costs.insert)) }
+      if table.get((i, j - 1)) is some(price) {
+        options.push(edited(price, insertion(costs, sentence[j - 1])))
+      }
+
       if table.get((i - 1, j)) is some(price) and not input[i - 1].is_fixed {
-        options.push(edited(price, costs.delete))
+        options.push(edited(price, deletion(costs, input[i - 1].kind)))
       }
 
       if table.get((i - 1, j - 1)) is some(price) {
         if input[i - 1].kind == sentence[j - 1] { options.push(price) }
-        if not input[i - 1].is_fixed { options.push(edited(price, costs.replace)) }
+        if not input[i - 1].is_fixed {
+          options.push(edited(price, replacement(costs, input[i - 1].kind, sentence[j - 1])))
+        }
       }
 
       if options.min() is some(best) { table[(i, j)] = best }
@@ -101,18 +114,18 @@ fn replayed(found: Repair, input: [Token], costs: Costs) -> Price {
       }
       :insert(added) => {
         after.push(added)
-        price = edited(price, costs.insert)
+        price = edited(price, insertion(costs, added.kind))
       }
       :delete(removed) => {
         expect not removed.is_fixed
         before.push(removed)
-        price = edited(price, costs.delete)
+        price = edited(price, deletion(costs, removed.kind))
       }
       :replace(removed, added) => {
         expect not removed.is_fixed
         before.push(removed)
         after.push(added)
-        price = edited(price, costs.replace)
+        price = edited(price, replacement(costs, removed.kind, added.kind))
       }
     }
   }
@@ -176,7 +189,14 @@ fn random_input(edit rng: random.Rng) -> List<Token> {
 }
 
 fn random_costs(edit rng: random.Rng) -> Costs {
-  Costs { insert: rng.below(4), delete: rng.below(4), replace: rng.below(6) }
+  var costs = Costs { insert: rng.below(4), delete: rng.below(4), replace: rng.below(6) }
+  for _ in 0..rng.below(3) {
+    costs.insert_by_kind[kinds[rng.below(3)]] = rng.below(6)
+    costs.delete_by_kind[kinds[rng.below(3)]] = rng.below(6)
+    costs.replace_by_kinds[(kinds[rng.below(3)], kinds[rng.below(3)])] = rng.below(6)
+  }
+
+  costs
 }
 
 test "random grammars, inputs and costs agree with the model" (seed: u64) {
