@@ -1,0 +1,67 @@
+// Suggests corrections for formulas, as a spreadsheet's formula field might. Give it formulas as
+// arguments, or none to see some samples. A ! after a token marks it as fixed.
+
+import nearest { Costs, Grammar, Rule, Token }
+
+const samples: List<Text> = ["2 * (3 + 4)", "2 * (3 + 4]", "(1 + * 2", "1 + 2 )!", "1 ? ? ? ? ? ?"]
+const max_cost = 8
+
+fn formula_grammar() -> Grammar {
+  Grammar("sum", [
+    Rule { name: "sum", body: [:name("product")] },
+    Rule { name: "sum", body: [:name("sum"), :token("+"), :name("product")] },
+    Rule { name: "sum", body: [:name("sum"), :token("-"), :name("product")] },
+    Rule { name: "product", body: [:name("value")] },
+    Rule { name: "product", body: [:name("product"), :token("*"), :name("value")] },
+    Rule { name: "product", body: [:name("product"), :token("/"), :name("value")] },
+    Rule { name: "value", body: [:token("number")] },
+    Rule { name: "value", body: [:token("("), :name("sum"), :token(")")] },
+  ])
+}
+
+// The wrong sort of bracket is a likely slip, and a number is the last thing to make up or drop.
+const costs = Costs {
+  insert: 2,
+  delete: 2,
+  replace: 3,
+  insert_by_kind: Map.of_pairs([("number", 3)]),
+  delete_by_kind: Map.of_pairs([("number", 5)]),
+  replace_by_kinds: Map.of_pairs([(("[", "("), 1), (("]", ")"), 1)]),
+}
+
+// A run of digits is a number, and any other character but a space is a token of its own.
+fn tokenize(formula: Str) -> List<Token> {
+  var tokens = List<Token>(), is_in_number = false
+  for char in formula.chars {
+    if char.is_digit() {
+      if not is_in_number { tokens.push(Token { kind: "number", text: "" }) }
+      tokens[tokens.size - 1].text.push_char(char)
+    } else if char == '!' and edit tokens.last() is some(token) {
+      token.is_fixed = true
+    } else if not char.is_space() {
+      tokens.push(Token("{char}"))
+    }
+
+    is_in_number = char.is_digit()
+  }
+
+  tokens
+}
+
+fn suggestion(grammar: Grammar, formula: Str) -> Text {
+  found = nearest.repair(grammar, tokenize(formula), max_cost, costs)
+    else return "  no correction costs {max_cost} or less"
+  if found.edits.is_empty() { return "  valid\n  {found.tree}" }
+
+  """
+    did you mean {found.tokens.map(token => token.text).join(" ")}
+    cost {found.cost}: {found.edits.map(change => "{change}").join(", ")}
+    {found.tree}
+    """
+}
+
+fn main() {
+  grammar = formula_grammar()
+  formulas = if Env.args().is_empty() { samples } else { Env.args().map(arg => "{arg}") }
+  for formula in formulas { Console.print("{formula}\n{suggestion(grammar, formula)}") }
+}
