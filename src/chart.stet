@@ -49,21 +49,24 @@ pub type Way =
   // A name's row uses the rule with this index.
   | rule(index: Size)
 
-// Each row's best score and way for one stretch. If a row can't derive the stretch within the
-// limit, its score is `too_high`, and its way means nothing.
-pub data Cell { scores: List<Score>, ways: List<Way> }
+// One row's best score and way for each stretch of one size, by where the stretch starts. If the
+// row can't derive a stretch within the limit, the score is `too_high`, and the way means nothing.
+pub data Line { scores: List<Score>, ways: List<Way> }
 
-// The cells for the stretches of one size, by where they start. A chart has a layer for each size.
-pub type Layer = List<Cell>
+// A line for each row. A chart has a layer for each size of stretch, from 0 to the input's size.
+// Laid out like this, every inner loop reads its scores in order.
+pub type Layer = List<Line>
 
 pub fn fill(problem: Problem) -> List<Layer> {
+  deletions = problem.input.map(token => problem.score(:delete(token)))
   var layers = List<Layer>()
-  for size in 0..problem.input.size + 1 {
+  for _ in 0..problem.input.size + 1 {
     var layer = Layer()
-    for start in 0..problem.input.size + 1 - size {
-      layer.push(fill_cell(Stretch { problem, shorter: layers, start }))
+    for row in 0..problem.grammar.rows.size {
+      layer.push(first_line(problem, deletions, layers, row))
     }
 
+    settle(problem, layers, edit layer)
     layers.push(layer)
   }
 
@@ -75,86 +78,75 @@ internal fn step_to(kind: Str, token: Token) -> Step {
   if token.kind == kind { :keep(token) } else { :replace(token, Token(kind)) }
 }
 
-// A stretch of the input, with the layers for all the shorter ones.
-type Stretch { problem: read Problem, shorter: [Layer], start: Size }
-
-fn Stretch.size(self) -> Size { @shorter.size }
-
-fn fill_cell(stretch: Stretch) -> Cell {
-  row_count = stretch.problem.grammar.rows.size
-  var cell = Cell {
-    scores: List.filled(row_count, stretch.problem.too_high),
-    ways: List.filled(row_count, Way.from_empty),
-  }
-
-  try_edits(stretch, edit cell)
-  try_splits(stretch, edit cell)
-  settle(stretch, edit cell)
-  cell
-}
-
-// A tie goes to the way that came first. That's what keeps the ways from forming a cycle.
-fn Cell.consider(edit self, row: Size, score: i128, way: Way) {
-  if score < @scores[row] {
-    @scores[row] = score - max(score % cost_unit - countless, 0)
-    @ways[row] = way
-  }
-}
-
-// Every edit is made by a row without parts: a token's row, or the empty one.
-fn try_edits(stretch: Stretch, edit cell: Cell) {
-  Stretch { problem, shorter, start } = stretch
-  size = stretch.size()
-  for row, shape in problem.grammar.rows {
-    if shape is :nothing and size == 0 { cell.consider(row, 0, :from_empty) }
-    :token(kind) = shape else continue
-    if size == 0 {
-      cell.consider(row, problem.score(:insert(Token(kind))), :from_empty)
-    }
-
-    if size == 1 {
-      cell.consider(row, problem.score(step_to(kind, problem.input[start])), :from_token)
-    }
-  }
-
-  if size == 0 { return }
-  first = problem.score(:delete(problem.input[start]))
-  last = problem.score(:delete(problem.input[start + size - 1]))
-  for row, shape in problem.grammar.rows {
-    if shape is :nothing | :token(_) {
-      cell.consider(row, shorter[size - 1][start].scores[row] + last, :delete_last)
-      cell.consider(row, first + shorter[size - 1][start + 1].scores[row], :delete_first)
+// Tries one way on every stretch. A tie goes to the way that came first, which is what keeps the
+// ways from forming a cycle.
+fn Line.consider(edit self, way: Way, score_at: fn(Size) -> i128) {
+  for start in 0..@scores.size {
+    score = score_at(start)
+    if score < @scores[start] {
+      @scores[start] = score - max(score % cost_unit - countless, 0)
+      @ways[start] = way
     }
   }
 }
 
-// Tries each split that leaves some input on both sides. On a long input, the time goes here.
-fn try_splits(stretch: Stretch, edit cell: Cell) {
-  Stretch { problem, shorter, start } = stretch
-  size = stretch.size()
-  for left_size in 1..size {
-    lefts = shorter[left_size][start].scores[..]
-    rights = shorter[size - left_size][start + left_size].scores[..]
-    for row, shape in problem.grammar.rows {
-      if shape is :pair(left, right) {
-        cell.consider(row, lefts[left] + rights[right], :split(left_size))
+// A row's line in the next layer, by the ways that only need the shorter stretches.
+fn first_line(problem: Problem, deletions: [Score], shorter: [Layer], row: Size) -> Line {
+  size = shorter.size
+  count = problem.input.size + 1 - size
+  var line = Line {
+    scores: List.filled(count, problem.too_high),
+    ways: List.filled(count, Way.from_empty),
+  }
+
+  match problem.grammar.rows[row] {
+    :nothing => {
+      if size == 0 { line.consider(:from_empty, _ => 0) }
+      try_deletions(deletions, shorter, row, edit line)
+    }
+    :token(kind) => {
+      if size == 0 {
+        line.consider(:from_empty, _ => problem.score(:insert(Token(kind))))
       }
+
+      if size == 1 {
+        line.consider(:from_token, start => problem.score(step_to(kind, problem.input[start])))
+      }
+
+      try_deletions(deletions, shorter, row, edit line)
+    }
+    :name(_, _) => {}
+    // On a long input, the time goes here.
+    :pair(left, right) => for left_size in 1..size {
+      lefts = shorter[left_size][left].scores[..count]
+      rights = shorter[size - left_size][right].scores[left_size..]
+      line.consider(:split(left_size), start => lefts[start] + rights[start])
     }
   }
+
+  line
 }
 
-// The remaining ways read other rows of the same cell, and those may depend on each other in a
-// cycle. So whenever a row's score falls, the rows that use it are tried again.
-fn settle(stretch: Stretch, edit cell: Cell) {
-  grammar = stretch.problem.grammar
-  var queue = Deque.of(List.filled_by(grammar.rows.size, row => Size(row)))
-  var is_queued = List.filled(grammar.rows.size, true)
+// Only the rows without parts need these, since every token of the input falls to one of them.
+fn try_deletions(deletions: [Score], shorter: [Layer], row: Size, edit line: Line) {
+  size = shorter.size
+  if size == 0 { return }
+  rest = shorter[size - 1][row].scores[..]
+  line.consider(:delete_last, start => rest[start] + deletions[start + size - 1])
+  line.consider(:delete_first, start => deletions[start] + rest[start + 1])
+}
+
+// The remaining ways read other rows of the same layer, and those may depend on each other in a
+// cycle. So whenever a row's scores fall, the rows that use it are tried again.
+fn settle(problem: Problem, shorter: [Layer], edit layer: Layer) {
+  var queue = Deque.of(List.filled_by(layer.size, row => Size(row)))
+  var is_queued = List.filled(layer.size, true)
   while queue.pop_front() is some(row) {
     is_queued[row] = false
-    earlier = cell.scores[row]
-    try_same_stretch(stretch, edit cell, row)
-    if cell.scores[row] == earlier { continue }
-    for user in grammar.users[row] {
+    line = improved_line(problem, shorter, layer, row)
+    if line.scores == layer[row].scores { continue }
+    layer[row] = line
+    for user in problem.grammar.users[row] {
       if not is_queued[user] {
         is_queued[user] = true
         queue.push_back(user)
@@ -165,19 +157,24 @@ fn settle(stretch: Stretch, edit cell: Cell) {
 
 // Tries the ways that hand the whole stretch to another row: a name's rules, and the splits that
 // leave one side of a pair with no input.
-fn try_same_stretch(stretch: Stretch, edit cell: Cell, row: Size) {
-  Stretch { problem, shorter, start } = stretch
-  size = stretch.size()
+fn improved_line(problem: Problem, shorter: [Layer], layer: Layer, row: Size) -> Line {
+  size = shorter.size
+  var line = copy layer[row]
   match problem.grammar.rows[row] {
     :nothing | :token(_) => {}
     :name(_, rules) => for rule in rules {
-      cell.consider(row, cell.scores[problem.grammar.body_rows[rule]], :rule(rule))
+      bodies = layer[problem.grammar.body_rows[rule]].scores[..]
+      line.consider(:rule(rule), start => bodies[start])
     }
-    :pair(left, right) if size == 0 =>
-      cell.consider(row, cell.scores[left] + cell.scores[right], :split(0))
     :pair(left, right) => {
-      cell.consider(row, cell.scores[left] + shorter[0][start + size].scores[right], :split(size))
-      cell.consider(row, shorter[0][start].scores[left] + cell.scores[right], :split(0))
+      empty = if size == 0 { layer[..] } else { shorter[0][..] }
+      line.consider(
+        :split(size),
+        start => layer[left].scores[start] + empty[right].scores[start + size],
+      )
+      line.consider(:split(0), start => empty[left].scores[start] + layer[right].scores[start])
     }
   }
+
+  line
 }

@@ -5,7 +5,7 @@ fn best(rules: Str, text: Str, costs: Costs = Costs {}, max_cost: Cost = 9) -> (
   grammar = grammar_of(rules)
   input = tokens_of(text)
   problem = Problem(grammar, input, costs, max_cost)
-  score = fill(problem)[input.size][0].scores[grammar.start_row]
+  score = fill(problem)[input.size][grammar.start_row].scores[0]
   if score < problem.too_high { (score / cost_unit, score % cost_unit) } else { none }
 }
 

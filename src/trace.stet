@@ -25,7 +25,7 @@ type Frame { goal: Goal, subgoals: List<Goal>, pieces: List<Piece> }
 // Returns the piece for the whole input, or none if it's over the limit.
 pub fn best_piece(problem: Problem, layers: [Layer], max_nodes: Size) -> Piece? fails TooLarge {
   whole = Goal { row: problem.grammar.start_row, start: 0, size: problem.input.size }
-  if layers[whole.size][0].scores[whole.row] >= problem.too_high { return none }
+  if layers[whole.size][whole.row].scores[0] >= problem.too_high { return none }
 
   // A tree can be deeper than the call stack, so this keeps its own.
   var frame = open(problem, layers, whole), parents = List<Frame>(), nodes = 0
@@ -33,7 +33,7 @@ pub fn best_piece(problem: Problem, layers: [Layer], max_nodes: Size) -> Piece? 
     Goal { row, start, size } = frame.goal
     if frame.pieces.is_empty() {
       nodes += Int(makes_node(problem, layers, frame.goal))
-      if nodes > max_nodes or has_countless_edits(layers[size][start].scores[row]) {
+      if nodes > max_nodes or has_countless_edits(layers[size][row].scores[start]) {
         fail TooLarge { max_nodes }
       }
     }
@@ -54,13 +54,13 @@ fn open(problem: Problem, layers: [Layer], goal: Goal) -> Frame {
 }
 
 fn makes_node(problem: Problem, layers: [Layer], goal: Goal) -> Bool {
-  way = layers[goal.size][goal.start].ways[goal.row]
+  way = layers[goal.size][goal.row].ways[goal.start]
   way is :from_empty | :from_token | :rule(_) and problem.grammar.rows[goal.row] is not :nothing
 }
 
 fn subgoals_of(problem: Problem, layers: [Layer], goal: Goal) -> List<Goal> {
   Goal { row, start, size } = goal
-  match (problem.grammar.rows[row], layers[size][start].ways[row]) {
+  match (problem.grammar.rows[row], layers[size][row].ways[start]) {
     (_, :delete_first) => [Goal { row, start: start + 1, size: size - 1 }]
     (_, :delete_last) => [Goal { row, start, size: size - 1 }]
     (_, :rule(rule)) => [Goal { row: problem.grammar.body_rows[rule], start, size }]
@@ -75,7 +75,7 @@ fn subgoals_of(problem: Problem, layers: [Layer], goal: Goal) -> List<Goal> {
 // Makes a goal's piece from those of its subgoals.
 fn assemble(problem: Problem, layers: [Layer], goal: Goal, take pieces: List<Piece>) -> Piece {
   Goal { row, start, size } = goal
-  match (problem.grammar.rows[row], layers[size][start].ways[row]) {
+  match (problem.grammar.rows[row], layers[size][row].ways[start]) {
     (:nothing, :from_empty) => Piece { steps: [], trees: [] }
     (:token(kind), :from_empty) => one_step(:insert(Token(kind)))
     (:token(kind), :from_token) => one_step(step_to(kind, problem.input[start]))
