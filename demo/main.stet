@@ -54,9 +54,9 @@ fn suggestion(grammar: Grammar, formula: Str) -> Text {
   if found.edits.is_empty() { return "  valid\n  {found.tree}" }
 
   """
-    did you mean {found.tokens.map(token => token.text).join(" ")}
-    cost {found.cost}: {found.edits.map(change => "{change}").join(", ")}
-    {found.tree}
+      did you mean {found.tokens.map(token => token.text).join(" ")}
+      cost {found.cost}: {found.edits.map(change => "{change}").join(", ")}
+      {found.tree}
     """
 }
 
