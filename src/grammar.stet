@@ -31,37 +31,86 @@ pub type Grammar {
   internal readonly body_rows: List<Size>,
   // For each row, the rows that are made directly from it.
   internal readonly users: List<List<Size>>,
+  internal readonly phrases: ProofOnly<List<List<Symbol>>>,
 }
+  claim have_phrases(@rules, @rows, @phrases)
+  claim @start_row < @rows.size and @phrases[@start_row] == [Symbol.name(@start)]
+  claim are_bodies(@rules, @body_rows, @phrases) and @body_rows.size == @rules.size
+  claim @users.size == @rows.size and lists_users(@users, @rows, @body_rows)
 
 // Any context-free grammar will do. It may be ambiguous or recursive, and have empty rules.
 pub fn Grammar.new(start: Str, rules: [Rule]) -> Grammar fails UndefinedName {
-  var builder = Builder { rules_by_name: rules_by_name(rules) }
+  claim if succeeds { result.start == start and result.rules == rules }
+  claim succeeds
+    == (defines(rules, start) and every rule in rules { are_defined(rules, rule.body) })
+
+  var builder = Builder { rules: proof_only(rules), rules_by_name: rules_by_name(rules) }
   start_row = builder.add_symbol(:name(start))
   var body_rows = List<Size>()
-  for rule in rules { body_rows.push(builder.add_body(rule.body)) }
+  for index, rule in rules {
+    invariant builder.rules == rules and body_rows.size == index
+    invariant start_row < builder.rows.size and builder.phrases[start_row] == [Symbol.name(start)]
+    invariant are_bodies(rules, body_rows, builder.phrases)
+    invariant every earlier in 0..index { are_defined(rules, rules[earlier].body) }
+
+    body_rows.push(builder.add_body(rule.body))
+  }
+
   users = users_of(builder.rows, body_rows)
-  Grammar { start, rules, rows: builder.rows, start_row, body_rows, users }
+  Grammar {
+    start,
+    rules,
+    rows: builder.rows,
+    start_row,
+    body_rows,
+    users,
+    phrases: builder.phrases,
+  }
 }
 
 fn users_of(rows: [Row], body_rows: [Size]) -> List<List<Size>> {
+  claim result.size == rows.size and lists_users(result, rows, body_rows)
+
   var users = List.filled(rows.size, List<Size>())
   for user, row in rows {
-    match row {
-      :nothing | :token(_) => {}
-      :name(_, rules) => for rule in rules { users[body_rows[rule]].push(user) }
-      :pair(left, right) => {
-        users[left].push(user)
-        users[right].push(user)
+    invariant users.size == rows.size and lists_users(users, rows[..user], body_rows)
+
+    parts = parts_of(row, body_rows)
+    for at, part in parts {
+      invariant users.size == rows.size and lists_users(users, rows[..user], body_rows)
+      invariant every earlier in 0..at {
+        parts[earlier] < users.size and users[parts[earlier]].has(user)
       }
+
+      users[part].push(user)
     }
   }
 
   users
 }
 
+fn parts_of(row: Row, body_rows: [Size]) -> List<Size> {
+  claim every part: Size {
+    if is_part(part, row, body_rows) { result.has(part) }
+  }
+
+  match row {
+    :nothing | :token(_) => []
+    :name(_, rules) => rules.map(rule => body_rows[rule])
+    :pair(left, right) => [left, right]
+  }
+}
+
 fn rules_by_name(rules: [Rule]) -> Map<Text, List<Size>> {
+  claim is_index(result, rules)
+
   var by_name = Map<Text, List<Size>>()
-  for index, rule in rules { by_name.get_or_insert(rule.name, []).push(index) }
+  for index, rule in rules {
+    invariant is_index(by_name, rules[..index])
+
+    by_name.get_or_insert(rule.name, []).push(index)
+  }
+
   by_name
 }
 
@@ -71,12 +120,27 @@ type Builder {
   rules_by_name: Map<Text, List<Size>>,
   rows: List<Row> = [],
   positions: Map<Row, Size> = Map(),
+  rules: ProofOnly<List<Rule>>,
+  phrases: ProofOnly<List<List<Symbol>>> = proof_only([]),
 }
+  claim is_index(@rules_by_name, @rules)
+  claim have_phrases(@rules, @rows, @phrases)
+  claim every row, position in @positions { position < @rows.size and @rows[position] == row }
+  claim every method {
+    @rules == old @rules and (old @phrases).is_prefix_of(@phrases)
+  }
 
 fn Builder.add_body(edit self, body: [Symbol]) -> Size fails UndefinedName {
+  claim succeeds == are_defined(@rules, body)
+  claim if succeeds { result < @rows.size and @phrases[result] == body }
+
   if body.is_empty() { return @add_row(:nothing) }
   var left = @add_symbol(body[0])
   for at in 1..body.size {
+    invariant @rules == old @rules and (old @phrases).is_prefix_of(@phrases)
+    invariant left < @rows.size and @phrases[left] == body[..at]
+    invariant are_defined(@rules, body[..at])
+
     right = @add_symbol(body[at])
     left = @add_row(:pair(left, right))
   }
@@ -85,6 +149,9 @@ fn Builder.add_body(edit self, body: [Symbol]) -> Size fails UndefinedName {
 }
 
 fn Builder.add_symbol(edit self, symbol: Symbol) -> Size fails UndefinedName {
+  claim fails == (symbol is :name(name) and not defines(@rules, name))
+  claim if succeeds { result < @rows.size and @phrases[result] == [symbol] }
+
   match symbol {
     :token(kind) => @add_row(:token(kind))
     :name(name) => {
@@ -95,9 +162,83 @@ fn Builder.add_symbol(edit self, symbol: Symbol) -> Size fails UndefinedName {
 }
 
 fn Builder.add_row(edit self, take row: Row) -> Size {
+  proved require is_row(@rules, row, @rows.size)
+  claim result < @rows.size and @phrases[result] == phrase_of(old row, old @phrases)
+
   if @positions.get(row) is some(position) { return position }
   position = @rows.size
+  @phrases = proof_only(@phrases + [phrase_of(row, @phrases)])
   @positions[row] = position
   @rows.push(row)
   position
+}
+
+// The claims above are written in terms of these definitions.
+
+pub spec fn defines(rules: [Rule], name: Str) -> Bool {
+  any rule in rules { rule.name == name }
+}
+
+pub spec fn are_defined(rules: [Rule], body: [Symbol]) -> Bool {
+  every symbol in body {
+    if symbol is :name(name) { defines(rules, name) }
+  }
+}
+
+// The indexes are those of all the name's rules, and of no others.
+internal spec fn are_rules_of(indexes: [Size], name: Str, rules: [Rule]) -> Bool {
+  (every index in indexes { index < rules.size and rules[index].name == name })
+    and every index: Size {
+      if index < rules.size and rules[index].name == name { indexes.has(index) }
+    }
+}
+
+spec fn is_index(by_name: Map<Text, List<Size>>, rules: [Rule]) -> Bool {
+  (every rule in rules { by_name.has(rule.name) })
+    and every name, indexes in by_name { indexes.size > 0 and are_rules_of(indexes, name, rules) }
+}
+
+// A pair's parts come before it.
+internal spec fn is_row(rules: [Rule], row: Row, position: Int) -> Bool {
+  match row {
+    :nothing | :token(_) => true
+    :name(name, indexes) => are_rules_of(indexes, name, rules)
+    :pair(left, right) => left < position and right < position
+  }
+}
+
+internal spec fn phrase_of(row: Row, phrases: [List<Symbol>]) -> [Symbol] {
+  match row {
+    :nothing => []
+    :token(kind) => [Symbol.token(kind)]
+    :name(name, _) => [Symbol.name(name)]
+    :pair(left, right) => (phrases.get(left) else []) + (phrases.get(right) else [])
+  }
+}
+
+internal spec fn have_phrases(rules: [Rule], rows: [Row], phrases: [List<Symbol>]) -> Bool {
+  phrases.size == rows.size and every at, row in rows {
+    is_row(rules, row, at) and phrases[at] == phrase_of(row, phrases)
+  }
+}
+
+spec fn are_bodies(rules: [Rule], body_rows: [Size], phrases: [List<Symbol>]) -> Bool {
+  body_rows.size <= rules.size
+    and every index, row in body_rows { row < phrases.size and phrases[row] == rules[index].body }
+}
+
+internal spec fn is_part(part: Int, row: Row, body_rows: [Size]) -> Bool {
+  match row {
+    :nothing | :token(_) => false
+    :name(_, rules) => any rule in rules { rule < body_rows.size and body_rows[rule] == part }
+    :pair(left, right) => part == left or part == right
+  }
+}
+
+internal spec fn lists_users(users: [List<Size>], rows: [Row], body_rows: [Size]) -> Bool {
+  every user, row in rows {
+    every part in 0..users.size {
+      if is_part(part, row, body_rows) { users[part].has(user) }
+    }
+  }
 }
