@@ -1,6 +1,8 @@
 // The chart, which has the cheapest way to derive every stretch of the input from every row.
 
-import ./grammar { Grammar }
+part chart_proofs
+
+import ./grammar { Grammar, is_part }
 import ./steps { Cost, Costs, Step, Token }
 
 // A score ranks corrections by their cost, and then by their number of edits. It's the cost in
@@ -30,7 +32,7 @@ pub fn Problem.new(grammar: Grammar, input: [Token], costs: Costs, max_cost: Cos
   Problem { grammar, input, costs, too_high: (i128(max_cost) + 1) * cost_unit }
 }
 
-fn Problem.score(self, step: Step) -> Score {
+internal fn Problem.score(self, step: Step) -> Score {
   if step is :keep(_) { return 0 }
   if step.is_allowed() { i128(@costs.of(step)) * cost_unit + 1 } else { impossible }
 }
@@ -51,18 +53,25 @@ pub type Way =
 
 // One row's best score and way for each stretch of one size, by where the stretch starts. If the
 // row can't derive a stretch within the limit, the score is `too_high`, and the way means nothing.
-pub data Line { scores: List<Score>, ways: List<Way> }
+pub data Line { scores: List<Score>, ways: List<Way> } where scores.size == ways.size
 
 // A line for each row. A chart has a layer for each size of stretch, from 0 to the input's size.
 // Laid out like this, every inner loop reads its scores in order.
 pub type Layer = List<Line>
 
 pub fn fill(problem: Problem) -> List<Layer> {
+  claim is_filled(problem, result)
+
   deletions = problem.input.map(token => problem.score(:delete(token)))
   var layers = List<Layer>()
-  for _ in 0..problem.input.size + 1 {
+  for size in 0..problem.input.size + 1 {
+    invariant layers.size == size and are_final(problem, layers)
+
     var layer = Layer()
     for row in 0..problem.grammar.rows.size {
+      invariant layer.size == row
+      invariant every done in 0..row { is_first_line(problem, layers, done, layer[done]) }
+
       layer.push(first_line(problem, deletions, layers, row))
     }
 
@@ -81,7 +90,16 @@ internal fn step_to(kind: Str, token: Token) -> Step {
 // Tries one way on every stretch. A tie goes to the way that came first, which is what keeps the
 // ways from forming a cycle.
 fn Line.consider(edit self, way: Way, score_at: fn(Size) -> i128) {
+  claim @scores.size == old @scores.size
+  claim every start in 0..@scores.size {
+    has_considered(old self, self, start, way, score_at(start))
+  }
+
   for start in 0..@scores.size {
+    invariant @scores.size == old @scores.size
+    invariant every done in 0..start { has_considered(old self, self, done, way, score_at(done)) }
+    invariant every later in start..@scores.size { is_same_at(old self, self, later) }
+
     score = score_at(start)
     if score < @scores[start] {
       @scores[start] = score - max(score % cost_unit - countless, 0)
@@ -92,6 +110,10 @@ fn Line.consider(edit self, way: Way, score_at: fn(Size) -> i128) {
 
 // A row's line in the next layer, by the ways that only need the shorter stretches.
 fn first_line(problem: Problem, deletions: [Score], shorter: [Layer], row: Size) -> Line {
+  proved require are_deletions(problem, deletions) and row < problem.grammar.rows.size
+  proved require shorter.size <= problem.input.size and have_shape(problem, shorter)
+  claim is_first_line(problem, shorter, row, result)
+
   size = shorter.size
   count = problem.input.size + 1 - size
   var line = Line {
@@ -118,6 +140,15 @@ fn first_line(problem: Problem, deletions: [Score], shorter: [Layer], row: Size)
     :name(_, _) => {}
     // On a long input, the time goes here.
     :pair(left, right) => for left_size in 1..size {
+      invariant line.scores.size == count and is_backed_earlier(problem, shorter, row, line)
+      invariant every start in 0..count {
+        every tried: Size {
+          if tried < left_size {
+            line.scores[start] <= earlier_offer(problem, shorter, row, start, :split(tried))
+          }
+        }
+      }
+
       lefts = shorter[left_size][left].scores[..count]
       rights = shorter[size - left_size][right].scores[left_size..]
       line.consider(:split(left_size), start => lefts[start] + rights[start])
@@ -139,18 +170,53 @@ fn try_deletions(deletions: [Score], shorter: [Layer], row: Size, edit line: Lin
 // The remaining ways read other rows of the same layer, and those may depend on each other in a
 // cycle. So whenever a row's scores fall, the rows that use it are tried again.
 fn settle(problem: Problem, shorter: [Layer], edit layer: Layer) {
+  proved require shorter.size <= problem.input.size and have_shape(problem, shorter)
+  proved require layer.size == problem.grammar.rows.size
+  proved require every row, line in layer { is_first_line(problem, shorter, row, line) }
+  claim is_final(problem, shorter, layer)
+
   var queue = Deque.of(List.filled_by(layer.size, row => Size(row)))
   var is_queued = List.filled(layer.size, true)
   while queue.pop_front() is some(row) {
+    invariant has_shape(problem, shorter.size, layer) and is_queued.size == layer.size
+    invariant every each, line in layer { beats_earlier(problem, shorter, each, line) }
+    invariant every each, line in layer { is_backed(problem, shorter, layer, each, line) }
+    invariant every each, line in layer {
+      is_queued[each] or beats_same(problem, shorter, layer, each, line)
+    }
+
+    invariant are_queued(queue, is_queued)
+
     is_queued[row] = false
     line = improved_line(problem, shorter, layer, row)
     if line.scores == layer[row].scores { continue }
+    spec before = layer
     layer[row] = line
-    for user in problem.grammar.users[row] {
-      if not is_queued[user] {
-        is_queued[user] = true
-        queue.push_back(user)
-      }
+    enqueue(problem.grammar.users[row], edit queue, edit is_queued)
+    prove every each in 0..layer.size { is_backed(problem, shorter, layer, each, layer[each]) } by {
+      stays_backed(problem, shorter, before, layer, each, layer[each])
+    }
+
+    prove every each in 0..layer.size {
+      is_queued[each] or beats_same(problem, shorter, layer, each, layer[each])
+    } by {
+      still_beats(problem, shorter, before, layer, row, each, layer[each])
+    }
+  }
+}
+
+fn enqueue(rows: [Size], edit queue: Deque<Size>, edit is_queued: [Bool]) {
+  proved require are_queued(queue, is_queued)
+  claim are_queued(queue, is_queued)
+  claim every row in rows { row < is_queued.size and is_queued[row] }
+  claim every row in 0..is_queued.size {
+    if (old is_queued)[row] { is_queued[row] }
+  }
+
+  for row in rows {
+    if not is_queued[row] {
+      is_queued[row] = true
+      queue.push_back(row)
     }
   }
 }
@@ -158,11 +224,25 @@ fn settle(problem: Problem, shorter: [Layer], edit layer: Layer) {
 // Tries the ways that hand the whole stretch to another row: a name's rules, and the splits that
 // leave one side of a pair with no input.
 fn improved_line(problem: Problem, shorter: [Layer], layer: Layer, row: Size) -> Line {
+  proved require shorter.size <= problem.input.size and have_shape(problem, shorter)
+  proved require has_shape(problem, shorter.size, layer) and row < layer.size
+  proved require is_backed(problem, shorter, layer, row, layer[row])
+  claim is_no_higher(result, layer[row])
+  claim is_backed(problem, shorter, layer, row, result)
+  claim beats_same(problem, shorter, layer, row, result)
+
   size = shorter.size
   var line = copy layer[row]
   match problem.grammar.rows[row] {
     :nothing | :token(_) => {}
-    :name(_, rules) => for rule in rules {
+    :name(_, rules) => for at, rule in rules {
+      invariant is_no_higher(line, layer[row]) and is_backed(problem, shorter, layer, row, line)
+      invariant every start in 0..line.scores.size {
+        every tried in 0..at {
+          line.scores[start] <= same_offer(problem, shorter, layer, row, start, :rule(rules[tried]))
+        }
+      }
+
       bodies = layer[problem.grammar.body_rows[rule]].scores[..]
       line.consider(:rule(rule), start => bodies[start])
     }
