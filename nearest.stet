@@ -5,9 +5,9 @@ pub module
 import ./src/chart
 import ./src/edits
 import ./src/grammar as grammars
-import ./src/steps
+import ./src/steps { source, spares_fixed, target, total_cost }
 import ./src/trace
-import ./src/tree
+import ./src/tree { is_parse, leaves }
 
 pub type Symbol = grammars.Symbol
 pub type Rule = grammars.Rule
@@ -42,8 +42,26 @@ pub fn repair(
   costs: Costs = Costs {},
   max_nodes: Size = 1_000_000,
 ) -> Repair? fails TooLarge {
+  // The tree is a parse of the corrected tokens.
+  claim if succeeds and result is some(found) {
+    is_parse(grammar.rules, :name(grammar.start), found.tree) and leaves(found.tree) == found.tokens
+  }
+
+  // The steps turn the input into those tokens, and neither delete nor replace a fixed one.
+  claim if succeeds and result is some(found) {
+    source(found.steps) == input
+      and target(found.steps) == found.tokens
+      and spares_fixed(found.steps)
+  }
+
+  // The cost is that of the steps, and is within the limit.
+  claim if succeeds and result is some(found) {
+    found.cost == total_cost(costs, found.steps) and found.cost <= max_cost
+  }
+
   problem = chart.Problem(grammar, input, costs, max_cost)
   var piece = try trace.best_piece(problem, chart.fill(problem), max_nodes)
+  proof chart.score_is_cost_and_edits(problem, piece.steps)
   Repair {
     cost: piece.steps.sum(step => costs.of(step)),
     edits: edits.edits_in(piece.steps),

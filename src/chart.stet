@@ -3,7 +3,7 @@
 part chart_proofs
 
 import ./grammar { Grammar, is_part }
-import ./steps { Cost, Costs, Step, Token }
+import ./steps { Cost, Costs, Step, Token, edit_count, spares_fixed, total_cost }
 
 // A score ranks corrections by their cost, and then by their number of edits. It's the cost in
 // these units, plus 1 for each edit.

@@ -214,3 +214,21 @@ proof fn still_beats(
   require not is_part(changed, problem.grammar.rows[row], problem.grammar.body_rows)
   claim beats_same(problem, shorter, after, row, line)
 }
+
+pub spec fn total_score(problem: Problem, steps: [Step]) -> Int {
+  claim result >= 0
+
+  steps.sum(step => problem.score(step))
+}
+
+// Steps that spare the fixed tokens are scored by their cost and their edits, and any others are
+// over the limit.
+pub proof fn score_is_cost_and_edits(problem: Problem, steps: [Step]) {
+  claim if spares_fixed(steps) {
+    total_score(problem, steps) == total_cost(problem.costs, steps) * cost_unit + edit_count(steps)
+  } else {
+    total_score(problem, steps) >= impossible
+  }
+
+  if steps.size > 0 { score_is_cost_and_edits(problem, steps[..steps.size - 1]) }
+}

@@ -48,10 +48,46 @@ pub fn Costs.of(self, step: Step) -> Cost {
 
 // The tokens that some steps end with.
 pub fn corrected(steps: [Step]) -> List<Token> {
+  claim result == target(steps)
+
   var tokens = List<Token>()
-  for step in steps {
+  for at, step in steps {
+    invariant tokens == target(steps[..at])
+
     if step is :keep(token) | :insert(token) | :replace(_, token) { tokens.push(token) }
   }
 
   tokens
+}
+
+// The package's claims are written in terms of these definitions.
+
+// The tokens that some steps begin with.
+pub spec fn source(steps: [Step]) -> [Token] { steps.flat_map(step => step.before()) }
+
+// The tokens that they end with.
+pub spec fn target(steps: [Step]) -> [Token] { steps.flat_map(step => step.after()) }
+
+internal spec fn Step.before(self) -> [Token] {
+  match self {
+    :keep(token) | :delete(token) | :replace(token, _) => [token]
+    :insert(_) => []
+  }
+}
+
+internal spec fn Step.after(self) -> [Token] {
+  match self {
+    :keep(token) | :insert(token) | :replace(_, token) => [token]
+    :delete(_) => []
+  }
+}
+
+pub spec fn total_cost(costs: Costs, steps: [Step]) -> Int { steps.sum(step => costs.of(step)) }
+
+pub spec fn edit_count(steps: [Step]) -> Int { steps.count(step => step is not :keep(_)) }
+
+pub spec fn spares_fixed(steps: [Step]) -> Bool {
+  every step in steps {
+    if step is :delete(removed) | :replace(removed, _) { not removed.is_fixed }
+  }
 }

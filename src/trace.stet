@@ -1,8 +1,10 @@
 // Follows the ways in a filled chart, to build the correction that a score stands for.
 
+part trace_proofs
+
 import ./chart { Layer, Problem, has_countless_edits, step_to }
-import ./steps { Step, Token }
-import ./tree { Tree }
+import ./steps { Step, Token, source, target }
+import ./tree { Tree, all_leaves, are_parses, is_parse, leaves }
 
 // A few rules can make a tree of any size, even for no input, by each using the next one twice.
 pub data TooLarge { max_nodes: Size }
@@ -24,32 +26,53 @@ type Frame { goal: Goal, subgoals: List<Goal>, pieces: List<Piece> }
 
 // Returns the piece for the whole input, or none if it's over the limit.
 pub fn best_piece(problem: Problem, layers: [Layer], max_nodes: Size) -> Piece? fails TooLarge {
+  spec best = chart.score_in(layers[problem.input.size], problem.grammar.start_row, 0)
+
+  proved require chart.is_filled(problem, layers)
+  claim if succeeds { (result is none) == (best >= problem.too_high) }
+  claim if succeeds and result is some(piece) {
+    piece.trees.size == 1
+      and is_parse(problem.grammar.rules, :name(problem.grammar.start), piece.trees[0])
+      and source(piece.steps) == problem.input
+      and target(piece.steps) == leaves(piece.trees[0])
+      and chart.total_score(problem, piece.steps) <= best
+  }
+
   whole = Goal { row: problem.grammar.start_row, start: 0, size: problem.input.size }
   if layers[whole.size][whole.row].scores[0] >= problem.too_high { return none }
 
   // A tree can be deeper than the call stack, so this keeps its own.
-  var frame = open(problem, layers, whole), parents = List<Frame>(), nodes = 0
+  var budget = Budget { max_nodes }, parents = List<Frame>()
+  var frame = open(problem, layers, whole, edit budget)
   loop {
-    Goal { row, start, size } = frame.goal
-    if frame.pieces.is_empty() {
-      nodes += Int(makes_node(problem, layers, frame.goal))
-      if nodes > max_nodes or has_countless_edits(layers[size][row].scores[start]) {
-        fail TooLarge { max_nodes }
-      }
-    }
+    invariant is_sound(problem, layers, frame) and are_sound(problem, layers, parents)
+    invariant frame.goal == awaited(whole, parents) and are_nested(whole, parents)
 
     if frame.subgoals.get(frame.pieces.size) is some(next) {
-      child = open(problem, layers, next)
+      child = open(problem, layers, next, edit budget)
       parents.push(replace(edit frame, child))
     } else {
-      piece = assemble(problem, layers, frame.goal, take frame.pieces)
+      piece = assemble(problem, layers, take frame)
       frame = parents.pop() else return piece
       frame.pieces.push(piece)
     }
   }
 }
 
-fn open(problem: Problem, layers: [Layer], goal: Goal) -> Frame {
+type Budget { max_nodes: Size, nodes: Size = 0 }
+
+fn open(problem: Problem, layers: [Layer], goal: Goal, edit budget: Budget) -> Frame
+    fails TooLarge {
+  proved require chart.is_filled(problem, layers) and is_in_reach(problem, layers, goal)
+  claim if succeeds { result.goal == goal and is_sound(problem, layers, result) }
+
+  budget.nodes += Int(makes_node(problem, layers, goal))
+  score = layers[goal.size][goal.row].scores[goal.start]
+  if budget.nodes > budget.max_nodes or has_countless_edits(score) {
+    fail TooLarge { max_nodes: budget.max_nodes }
+  }
+
+  proof follows_its_way(problem, layers, goal)
   Frame { goal, subgoals: subgoals_of(problem, layers, goal), pieces: [] }
 }
 
@@ -59,6 +82,8 @@ fn makes_node(problem: Problem, layers: [Layer], goal: Goal) -> Bool {
 }
 
 fn subgoals_of(problem: Problem, layers: [Layer], goal: Goal) -> List<Goal> {
+  claim are_subgoals(problem, layers, goal, result)
+
   Goal { row, start, size } = goal
   match (problem.grammar.rows[row], layers[size][row].ways[start]) {
     (_, :delete_first) => [Goal { row, start: start + 1, size: size - 1 }]
@@ -72,9 +97,13 @@ fn subgoals_of(problem: Problem, layers: [Layer], goal: Goal) -> List<Goal> {
   }
 }
 
-// Makes a goal's piece from those of its subgoals.
-fn assemble(problem: Problem, layers: [Layer], goal: Goal, take pieces: List<Piece>) -> Piece {
-  Goal { row, start, size } = goal
+// Makes a goal's piece, once all its subgoals have theirs.
+fn assemble(problem: Problem, layers: [Layer], take frame: Frame) -> Piece {
+  proved require is_sound(problem, layers, frame) and frame.pieces.size == frame.subgoals.size
+  claim meets(problem, layers, old frame.goal, result)
+
+  Goal { row, start, size } = frame.goal
+  var pieces = take frame.pieces
   match (problem.grammar.rows[row], layers[size][row].ways[start]) {
     (:nothing, :from_empty) => Piece { steps: [], trees: [] }
     (:token(kind), :from_empty) => one_step(:insert(Token(kind)))
@@ -95,6 +124,9 @@ fn assemble(problem: Problem, layers: [Layer], goal: Goal, take pieces: List<Pie
 }
 
 fn one_step(step: Step) -> Piece {
+  claim result.steps == [step] and all_leaves(result.trees) == step.after()
+  claim result.trees == step.after().map(token => Tree.leaf(token))
+
   match step {
     :keep(token) | :insert(token) | :replace(_, token) => Piece {
       steps: [step],
@@ -105,6 +137,9 @@ fn one_step(step: Step) -> Piece {
 }
 
 fn joined(take first: Piece, take second: Piece) -> Piece {
+  claim result.steps == old first.steps + old second.steps
+  claim result.trees == old first.trees + old second.trees
+
   first.steps.append(take second.steps)
   first.trees.append(take second.trees)
   first
