@@ -3,9 +3,10 @@
 pub module
 
 import ./src/chart
+import ./src/cheapest
 import ./src/edits
 import ./src/grammar as grammars
-import ./src/steps { source, spares_fixed, target, total_cost }
+import ./src/steps { edit_count, source, spares_fixed, target, total_cost }
 import ./src/trace
 import ./src/tree { is_parse, leaves }
 
@@ -42,16 +43,9 @@ pub fn repair(
   costs: Costs = Costs {},
   max_nodes: Size = 1_000_000,
 ) -> Repair? fails TooLarge {
-  // The tree is a parse of the corrected tokens.
+  // The steps turn the input into the corrected tokens, and the tree is a parse of those.
   claim if succeeds and result is some(found) {
-    is_parse(grammar.rules, :name(grammar.start), found.tree) and leaves(found.tree) == found.tokens
-  }
-
-  // The steps turn the input into those tokens, and neither delete nor replace a fixed one.
-  claim if succeeds and result is some(found) {
-    source(found.steps) == input
-      and target(found.steps) == found.tokens
-      and spares_fixed(found.steps)
+    is_correction(grammar, input, found.steps, found.tree) and found.tokens == leaves(found.tree)
   }
 
   // The cost is that of the steps, and is within the limit.
@@ -59,8 +53,35 @@ pub fn repair(
     found.cost == total_cost(costs, found.steps) and found.cost <= max_cost
   }
 
+  // No correction is cheaper, or as cheap with fewer edits. If there's no result, then every
+  // correction is over the limit.
+  claim every other: List<Step> {
+    every parse: Tree {
+      if succeeds and is_correction(grammar, input, other, parse) {
+        if result is some(found) {
+          (found.cost, edit_count(found.steps)) <= (total_cost(costs, other), edit_count(other))
+        } else {
+          total_cost(costs, other) > max_cost
+        }
+      }
+    }
+  }
+
   problem = chart.Problem(grammar, input, costs, max_cost)
-  var piece = try trace.best_piece(problem, chart.fill(problem), max_nodes)
+  layers = chart.fill(problem)
+  prove every other: List<Step> {
+    every parse: Tree {
+      if is_correction(grammar, input, other, parse) {
+        chart.best_score(problem, layers)
+          <= chart.score_for(total_cost(costs, other), edit_count(other))
+      }
+    }
+  } by {
+    cheapest.none_scores_less(problem, layers, other, parse)
+    chart.score_is_cost_and_edits(problem, other)
+  }
+
+  var piece = try trace.best_piece(problem, layers, max_nodes)
   proof chart.score_is_cost_and_edits(problem, piece.steps)
   Repair {
     cost: piece.steps.sum(step => costs.of(step)),
@@ -69,4 +90,13 @@ pub fn repair(
     tokens: steps.corrected(piece.steps),
     tree: piece.trees.remove(0),
   }
+}
+
+// A correction is some steps that begin with the input and spare its fixed tokens, and a parse of
+// the tokens that they end with.
+pub spec fn is_correction(grammar: Grammar, input: [Token], path: [Step], parse: Tree) -> Bool {
+  source(path) == input
+    and spares_fixed(path)
+    and target(path) == leaves(parse)
+    and is_parse(grammar.rules, :name(grammar.start), parse)
 }

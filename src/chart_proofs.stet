@@ -215,6 +215,13 @@ proof fn still_beats(
   claim beats_same(problem, shorter, after, row, line)
 }
 
+// The chart's score for the whole input.
+pub spec fn best_score(problem: Problem, layers: [Layer]) -> Int {
+  score_in(layers.get(problem.input.size) else [], problem.grammar.start_row, 0)
+}
+
+pub spec fn score_for(cost: Int, edits: Int) -> Int { cost * cost_unit + edits }
+
 pub spec fn total_score(problem: Problem, steps: [Step]) -> Int {
   claim result >= 0
 
@@ -225,7 +232,7 @@ pub spec fn total_score(problem: Problem, steps: [Step]) -> Int {
 // over the limit.
 pub proof fn score_is_cost_and_edits(problem: Problem, steps: [Step]) {
   claim if spares_fixed(steps) {
-    total_score(problem, steps) == total_cost(problem.costs, steps) * cost_unit + edit_count(steps)
+    total_score(problem, steps) == score_for(total_cost(problem.costs, steps), edit_count(steps))
   } else {
     total_score(problem, steps) >= impossible
   }

@@ -26,7 +26,7 @@ type Frame { goal: Goal, subgoals: List<Goal>, pieces: List<Piece> }
 
 // Returns the piece for the whole input, or none if it's over the limit.
 pub fn best_piece(problem: Problem, layers: [Layer], max_nodes: Size) -> Piece? fails TooLarge {
-  spec best = chart.score_in(layers[problem.input.size], problem.grammar.start_row, 0)
+  spec best = chart.best_score(problem, layers)
 
   proved require chart.is_filled(problem, layers)
   claim if succeeds { (result is none) == (best >= problem.too_high) }
