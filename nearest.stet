@@ -48,6 +48,12 @@ pub fn repair(
     is_correction(grammar, input, found.steps, found.tree) and found.tokens == leaves(found.tree)
   }
 
+  // The edits are the steps that change something, and making them gives the corrected tokens.
+  claim if succeeds and result is some(found) {
+    found.edits.map(change => change.step()) == found.steps.filter(step => step is not :keep(_))
+      and edits.applied(input, found.edits) == found.tokens
+  }
+
   // The cost is that of the steps, and is within the limit.
   claim if succeeds and result is some(found) {
     found.cost == total_cost(costs, found.steps) and found.cost <= max_cost
