@@ -73,6 +73,20 @@ pub fn repair(
     }
   }
 
+  // Valid input comes back untouched.
+  claim every parse: Tree {
+    if succeeds
+        and is_parse(grammar.rules, :name(grammar.start), parse)
+        and leaves(parse) == input {
+      result is some(found) and found.tokens == input and found.edits.is_empty() and found.cost == 0
+    }
+  }
+
+  // The corrected tokens have all the fixed ones, in order, and no others that are fixed.
+  claim if succeeds and result is some(found) {
+    steps.fixed_in(found.tokens) == steps.fixed_in(input)
+  }
+
   problem = chart.Problem(grammar, input, costs, max_cost)
   layers = chart.fill(problem)
   prove every other: List<Step> {
@@ -87,8 +101,17 @@ pub fn repair(
     chart.score_is_cost_and_edits(problem, other)
   }
 
+  spec all_kept = input.map(token => Step.keep(token))
+  proof steps.keeping_all(costs, input, all_kept)
+  prove every parse: Tree {
+    if is_parse(grammar.rules, :name(grammar.start), parse) and leaves(parse) == input {
+      is_correction(grammar, input, all_kept, parse) and chart.best_score(problem, layers) <= 0
+    }
+  }
+
   var piece = try trace.best_piece(problem, layers, max_nodes)
   proof chart.score_is_cost_and_edits(problem, piece.steps)
+  proof steps.without_edits(costs, piece.steps)
   Repair {
     cost: piece.steps.sum(step => costs.of(step)),
     edits: edits.edits_in(piece.steps),

@@ -91,3 +91,17 @@ pub spec fn spares_fixed(steps: [Step]) -> Bool {
     if step is :delete(removed) | :replace(removed, _) { not removed.is_fixed }
   }
 }
+
+pub spec fn fixed_in(tokens: [Token]) -> [Token] { tokens.filter(token => token.is_fixed) }
+
+pub proof fn without_edits(costs: Costs, steps: [Step]) {
+  claim if edit_count(steps) == 0 {
+    source(steps) == target(steps) and total_cost(costs, steps) == 0
+  }
+}
+
+pub proof fn keeping_all(costs: Costs, tokens: [Token], steps: [Step]) {
+  require steps == tokens.map(token => Step.keep(token))
+  claim source(steps) == tokens and target(steps) == tokens and spares_fixed(steps)
+  claim edit_count(steps) == 0 and total_cost(costs, steps) == 0
+}

@@ -3,7 +3,7 @@
 part trace_proofs
 
 import ./chart { Layer, Problem, has_countless_edits, step_to }
-import ./steps { Step, Token, source, target }
+import ./steps { Step, Token, fixed_in, source, target }
 import ./tree { Tree, all_leaves, are_parses, is_parse, leaves }
 
 // A few rules can make a tree of any size, even for no input, by each using the next one twice.
@@ -35,6 +35,7 @@ pub fn best_piece(problem: Problem, layers: [Layer], max_nodes: Size) -> Piece? 
       and is_parse(problem.grammar.rules, :name(problem.grammar.start), piece.trees[0])
       and source(piece.steps) == problem.input
       and target(piece.steps) == leaves(piece.trees[0])
+      and fixed_in(target(piece.steps)) == fixed_in(problem.input)
       and chart.total_score(problem, piece.steps) <= best
   }
 

@@ -24,6 +24,7 @@ spec fn meets(problem: Problem, layers: [Layer], goal: Goal, piece: Piece) -> Bo
     and are_parses(problem.grammar.rules, problem.grammar.phrases[goal.row], piece.trees)
     and source(piece.steps) == problem.input[goal.start..goal.start + goal.size]
     and target(piece.steps) == all_leaves(piece.trees)
+    and fixed_in(target(piece.steps)) == fixed_in(source(piece.steps))
     and chart.total_score(problem, piece.steps) <= score_of(layers, goal)
 }
 
