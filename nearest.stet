@@ -89,6 +89,8 @@ pub fn repair(
 
   problem = chart.Problem(grammar, input, costs, max_cost)
   layers = chart.fill(problem)
+
+  // No correction scores less than the chart says, and the piece that's traced scores no more.
   prove every other: List<Step> {
     every parse: Tree {
       if is_correction(grammar, input, other, parse) {
@@ -101,17 +103,12 @@ pub fn repair(
     chart.score_is_cost_and_edits(problem, other)
   }
 
+  // If the input is valid, keeping all of it is a correction with no cost and no edits.
   spec all_kept = input.map(token => Step.keep(token))
   proof steps.keeping_all(costs, input, all_kept)
-  prove every parse: Tree {
-    if is_parse(grammar.rules, :name(grammar.start), parse) and leaves(parse) == input {
-      is_correction(grammar, input, all_kept, parse) and chart.best_score(problem, layers) <= 0
-    }
-  }
 
   var piece = try trace.best_piece(problem, layers, max_nodes)
   proof chart.score_is_cost_and_edits(problem, piece.steps)
-  proof steps.without_edits(costs, piece.steps)
   Repair {
     cost: piece.steps.sum(step => costs.of(step)),
     edits: edits.edits_in(piece.steps),

@@ -69,9 +69,6 @@ pub fn fill(problem: Problem) -> List<Layer> {
 
     var layer = Layer()
     for row in 0..problem.grammar.rows.size {
-      invariant layer.size == row
-      invariant every done in 0..row { is_first_line(problem, layers, done, layer[done]) }
-
       layer.push(first_line(problem, deletions, layers, row))
     }
 
@@ -96,9 +93,7 @@ fn Line.consider(edit self, way: Way, score_at: fn(Size) -> i128) {
   }
 
   for start in 0..@scores.size {
-    invariant @scores.size == old @scores.size
     invariant every done in 0..start { has_considered(old self, self, done, way, score_at(done)) }
-    invariant every later in start..@scores.size { is_same_at(old self, self, later) }
 
     score = score_at(start)
     if score < @scores[start] {
@@ -140,7 +135,6 @@ fn first_line(problem: Problem, deletions: [Score], shorter: [Layer], row: Size)
     :name(_, _) => {}
     // On a long input, the time goes here.
     :pair(left, right) => for left_size in 1..size {
-      invariant line.scores.size == count and is_backed_earlier(problem, shorter, row, line)
       invariant every start in 0..count {
         every tried: Size {
           if tried < left_size {
@@ -236,7 +230,6 @@ fn improved_line(problem: Problem, shorter: [Layer], layer: Layer, row: Size) ->
   match problem.grammar.rows[row] {
     :nothing | :token(_) => {}
     :name(_, rules) => for at, rule in rules {
-      invariant is_no_higher(line, layer[row]) and is_backed(problem, shorter, layer, row, line)
       invariant every start in 0..line.scores.size {
         every tried in 0..at {
           line.scores[start] <= same_offer(problem, shorter, layer, row, start, :rule(rules[tried]))

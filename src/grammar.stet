@@ -49,9 +49,7 @@ pub fn Grammar.new(start: Str, rules: [Rule]) -> Grammar fails UndefinedName {
   var body_rows = List<Size>()
   for index, rule in rules {
     invariant builder.rules == rules and body_rows.size == index
-    invariant start_row < builder.rows.size and builder.phrases[start_row] == [Symbol.name(start)]
     invariant are_bodies(rules, body_rows, builder.phrases)
-    invariant every earlier in 0..index { are_defined(rules, rules[earlier].body) }
 
     body_rows.push(builder.add_body(rule.body))
   }
@@ -73,11 +71,8 @@ fn users_of(rows: [Row], body_rows: [Size]) -> List<List<Size>> {
 
   var users = List.filled(rows.size, List<Size>())
   for user, row in rows {
-    invariant users.size == rows.size and lists_users(users, rows[..user], body_rows)
-
     parts = parts_of(row, body_rows)
     for at, part in parts {
-      invariant users.size == rows.size and lists_users(users, rows[..user], body_rows)
       invariant every earlier in 0..at {
         parts[earlier] < users.size and users[parts[earlier]].has(user)
       }

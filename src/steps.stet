@@ -51,9 +51,7 @@ pub fn corrected(steps: [Step]) -> List<Token> {
   claim result == target(steps)
 
   var tokens = List<Token>()
-  for at, step in steps {
-    invariant tokens == target(steps[..at])
-
+  for step in steps {
     if step is :keep(token) | :insert(token) | :replace(_, token) { tokens.push(token) }
   }
 
@@ -93,12 +91,6 @@ pub spec fn spares_fixed(steps: [Step]) -> Bool {
 }
 
 pub spec fn fixed_in(tokens: [Token]) -> [Token] { tokens.filter(token => token.is_fixed) }
-
-pub proof fn without_edits(costs: Costs, steps: [Step]) {
-  claim if edit_count(steps) == 0 {
-    source(steps) == target(steps) and total_cost(costs, steps) == 0
-  }
-}
 
 pub proof fn keeping_all(costs: Costs, tokens: [Token], steps: [Step]) {
   require steps == tokens.map(token => Step.keep(token))

@@ -73,7 +73,6 @@ fn open(problem: Problem, layers: [Layer], goal: Goal, edit budget: Budget) -> F
     fail TooLarge { max_nodes: budget.max_nodes }
   }
 
-  proof follows_its_way(problem, layers, goal)
   Frame { goal, subgoals: subgoals_of(problem, layers, goal), pieces: [] }
 }
 

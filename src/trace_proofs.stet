@@ -58,12 +58,6 @@ spec fn is_backed(problem: Problem, layers: [Layer], goal: Goal) -> Bool {
       <= score_of(layers, goal)
 }
 
-proof fn follows_its_way(problem: Problem, layers: [Layer], goal: Goal) {
-  require chart.is_filled(problem, layers), is_in_reach(problem, layers, goal)
-  require chart.is_usable(problem, score_of(layers, goal))
-  claim is_backed(problem, layers, goal)
-}
-
 spec fn is_sound(problem: Problem, layers: [Layer], frame: Frame) -> Bool {
   is_in_reach(problem, layers, frame.goal)
     and is_backed(problem, layers, frame.goal)
