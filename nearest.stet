@@ -2,6 +2,9 @@
 
 pub module
 
+// No grammar, input or cost can put an index out of range, or make a sum overflow.
+must only panic explicitly
+
 import ./src/chart
 import ./src/cheapest
 import ./src/edits
@@ -110,7 +113,7 @@ pub fn repair(
   var piece = try trace.best_piece(problem, layers, max_nodes)
   proof chart.score_is_cost_and_edits(problem, piece.steps)
   Repair {
-    cost: piece.steps.sum(step => costs.of(step)),
+    cost: steps.cost_of(costs, piece.steps),
     edits: edits.edits_in(piece.steps),
     steps: piece.steps,
     tokens: steps.corrected(piece.steps),

@@ -153,7 +153,7 @@ fn first_line(problem: Problem, deletions: [Score], shorter: [Layer], row: Size)
 }
 
 // Only the rows without parts need these, since every token of the input falls to one of them.
-fn try_deletions(deletions: [Score], shorter: [Layer], row: Size, edit line: Line) {
+inline fn try_deletions(deletions: [Score], shorter: [Layer], row: Size, edit line: Line) {
   size = shorter.size
   if size == 0 { return }
   rest = shorter[size - 1][row].scores[..]
@@ -200,7 +200,7 @@ fn settle(problem: Problem, shorter: [Layer], edit layer: Layer) {
 }
 
 fn enqueue(rows: [Size], edit queue: Deque<Size>, edit is_queued: [Bool]) {
-  proved require are_queued(queue, is_queued)
+  proved require are_queued(queue, is_queued) and every row in rows { row < is_queued.size }
   claim are_queued(queue, is_queued)
   claim every row in rows { row < is_queued.size and is_queued[row] }
   claim every row in 0..is_queued.size {

@@ -178,7 +178,7 @@ spec fn is_no_higher(line: Line, other: Line) -> Bool {
 }
 
 spec fn are_queued(queue: Deque<Size>, is_queued: [Bool]) -> Bool {
-  every row: Size {
+  (every row in queue.items() { row < is_queued.size }) and every row: Size {
     if row < is_queued.size and is_queued[row] { queue.items().has(row) }
   }
 }

@@ -37,6 +37,7 @@ pub type Grammar {
   claim @start_row < @rows.size and @phrases[@start_row] == [Symbol.name(@start)]
   claim are_bodies(@rules, @body_rows, @phrases) and @body_rows.size == @rules.size
   claim @users.size == @rows.size and lists_users(@users, @rows, @body_rows)
+  claim every users in @users { are_below(users, @rows.size) }
 
 // Any context-free grammar will do. It may be ambiguous or recursive, and have empty rules.
 pub fn Grammar.new(start: Str, rules: [Rule]) -> Grammar fails UndefinedName {
@@ -67,7 +68,10 @@ pub fn Grammar.new(start: Str, rules: [Rule]) -> Grammar fails UndefinedName {
 }
 
 fn users_of(rows: [Row], body_rows: [Size]) -> List<List<Size>> {
+  proved require are_below(body_rows, rows.size)
+  proved require every row in rows { refers_within(row, rows.size, body_rows.size) }
   claim result.size == rows.size and lists_users(result, rows, body_rows)
+  claim every users in result { are_below(users, rows.size) }
 
   var users = List.filled(rows.size, List<Size>())
   for user, row in rows {
@@ -85,9 +89,8 @@ fn users_of(rows: [Row], body_rows: [Size]) -> List<List<Size>> {
 }
 
 fn parts_of(row: Row, body_rows: [Size]) -> List<Size> {
-  claim every part: Size {
-    if is_part(part, row, body_rows) { result.has(part) }
-  }
+  proved require if row is :name(_, rules) { are_below(rules, body_rows.size) }
+  claim every part: Size { result.has(part) == is_part(part, row, body_rows) }
 
   match row {
     :nothing | :token(_) => []
@@ -235,5 +238,17 @@ internal spec fn lists_users(users: [List<Size>], rows: [Row], body_rows: [Size]
     every part in 0..users.size {
       if is_part(part, row, body_rows) { users[part].has(user) }
     }
+  }
+}
+
+spec fn are_below(indexes: [Size], limit: Int) -> Bool {
+  every index in indexes { index < limit }
+}
+
+spec fn refers_within(row: Row, row_count: Int, rule_count: Int) -> Bool {
+  match row {
+    :nothing | :token(_) => true
+    :name(_, rules) => are_below(rules, rule_count)
+    :pair(left, right) => left < row_count and right < row_count
   }
 }

@@ -46,6 +46,21 @@ pub fn Costs.of(self, step: Step) -> Cost {
   }
 }
 
+pub fn cost_of(costs: Costs, steps: [Step]) -> Cost {
+  proved require total_cost(costs, steps) <= Int.max_value()
+  claim result == total_cost(costs, steps)
+
+  var total: Cost = 0
+  for at, step in steps {
+    invariant total == total_cost(costs, steps[..at])
+
+    prove total_cost(costs, steps[..at + 1]) <= total_cost(costs, steps)
+    total += costs.of(step)
+  }
+
+  total
+}
+
 // The tokens that some steps end with.
 pub fn corrected(steps: [Step]) -> List<Token> {
   claim result == target(steps)

@@ -67,21 +67,25 @@ fn open(problem: Problem, layers: [Layer], goal: Goal, edit budget: Budget) -> F
   proved require chart.is_filled(problem, layers) and is_in_reach(problem, layers, goal)
   claim if succeeds { result.goal == goal and is_sound(problem, layers, result) }
 
-  budget.nodes += Int(makes_node(problem, layers, goal))
-  score = layers[goal.size][goal.row].scores[goal.start]
-  if budget.nodes > budget.max_nodes or has_countless_edits(score) {
-    fail TooLarge { max_nodes: budget.max_nodes }
+  too_large = TooLarge { max_nodes: budget.max_nodes }
+  if has_countless_edits(layers[goal.size][goal.row].scores[goal.start]) { fail too_large }
+  if makes_node(problem, layers, goal) {
+    if budget.nodes >= budget.max_nodes { fail too_large }
+    budget.nodes += 1
   }
 
   Frame { goal, subgoals: subgoals_of(problem, layers, goal), pieces: [] }
 }
 
 fn makes_node(problem: Problem, layers: [Layer], goal: Goal) -> Bool {
+  proved require chart.is_filled(problem, layers) and is_in_reach(problem, layers, goal)
+
   way = layers[goal.size][goal.row].ways[goal.start]
   way is :from_empty | :from_token | :rule(_) and problem.grammar.rows[goal.row] is not :nothing
 }
 
 fn subgoals_of(problem: Problem, layers: [Layer], goal: Goal) -> List<Goal> {
+  proved require is_in_reach(problem, layers, goal) and is_backed(problem, layers, goal)
   claim are_subgoals(problem, layers, goal, result)
 
   Goal { row, start, size } = goal
