@@ -66,6 +66,11 @@ test "empty input can be completed, and any input can be emptied" {
   expect "{repaired("S =", "a b c").tree}" == "S[]"
 }
 
+test "a long, deeply nested input is repaired" {
+  found = repaired(arithmetic, "{"(! ".repeat(70)} n + {") ".repeat(68)}")
+  expect found.cost == 2 and found.spelled() == "{"( ".repeat(70)}n{" )".repeat(70)}"
+}
+
 test "the largest costs don't overflow" {
   most = Int.max_value()
   costs = Costs { insert: most, delete: most, replace: most }

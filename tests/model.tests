@@ -1,7 +1,7 @@
 // Compares the package with a slow model, which is written from SPEC.md and calls none of its code.
 // The model lists the grammar's short sentences, and aligns the input with each of them.
 
-import nearest { Costs, Edit, Grammar, Repair, Rule, Symbol, Token, Tree }
+import nearest { Costs, Edit, Grammar, Repair, Rule, Symbol, Token, TooLarge, Tree }
 import random
 
 // The model only sees sentences of up to this many tokens.
@@ -147,11 +147,16 @@ fn with_edits(input: [Token], edits: [Edit]) -> List<Token> {
   tokens
 }
 
+fn node_count(tree: Tree) -> Int {
+  if tree is :node(_, _, children) { 1 + children.sum(child => node_count(child)) } else { 1 }
+}
+
 // A repair has to be a real correction, and no short sentence may be nearer. So wherever the
 // nearest sentence is a short one, the two agree exactly.
 fn compare(rules: [Rule], language: Set<Sentence>, input: [Token], costs: Costs, max_cost: Size) {
   best = language.filter_map(sentence => distance(input, sentence, costs)).min()
-  found = nearest.repair(Grammar("S", rules), input, max_cost, costs) else {
+  grammar = Grammar("S", rules)
+  found = nearest.repair(grammar, input, max_cost, costs) else {
     if best is some(price) { expect price.0 > max_cost }
     return
   }
@@ -162,6 +167,11 @@ fn compare(rules: [Rule], language: Set<Sentence>, input: [Token], costs: Costs,
   expect price.1 == found.edits.size and with_edits(input, found.edits) == found.tokens
   if found.tokens.size <= longest { expect best == price }
   if best is some(short) { expect price <= short }
+
+  // It only gives up if that very tree has too many nodes.
+  nodes = node_count(found.tree)
+  expect nearest.repair(grammar, input, max_cost, costs, nodes) == found
+  expect nearest.repair(grammar, input, max_cost, costs, nodes - 1) fails TooLarge { .. }
 }
 
 // Every name gets a rule, and any of them may be empty, recursive, cyclic or of no use.
