@@ -15,3 +15,18 @@
 4. I'm only told that there's no correction if there's none within my limit.
 5. Valid input comes back untouched.
 6. A token that I marked as fixed is never deleted or replaced.
+
+## Other rules
+- A correction edits each token at most once. It doesn't replace a with b, and then b with c, even
+  if the overrides would make that cheaper than replacing a with c.
+- A token that's inserted or put in place of another is never fixed.
+- If corrections tie in both cost and edits, or the grammar is ambiguous, one is chosen. The same
+  call always gets the same one, but it needn't have the smallest tree, so `TooLarge` is about the
+  tree that was chosen.
+- Leaves count as nodes, for `max_nodes`.
+- Names and kinds of token are separate, so one may be spelled like the other. Both are compared byte
+  for byte.
+- A name that can't be reached, or whose rules never end, isn't an error. A grammar with no
+  sentences has no correction for any input.
+- A negative cost or limit is the caller's mistake, and panics where the `Cost` is made. Check one
+  from outside with `Cost.of`.

@@ -1,4 +1,81 @@
 # nearest
 
 Finds the cheapest insertions, deletions and replacements that make a short token sequence fit a
-context-free grammar, and returns the repaired parse.
+context-free grammar, and returns the repaired parse. It weighs all the errors together, so a
+teaching tool or a formula field can suggest one complete correction.
+
+Add it to a Stet program with `stet add PATH/TO/THIS/FOLDER local/nearest`.
+
+```stet
+import local/nearest { Costs, Grammar, Rule, Token }
+
+fn main() {
+  grammar = Grammar("sum", [
+    Rule { name: "sum", body: [:name("value")] },
+    Rule { name: "sum", body: [:name("sum"), :token("+"), :name("value")] },
+    Rule { name: "value", body: [:token("number")] },
+    Rule { name: "value", body: [:token("("), :name("sum"), :token(")")] },
+  ])
+
+  input = [Token("(", is_fixed: true), Token { kind: "number", text: "7" }, Token("+")]
+  found = nearest.repair(grammar, input, max_cost: 5, costs: Costs { delete: 2 }) else {
+    Console.print("no correction is near enough")
+    return
+  }
+
+  for change in found.edits { Console.print("{change}") }
+  Console.print("cost {found.cost}: {found.tree}")
+}
+```
+```text
+replace "+" with ")" at 2
+cost 1: sum[value[( sum[value[7]] )]]
+```
+
+demo/main.stet is a whole formula field, with a tokenizer. Try `stet run demo/main.stet -- '(1 + * 2'`.
+
+## What you give it
+| | |
+|-|-|
+| `Grammar(start, rules)` | Any context-free grammar. It may be ambiguous, left-recursive or cyclic, and have empty rules. It fails with `UndefinedName` if a name has no rule. Build it once, and reuse it. |
+| `Token` | The grammar sees its `kind`. Its `text` is yours, and comes back in the tree. With `is_fixed`, it's never deleted or replaced. `Token("+")` is one whose text is its kind, like those that a repair adds. |
+| `max_cost` | The most that a correction may cost. |
+| `Costs` | Whole numbers, from 0, for `insert`, `delete` and `replace`. Each is 1 by default. The maps `insert_by_kind`, `delete_by_kind` and `replace_by_kinds` override them for particular kinds of token. |
+| `max_nodes` | `repair` fails with `TooLarge` if the tree would have more nodes than this, which is a million by default. Forty short rules can call for a trillion. |
+
+## What you get
+`repair` returns none if no correction is within the limit, and otherwise a `Repair`.
+
+| | |
+|-|-|
+| `cost` | What the edits cost in all. |
+| `edits` | Each is `:insert(at, added)`, `:delete(at, removed)` or `:replace(at, removed, added)`, where `at` is an index into your input. To make them in place, go from the last to the first. |
+| `steps` | The same changes with the kept tokens among them, as a diff would show them. |
+| `tokens` | The corrected input. |
+| `tree` | A `:node(name, rule, children)`, where `rule` is an index into your rules. Each child is another node or a `:leaf(token)`. |
+
+## Speed
+The time grows with the cube of the input's size, and the memory with its square. Both grow with the
+grammar too, and a low `max_cost` saves little. With the 8 rules in bench/main.stet, 50 tokens take
+2 ms, 200 take 80 ms, and 1,000 take 17 s and 250 MB. With 1,000 rules, 30 tokens take about half a
+second. So if strangers send the input or the grammar, limit their size first.
+
+## What's proved
+Whenever `repair` returns, for every grammar, input and set of costs:
+- The corrected tokens belong to the grammar, and the tree is a parse of them.
+- The edits turn the input into those tokens. Their costs add up to `cost`, which is within the limit.
+- No correction is cheaper, and none that's as cheap has fewer edits.
+- It only returns none if every correction is over the limit.
+- Valid input comes back untouched, even if edits are free.
+- No fixed token is deleted or replaced, and they all come back in order.
+
+It's also proved that no index is out of range and no sum overflows, and that `Grammar` keeps your
+rules as you gave them, and refuses just those grammars that use a name with no rule.
+
+## What's only tested
+- That `repair` does return: that it ends, never reaches its one `panic`, and only fails with
+  `TooLarge` if its tree is too large. tests/model.tests compares it with a model that tries every
+  short sentence, on random grammars.
+- Looking up one edit's cost in `Costs`, which the proofs take as given.
+- Corrections that are too long to fit in memory, which the proofs leave out.
+- How trees and edits print.
