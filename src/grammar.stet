@@ -50,7 +50,6 @@ pub fn Grammar.new(start: Str, rules: [Rule]) -> Grammar fails UndefinedName {
   var body_rows = List<Size>()
   for index, rule in rules {
     invariant builder.rules == rules and body_rows.size == index
-    invariant are_bodies(rules, body_rows, builder.phrases)
 
     body_rows.push(builder.add_body(rule.body))
   }

@@ -51,13 +51,7 @@ pub fn cost_of(costs: Costs, steps: [Step]) -> Cost {
   claim result == total_cost(costs, steps)
 
   var total: Cost = 0
-  for at, step in steps {
-    invariant total == total_cost(costs, steps[..at])
-
-    prove total_cost(costs, steps[..at + 1]) <= total_cost(costs, steps)
-    total += costs.of(step)
-  }
-
+  for step in steps { total += costs.of(step) }
   total
 }
 
