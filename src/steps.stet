@@ -38,6 +38,8 @@ pub data Costs {
 }
 
 pub fn Costs.of(self, step: Step) -> Cost {
+  claim result == price(self, step)
+
   match step {
     :keep(_) => 0
     :insert(added) => @insert_by_kind.get(added.kind) else @insert
@@ -89,7 +91,23 @@ internal spec fn Step.after(self) -> [Token] {
   }
 }
 
-pub spec fn total_cost(costs: Costs, steps: [Step]) -> Int { steps.sum(step => costs.of(step)) }
+// What README.md says that a step costs. It mustn't call `Costs.of`, which is checked against it.
+pub spec fn price(costs: Costs, step: Step) -> Int {
+  claim result >= 0
+
+  match step {
+    :insert(added) if costs.insert_by_kind.has(added.kind) => costs.insert_by_kind[added.kind]
+    :delete(removed) if costs.delete_by_kind.has(removed.kind) => costs.delete_by_kind[removed.kind]
+    :replace(removed, added) if costs.replace_by_kinds.has((removed.kind, added.kind)) =>
+      costs.replace_by_kinds[(removed.kind, added.kind)]
+    :insert(_) => costs.insert
+    :delete(_) => costs.delete
+    :replace(_, _) => costs.replace
+    :keep(_) => 0
+  }
+}
+
+pub spec fn total_cost(costs: Costs, steps: [Step]) -> Int { steps.sum(step => price(costs, step)) }
 
 pub spec fn edit_count(steps: [Step]) -> Int { steps.count(step => step is not :keep(_)) }
 
@@ -105,4 +123,18 @@ pub proof fn keeping_all(costs: Costs, tokens: [Token], steps: [Step]) {
   require steps == tokens.map(token => Step.keep(token))
   claim source(steps) == tokens and target(steps) == tokens and spares_fixed(steps)
   claim edit_count(steps) == 0 and total_cost(costs, steps) == 0
+}
+
+// A caller who sets no costs is charged for each edit once, and for nothing else.
+pub proof fn default_costs_count_edits(steps: [Step]) {
+  claim total_cost(Costs {}, steps) == edit_count(steps)
+}
+
+// How a token is spelled, or whether it's fixed, never changes a cost.
+pub proof fn only_kinds_are_priced(costs: Costs, token: Token, alike: Token, other: Token) {
+  require token.kind == alike.kind
+  claim costs.of(:insert(token)) == costs.of(:insert(alike))
+  claim costs.of(:delete(token)) == costs.of(:delete(alike))
+  claim costs.of(:replace(token, other)) == costs.of(:replace(alike, other))
+  claim costs.of(:replace(other, token)) == costs.of(:replace(other, alike))
 }
