@@ -48,15 +48,17 @@ fn derived(body: [Symbol], known: Map<Text, Set<Sentence>>) -> Set<Sentence> {
 }
 
 // A cost, and then a number of edits.
-type Price = (Int, Int)
+pub type Price = (Int, Int)
 
-fn edited(price: Price, cost: Int) -> Price { (price.0 + cost, price.1 + 1) }
+pub fn edited(price: Price, cost: Int) -> Price { (price.0 + cost, price.1 + 1) }
 
-fn insertion(costs: Costs, kind: Str) -> Int { costs.insert_by_kind.get(kind) else costs.insert }
+pub fn insertion(costs: Costs, kind: Str) -> Int {
+  costs.insert_by_kind.get(kind) else costs.insert
+}
 
-fn deletion(costs: Costs, kind: Str) -> Int { costs.delete_by_kind.get(kind) else costs.delete }
+pub fn deletion(costs: Costs, kind: Str) -> Int { costs.delete_by_kind.get(kind) else costs.delete }
 
-fn replacement(costs: Costs, removed: Str, added: Str) -> Int {
+pub fn replacement(costs: Costs, removed: Str, added: Str) -> Int {
   costs.replace_by_kinds.get((removed, added)) else costs.replace
 }
 
@@ -151,27 +153,38 @@ fn node_count(tree: Tree) -> Int {
   if tree is :node(_, _, children) { 1 + children.sum(child => node_count(child)) } else { 1 }
 }
 
-// A repair has to be a real correction, and no short sentence may be nearer. So wherever the
-// nearest sentence is a short one, the two agree exactly.
-fn compare(rules: [Rule], language: Set<Sentence>, input: [Token], costs: Costs, max_cost: Size) {
-  best = language.filter_map(sentence => distance(input, sentence, costs)).min()
+// Returns the package's repair and its price, once it's seen to be a real correction.
+pub fn checked_repair(
+  rules: [Rule],
+  input: [Token],
+  costs: Costs,
+  max_cost: Size,
+) -> (Repair, Price)? {
   grammar = Grammar("S", rules)
-  found = nearest.repair(grammar, input, max_cost, costs) else {
-    if best is some(price) { expect price.0 > max_cost }
-    return
-  }
-
+  found = try nearest.repair(grammar, input, max_cost, costs)
   expect parsed(rules, :name("S"), found.tree) == found.tokens
   price = replayed(found, input, costs)
   expect price.0 == found.cost and found.cost <= max_cost
   expect price.1 == found.edits.size and with_edits(input, found.edits) == found.tokens
-  if found.tokens.size <= longest { expect best == price }
-  if best is some(short) { expect price <= short }
 
   // It only gives up if that very tree has too many nodes.
   nodes = node_count(found.tree)
   expect nearest.repair(grammar, input, max_cost, costs, nodes) == found
   expect nearest.repair(grammar, input, max_cost, costs, nodes - 1) fails TooLarge { .. }
+  (found, price)
+}
+
+// A repair has to be a real correction, and no short sentence may be nearer. So wherever the
+// nearest sentence is a short one, the two agree exactly.
+fn compare(rules: [Rule], language: Set<Sentence>, input: [Token], costs: Costs, max_cost: Size) {
+  best = language.filter_map(sentence => distance(input, sentence, costs)).min()
+  (found, price) = checked_repair(rules, input, costs, max_cost) else {
+    if best is some(short) { expect short.0 > max_cost }
+    return
+  }
+
+  if found.tokens.size <= longest { expect best == price }
+  if best is some(short) { expect price <= short }
 }
 
 // Every name gets a rule, and any of them may be empty, recursive, cyclic or of no use.
