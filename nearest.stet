@@ -46,6 +46,8 @@ pub fn repair(
   costs: Costs = Costs {},
   max_nodes: Size = 1_000_000,
 ) -> Repair? fails TooLarge {
+  claim never panics
+
   // The steps turn the input into the corrected tokens, and the tree is a parse of those.
   claim if succeeds and result is some(found) {
     is_correction(grammar, input, found.steps, found.tree) and found.tokens == leaves(found.tree)

@@ -60,6 +60,7 @@ pub data Line { scores: List<Score>, ways: List<Way> } where scores.size == ways
 pub type Layer = List<Line>
 
 pub fn fill(problem: Problem) -> List<Layer> {
+  claim terminates
   claim is_filled(problem, result)
 
   deletions = problem.input.map(token => problem.score(:delete(token)))
@@ -180,11 +181,13 @@ fn settle(problem: Problem, shorter: [Layer], edit layer: Layer) {
     }
 
     invariant are_queued(queue, is_queued)
+    decreases (layer.sum(each => sum_of(each)), queue.size)
 
     is_queued[row] = false
     line = improved_line(problem, shorter, layer, row)
     if line.scores == layer[row].scores { continue }
     spec before = layer
+    proof has_lower_sum(line.scores, layer[row].scores)
     layer[row] = line
     enqueue(problem.grammar.users[row], edit queue, edit is_queued)
     prove every each in 0..layer.size { is_backed(problem, shorter, layer, each, layer[each]) } by {

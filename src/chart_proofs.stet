@@ -239,3 +239,18 @@ pub proof fn score_is_cost_and_edits(problem: Problem, steps: [Step]) {
 
   if steps.size > 0 { score_is_cost_and_edits(problem, steps[..steps.size - 1]) }
 }
+
+spec fn sum_of(line: Line) -> Int {
+  claim result >= 0
+
+  line.scores.sum()
+}
+
+proof fn has_lower_sum(scores: [Score], others: [Score]) {
+  require scores.size == others.size, every at, score in scores { score <= others[at] }
+  claim scores == others or scores.sum() < others.sum()
+
+  if scores.size > 0 {
+    has_lower_sum(scores[..scores.size - 1], others[..others.size - 1])
+  }
+}

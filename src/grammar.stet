@@ -41,6 +41,8 @@ pub type Grammar {
 
 // Any context-free grammar will do. It may be ambiguous or recursive, and have empty rules.
 pub fn Grammar.new(start: Str, rules: [Rule]) -> Grammar fails UndefinedName {
+  claim never panics
+  claim terminates
   claim if succeeds { result.start == start and result.rules == rules }
   claim succeeds
     == (defines(rules, start) and every rule in rules { are_defined(rules, rule.body) })
