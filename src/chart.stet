@@ -1,6 +1,6 @@
 // The chart, which has the cheapest way to derive every stretch of the input from every row.
 
-part chart_proofs
+part chart_cycles, chart_proofs
 
 import ./grammar { Grammar, is_part }
 import ./steps { Cost, Costs, Step, Token, edit_count, spares_fixed, total_cost }
@@ -16,7 +16,7 @@ const countless: i128 = 1 << 58
 // The score of what can't be done. It's over every limit, and the sum of two scores fits an i128.
 const impossible: i128 = 1 << 124
 
-pub type Score = i128 where 0 <= it <= impossible
+pub type Score = i128 where 0 <= it <= impossible and it % cost_unit <= countless
 
 internal fn has_countless_edits(score: Score) -> Bool { score % cost_unit >= countless }
 
@@ -53,7 +53,12 @@ pub type Way =
 
 // One row's best score and way for each stretch of one size, by where the stretch starts. If the
 // row can't derive a stretch within the limit, the score is `too_high`, and the way means nothing.
-pub data Line { scores: List<Score>, ways: List<Way> } where scores.size == ways.size
+pub data Line {
+  scores: List<Score>,
+  ways: List<Way>,
+  // When each score last fell, as its layer was settled.
+  turns: ProofOnly<List<Turn>> = proof_only([]),
+} where scores.size == ways.size
 
 // A line for each row. A chart has a layer for each size of stretch, from 0 to the input's size.
 // Laid out like this, every inner loop reads its scores in order.
@@ -61,12 +66,13 @@ pub type Layer = List<Line>
 
 pub fn fill(problem: Problem) -> List<Layer> {
   claim terminates
-  claim is_filled(problem, result)
+  claim is_filled(problem, result) and have_no_cycle(problem, result)
 
   deletions = problem.input.map(token => problem.score(:delete(token)))
   var layers = List<Layer>()
   for size in 0..problem.input.size + 1 {
     invariant layers.size == size and are_final(problem, layers)
+    invariant have_no_cycle(problem, layers)
 
     var layer = Layer()
     for row in 0..problem.grammar.rows.size {
@@ -168,8 +174,9 @@ fn settle(problem: Problem, shorter: [Layer], edit layer: Layer) {
   proved require shorter.size <= problem.input.size and have_shape(problem, shorter)
   proved require layer.size == problem.grammar.rows.size
   proved require every row, line in layer { is_first_line(problem, shorter, row, line) }
-  claim is_final(problem, shorter, layer)
+  claim is_final(problem, shorter, layer) and has_no_cycle(problem, shorter.size, layer)
 
+  spec var turn = 0
   var queue = Deque.of(List.filled_by(layer.size, row => Size(row)))
   var is_queued = List.filled(layer.size, true)
   while queue.pop_front() is some(row) {
@@ -181,14 +188,18 @@ fn settle(problem: Problem, shorter: [Layer], edit layer: Layer) {
     }
 
     invariant are_queued(queue, is_queued)
+    invariant has_no_cycle(problem, shorter.size, layer) and are_set_by(layer, turn)
     decreases (layer.sum(each => sum_of(each)), queue.size)
 
     is_queued[row] = false
-    line = improved_line(problem, shorter, layer, row)
+    var line = improved_line(problem, shorter, layer, row)
     if line.scores == layer[row].scores { continue }
     spec before = layer
     proof has_lower_sum(line.scores, layer[row].scores)
+    spec turn += 1
+    line.turns = proof_only(turns_after(layer[row], line, turn))
     layer[row] = line
+    proof makes_no_cycle(problem, shorter, before, layer, row, turn)
     enqueue(problem.grammar.users[row], edit queue, edit is_queued)
     prove every each in 0..layer.size { is_backed(problem, shorter, layer, each, layer[each]) } by {
       stays_backed(problem, shorter, before, layer, each, layer[each])
@@ -224,7 +235,7 @@ fn improved_line(problem: Problem, shorter: [Layer], layer: Layer, row: Size) ->
   proved require shorter.size <= problem.input.size and have_shape(problem, shorter)
   proved require has_shape(problem, shorter.size, layer) and row < layer.size
   proved require is_backed(problem, shorter, layer, row, layer[row])
-  claim is_no_higher(result, layer[row])
+  claim is_no_higher(result, layer[row]) and keeps_ties(result, layer[row])
   claim is_backed(problem, shorter, layer, row, result)
   claim beats_same(problem, shorter, layer, row, result)
 

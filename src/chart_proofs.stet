@@ -92,15 +92,16 @@ internal spec fn beats_same(
   }
 }
 
-// Only a score like this is ever traced back, so no other needs a way.
-internal spec fn is_usable(problem: Problem, score: Int) -> Bool {
-  score < problem.too_high and score % cost_unit < countless
+// The highest offer that a score can stand for. It's the score itself, unless the count of its
+// edits has stopped.
+internal spec fn ceiling(score: Int) -> Int {
+  if score % cost_unit == countless { score - countless + cost_unit - 1 } else { score }
 }
 
 spec fn is_backed_earlier(problem: Problem, shorter: [Layer], row: Int, line: Line) -> Bool {
   every start in 0..line.scores.size {
-    if is_usable(problem, line.scores[start]) {
-      earlier_offer(problem, shorter, row, start, line.ways[start]) <= line.scores[start]
+    if line.scores[start] < problem.too_high {
+      earlier_offer(problem, shorter, row, start, line.ways[start]) <= ceiling(line.scores[start])
     }
   }
 }
@@ -113,9 +114,10 @@ internal spec fn is_backed(
   line: Line,
 ) -> Bool {
   every start in 0..line.scores.size {
-    if is_usable(problem, line.scores[start]) {
-      earlier_offer(problem, shorter, row, start, line.ways[start]) <= line.scores[start]
-        or same_offer(problem, shorter, layer, row, start, line.ways[start]) <= line.scores[start]
+    if line.scores[start] < problem.too_high {
+      earlier_offer(problem, shorter, row, start, line.ways[start]) <= ceiling(line.scores[start])
+        or same_offer(problem, shorter, layer, row, start, line.ways[start])
+          <= ceiling(line.scores[start])
     }
   }
 }
@@ -124,6 +126,7 @@ spec fn is_first_line(problem: Problem, shorter: [Layer], row: Int, line: Line) 
   line.scores.size == problem.input.size + 1 - shorter.size
     and beats_earlier(problem, shorter, row, line)
     and is_backed_earlier(problem, shorter, row, line)
+    and line.turns.is_empty()
 }
 
 internal spec fn has_shape(problem: Problem, size: Int, layer: [Line]) -> Bool {
@@ -169,7 +172,7 @@ spec fn has_considered(before: Line, after: Line, start: Int, way: Way, score: I
   now <= before.scores[start]
     and now <= score
     and (is_same_at(before, after, start)
-      or (after.ways[start] == way and (now == score or now % cost_unit >= countless)))
+      or (after.ways[start] == way and now < before.scores[start] and score <= ceiling(now)))
 }
 
 spec fn is_no_higher(line: Line, other: Line) -> Bool {
