@@ -47,6 +47,7 @@ pub fn repair(
   max_nodes: Size = 1_000_000,
 ) -> Repair? fails TooLarge {
   claim never panics
+  claim terminates
 
   // The steps turn the input into the corrected tokens, and the tree is a parse of those.
   claim if succeeds and result is some(found) {
@@ -113,7 +114,6 @@ pub fn repair(
   proof steps.keeping_all(costs, input, all_kept)
 
   var piece = try trace.best_piece(problem, layers, max_nodes)
-  proof chart.score_is_cost_and_edits(problem, piece.steps)
   Repair {
     cost: steps.cost_of(costs, piece.steps),
     edits: edits.edits_in(piece.steps),

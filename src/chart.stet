@@ -26,7 +26,7 @@ pub data Problem {
   costs: read Costs,
   // The lowest score that's over the caller's limit.
   too_high: Score,
-}
+} where too_high % cost_unit == 0
 
 pub fn Problem.new(grammar: Grammar, input: [Token], costs: Costs, max_cost: Cost) -> Problem {
   Problem { grammar, input, costs, too_high: (i128(max_cost) + 1) * cost_unit }

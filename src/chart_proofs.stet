@@ -257,3 +257,8 @@ proof fn has_lower_sum(scores: [Score], others: [Score]) {
     has_lower_sum(scores[..scores.size - 1], others[..others.size - 1])
   }
 }
+
+pub spec fn is_score_of(score: Int, costs: Costs, steps: [Step]) -> Bool {
+  spares_fixed(steps)
+    and score == score_for(total_cost(costs, steps), min(edit_count(steps), countless))
+}

@@ -1,6 +1,6 @@
 // Follows the ways in a filled chart, to build the correction that a score stands for.
 
-part trace_proofs
+part trace_choice, trace_proofs
 
 import ./chart { Layer, Problem, has_countless_edits, step_to }
 import ./steps { Step, Token, fixed_in, source, target }
@@ -28,7 +28,8 @@ type Frame { goal: Goal, subgoals: List<Goal>, pieces: List<Piece> }
 pub fn best_piece(problem: Problem, layers: [Layer], max_nodes: Size) -> Piece? fails TooLarge {
   spec best = chart.best_score(problem, layers)
 
-  proved require chart.is_filled(problem, layers)
+  proved require is_traceable(problem, layers)
+  claim terminates
   claim if succeeds { (result is none) == (best >= problem.too_high) }
   claim if succeeds and result is some(piece) {
     piece.trees.size == 1
@@ -36,11 +37,14 @@ pub fn best_piece(problem: Problem, layers: [Layer], max_nodes: Size) -> Piece? 
       and source(piece.steps) == problem.input
       and target(piece.steps) == leaves(piece.trees[0])
       and fixed_in(target(piece.steps)) == fixed_in(problem.input)
-      and chart.total_score(problem, piece.steps) <= best
+      and chart.is_score_of(best, problem.costs, piece.steps)
   }
 
   whole = Goal { row: problem.grammar.start_row, start: 0, size: problem.input.size }
   if layers[whole.size][whole.row].scores[0] >= problem.too_high { return none }
+
+  proof chosen_fits(problem, layers, whole)
+  proof chosen_has_score(problem, layers, whole)
 
   // A tree can be deeper than the call stack, so this keeps its own.
   var budget = Budget { max_nodes }, parents = List<Frame>()
@@ -48,14 +52,22 @@ pub fn best_piece(problem: Problem, layers: [Layer], max_nodes: Size) -> Piece? 
   loop {
     invariant is_sound(problem, layers, frame) and are_sound(problem, layers, parents)
     invariant frame.goal == awaited(whole, parents) and are_nested(whole, parents)
+    decreases (goals_for(problem, layers, agenda(parents, frame)), parents.size)
 
+    spec before = agenda(parents, frame)
     if frame.subgoals.get(frame.pieces.size) is some(next) {
       child = open(problem, layers, next, edit budget)
+      spec rest = postponed(parents) + frame.subgoals[frame.pieces.size + 1..]
+      prove goals_for(problem, layers, before)
+        == goals_for(problem, layers, rest) + goal_count(problem, layers, next)
       parents.push(replace(edit frame, child))
+      prove agenda(parents, frame) == rest + frame.subgoals
+      prove goals_for(problem, layers, agenda(parents, frame)) < goals_for(problem, layers, before)
     } else {
       piece = assemble(problem, layers, take frame)
       frame = parents.pop() else return piece
       frame.pieces.push(piece)
+      prove agenda(parents, frame) == before
     }
   }
 }
@@ -64,9 +76,16 @@ type Budget { max_nodes: Size, nodes: Size = 0 }
 
 fn open(problem: Problem, layers: [Layer], goal: Goal, edit budget: Budget) -> Frame
     fails TooLarge {
-  proved require chart.is_filled(problem, layers) and is_in_reach(problem, layers, goal)
-  claim if succeeds { result.goal == goal and is_sound(problem, layers, result) }
+  proved require is_traceable(problem, layers) and is_in_reach(problem, layers, goal)
+  claim if succeeds {
+    result.goal == goal and result.pieces.is_empty() and is_sound(problem, layers, result)
+  }
 
+  claim if succeeds {
+    goals_for(problem, layers, result.subgoals) < goal_count(problem, layers, goal)
+  }
+
+  proof leads_down(problem, layers, goal)
   too_large = TooLarge { max_nodes: budget.max_nodes }
   if has_countless_edits(layers[goal.size][goal.row].scores[goal.start]) { fail too_large }
   if makes_node(problem, layers, goal) {
@@ -86,7 +105,7 @@ fn makes_node(problem: Problem, layers: [Layer], goal: Goal) -> Bool {
 
 fn subgoals_of(problem: Problem, layers: [Layer], goal: Goal) -> List<Goal> {
   proved require is_in_reach(problem, layers, goal) and is_backed(problem, layers, goal)
-  claim are_subgoals(problem, layers, goal, result)
+  claim result == subgoals_for(problem, layers, goal)
 
   Goal { row, start, size } = goal
   match (problem.grammar.rows[row], layers[size][row].ways[start]) {
@@ -103,9 +122,12 @@ fn subgoals_of(problem: Problem, layers: [Layer], goal: Goal) -> List<Goal> {
 
 // Makes a goal's piece, once all its subgoals have theirs.
 fn assemble(problem: Problem, layers: [Layer], take frame: Frame) -> Piece {
+  proved require is_traceable(problem, layers)
   proved require is_sound(problem, layers, frame) and frame.pieces.size == frame.subgoals.size
-  claim meets(problem, layers, old frame.goal, result)
+  claim is_chosen(problem, layers, old frame.goal, result)
 
+  proof leads_down(problem, layers, frame.goal)
+  proof chosen_fits(problem, layers, frame.goal)
   Goal { row, start, size } = frame.goal
   var pieces = take frame.pieces
   match (problem.grammar.rows[row], layers[size][row].ways[start]) {
@@ -128,8 +150,7 @@ fn assemble(problem: Problem, layers: [Layer], take frame: Frame) -> Piece {
 }
 
 fn one_step(step: Step) -> Piece {
-  claim result.steps == [step] and all_leaves(result.trees) == step.after()
-  claim result.trees == step.after().map(token => Tree.leaf(token))
+  claim result.steps == [step] and result.trees == draft_of(step).trees
 
   match step {
     :keep(token) | :insert(token) | :replace(_, token) => Piece {

@@ -1,70 +1,18 @@
-// Why a traced piece is a real correction, with no higher a score than the chart's.
+// Why the trace builds the chosen correction, and comes to an end.
 
 part of trace
 
-spec fn score_of(layers: [Layer], goal: Goal) -> Int {
-  claim result >= 0
-
-  chart.score_in(layers.get(goal.size) else [], goal.row, goal.start)
-}
-
-spec fn way_of(layers: [Layer], goal: Goal) -> chart.Way? {
-  line = try (try layers.get(goal.size)).get(goal.row)
-  try line.ways.get(goal.start)
-}
-
-spec fn is_in_reach(problem: Problem, layers: [Layer], goal: Goal) -> Bool {
-  goal.row < problem.grammar.rows.size
-    and goal.start + goal.size <= problem.input.size
-    and score_of(layers, goal) < problem.too_high
-}
-
-spec fn meets(problem: Problem, layers: [Layer], goal: Goal, piece: Piece) -> Bool {
-  is_in_reach(problem, layers, goal)
-    and are_parses(problem.grammar.rules, problem.grammar.phrases[goal.row], piece.trees)
-    and source(piece.steps) == problem.input[goal.start..goal.start + goal.size]
-    and target(piece.steps) == all_leaves(piece.trees)
-    and fixed_in(target(piece.steps)) == fixed_in(source(piece.steps))
-    and chart.total_score(problem, piece.steps) <= score_of(layers, goal)
-}
-
-spec fn is_goal(goal: Goal, row: Int, start: Int, size: Int) -> Bool {
-  goal.row == row and goal.start == start and goal.size == size
-}
-
-spec fn are_subgoals(problem: Problem, layers: [Layer], goal: Goal, subgoals: [Goal]) -> Bool {
-  Goal { row, start, size } = goal
-  shape = problem.grammar.rows.get(row) else return false
-  way = way_of(layers, goal) else return false
-  match (shape, way) {
-    (_, :delete_first) => subgoals is [rest] and is_goal(rest, row, start + 1, size - 1)
-    (_, :delete_last) => subgoals is [rest] and is_goal(rest, row, start, size - 1)
-    (_, :rule(rule)) => subgoals is [body]
-      and rule < problem.grammar.body_rows.size
-      and is_goal(body, problem.grammar.body_rows[rule], start, size)
-    (:pair(left, right), :split(left_size)) => subgoals is [first, second]
-      and is_goal(first, left, start, left_size)
-      and is_goal(second, right, start + left_size, size - left_size)
-    else => subgoals.is_empty()
-  }
-}
-
-// The goal's way offers no more than its score.
-spec fn is_backed(problem: Problem, layers: [Layer], goal: Goal) -> Bool {
-  way = way_of(layers, goal) else return false
-  Goal { row, start, size } = goal
-  chart.earlier_offer(problem, layers[..size], row, start, way) <= score_of(layers, goal)
-    or chart.same_offer(problem, layers[..size], layers[size], row, start, way)
-      <= score_of(layers, goal)
+spec fn is_chosen(problem: Problem, layers: [Layer], goal: Goal, piece: Piece) -> Bool {
+  piece.steps == chosen(problem, layers, goal).steps
+    and piece.trees == chosen(problem, layers, goal).trees
 }
 
 spec fn is_sound(problem: Problem, layers: [Layer], frame: Frame) -> Bool {
   is_in_reach(problem, layers, frame.goal)
-    and is_backed(problem, layers, frame.goal)
-    and are_subgoals(problem, layers, frame.goal, frame.subgoals)
+    and frame.subgoals == subgoals_for(problem, layers, frame.goal)
     and (every subgoal in frame.subgoals { is_in_reach(problem, layers, subgoal) })
     and frame.pieces.size <= frame.subgoals.size
-    and every at, piece in frame.pieces { meets(problem, layers, frame.subgoals[at], piece) }
+    and every at, piece in frame.pieces { is_chosen(problem, layers, frame.subgoals[at], piece) }
 }
 
 spec fn are_sound(problem: Problem, layers: [Layer], parents: [Frame]) -> Bool {
@@ -81,4 +29,41 @@ spec fn awaited(whole: Goal, parents: [Frame]) -> Goal {
 
 spec fn are_nested(whole: Goal, parents: [Frame]) -> Bool {
   every depth, parent in parents { parent.goal == awaited(whole, parents[..depth]) }
+}
+
+// The subgoals that the parents will open after the ones that they're waiting for.
+spec fn postponed(parents: [Frame]) -> [Goal] {
+  parents.flat_map(parent => parent.subgoals[min(parent.pieces.size + 1, parent.subgoals.size)..])
+}
+
+// The subgoals that are yet to be opened.
+spec fn agenda(parents: [Frame], frame: Frame) -> [Goal] {
+  postponed(parents) + frame.subgoals[min(frame.pieces.size, frame.subgoals.size)..]
+}
+
+// How many goals are opened to meet this one.
+spec fn goal_count(problem: Problem, layers: [Layer], goal: Goal) -> Int {
+  decreases (goal.size, score_of(layers, goal), turn_of(layers, goal))
+  claim result >= 1
+
+  subgoals = subgoals_for(problem, layers, goal)
+  first = if subgoals.size > 0 and is_below(layers, subgoals[0], goal) {
+    goal_count(problem, layers, subgoals[0])
+  } else {
+    0
+  }
+
+  second = if subgoals.size > 1 and is_below(layers, subgoals[1], goal) {
+    goal_count(problem, layers, subgoals[1])
+  } else {
+    0
+  }
+
+  1 + first + second
+}
+
+spec fn goals_for(problem: Problem, layers: [Layer], goals: [Goal]) -> Int {
+  claim result >= 0
+
+  goals.sum(goal => goal_count(problem, layers, goal))
 }

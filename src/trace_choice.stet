@@ -1,0 +1,220 @@
+// The correction that a filled chart stands for, and why it's a real one, with the chart's score.
+// It's defined even if it's far too large to build.
+
+part of trace
+
+// A piece of any size.
+pub spec data Draft { steps: List<Step>, trees: List<Tree> }
+
+spec fn score_of(layers: [Layer], goal: Goal) -> Int {
+  claim result >= 0
+
+  chart.score_in(layers.get(goal.size) else [], goal.row, goal.start)
+}
+
+spec fn turn_of(layers: [Layer], goal: Goal) -> Int {
+  claim result >= 0
+
+  chart.turn_in(layers.get(goal.size) else [], goal.row, goal.start)
+}
+
+spec fn way_of(layers: [Layer], goal: Goal) -> chart.Way? {
+  line = try (try layers.get(goal.size)).get(goal.row)
+  try line.ways.get(goal.start)
+}
+
+spec fn is_in_reach(problem: Problem, layers: [Layer], goal: Goal) -> Bool {
+  goal.row < problem.grammar.rows.size
+    and goal.start + goal.size <= problem.input.size
+    and score_of(layers, goal) < problem.too_high
+}
+
+spec fn is_below(layers: [Layer], goal: Goal, other: Goal) -> Bool {
+  (goal.size, score_of(layers, goal), turn_of(layers, goal))
+    < (other.size, score_of(layers, other), turn_of(layers, other))
+}
+
+spec fn subgoals_for(problem: Problem, layers: [Layer], goal: Goal) -> [Goal] {
+  claim result.size <= 2
+
+  Goal { row, start, size } = goal
+  shape = problem.grammar.rows.get(row) else return []
+  way = way_of(layers, goal) else return []
+  if start + size > problem.input.size { return [] }
+  match (shape, way) {
+    (_, :delete_first) if size > 0 => [Goal { row, start: start + 1, size: size - 1 }]
+    (_, :delete_last) if size > 0 => [Goal { row, start, size: size - 1 }]
+    (_, :rule(rule)) if rule < problem.grammar.body_rows.size => [
+      Goal { row: problem.grammar.body_rows[rule], start, size },
+    ]
+    (:pair(left, right), :split(left_size)) if left_size <= size => [
+      Goal { row: left, start, size: left_size },
+      Goal { row: right, start: start + left_size, size: size - left_size },
+    ]
+    else => []
+  }
+}
+
+spec fn no_draft() -> Draft { Draft { steps: [], trees: [] } }
+
+spec fn draft_of(step: Step) -> Draft {
+  if step is :keep(token) | :insert(token) | :replace(_, token) {
+    Draft { steps: [step], trees: [Tree.leaf(token)] }
+  } else {
+    Draft { steps: [step], trees: [] }
+  }
+}
+
+spec fn Draft.then(self, next: Draft) -> Draft {
+  Draft { steps: @steps + next.steps, trees: @trees + next.trees }
+}
+
+// A goal's draft, given those of its subgoals.
+spec fn built(problem: Problem, layers: [Layer], goal: Goal, first: Draft, second: Draft) -> Draft {
+  Goal { row, start, size } = goal
+  shape = problem.grammar.rows.get(row) else return no_draft()
+  way = way_of(layers, goal) else return no_draft()
+  if start + size > problem.input.size { return no_draft() }
+  match (shape, way) {
+    (:token(kind), :from_empty) => draft_of(:insert(Token(kind)))
+    (:token(kind), :from_token) if size > 0 => draft_of(step_to(kind, problem.input[start]))
+    (_, :delete_first) if size > 0 => draft_of(:delete(problem.input[start])).then(first)
+    (_, :delete_last) if size > 0 => first.then(draft_of(:delete(problem.input[start + size - 1])))
+    (:pair(_, _), :split(_)) => first.then(second)
+    (:name(name, _), :rule(rule))
+      if rule < problem.grammar.rules.size
+        and first.trees.size == problem.grammar.rules[rule].body.size => Draft {
+          steps: first.steps,
+          trees: [Tree.node(name, rule, first.trees)],
+        }
+    else => no_draft()
+  }
+}
+
+spec fn chosen(problem: Problem, layers: [Layer], goal: Goal) -> Draft {
+  decreases (goal.size, score_of(layers, goal), turn_of(layers, goal))
+
+  subgoals = subgoals_for(problem, layers, goal)
+  first = if subgoals.size > 0 and is_below(layers, subgoals[0], goal) {
+    chosen(problem, layers, subgoals[0])
+  } else {
+    no_draft()
+  }
+
+  second = if subgoals.size > 1 and is_below(layers, subgoals[1], goal) {
+    chosen(problem, layers, subgoals[1])
+  } else {
+    no_draft()
+  }
+
+  built(problem, layers, goal, first, second)
+}
+
+spec fn chosen_for(problem: Problem, layers: [Layer], subgoals: [Goal], at: Int) -> Draft {
+  if subgoals.get(at) is some(subgoal) { chosen(problem, layers, subgoal) } else { no_draft() }
+}
+
+// What the goal's way offers.
+spec fn offer_of(problem: Problem, layers: [Layer], goal: Goal) -> Int {
+  way = way_of(layers, goal) else return problem.too_high
+  Goal { row, start, size } = goal
+  min(
+    chart.earlier_offer(problem, layers[..size], row, start, way),
+    chart.same_offer(problem, layers[..size], layers[size], row, start, way),
+  )
+}
+
+spec fn is_backed(problem: Problem, layers: [Layer], goal: Goal) -> Bool {
+  score_of(layers, goal)
+    <= offer_of(problem, layers, goal)
+    <= chart.ceiling(score_of(layers, goal))
+    < problem.too_high
+}
+
+pub spec fn is_traceable(problem: Problem, layers: [Layer]) -> Bool {
+  chart.is_filled(problem, layers) and chart.have_no_cycle(problem, layers)
+}
+
+proof fn leads_down(problem: Problem, layers: [Layer], goal: Goal) {
+  require is_traceable(problem, layers), is_in_reach(problem, layers, goal)
+  claim is_backed(problem, layers, goal)
+  claim every subgoal in subgoals_for(problem, layers, goal) {
+    is_in_reach(problem, layers, subgoal) and is_below(layers, subgoal, goal)
+  }
+}
+
+// The draft corrects the goal's stretch to fit its phrase.
+spec fn fits(problem: Problem, goal: Goal, draft: Draft) -> Bool {
+  goal.row < problem.grammar.rows.size
+    and goal.start + goal.size <= problem.input.size
+    and are_parses(problem.grammar.rules, problem.grammar.phrases[goal.row], draft.trees)
+    and source(draft.steps) == problem.input[goal.start..goal.start + goal.size]
+    and target(draft.steps) == all_leaves(draft.trees)
+    and fixed_in(target(draft.steps)) == fixed_in(source(draft.steps))
+}
+
+proof fn joins(first: Draft, second: Draft) {
+  spec both = first.then(second)
+
+  claim source(both.steps) == source(first.steps) + source(second.steps)
+  claim target(both.steps) == target(first.steps) + target(second.steps)
+  claim all_leaves(both.trees) == all_leaves(first.trees) + all_leaves(second.trees)
+  claim fixed_in(source(both.steps))
+    == fixed_in(source(first.steps)) + fixed_in(source(second.steps))
+  claim fixed_in(target(both.steps))
+    == fixed_in(target(first.steps)) + fixed_in(target(second.steps))
+}
+
+proof fn built_fits(problem: Problem, layers: [Layer], goal: Goal, first: Draft, second: Draft) {
+  spec subgoals = subgoals_for(problem, layers, goal)
+
+  require is_in_reach(problem, layers, goal), is_backed(problem, layers, goal)
+  require if subgoals.size > 0 { fits(problem, subgoals[0], first) }
+  require if subgoals.size > 1 { fits(problem, subgoals[1], second) }
+
+  claim fits(problem, goal, built(problem, layers, goal, first, second))
+
+  match way_of(layers, goal) else :from_empty {
+    :delete_first => joins(draft_of(:delete(problem.input[goal.start])), first)
+    :delete_last => joins(first, draft_of(:delete(problem.input[goal.start + goal.size - 1])))
+    :split(_) => joins(first, second)
+    else => {}
+  }
+}
+
+proof fn chosen_fits(problem: Problem, layers: [Layer], goal: Goal) {
+  require is_traceable(problem, layers), is_in_reach(problem, layers, goal)
+  decreases (goal.size, score_of(layers, goal), turn_of(layers, goal))
+  claim fits(problem, goal, chosen(problem, layers, goal))
+
+  leads_down(problem, layers, goal)
+  subgoals = subgoals_for(problem, layers, goal)
+  if subgoals.size > 0 { chosen_fits(problem, layers, subgoals[0]) }
+  if subgoals.size > 1 { chosen_fits(problem, layers, subgoals[1]) }
+  built_fits(
+    problem,
+    layers,
+    goal,
+    chosen_for(problem, layers, subgoals, 0),
+    chosen_for(problem, layers, subgoals, 1),
+  )
+}
+
+proof fn chosen_has_score(problem: Problem, layers: [Layer], goal: Goal) {
+  require is_traceable(problem, layers), is_in_reach(problem, layers, goal)
+  decreases (goal.size, score_of(layers, goal), turn_of(layers, goal))
+  claim chart.is_score_of(
+    score_of(layers, goal),
+    problem.costs,
+    chosen(problem, layers, goal).steps,
+  )
+
+  leads_down(problem, layers, goal)
+  subgoals = subgoals_for(problem, layers, goal)
+  if subgoals.size > 0 {
+    chosen_has_score(problem, layers, subgoals[0])
+    chosen_fits(problem, layers, subgoals[0])
+  }
+
+  if subgoals.size > 1 { chosen_has_score(problem, layers, subgoals[1]) }
+}
