@@ -11,7 +11,7 @@ import ./src/edits
 import ./src/grammar as grammars
 import ./src/steps { edit_count, source, spares_fixed, target, total_cost }
 import ./src/trace
-import ./src/tree { is_parse, leaves }
+import ./src/tree { is_parse, leaves, node_count }
 
 pub type Symbol = grammars.Symbol
 pub type Rule = grammars.Rule
@@ -93,6 +93,18 @@ pub fn repair(
     steps.fixed_in(found.tokens) == steps.fixed_in(input)
   }
 
+  // The tree is within its limit too.
+  claim if succeeds and result is some(found) { node_count(found.tree) <= max_nodes }
+
+  // It only fails if a correction that it should have returned has too large a tree.
+  claim if fails {
+    any best: Correction {
+      is_cheapest(grammar, input, costs, best)
+        and total_cost(costs, best.steps) <= max_cost
+        and node_count(best.tree) > max_nodes
+    }
+  }
+
   problem = chart.Problem(grammar, input, costs, max_cost)
   layers = chart.fill(problem)
 
@@ -113,6 +125,16 @@ pub fn repair(
   spec all_kept = input.map(token => Step.keep(token))
   proof steps.keeping_all(costs, input, all_kept)
 
+  spec draft = trace.best_draft(problem, layers)
+  spec chosen = Correction { steps: draft.steps, tree: draft.trees.first() else :node("", 0, []) }
+  proof {
+    if chart.best_score(problem, layers) < problem.too_high {
+      trace.best_is_correction(problem, layers)
+      prove is_cheapest(grammar, input, costs, chosen)
+        and total_cost(costs, chosen.steps) <= max_cost
+    }
+  }
+
   var piece = try trace.best_piece(problem, layers, max_nodes)
   Repair {
     cost: steps.cost_of(costs, piece.steps),
@@ -130,4 +152,19 @@ pub spec fn is_correction(grammar: Grammar, input: [Token], path: [Step], parse:
     and spares_fixed(path)
     and target(path) == leaves(parse)
     and is_parse(grammar.rules, :name(grammar.start), parse)
+}
+
+// One of any size, even if it would never fit in memory.
+pub spec data Correction { steps: List<Step>, tree: Tree }
+
+// It's a correction, and no other is cheaper, or as cheap with fewer edits.
+pub spec fn is_cheapest(grammar: Grammar, input: [Token], costs: Costs, best: Correction) -> Bool {
+  is_correction(grammar, input, best.steps, best.tree) and every other: List<Step> {
+    every parse: Tree {
+      if is_correction(grammar, input, other, parse) {
+        (total_cost(costs, best.steps), edit_count(best.steps))
+          <= (total_cost(costs, other), edit_count(other))
+      }
+    }
+  }
 }

@@ -104,3 +104,5 @@ test "a tree may be deeper than the call stack" {
   found = try repair(chain(100_000), tokens_of("a"), 0)
   expect "{found.tree}".count("[") == 100_000
 }
+
+expect "{TooLarge { max_nodes: 9 }}" == "the parse tree would have more than max_nodes (9) nodes"

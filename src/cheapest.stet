@@ -4,7 +4,7 @@
 import ./chart { Layer, Problem, Way, earlier_offer, is_filled, same_offer, score_in, total_score }
 import ./grammar { Rule, Symbol }
 import ./steps { Step, source, target }
-import ./tree { Tree, all_leaves, are_parses, is_parse, leaves }
+import ./tree { Tree, all_leaves, are_parses, is_parse, leaves, node_count }
 
 pub proof fn none_scores_less(problem: Problem, layers: [Layer], steps: [Step], tree: Tree) {
   require is_filled(problem, layers)
@@ -23,15 +23,6 @@ spec fn best(layers: [Layer], row: Int, start: Int, steps: [Step]) -> Int {
 spec fn begin_at(problem: Problem, start: Int, steps: [Step]) -> Bool {
   end = start + source(steps).size
   0 <= start and end <= problem.input.size and source(steps) == problem.input[start..end]
-}
-
-spec fn node_count(tree: Tree) -> Int {
-  claim result >= 1
-
-  match tree {
-    :leaf(_) => 1
-    :node(_, _, children) => 1 + children.sum(child => node_count(child))
-  }
 }
 
 proof fn bounds_row(

@@ -138,3 +138,7 @@ pub proof fn only_kinds_are_priced(costs: Costs, token: Token, alike: Token, oth
   claim costs.of(:replace(token, other)) == costs.of(:replace(alike, other))
   claim costs.of(:replace(other, token)) == costs.of(:replace(other, alike))
 }
+
+pub proof fn edits_have_tokens(steps: [Step]) {
+  claim edit_count(steps) <= source(steps).size + target(steps).size
+}

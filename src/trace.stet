@@ -4,7 +4,7 @@ part trace_choice, trace_proofs
 
 import ./chart { Layer, Problem, has_countless_edits, step_to }
 import ./steps { Step, Token, fixed_in, source, target }
-import ./tree { Tree, all_leaves, are_parses, is_parse, leaves }
+import ./tree { Tree, all_leaves, all_nodes, are_parses, is_parse, leaves }
 
 // A few rules can make a tree of any size, even for no input, by each using the next one twice.
 pub data TooLarge { max_nodes: Size }
@@ -26,25 +26,19 @@ type Frame { goal: Goal, subgoals: List<Goal>, pieces: List<Piece> }
 
 // Returns the piece for the whole input, or none if it's over the limit.
 pub fn best_piece(problem: Problem, layers: [Layer], max_nodes: Size) -> Piece? fails TooLarge {
-  spec best = chart.best_score(problem, layers)
+  spec best = best_draft(problem, layers)
+  spec is_over_limit = chart.best_score(problem, layers) >= problem.too_high
 
   proved require is_traceable(problem, layers)
   claim terminates
-  claim if succeeds { (result is none) == (best >= problem.too_high) }
+  claim fails == (not is_over_limit and all_nodes(best.trees) > max_nodes)
+  claim if succeeds { (result is none) == is_over_limit }
   claim if succeeds and result is some(piece) {
-    piece.trees.size == 1
-      and is_parse(problem.grammar.rules, :name(problem.grammar.start), piece.trees[0])
-      and source(piece.steps) == problem.input
-      and target(piece.steps) == leaves(piece.trees[0])
-      and fixed_in(target(piece.steps)) == fixed_in(problem.input)
-      and chart.is_score_of(best, problem.costs, piece.steps)
+    piece.steps == best.steps and piece.trees == best.trees
   }
 
   whole = Goal { row: problem.grammar.start_row, start: 0, size: problem.input.size }
   if layers[whole.size][whole.row].scores[0] >= problem.too_high { return none }
-
-  proof chosen_fits(problem, layers, whole)
-  proof chosen_has_score(problem, layers, whole)
 
   // A tree can be deeper than the call stack, so this keeps its own.
   var budget = Budget { max_nodes }, parents = List<Frame>()
@@ -52,14 +46,19 @@ pub fn best_piece(problem: Problem, layers: [Layer], max_nodes: Size) -> Piece? 
   loop {
     invariant is_sound(problem, layers, frame) and are_sound(problem, layers, parents)
     invariant frame.goal == awaited(whole, parents) and are_nested(whole, parents)
+    invariant budget.max_nodes == max_nodes and budget.nodes <= max_nodes
+    invariant budget.nodes + nodes_for(problem, layers, agenda(parents, frame))
+      == all_nodes(best.trees)
     decreases (goals_for(problem, layers, agenda(parents, frame)), parents.size)
 
     spec before = agenda(parents, frame)
     if frame.subgoals.get(frame.pieces.size) is some(next) {
-      child = open(problem, layers, next, edit budget)
       spec rest = postponed(parents) + frame.subgoals[frame.pieces.size + 1..]
       prove goals_for(problem, layers, before)
         == goals_for(problem, layers, rest) + goal_count(problem, layers, next)
+      prove nodes_for(problem, layers, before)
+        == nodes_for(problem, layers, rest) + nodes_of(problem, layers, next)
+      child = open(problem, layers, next, edit budget)
       parents.push(replace(edit frame, child))
       prove agenda(parents, frame) == rest + frame.subgoals
       prove goals_for(problem, layers, agenda(parents, frame)) < goals_for(problem, layers, before)
@@ -76,6 +75,9 @@ type Budget { max_nodes: Size, nodes: Size = 0 }
 
 fn open(problem: Problem, layers: [Layer], goal: Goal, edit budget: Budget) -> Frame
     fails TooLarge {
+  spec needed = old budget.nodes + nodes_of(problem, layers, goal)
+
+  proved require budget.nodes <= budget.max_nodes
   proved require is_traceable(problem, layers) and is_in_reach(problem, layers, goal)
   claim if succeeds {
     result.goal == goal and result.pieces.is_empty() and is_sound(problem, layers, result)
@@ -85,7 +87,16 @@ fn open(problem: Problem, layers: [Layer], goal: Goal, edit budget: Budget) -> F
     goals_for(problem, layers, result.subgoals) < goal_count(problem, layers, goal)
   }
 
+  claim budget.max_nodes == old budget.max_nodes and budget.nodes <= budget.max_nodes
+  claim if succeeds {
+    budget.nodes + nodes_for(problem, layers, result.subgoals) == needed
+  } else {
+    needed > budget.max_nodes
+  }
+
   proof leads_down(problem, layers, goal)
+  proof counts_nodes(problem, layers, goal)
+  proof countless_is_too_large(problem, layers, goal)
   too_large = TooLarge { max_nodes: budget.max_nodes }
   if has_countless_edits(layers[goal.size][goal.row].scores[goal.start]) { fail too_large }
   if makes_node(problem, layers, goal) {

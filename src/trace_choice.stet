@@ -218,3 +218,28 @@ proof fn chosen_has_score(problem: Problem, layers: [Layer], goal: Goal) {
 
   if subgoals.size > 1 { chosen_has_score(problem, layers, subgoals[1]) }
 }
+
+// The chosen correction of the whole input.
+pub spec fn best_draft(problem: Problem, layers: [Layer]) -> Draft {
+  chosen(problem, layers, Goal {
+    row: problem.grammar.start_row,
+    start: 0,
+    size: problem.input.size,
+  })
+}
+
+pub proof fn best_is_correction(problem: Problem, layers: [Layer]) {
+  spec best = best_draft(problem, layers)
+
+  require is_traceable(problem, layers), chart.best_score(problem, layers) < problem.too_high
+
+  claim best.trees.size == 1
+    and is_parse(problem.grammar.rules, :name(problem.grammar.start), best.trees[0])
+  claim source(best.steps) == problem.input and target(best.steps) == leaves(best.trees[0])
+  claim fixed_in(target(best.steps)) == fixed_in(problem.input)
+  claim chart.is_score_of(chart.best_score(problem, layers), problem.costs, best.steps)
+
+  whole = Goal { row: problem.grammar.start_row, start: 0, size: problem.input.size }
+  chosen_fits(problem, layers, whole)
+  chosen_has_score(problem, layers, whole)
+}

@@ -54,10 +54,36 @@ pub spec fn is_parse(rules: [Rule], symbol: Symbol, tree: Tree) -> Bool {
   }
 }
 
-// The same two, for a tree for each symbol of a phrase.
+// Leaves count as nodes.
+pub spec fn node_count(tree: Tree) -> Int {
+  claim result >= 1
+
+  match tree {
+    :leaf(_) => 1
+    :node(_, _, children) => 1 + children.sum(child => node_count(child))
+  }
+}
+
+// The same three, for a tree for each symbol of a phrase.
 
 pub spec fn all_leaves(trees: [Tree]) -> [Token] { trees.flat_map(tree => leaves(tree)) }
 
 pub spec fn are_parses(rules: [Rule], phrase: [Symbol], trees: [Tree]) -> Bool {
   trees.size == phrase.size and every at, tree in trees { is_parse(rules, phrase[at], tree) }
+}
+
+pub spec fn all_nodes(trees: [Tree]) -> Int {
+  claim result >= 0
+
+  trees.sum(tree => node_count(tree))
+}
+
+pub proof fn leaves_are_nodes(trees: [Tree]) {
+  decreases all_nodes(trees)
+  claim all_leaves(trees).size <= all_nodes(trees)
+
+  if trees.last() is some(last) {
+    leaves_are_nodes(trees[..trees.size - 1])
+    if last is :node(_, _, children) { leaves_are_nodes(children) }
+  }
 }
