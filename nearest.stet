@@ -9,9 +9,9 @@ import ./src/chart
 import ./src/cheapest
 import ./src/edits
 import ./src/grammar as grammars
-import ./src/steps { edit_count, source, spares_fixed, target, total_cost }
+import ./src/steps { deletion_count, edit_count, source, spares_fixed, target, total_cost }
 import ./src/trace
-import ./src/tree { is_parse, leaves, node_count }
+import ./src/tree { has_detours_within, is_parse, leaves, node_count }
 
 pub type Symbol = grammars.Symbol
 pub type Rule = grammars.Rule
@@ -81,9 +81,7 @@ pub fn repair(
 
   // Valid input comes back untouched.
   claim every parse: Tree {
-    if succeeds
-        and is_parse(grammar.rules, :name(grammar.start), parse)
-        and leaves(parse) == input {
+    if succeeds and is_parse_of(grammar, input, parse) {
       result is some(found) and found.tokens == input and found.edits.is_empty() and found.cost == 0
     }
   }
@@ -93,15 +91,30 @@ pub fn repair(
     steps.fixed_in(found.tokens) == steps.fixed_in(input)
   }
 
-  // The tree is within its limit too.
-  claim if succeeds and result is some(found) { node_count(found.tree) <= max_nodes }
+  // The tree is within its limit too, and has no detours unless tokens are deleted.
+  claim if succeeds and result is some(found) {
+    node_count(found.tree) <= max_nodes
+      and has_detours_within(found.tree, deletion_count(found.steps))
+  }
 
-  // It only fails if a correction that it should have returned has too large a tree.
+  // It only fails if a cheapest correction has a tree of that sort that's too large.
   claim if fails {
     any best: Correction {
       is_cheapest(grammar, input, costs, best)
         and total_cost(costs, best.steps) <= max_cost
+        and has_detours_within(best.tree, deletion_count(best.steps))
         and node_count(best.tree) > max_nodes
+    }
+  }
+
+  // So valid input is never refused, unless it has a parse that's too large even with no detours.
+  claim every parse: Tree {
+    if fails and is_parse_of(grammar, input, parse) {
+      any large: Tree {
+        is_parse_of(grammar, input, large)
+          and has_detours_within(large, 0)
+          and node_count(large) > max_nodes
+      }
     }
   }
 
@@ -130,6 +143,9 @@ pub fn repair(
   proof {
     if chart.best_score(problem, layers) < problem.too_high {
       trace.best_is_correction(problem, layers)
+      trace.best_has_few_detours(problem, layers)
+      steps.edits_have_tokens(chosen.steps)
+      steps.no_edits_change_nothing(chosen.steps)
       prove is_cheapest(grammar, input, costs, chosen)
         and total_cost(costs, chosen.steps) <= max_cost
     }
@@ -154,7 +170,11 @@ pub spec fn is_correction(grammar: Grammar, input: [Token], path: [Step], parse:
     and is_parse(grammar.rules, :name(grammar.start), parse)
 }
 
-// One of any size, even if it would never fit in memory.
+pub spec fn is_parse_of(grammar: Grammar, tokens: [Token], parse: Tree) -> Bool {
+  is_parse(grammar.rules, :name(grammar.start), parse) and leaves(parse) == tokens
+}
+
+// A correction of any size, even if it would never fit in memory.
 pub spec data Correction { steps: List<Step>, tree: Tree }
 
 // It's a correction, and no other is cheaper, or as cheap with fewer edits.

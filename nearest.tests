@@ -106,3 +106,20 @@ test "a tree may be deeper than the call stack" {
 }
 
 expect "{TooLarge { max_nodes: 9 }}" == "the parse tree would have more than max_nodes (9) nodes"
+
+test "a cycle of rules doesn't pad the tree" {
+  rules =
+    each("S = S; S = S S; S = A; A = S; A = a; S =", "S =; A = a; A = S; S = A; S = S S; S = S")
+  costs = each(Costs {}, Costs { insert: 0, delete: 0, replace: 0 })
+  found = try repair(grammar_of(rules), tokens_of("a a"), 0, costs, max_nodes: 7)
+  expect "{found.tree}" == "S[S[A[a]] S[A[a]]]"
+}
+
+test "a tree that's too large doesn't matter if its correction isn't the cheapest, or is over the limit" {
+  rules = List.filled_by(200, n => "A{n} = A{n + 1} A{n + 1}").join(";")
+  grammar = grammar_of("S = A0; S = b; {rules}; A200 = a")
+  expect repair(grammar, [], 1, Costs { insert_by_kind: Map.of_pairs([("b", 0)]) })?.tokens
+    == tokens_of("b")
+  expect repair(grammar, [], 0, Costs { insert: 0 })?.tokens == tokens_of("b")
+  expect repair(doubling(200, "a"), [], Int.max_value()) is none
+}
