@@ -60,6 +60,11 @@ pub fn repair(
       and edits.applied(input, found.edits) == found.tokens
   }
 
+  // An editor can mark the edits in the original input, and show the tokens that they add.
+  claim if succeeds and result is some(found) {
+    edits.are_in_place(input, found.edits) and steps.adds_plain_tokens(found.steps)
+  }
+
   // The cost is that of the steps, and is within the limit.
   claim if succeeds and result is some(found) {
     found.cost == total_cost(costs, found.steps) and found.cost <= max_cost

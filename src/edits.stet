@@ -23,11 +23,13 @@ pub fn edits_in(steps: [Step]) -> List<Edit> {
   claim applied(source(steps), result) == target(steps)
   claim result.map(change => change.step()) == steps.filter(step => step is not :keep(_))
   claim result.size == edit_count(steps)
+  claim are_in_place(source(steps), result)
 
   var edits = List<Edit>(), at: Size = 0
   for done, step in steps {
     invariant edits.map(change => change.step())
       == steps[..done].filter(each => each is not :keep(_))
+    invariant are_in_place(source(steps[..done]), edits)
     invariant at == source(steps[..done]).size
     invariant applied(source(steps[..done]), edits) == target(steps[..done])
 
@@ -61,6 +63,24 @@ pub spec fn applied(tokens: [Token], edits: [Edit]) -> [Token]? {
   }
 
   applied(changed, edits[..edits.size - 1])
+}
+
+// Each edit points at the original token that it removes, or at a gap, and they go from left to
+// right without touching any token twice.
+pub spec fn are_in_place(tokens: [Token], edits: [Edit]) -> Bool {
+  (every change in edits {
+    change.end() <= tokens.size and tokens[change.start()..change.end()] == change.step().before()
+  }) and every next in 1..edits.size { edits[next - 1].end() <= edits[next].start() }
+}
+
+spec fn Edit.start(self) -> Int {
+  match self {
+    :insert(at, _) | :delete(at, _) | :replace(at, _, _) => at
+  }
+}
+
+spec fn Edit.end(self) -> Int {
+  if self is :insert(_, _) { @start() } else { @start() + 1 }
 }
 
 pub spec fn Edit.step(self) -> Step {

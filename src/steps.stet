@@ -119,6 +119,15 @@ pub spec fn spares_fixed(steps: [Step]) -> Bool {
   }
 }
 
+// Each token that's added is spelled like its kind, and isn't fixed.
+pub spec fn adds_plain_tokens(steps: [Step]) -> Bool {
+  every step in steps {
+    if step is :insert(added) | :replace(_, added) {
+      added.text == added.kind and not added.is_fixed
+    }
+  }
+}
+
 pub spec fn fixed_in(tokens: [Token]) -> [Token] { tokens.filter(token => token.is_fixed) }
 
 pub proof fn keeping_all(costs: Costs, tokens: [Token], steps: [Step]) {

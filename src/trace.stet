@@ -3,7 +3,7 @@
 part trace_choice, trace_detours, trace_proofs
 
 import ./chart { Layer, Problem, has_countless_edits, step_to }
-import ./steps { Step, Token, deletion_count, fixed_in, source, target }
+import ./steps { Step, Token, adds_plain_tokens, deletion_count, fixed_in, source, target }
 import ./tree { Tree, all_leaves, all_nodes, are_parses, is_parse, leaves, nests_within }
 
 // A few rules can make a tree of any size, even for no input, by each using the next one twice.

@@ -151,6 +151,7 @@ spec fn fits(problem: Problem, goal: Goal, draft: Draft) -> Bool {
     and source(draft.steps) == problem.input[goal.start..goal.start + goal.size]
     and target(draft.steps) == all_leaves(draft.trees)
     and fixed_in(target(draft.steps)) == fixed_in(source(draft.steps))
+    and adds_plain_tokens(draft.steps)
 }
 
 proof fn joins(first: Draft, second: Draft) {
@@ -200,6 +201,34 @@ proof fn chosen_fits(problem: Problem, layers: [Layer], goal: Goal) {
   )
 }
 
+proof fn built_has_score(
+  problem: Problem,
+  layers: [Layer],
+  goal: Goal,
+  first: Draft,
+  second: Draft,
+) {
+  spec subgoals = subgoals_for(problem, layers, goal)
+
+  require is_in_reach(problem, layers, goal), is_backed(problem, layers, goal)
+  require if subgoals.size > 0 {
+    fits(problem, subgoals[0], first)
+      and chart.is_score_of(score_of(layers, subgoals[0]), problem.costs, first.steps)
+  }
+
+  require if subgoals.size > 1 {
+    chart.is_score_of(score_of(layers, subgoals[1]), problem.costs, second.steps)
+  }
+
+  claim chart.is_score_of(
+    score_of(layers, goal),
+    problem.costs,
+    built(problem, layers, goal, first, second).steps,
+  ) by {
+    cases way_of(layers, goal) else :from_empty
+  }
+}
+
 proof fn chosen_has_score(problem: Problem, layers: [Layer], goal: Goal) {
   require is_traceable(problem, layers), is_in_reach(problem, layers, goal)
   decreases (goal.size, score_of(layers, goal), turn_of(layers, goal))
@@ -217,6 +246,13 @@ proof fn chosen_has_score(problem: Problem, layers: [Layer], goal: Goal) {
   }
 
   if subgoals.size > 1 { chosen_has_score(problem, layers, subgoals[1]) }
+  built_has_score(
+    problem,
+    layers,
+    goal,
+    chosen_for(problem, layers, subgoals, 0),
+    chosen_for(problem, layers, subgoals, 1),
+  )
 }
 
 // The chosen correction of the whole input.
@@ -236,7 +272,7 @@ pub proof fn best_is_correction(problem: Problem, layers: [Layer]) {
   claim best.trees.size == 1
     and is_parse(problem.grammar.rules, :name(problem.grammar.start), best.trees[0])
   claim source(best.steps) == problem.input and target(best.steps) == leaves(best.trees[0])
-  claim fixed_in(target(best.steps)) == fixed_in(problem.input)
+  claim fixed_in(target(best.steps)) == fixed_in(problem.input) and adds_plain_tokens(best.steps)
   claim chart.is_score_of(chart.best_score(problem, layers), problem.costs, best.steps)
 
   whole = Goal { row: problem.grammar.start_row, start: 0, size: problem.input.size }
