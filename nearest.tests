@@ -123,3 +123,14 @@ test "a tree that's too large doesn't matter if its correction isn't the cheapes
   expect repair(grammar, [], 0, Costs { insert: 0 })?.tokens == tokens_of("b")
   expect repair(doubling(200, "a"), [], Int.max_value()) is none
 }
+
+test "kinds are compared byte for byte, and a token's text is ignored" {
+  grammar = grammar_of("S = é")
+  expect repair(grammar, [Token { kind: "é", text: "x" }], 0) is not none
+  expect repair(grammar, [Token { kind: each("É", "e\u{301}", "é "), text: "é" }], 0) is none
+}
+
+test "a rule that's unreachable or never ends is passed over" {
+  found = repaired("S = A; S = b; A = a A; B = a", "a")
+  expect found.spelled() == "b" and found.cost == 1
+}
