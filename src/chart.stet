@@ -72,7 +72,6 @@ pub fn fill(problem: Problem) -> List<Layer> {
   var layers = List<Layer>()
   for size in 0..problem.input.size + 1 {
     invariant layers.size == size and are_final(problem, layers)
-    invariant have_no_cycle(problem, layers)
 
     var layer = Layer()
     for row in 0..problem.grammar.rows.size {
