@@ -1,6 +1,10 @@
 # Notes
 
 ## Open questions about the spec
+- **Should a tie go to the smallest tree?** Today it needn't. So if an ambiguous grammar gives valid
+  input both a small parse and one of over `max_nodes` nodes, `repair` may choose the large one and
+  fail with `TooLarge`, where the spec says that valid input comes back untouched. Ruling that out
+  means counting nodes in the chart's scores, which would change some of today's answers to ties.
 - **Can an edit be free?** The spec says "whole-number costs", so 0 is allowed. To keep valid input
   untouched even then, a tie in cost goes to the correction with the fewest edits.
 - **Does "a cost for each kind of token edit" mean three costs, or costs for each kind of token?**
@@ -15,6 +19,8 @@
 4. I'm only told that there's no correction if there's none within my limit.
 5. Valid input comes back untouched.
 6. A token that I marked as fixed is never deleted or replaced.
+7. A call always ends, and never panics. It only fails if a cheapest correction has a tree of more
+   than `max_nodes` nodes, and going round a cycle of rules is no excuse.
 
 ## Other rules
 - A correction edits each token at most once. It doesn't replace a with b, and then b with c, even

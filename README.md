@@ -61,21 +61,43 @@ grammar too, and a low `max_cost` saves little. With the 8 rules in bench/main.s
 second. So if strangers send the input or the grammar, limit their size first.
 
 ## What's proved
-Whenever `repair` returns, for every grammar, input and set of costs:
-- The corrected tokens belong to the grammar, and the tree is a parse of them.
-- The edits turn the input into those tokens. Their costs add up to `cost`, which is within the limit.
+For every grammar, input and set of costs, `repair` comes to an end and never panics. It either
+returns or fails with `TooLarge`.
+
+When it returns:
+- The corrected tokens belong to the grammar, and the tree is a parse of them, within `max_nodes`.
+- The edits turn the input into those tokens. They go from left to right, each one that removes a
+  token points at it in your input, and the tokens that they add are like `Token("+")`.
+- Their costs add up to `cost`, which is within the limit. An edit costs its override if it has one,
+  and otherwise your cost for that kind of edit.
 - No correction is cheaper, and none that's as cheap has fewer edits.
 - It only returns none if every correction is over the limit.
 - Valid input comes back untouched, even if edits are free.
 - No fixed token is deleted or replaced, and they all come back in order.
 
-It's also proved that no index is out of range and no sum overflows, and that `Grammar` keeps your
-rules as you gave them, and refuses just those grammars that use a name with no rule.
+When it fails:
+- A correction within `max_cost`, which no other beats, has a tree of more than `max_nodes` nodes.
+- That isn't just a tree that was padded by a cycle of rules. It has no *detour*, where a rule is
+  used again inside itself for the very same tokens. If the correction deletes tokens, a branch may
+  have one for each of them, for any one rule and phrase.
+- So valid input is never refused, as long as its parses with no detours are within `max_nodes`.
+
+`Grammar` is proved to end without a panic, to keep your rules as you gave them, and to refuse just
+those grammars that use a name with no rule.
+
+### Where the proofs stop
+- They suppose that memory and time don't run out, and set no bound on either.
+- "No correction is cheaper" and "every correction" leave out those that are too long for any list.
+- They don't say which of several equal corrections or parses is chosen. So `repair` may fail with
+  `TooLarge` though an equally good one has a small tree.
 
 ## What's only tested
-- That `repair` does return: that it ends, never reaches its one `panic`, and only fails with
-  `TooLarge` if its tree is too large. tests/model.tests compares it with a model that tries every
-  short sentence, on random grammars.
-- Looking up one edit's cost in `Costs`, which the proofs take as given.
-- Corrections that are too long to fit in memory, which the proofs leave out.
-- How trees and edits print.
+- How trees, edits and failures print, and the name or the limit that a failure reports.
+- The demo's tokenizer and its output.
+
+The speeds above are only measured.
+
+The tests also check the proved rules against two models that share no code with the package.
+tests/model.tests tries every sentence of up to six tokens. tests/long_model.tests has no such
+limit, and takes random grammars of up to ten names, with inputs of up to about thirty tokens.
+test/long_input.stet repairs 600 tokens.

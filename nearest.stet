@@ -126,7 +126,7 @@ pub fn repair(
   problem = chart.Problem(grammar, input, costs, max_cost)
   layers = chart.fill(problem)
 
-  // No correction scores less than the chart says, and the piece that's traced scores no more.
+  // No correction scores less than the chart says, and the one that's traced scores no more.
   prove every other: List<Step> {
     every parse: Tree {
       if is_correction(grammar, input, other, parse) {
@@ -143,6 +143,7 @@ pub fn repair(
   spec all_kept = input.map(token => Step.keep(token))
   proof steps.keeping_all(costs, input, all_kept)
 
+  // The chart stands for a cheapest correction. That's what is returned, or else is too large.
   spec draft = trace.best_draft(problem, layers)
   spec chosen = Correction { steps: draft.steps, tree: draft.trees.first() else :node("", 0, []) }
   proof {

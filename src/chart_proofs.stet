@@ -1,6 +1,6 @@
 // What a filled chart holds. Each way offers a row a score, worked out from other entries of the
 // chart. In a filled chart, no way offers less than the row's score, and the row's own way offers
-// no more.
+// no more, apart from edits that are too many to count.
 
 part of chart
 
