@@ -78,8 +78,8 @@ When it returns:
 When it fails:
 - A correction within `max_cost`, which no other beats, has a tree of more than `max_nodes` nodes.
 - That isn't just a tree that was padded by a cycle of rules. It has no *detour*, where a rule is
-  used again inside itself for the very same tokens. If the correction deletes tokens, a branch may
-  have one for each of them, for any one rule and phrase.
+  used again inside itself for the very same tokens. The exception is a correction that deletes
+  tokens, where a branch may repeat each such use once for each deleted token.
 - So valid input is never refused, as long as its parses with no detours are within `max_nodes`.
 
 `Grammar` is proved to end without a panic, to keep your rules as you gave them, and to refuse just
