@@ -78,10 +78,14 @@ test "the largest costs don't overflow" {
   expect repair(grammar_of("S = a b"), [], most, costs) is none
 }
 
-// Each rule uses the next one twice, so the only tree has about 2^levels nodes.
-fn doubling(levels: Size, last_body: Str) -> Grammar {
+// Each rule uses the next one twice, so the only tree for A0 has about 2^levels nodes.
+fn doubling_rules(levels: Size, last_body: Str) -> Text {
   rules = List.filled_by(levels, n => "A{n} = A{n + 1} A{n + 1}")
-  grammar_of("{rules.join(";")}; A{levels} = {last_body}")
+  "{rules.join(";")}; A{levels} = {last_body}"
+}
+
+fn doubling(levels: Size, last_body: Str) -> Grammar {
+  grammar_of(doubling_rules(levels, last_body))
 }
 
 test "a tree is refused if it has more than max_nodes nodes" {
@@ -92,6 +96,16 @@ test "a tree is refused if it has more than max_nodes nodes" {
 
 test "no number of free insertions adds up to a cost" {
   expect repair(doubling(200, "a"), [], 0, Costs { insert: 0 }) fails TooLarge { .. }
+}
+
+test "a huge parse doesn't get input refused, if a small one is as good" {
+  choices = each("S = a A0 b; S = a b", "S = a b; S = a A0 b")
+  found = repaired("{choices}; {doubling_rules(each(20, 200), "")}", each("a b", "a", "a ? b"))
+  expect "{found.tree}" == "S[a b]"
+}
+
+test "deleted tokens leave no empty nodes behind" {
+  expect "{repaired("S = S S; S = ( S ); S =", "( ) x x x").tree}" == "S[( S[] )]"
 }
 
 // The only tree is a chain of this many nodes, and then a leaf.
@@ -116,8 +130,7 @@ test "a cycle of rules doesn't pad the tree" {
 }
 
 test "a tree that's too large doesn't matter if its correction isn't the cheapest, or is over the limit" {
-  rules = List.filled_by(200, n => "A{n} = A{n + 1} A{n + 1}").join(";")
-  grammar = grammar_of("S = A0; S = b; {rules}; A200 = a")
+  grammar = grammar_of("S = A0; S = b; {doubling_rules(200, "a")}")
   expect repair(grammar, [], 1, Costs { insert_by_kind: Map.of_pairs([("b", 0)]) })?.tokens
     == tokens_of("b")
   expect repair(grammar, [], 0, Costs { insert: 0 })?.tokens == tokens_of("b")
