@@ -102,6 +102,23 @@ pub fn repair(
       and has_detours_within(found.tree, deletion_count(found.steps))
   }
 
+  // Of all the cheapest corrections and all their parses, none has a smaller tree. So there's no
+  // failure if any of them fits.
+  claim every best: Correction {
+    if is_cheapest(grammar, input, costs, best) {
+      if fails {
+        node_count(best.tree) > max_nodes
+      } else if result is some(found) {
+        node_count(found.tree) <= node_count(best.tree)
+      }
+    }
+  }
+
+  // Valid input is never refused, if it has any parse that fits.
+  claim every parse: Tree {
+    if is_parse_of(grammar, input, parse) and node_count(parse) <= max_nodes { succeeds }
+  }
+
   // It only fails if a cheapest correction has a tree of that sort that's too large.
   claim if fails {
     any best: Correction {

@@ -171,6 +171,11 @@ pub fn checked_repair(
   nodes = node_count(found.tree)
   expect nearest.repair(grammar, input, max_cost, costs, nodes) == found
   expect nearest.repair(grammar, input, max_cost, costs, nodes - 1) fails TooLarge { .. }
+
+  // The smallest tree's size can't depend on the order of the rules, or on what was corrected.
+  reordered = Grammar("S", rules.reversed())
+  expect nearest.repair(reordered, input, max_cost, costs, nodes - 1) fails TooLarge { .. }
+  expect nearest.repair(grammar, found.tokens, 0, costs, nodes - 1) fails TooLarge { .. }
   (found, price)
 }
 
