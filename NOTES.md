@@ -1,10 +1,10 @@
 # Notes
 
 ## Open questions about the spec
-- **Should a tie go to the smallest tree?** Today it needn't. So if an ambiguous grammar gives valid
-  input both a small parse and one of over `max_nodes` nodes, `repair` may choose the large one and
-  fail with `TooLarge`, where the spec says that valid input comes back untouched. Ruling that out
-  means counting nodes in the chart's scores, which would change some of today's answers to ties.
+- **May input be refused for the size of its tree?** The spec has no such limit, but forty short rules
+  can make the only parse too large for any memory. So `repair` fails with `TooLarge`, even for valid
+  input, if no cheapest correction has a tree within `max_nodes`. The alternative is to return the
+  edits and tokens without a tree.
 - **Can an edit be free?** The spec says "whole-number costs", so 0 is allowed. To keep valid input
   untouched even then, a tie in cost goes to the correction with the fewest edits.
 - **Does "a cost for each kind of token edit" mean three costs, or costs for each kind of token?**
@@ -19,16 +19,15 @@
 4. I'm only told that there's no correction if there's none within my limit.
 5. Valid input comes back untouched.
 6. A token that I marked as fixed is never deleted or replaced.
-7. A call always ends, and never panics. It only fails if a cheapest correction has a tree of more
-   than `max_nodes` nodes, and going round a cycle of rules is no excuse.
+7. A call always ends, and never panics. It only fails if every cheapest correction with the fewest
+   edits needs a tree of more than `max_nodes` nodes.
 
 ## Other rules
 - A correction edits each token at most once. It doesn't replace a with b, and then b with c, even
   if the overrides would make that cheaper than replacing a with c.
 - A token that's inserted or put in place of another is never fixed.
-- If corrections tie in both cost and edits, or the grammar is ambiguous, one is chosen. The same
-  call always gets the same one, but it needn't have the smallest tree, so `TooLarge` is about the
-  tree that was chosen.
+- If corrections or parses tie in cost, edits and nodes, one is chosen. The same call always gets the
+  same one, but the order of the rules sets no precedence.
 - Leaves count as nodes, for `max_nodes`.
 - Names and kinds of token are separate, so one may be spelled like the other. Both are compared byte
   for byte.

@@ -41,7 +41,7 @@ demo/main.stet is a whole formula field, with a tokenizer. Try `stet run demo/ma
 | `Token` | The grammar sees its `kind`. Its `text` is yours, and comes back in the tree. With `is_fixed`, it's never deleted or replaced. `Token("+")` is one whose text is its kind, like those that a repair adds. |
 | `max_cost` | The most that a correction may cost. |
 | `Costs` | Whole numbers, from 0, for `insert`, `delete` and `replace`. Each is 1 by default. The maps `insert_by_kind`, `delete_by_kind` and `replace_by_kinds` override them for particular kinds of token. |
-| `max_nodes` | `repair` fails with `TooLarge` if the tree would have more nodes than this, which is a million by default. Forty short rules can call for a trillion. |
+| `max_nodes` | `repair` fails with `TooLarge` if the smallest tree would have more nodes than this, which is a million by default. Forty short rules can call for a trillion. |
 
 ## What you get
 `repair` returns none if no correction is within the limit, and otherwise a `Repair`.
@@ -71,25 +71,22 @@ When it returns:
 - Their costs add up to `cost`, which is within the limit. An edit costs its override if it has one,
   and otherwise your cost for that kind of edit.
 - No correction is cheaper, and none that's as cheap has fewer edits.
+- None that ties on both has a smaller tree, however it's parsed.
 - It only returns none if every correction is over the limit.
 - Valid input comes back untouched, even if edits are free.
 - No fixed token is deleted or replaced, and they all come back in order.
 
 When it fails:
-- A correction within `max_cost`, which no other beats, has a tree of more than `max_nodes` nodes.
-- That isn't just a tree that was padded by a cycle of rules. It has no *detour*, where a rule is
-  used again inside itself for the very same tokens. The exception is a correction that deletes
-  tokens, where a branch may repeat each such use once for each deleted token.
-- So valid input is never refused, as long as its parses with no detours are within `max_nodes`.
+- There is a correction within `max_cost`. But of the cheapest ones with the fewest edits, none has
+  any parse within `max_nodes`.
+- So valid input is never refused, as long as one of its parses is within `max_nodes`.
 
 `Grammar` is proved to end without a panic, to keep your rules as you gave them, and to refuse just
 those grammars that use a name with no rule.
 
 ### Where the proofs stop
 - They suppose that memory and time don't run out, and set no bound on either.
-- "No correction is cheaper" and "every correction" leave out those that are too long for any list.
-- They don't say which of several equal corrections or parses is chosen. So `repair` may fail with
-  `TooLarge` though an equally good one has a small tree.
+- They don't say which is chosen if corrections or parses tie in cost, edits and nodes.
 
 ## What's only tested
 - How trees, edits and failures print, and the name or the limit that a failure reports.

@@ -9,6 +9,7 @@ import ./src/chart
 import ./src/cheapest
 import ./src/edits
 import ./src/grammar as grammars
+import ./src/score
 import ./src/steps { deletion_count, edit_count, source, spares_fixed, target, total_cost }
 import ./src/trace
 import ./src/tree { has_detours_within, is_parse, leaves, node_count }
@@ -36,7 +37,8 @@ pub data Repair {
 }
 
 // Returns the cheapest correction of the input, or none if none costs `max_cost` or less. Of the
-// cheapest ones, it returns one with the fewest edits.
+// cheapest ones, it returns one with the fewest edits, and of those, one with the smallest tree. It
+// fails if even that tree has more than `max_nodes` nodes.
 //
 // The time grows with the cube of the input's size, and the memory with its square.
 pub fn repair(
@@ -72,14 +74,13 @@ pub fn repair(
 
   // No correction is cheaper, or as cheap with fewer edits. If there's no result, then every
   // correction is over the limit.
-  claim every other: List<Step> {
-    every parse: Tree {
-      if succeeds and is_correction(grammar, input, other, parse) {
-        if result is some(found) {
-          (found.cost, edit_count(found.steps)) <= (total_cost(costs, other), edit_count(other))
-        } else {
-          total_cost(costs, other) > max_cost
-        }
+  claim every other: Correction {
+    if succeeds and is_correction(grammar, input, other.steps, other.tree) {
+      if result is some(found) {
+        (found.cost, edit_count(found.steps))
+          <= (total_cost(costs, other.steps), edit_count(other.steps))
+      } else {
+        total_cost(costs, other.steps) > max_cost
       }
     }
   }
@@ -119,10 +120,10 @@ pub fn repair(
     if is_parse_of(grammar, input, parse) and node_count(parse) <= max_nodes { succeeds }
   }
 
-  // It only fails if a cheapest correction has a tree of that sort that's too large.
+  // It never fails where the answer is none.
   claim if fails {
     any best: Correction {
-      is_cheapest(grammar, input, costs, best)
+      is_correction(grammar, input, best.steps, best.tree)
         and total_cost(costs, best.steps) <= max_cost
         and has_detours_within(best.tree, deletion_count(best.steps))
         and node_count(best.tree) > max_nodes
@@ -144,21 +145,28 @@ pub fn repair(
   layers = chart.fill(problem)
 
   // No correction scores less than the chart says, and the one that's traced scores no more.
-  prove every other: List<Step> {
-    every parse: Tree {
-      if is_correction(grammar, input, other, parse) {
-        chart.best_score(problem, layers)
-          <= chart.score_for(total_cost(costs, other), edit_count(other))
-      }
+  prove every other: Correction {
+    if is_correction(grammar, input, other.steps, other.tree) {
+      chart.best_score(problem, layers)
+          <= score.total_score(costs, other.steps, node_count(other.tree))
+        and edit_count(other.steps) <= input.size + node_count(other.tree)
     }
   } by {
-    cheapest.none_scores_less(problem, layers, other, parse)
-    chart.score_is_cost_and_edits(problem, other)
+    cheapest.none_scores_less(problem, layers, other.steps, other.tree)
+    steps.edits_have_tokens(other.steps)
+    tree.leaves_are_nodes([other.tree])
   }
 
   // If the input is valid, keeping all of it is a correction with no cost and no edits.
   spec all_kept = input.map(token => Step.keep(token))
   proof steps.keeping_all(costs, input, all_kept)
+  prove every parse: Tree {
+    if is_parse_of(grammar, input, parse) {
+      chart.best_score(problem, layers) <= score.score_for(0, 0, node_count(parse))
+    }
+  } by {
+    cheapest.none_scores_less(problem, layers, all_kept, parse)
+  }
 
   // The chart stands for a cheapest correction. That's what is returned, or else is too large.
   spec draft = trace.best_draft(problem, layers)
@@ -169,7 +177,7 @@ pub fn repair(
       trace.best_has_few_detours(problem, layers)
       steps.edits_have_tokens(chosen.steps)
       steps.no_edits_change_nothing(chosen.steps)
-      prove is_cheapest(grammar, input, costs, chosen)
+      prove is_correction(grammar, input, chosen.steps, chosen.tree)
         and total_cost(costs, chosen.steps) <= max_cost
     }
   }
@@ -202,12 +210,10 @@ pub spec data Correction { steps: List<Step>, tree: Tree }
 
 // It's a correction, and no other is cheaper, or as cheap with fewer edits.
 pub spec fn is_cheapest(grammar: Grammar, input: [Token], costs: Costs, best: Correction) -> Bool {
-  is_correction(grammar, input, best.steps, best.tree) and every other: List<Step> {
-    every parse: Tree {
-      if is_correction(grammar, input, other, parse) {
-        (total_cost(costs, best.steps), edit_count(best.steps))
-          <= (total_cost(costs, other), edit_count(other))
-      }
+  is_correction(grammar, input, best.steps, best.tree) and every other: Correction {
+    if is_correction(grammar, input, other.steps, other.tree) {
+      (total_cost(costs, best.steps), edit_count(best.steps))
+        <= (total_cost(costs, other.steps), edit_count(other.steps))
     }
   }
 }

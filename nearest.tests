@@ -98,6 +98,16 @@ test "no number of free insertions adds up to a cost" {
   expect repair(doubling(200, "a"), [], 0, Costs { insert: 0 }) fails TooLarge { .. }
 }
 
+test "a dearer correction isn't passed off as the cheapest, just because it fits" {
+  grammar = grammar_of("S = A0; S = b; {doubling_rules(each(20, 57, 58, 200), "a")}")
+  costs = Costs { insert_by_kind: Map.of_pairs([("a", 0)]) }
+  expect repair(grammar, [], 9, costs) fails TooLarge { max_nodes: 1_000_000 }
+}
+
+test "a tree that's too large is refused before any of it is built" {
+  expect repair(doubling(200, ""), [], 0, max_nodes: 1 << 56) fails TooLarge { .. }
+}
+
 test "a huge parse doesn't get input refused, if a small one is as good" {
   choices = each("S = a A0 b; S = a b", "S = a b; S = a A0 b")
   found = repaired("{choices}; {doubling_rules(each(20, 200), "")}", each("a b", "a", "a ? b"))

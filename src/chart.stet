@@ -3,22 +3,8 @@
 part chart_cycles, chart_proofs
 
 import ./grammar { Grammar, is_part }
-import ./steps { Cost, Costs, Step, Token, edit_count, spares_fixed, total_cost }
-
-// A score ranks corrections by their cost, and then by their number of edits. It's the cost in
-// these units, plus 1 for each edit.
-internal const cost_unit: i128 = 1 << 60
-
-// A grammar can call for any number of free insertions. The count stops here, which is more than
-// any list can hold, so that it never carries over into the cost.
-const countless: i128 = 1 << 58
-
-// The score of what can't be done. It's over every limit, and the sum of two scores fits an i128.
-const impossible: i128 = 1 << 124
-
-pub type Score = i128 where 0 <= it <= impossible and it % cost_unit <= countless
-
-internal fn has_countless_edits(score: Score) -> Bool { score % cost_unit >= countless }
+import ./score as scores { Score, impossible, one_node }
+import ./steps { Cost, Costs, Step, Token }
 
 pub data Problem {
   grammar: read Grammar,
@@ -26,15 +12,17 @@ pub data Problem {
   costs: read Costs,
   // The lowest score that's over the caller's limit.
   too_high: Score,
-} where too_high % cost_unit == 0
+} where too_high.edits == 0 and too_high.nodes == 0
 
 pub fn Problem.new(grammar: Grammar, input: [Token], costs: Costs, max_cost: Cost) -> Problem {
-  Problem { grammar, input, costs, too_high: (i128(max_cost) + 1) * cost_unit }
+  Problem { grammar, input, costs, too_high: Score { cost: u64(max_cost) + 1 } }
 }
 
+// Every step but a deletion adds a leaf to the tree.
 internal fn Problem.score(self, step: Step) -> Score {
-  if step is :keep(_) { return 0 }
-  if step.is_allowed() { i128(@costs.of(step)) * cost_unit + 1 } else { impossible }
+  if step is :keep(_) { return one_node }
+  if not step.is_allowed() { return impossible }
+  Score { cost: u64(@costs.of(step)), edits: 1, nodes: if step is :delete(_) { 0 } else { 1 } }
 }
 
 // How a row derives a stretch.
@@ -92,7 +80,7 @@ internal fn step_to(kind: Str, token: Token) -> Step {
 
 // Tries one way on every stretch. A tie goes to the way that came first, which is what keeps the
 // ways from forming a cycle.
-fn Line.consider(edit self, way: Way, score_at: fn(Size) -> i128) {
+fn Line.consider(edit self, way: Way, score_at: fn(Size) -> Score) {
   claim @scores.size == old @scores.size
   claim every start in 0..@scores.size {
     has_considered(old self, self, start, way, score_at(start))
@@ -103,7 +91,7 @@ fn Line.consider(edit self, way: Way, score_at: fn(Size) -> i128) {
 
     score = score_at(start)
     if score < @scores[start] {
-      @scores[start] = score - max(score % cost_unit - countless, 0)
+      @scores[start] = score
       @ways[start] = way
     }
   }
@@ -124,7 +112,7 @@ fn first_line(problem: Problem, deletions: [Score], shorter: [Layer], row: Size)
 
   match problem.grammar.rows[row] {
     :nothing => {
-      if size == 0 { line.consider(:from_empty, _ => 0) }
+      if size == 0 { line.consider(:from_empty, _ => Score {}) }
       try_deletions(deletions, shorter, row, edit line)
     }
     :token(kind) => {
@@ -151,7 +139,7 @@ fn first_line(problem: Problem, deletions: [Score], shorter: [Layer], row: Size)
 
       lefts = shorter[left_size][left].scores[..count]
       rights = shorter[size - left_size][right].scores[left_size..]
-      line.consider(:split(left_size), start => lefts[start] + rights[start])
+      line.consider(:split(left_size), start => lefts[start].plus(rights[start]))
     }
   }
 
@@ -163,8 +151,8 @@ inline fn try_deletions(deletions: [Score], shorter: [Layer], row: Size, edit li
   size = shorter.size
   if size == 0 { return }
   rest = shorter[size - 1][row].scores[..]
-  line.consider(:delete_last, start => rest[start] + deletions[start + size - 1])
-  line.consider(:delete_first, start => deletions[start] + rest[start + 1])
+  line.consider(:delete_last, start => rest[start].plus(deletions[start + size - 1]))
+  line.consider(:delete_first, start => deletions[start].plus(rest[start + 1]))
 }
 
 // The remaining ways read other rows of the same layer, and those may depend on each other in a
@@ -250,15 +238,15 @@ fn improved_line(problem: Problem, shorter: [Layer], layer: Layer, row: Size) ->
       }
 
       bodies = layer[problem.grammar.body_rows[rule]].scores[..]
-      line.consider(:rule(rule), start => bodies[start])
+      line.consider(:rule(rule), start => bodies[start].plus(one_node))
     }
     :pair(left, right) => {
       empty = if size == 0 { layer[..] } else { shorter[0][..] }
       line.consider(
         :split(size),
-        start => layer[left].scores[start] + empty[right].scores[start + size],
+        start => layer[left].scores[start].plus(empty[right].scores[start + size]),
       )
-      line.consider(:split(0), start => empty[left].scores[start] + layer[right].scores[start])
+      line.consider(:split(0), start => empty[left].scores[start].plus(layer[right].scores[start]))
     }
   }
 

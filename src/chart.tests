@@ -1,12 +1,12 @@
 import ./samples { arithmetic, brackets, grammar_of, tokens_of }
 
 // The cost and the number of edits that the chart gives for the whole input.
-fn best(rules: Str, text: Str, costs: Costs = Costs {}, max_cost: Cost = 9) -> (i128, i128)? {
+fn best(rules: Str, text: Str, costs: Costs = Costs {}, max_cost: Cost = 9) -> (u64, Int)? {
   grammar = grammar_of(rules)
   input = tokens_of(text)
   problem = Problem(grammar, input, costs, max_cost)
   score = fill(problem)[input.size][grammar.start_row].scores[0]
-  if score < problem.too_high { (score / cost_unit, score % cost_unit) } else { none }
+  if score < problem.too_high { (score.cost, score.edits) } else { none }
 }
 
 test "the score counts the errors" {

@@ -1,12 +1,10 @@
 // What a filled chart holds. Each way offers a row a score, worked out from other entries of the
 // chart. In a filled chart, no way offers less than the row's score, and the row's own way offers
-// no more, apart from edits that are too many to count.
+// no more.
 
 part of chart
 
-internal spec fn score_in(layer: [Line], row: Int, start: Int) -> Int {
-  claim 0 <= result <= impossible
-
+internal spec fn score_in(layer: [Line], row: Int, start: Int) -> Score {
   if layer.get(row) is some(line) and line.scores.get(start) is some(score) {
     score
   } else {
@@ -14,9 +12,7 @@ internal spec fn score_in(layer: [Line], row: Int, start: Int) -> Int {
   }
 }
 
-internal spec fn deletion_at(problem: Problem, at: Int) -> Int {
-  claim result >= 0
-
+internal spec fn deletion_at(problem: Problem, at: Int) -> Score {
   if problem.input.get(at) is some(token) { problem.score(:delete(token)) } else { impossible }
 }
 
@@ -27,23 +23,23 @@ internal spec fn earlier_offer(
   row: Int,
   start: Int,
   way: Way,
-) -> Int {
+) -> Score {
   size = shorter.size
   shape = problem.grammar.rows.get(row) else return impossible
   match (shape, way) {
-    (:nothing, :from_empty) if size == 0 => 0
+    (:nothing, :from_empty) if size == 0 => Score {}
     (:token(kind), :from_empty) if size == 0 => problem.score(:insert(Token(kind)))
     (:token(kind), :from_token) if size == 1 and 0 <= start < problem.input.size =>
       problem.score(step_to(kind, problem.input[start]))
     (:nothing | :token(_), :delete_first) if size > 0 =>
-      deletion_at(problem, start) + score_in(shorter[size - 1], row, start + 1)
+      deletion_at(problem, start).plus(score_in(shorter[size - 1], row, start + 1))
     (:nothing | :token(_), :delete_last) if size > 0 =>
-      score_in(shorter[size - 1], row, start) + deletion_at(problem, start + size - 1)
+      score_in(shorter[size - 1], row, start).plus(deletion_at(problem, start + size - 1))
     (:pair(left, right), :split(left_size)) if 0 < left_size < size => score_in(
       shorter[left_size],
       left,
       start,
-    ) + score_in(shorter[size - left_size], right, start + left_size)
+    ).plus(score_in(shorter[size - left_size], right, start + left_size))
     else => impossible
   }
 }
@@ -56,16 +52,17 @@ internal spec fn same_offer(
   row: Int,
   start: Int,
   way: Way,
-) -> Int {
+) -> Score {
   size = shorter.size
   empty = if size == 0 { layer } else { shorter[0] }
   shape = problem.grammar.rows.get(row) else return impossible
   match (shape, way) {
     (:name(_, rules), :rule(rule)) if rules.has(rule) and rule < problem.grammar.body_rows.size =>
-      score_in(layer, problem.grammar.body_rows[rule], start)
+      score_in(layer, problem.grammar.body_rows[rule], start).plus(one_node)
     (:pair(left, right), :split(left_size)) if left_size == size =>
-      score_in(layer, left, start) + score_in(empty, right, start + size)
-    (:pair(left, right), :split(0)) => score_in(empty, left, start) + score_in(layer, right, start)
+      score_in(layer, left, start).plus(score_in(empty, right, start + size))
+    (:pair(left, right), :split(0)) =>
+      score_in(empty, left, start).plus(score_in(layer, right, start))
     else => impossible
   }
 }
@@ -92,16 +89,10 @@ internal spec fn beats_same(
   }
 }
 
-// The highest offer that a score can stand for. It's the score itself, unless the count of its
-// edits has stopped.
-internal spec fn ceiling(score: Int) -> Int {
-  if score % cost_unit == countless { score - countless + cost_unit - 1 } else { score }
-}
-
 spec fn is_backed_earlier(problem: Problem, shorter: [Layer], row: Int, line: Line) -> Bool {
   every start in 0..line.scores.size {
     if line.scores[start] < problem.too_high {
-      earlier_offer(problem, shorter, row, start, line.ways[start]) <= ceiling(line.scores[start])
+      earlier_offer(problem, shorter, row, start, line.ways[start]) <= line.scores[start]
     }
   }
 }
@@ -115,9 +106,8 @@ internal spec fn is_backed(
 ) -> Bool {
   every start in 0..line.scores.size {
     if line.scores[start] < problem.too_high {
-      earlier_offer(problem, shorter, row, start, line.ways[start]) <= ceiling(line.scores[start])
-        or same_offer(problem, shorter, layer, row, start, line.ways[start])
-          <= ceiling(line.scores[start])
+      earlier_offer(problem, shorter, row, start, line.ways[start]) <= line.scores[start]
+        or same_offer(problem, shorter, layer, row, start, line.ways[start]) <= line.scores[start]
     }
   }
 }
@@ -166,13 +156,13 @@ spec fn is_same_at(before: Line, after: Line, start: Int) -> Bool {
     and after.ways[start] == before.ways[start]
 }
 
-spec fn has_considered(before: Line, after: Line, start: Int, way: Way, score: Int) -> Bool {
+spec fn has_considered(before: Line, after: Line, start: Int, way: Way, score: Score) -> Bool {
   if not 0 <= start < min(before.scores.size, after.scores.size) { return false }
   now = after.scores[start]
   now <= before.scores[start]
     and now <= score
     and (is_same_at(before, after, start)
-      or (after.ways[start] == way and now < before.scores[start] and score <= ceiling(now)))
+      or (after.ways[start] == way and now < before.scores[start] and now == score))
 }
 
 spec fn is_no_higher(line: Line, other: Line) -> Bool {
@@ -219,46 +209,21 @@ proof fn still_beats(
 }
 
 // The chart's score for the whole input.
-pub spec fn best_score(problem: Problem, layers: [Layer]) -> Int {
+pub spec fn best_score(problem: Problem, layers: [Layer]) -> Score {
   score_in(layers.get(problem.input.size) else [], problem.grammar.start_row, 0)
-}
-
-pub spec fn score_for(cost: Int, edits: Int) -> Int { cost * cost_unit + edits }
-
-pub spec fn total_score(problem: Problem, steps: [Step]) -> Int {
-  claim result >= 0
-
-  steps.sum(step => problem.score(step))
-}
-
-// Steps that spare the fixed tokens are scored by their cost and their edits, and any others are
-// over the limit.
-pub proof fn score_is_cost_and_edits(problem: Problem, steps: [Step]) {
-  claim if spares_fixed(steps) {
-    total_score(problem, steps) == score_for(total_cost(problem.costs, steps), edit_count(steps))
-  } else {
-    total_score(problem, steps) >= impossible
-  }
-
-  if steps.size > 0 { score_is_cost_and_edits(problem, steps[..steps.size - 1]) }
 }
 
 spec fn sum_of(line: Line) -> Int {
   claim result >= 0
 
-  line.scores.sum()
+  line.scores.sum(score => score.rank())
 }
 
 proof fn has_lower_sum(scores: [Score], others: [Score]) {
   require scores.size == others.size, every at, score in scores { score <= others[at] }
-  claim scores == others or scores.sum() < others.sum()
+  claim scores == others or scores.sum(score => score.rank()) < others.sum(score => score.rank())
 
   if scores.size > 0 {
     has_lower_sum(scores[..scores.size - 1], others[..others.size - 1])
   }
-}
-
-pub spec fn is_score_of(score: Int, costs: Costs, steps: [Step]) -> Bool {
-  spares_fixed(steps)
-    and score == score_for(total_cost(costs, steps), min(edit_count(steps), countless))
 }

@@ -1,22 +1,23 @@
 // The proof that no correction scores less than the chart says. Any tree, with any steps that lead
 // to its leaves, comes apart into the ways that the chart has tried.
 
-import ./chart { Layer, Problem, Way, earlier_offer, is_filled, same_offer, score_in, total_score }
+import ./chart { Layer, Problem, Way, earlier_offer, is_filled, same_offer, score_in }
 import ./grammar { Rule, Symbol }
+import ./score { Score, total_score }
 import ./steps { Step, source, target }
-import ./tree { Tree, all_leaves, are_parses, is_parse, leaves, node_count }
+import ./tree { Tree, all_leaves, all_nodes, are_parses, is_parse, leaves, node_count }
 
 pub proof fn none_scores_less(problem: Problem, layers: [Layer], steps: [Step], tree: Tree) {
   require is_filled(problem, layers)
   require is_parse(problem.grammar.rules, :name(problem.grammar.start), tree)
   require source(steps) == problem.input, target(steps) == leaves(tree)
-  claim chart.best_score(problem, layers) <= total_score(problem, steps)
+  claim chart.best_score(problem, layers) <= total_score(problem.costs, steps, node_count(tree))
 
   bounds_row(problem, layers, problem.grammar.start_row, 0, steps, [tree])
 }
 
 // The chart's score for the stretch that the steps begin with.
-spec fn best(layers: [Layer], row: Int, start: Int, steps: [Step]) -> Int {
+spec fn best(layers: [Layer], row: Int, start: Int, steps: [Step]) -> Score {
   score_in(layers.get(source(steps).size) else [], row, start)
 }
 
@@ -37,7 +38,7 @@ proof fn bounds_row(
   require are_parses(problem.grammar.rules, problem.grammar.phrases[row], trees)
   require begin_at(problem, start, steps), target(steps) == all_leaves(trees)
   decreases (trees.sum(tree => node_count(tree)), row)
-  claim best(layers, row, start, steps) <= total_score(problem, steps)
+  claim best(layers, row, start, steps) <= total_score(problem.costs, steps, all_nodes(trees))
 
   grammar = problem.grammar
   size = source(steps).size
@@ -73,7 +74,7 @@ proof fn bounds_leaf(problem: Problem, layers: [Layer], row: Int, start: Int, st
   }
 
   decreases steps.size
-  claim best(layers, row, start, steps) <= total_score(problem, steps)
+  claim best(layers, row, start, steps) <= total_score(problem.costs, steps, target(steps).size)
 
   size = source(steps).size
   if steps.size > 0 and steps[0] is :delete(_) {
@@ -117,8 +118,6 @@ proof fn splits_steps(problem: Problem, start: Int, steps: [Step], cut: Int) {
   claim target(steps) == target(steps[..cut]) + target(steps[cut..])
   claim begin_at(problem, start, steps[..cut])
   claim begin_at(problem, start + source(steps[..cut]).size, steps[cut..])
-  claim total_score(problem, steps)
-    == total_score(problem, steps[..cut]) + total_score(problem, steps[cut..])
 }
 
 proof fn splits_trees(rules: [Rule], left: [Symbol], right: [Symbol], trees: [Tree]) {

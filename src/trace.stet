@@ -2,7 +2,8 @@
 
 part trace_choice, trace_detours, trace_proofs
 
-import ./chart { Layer, Problem, has_countless_edits, step_to }
+import ./chart { Layer, Problem, step_to }
+import ./score { Score, total_score }
 import ./steps { Step, Token, adds_plain_tokens, deletion_count, fixed_in, source, target }
 import ./tree { Tree, all_leaves, all_nodes, are_parses, is_parse, leaves, nests_within }
 
@@ -38,17 +39,17 @@ pub fn best_piece(problem: Problem, layers: [Layer], max_nodes: Size) -> Piece? 
   }
 
   whole = Goal { row: problem.grammar.start_row, start: 0, size: problem.input.size }
-  if layers[whole.size][whole.row].scores[0] >= problem.too_high { return none }
+  best_score = layers[whole.size][whole.row].scores[0]
+  if best_score >= problem.too_high { return none }
+  proof counts_nodes(problem, layers, whole, max_nodes)
+  if best_score.nodes > max_nodes { fail TooLarge { max_nodes } }
 
   // A tree can be deeper than the call stack, so this keeps its own.
-  var budget = Budget { max_nodes }, parents = List<Frame>()
-  var frame = open(problem, layers, whole, edit budget)
+  var parents = List<Frame>()
+  var frame = open(problem, layers, whole)
   loop {
     invariant is_sound(problem, layers, frame) and are_sound(problem, layers, parents)
     invariant frame.goal == awaited(whole, parents) and are_nested(whole, parents)
-    invariant budget.max_nodes == max_nodes and budget.nodes <= max_nodes
-    invariant budget.nodes + nodes_for(problem, layers, agenda(parents, frame))
-      == all_nodes(best.trees)
     decreases (goals_for(problem, layers, agenda(parents, frame)), parents.size)
 
     spec before = agenda(parents, frame)
@@ -56,9 +57,7 @@ pub fn best_piece(problem: Problem, layers: [Layer], max_nodes: Size) -> Piece? 
       spec rest = postponed(parents) + frame.subgoals[frame.pieces.size + 1..]
       prove goals_for(problem, layers, before)
         == goals_for(problem, layers, rest) + goal_count(problem, layers, next)
-      prove nodes_for(problem, layers, before)
-        == nodes_for(problem, layers, rest) + nodes_of(problem, layers, next)
-      child = open(problem, layers, next, edit budget)
+      child = open(problem, layers, next)
       parents.push(replace(edit frame, child))
       prove agenda(parents, frame) == rest + frame.subgoals
       prove goals_for(problem, layers, agenda(parents, frame)) < goals_for(problem, layers, before)
@@ -71,47 +70,13 @@ pub fn best_piece(problem: Problem, layers: [Layer], max_nodes: Size) -> Piece? 
   }
 }
 
-type Budget { max_nodes: Size, nodes: Size = 0 }
-
-fn open(problem: Problem, layers: [Layer], goal: Goal, edit budget: Budget) -> Frame
-    fails TooLarge {
-  spec needed = old budget.nodes + nodes_of(problem, layers, goal)
-
-  proved require budget.nodes <= budget.max_nodes
+fn open(problem: Problem, layers: [Layer], goal: Goal) -> Frame {
   proved require is_traceable(problem, layers) and is_in_reach(problem, layers, goal)
-  claim if succeeds {
-    result.goal == goal and result.pieces.is_empty() and is_sound(problem, layers, result)
-  }
-
-  claim if succeeds {
-    goals_for(problem, layers, result.subgoals) < goal_count(problem, layers, goal)
-  }
-
-  claim budget.max_nodes == old budget.max_nodes and budget.nodes <= budget.max_nodes
-  claim if succeeds {
-    budget.nodes + nodes_for(problem, layers, result.subgoals) == needed
-  } else {
-    needed > budget.max_nodes
-  }
+  claim result.goal == goal and result.pieces.is_empty() and is_sound(problem, layers, result)
+  claim goals_for(problem, layers, result.subgoals) < goal_count(problem, layers, goal)
 
   proof leads_down(problem, layers, goal)
-  proof counts_nodes(problem, layers, goal)
-  proof countless_is_too_large(problem, layers, goal)
-  too_large = TooLarge { max_nodes: budget.max_nodes }
-  if has_countless_edits(layers[goal.size][goal.row].scores[goal.start]) { fail too_large }
-  if makes_node(problem, layers, goal) {
-    if budget.nodes >= budget.max_nodes { fail too_large }
-    budget.nodes += 1
-  }
-
   Frame { goal, subgoals: subgoals_of(problem, layers, goal), pieces: [] }
-}
-
-fn makes_node(problem: Problem, layers: [Layer], goal: Goal) -> Bool {
-  proved require chart.is_filled(problem, layers) and is_in_reach(problem, layers, goal)
-
-  way = layers[goal.size][goal.row].ways[goal.start]
-  way is :from_empty | :from_token | :rule(_) and problem.grammar.rows[goal.row] is not :nothing
 }
 
 fn subgoals_of(problem: Problem, layers: [Layer], goal: Goal) -> List<Goal> {

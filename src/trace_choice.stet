@@ -6,9 +6,7 @@ part of trace
 // A piece of any size.
 pub spec data Draft { steps: List<Step>, trees: List<Tree> }
 
-spec fn score_of(layers: [Layer], goal: Goal) -> Int {
-  claim result >= 0
-
+spec fn score_of(layers: [Layer], goal: Goal) -> Score {
   chart.score_in(layers.get(goal.size) else [], goal.row, goal.start)
 }
 
@@ -92,7 +90,7 @@ spec fn built(problem: Problem, layers: [Layer], goal: Goal, first: Draft, secon
 }
 
 spec fn chosen(problem: Problem, layers: [Layer], goal: Goal) -> Draft {
-  decreases (goal.size, score_of(layers, goal), turn_of(layers, goal))
+  decreases (goal.size, score_of(layers, goal).rank(), turn_of(layers, goal))
 
   subgoals = subgoals_for(problem, layers, goal)
   first = if subgoals.size > 0 and is_below(layers, subgoals[0], goal) {
@@ -115,20 +113,16 @@ spec fn chosen_for(problem: Problem, layers: [Layer], subgoals: [Goal], at: Int)
 }
 
 // What the goal's way offers.
-spec fn offer_of(problem: Problem, layers: [Layer], goal: Goal) -> Int {
+spec fn offer_of(problem: Problem, layers: [Layer], goal: Goal) -> Score {
   way = way_of(layers, goal) else return problem.too_high
   Goal { row, start, size } = goal
-  min(
-    chart.earlier_offer(problem, layers[..size], row, start, way),
-    chart.same_offer(problem, layers[..size], layers[size], row, start, way),
-  )
+  earlier = chart.earlier_offer(problem, layers[..size], row, start, way)
+  same = chart.same_offer(problem, layers[..size], layers[size], row, start, way)
+  if earlier < same { earlier } else { same }
 }
 
 spec fn is_backed(problem: Problem, layers: [Layer], goal: Goal) -> Bool {
-  score_of(layers, goal)
-    <= offer_of(problem, layers, goal)
-    <= chart.ceiling(score_of(layers, goal))
-    < problem.too_high
+  score_of(layers, goal) == offer_of(problem, layers, goal)
 }
 
 pub spec fn is_traceable(problem: Problem, layers: [Layer]) -> Bool {
@@ -185,7 +179,7 @@ proof fn built_fits(problem: Problem, layers: [Layer], goal: Goal, first: Draft,
 
 proof fn chosen_fits(problem: Problem, layers: [Layer], goal: Goal) {
   require is_traceable(problem, layers), is_in_reach(problem, layers, goal)
-  decreases (goal.size, score_of(layers, goal), turn_of(layers, goal))
+  decreases (goal.size, score_of(layers, goal).rank(), turn_of(layers, goal))
   claim fits(problem, goal, chosen(problem, layers, goal))
 
   leads_down(problem, layers, goal)
@@ -201,6 +195,10 @@ proof fn chosen_fits(problem: Problem, layers: [Layer], goal: Goal) {
   )
 }
 
+pub spec fn Draft.score(self, problem: Problem) -> Score {
+  total_score(problem.costs, @steps, all_nodes(@trees))
+}
+
 proof fn built_has_score(
   problem: Problem,
   layers: [Layer],
@@ -212,31 +210,20 @@ proof fn built_has_score(
 
   require is_in_reach(problem, layers, goal), is_backed(problem, layers, goal)
   require if subgoals.size > 0 {
-    fits(problem, subgoals[0], first)
-      and chart.is_score_of(score_of(layers, subgoals[0]), problem.costs, first.steps)
+    fits(problem, subgoals[0], first) and score_of(layers, subgoals[0]) == first.score(problem)
   }
 
-  require if subgoals.size > 1 {
-    chart.is_score_of(score_of(layers, subgoals[1]), problem.costs, second.steps)
-  }
+  require if subgoals.size > 1 { score_of(layers, subgoals[1]) == second.score(problem) }
 
-  claim chart.is_score_of(
-    score_of(layers, goal),
-    problem.costs,
-    built(problem, layers, goal, first, second).steps,
-  ) by {
+  claim score_of(layers, goal) == built(problem, layers, goal, first, second).score(problem) by {
     cases way_of(layers, goal) else :from_empty
   }
 }
 
 proof fn chosen_has_score(problem: Problem, layers: [Layer], goal: Goal) {
   require is_traceable(problem, layers), is_in_reach(problem, layers, goal)
-  decreases (goal.size, score_of(layers, goal), turn_of(layers, goal))
-  claim chart.is_score_of(
-    score_of(layers, goal),
-    problem.costs,
-    chosen(problem, layers, goal).steps,
-  )
+  decreases (goal.size, score_of(layers, goal).rank(), turn_of(layers, goal))
+  claim score_of(layers, goal) == chosen(problem, layers, goal).score(problem)
 
   leads_down(problem, layers, goal)
   subgoals = subgoals_for(problem, layers, goal)
@@ -273,7 +260,7 @@ pub proof fn best_is_correction(problem: Problem, layers: [Layer]) {
     and is_parse(problem.grammar.rules, :name(problem.grammar.start), best.trees[0])
   claim source(best.steps) == problem.input and target(best.steps) == leaves(best.trees[0])
   claim fixed_in(target(best.steps)) == fixed_in(problem.input) and adds_plain_tokens(best.steps)
-  claim chart.is_score_of(chart.best_score(problem, layers), problem.costs, best.steps)
+  claim chart.best_score(problem, layers) == best.score(problem)
 
   whole = Goal { row: problem.grammar.start_row, start: 0, size: problem.input.size }
   chosen_fits(problem, layers, whole)

@@ -76,7 +76,7 @@ proof fn limits_nesting(
 ) {
   require is_traceable(problem, layers), is_in_reach(problem, layers, goal)
   require most >= nesting_bound(problem, layers, goal, rule, size)
-  decreases (goal.size, score_of(layers, goal), turn_of(layers, goal))
+  decreases (goal.size, score_of(layers, goal).rank(), turn_of(layers, goal))
   claim all_nest_within(chosen(problem, layers, goal).trees, rule, size, most)
 
   leads_down(problem, layers, goal)

@@ -43,7 +43,7 @@ spec fn agenda(parents: [Frame], frame: Frame) -> [Goal] {
 
 // How many goals are opened to meet this one.
 spec fn goal_count(problem: Problem, layers: [Layer], goal: Goal) -> Int {
-  decreases (goal.size, score_of(layers, goal), turn_of(layers, goal))
+  decreases (goal.size, score_of(layers, goal).rank(), turn_of(layers, goal))
   claim result >= 1
 
   subgoals = subgoals_for(problem, layers, goal)
@@ -68,37 +68,17 @@ spec fn goals_for(problem: Problem, layers: [Layer], goals: [Goal]) -> Int {
   goals.sum(goal => goal_count(problem, layers, goal))
 }
 
-spec fn nodes_of(problem: Problem, layers: [Layer], goal: Goal) -> Int {
-  claim result >= 0
+// A score tells whether the tree is too large, even if it has stopped counting. An input is never
+// long enough for countless edits, so nearly all of those have to add a leaf.
+proof fn counts_nodes(problem: Problem, layers: [Layer], goal: Goal, max_nodes: Size) {
+  spec draft = chosen(problem, layers, goal)
 
-  all_nodes(chosen(problem, layers, goal).trees)
-}
-
-spec fn nodes_for(problem: Problem, layers: [Layer], goals: [Goal]) -> Int {
-  claim result >= 0
-
-  goals.sum(goal => nodes_of(problem, layers, goal))
-}
-
-proof fn counts_nodes(problem: Problem, layers: [Layer], goal: Goal) {
   require is_traceable(problem, layers), is_in_reach(problem, layers, goal)
-  claim nodes_of(problem, layers, goal)
-    == nodes_for(problem, layers, subgoals_for(problem, layers, goal))
-      + if makes_node(problem, layers, goal) { 1 } else { 0 }
 
-  leads_down(problem, layers, goal)
-  chosen_fits(problem, layers, goal)
-}
-
-// An input is never that long, so nearly all of those edits have to add a leaf.
-proof fn countless_is_too_large(problem: Problem, layers: [Layer], goal: Goal) {
-  require is_traceable(problem, layers), is_in_reach(problem, layers, goal)
-  claim if has_countless_edits(layers[goal.size][goal.row].scores[goal.start]) {
-    nodes_of(problem, layers, goal) > 1 << 56
-  }
+  claim (score_of(layers, goal).nodes > max_nodes) == (all_nodes(draft.trees) > max_nodes)
 
   chosen_fits(problem, layers, goal)
   chosen_has_score(problem, layers, goal)
-  steps.edits_have_tokens(chosen(problem, layers, goal).steps)
-  tree.leaves_are_nodes(chosen(problem, layers, goal).trees)
+  steps.edits_have_tokens(draft.steps)
+  tree.leaves_are_nodes(draft.trees)
 }
