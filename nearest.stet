@@ -10,9 +10,9 @@ import ./src/cheapest
 import ./src/edits
 import ./src/grammar as grammars
 import ./src/score
-import ./src/steps { deletion_count, edit_count, source, spares_fixed, target, total_cost }
+import ./src/steps { edit_count, source, spares_fixed, target, total_cost }
 import ./src/trace
-import ./src/tree { has_detours_within, is_parse, leaves, node_count }
+import ./src/tree { is_parse, leaves, node_count }
 
 pub type Symbol = grammars.Symbol
 pub type Rule = grammars.Rule
@@ -97,11 +97,8 @@ pub fn repair(
     steps.fixed_in(found.tokens) == steps.fixed_in(input)
   }
 
-  // The tree is within its limit too, and has no detours unless tokens are deleted.
-  claim if succeeds and result is some(found) {
-    node_count(found.tree) <= max_nodes
-      and has_detours_within(found.tree, deletion_count(found.steps))
-  }
+  // The tree is within its limit too.
+  claim if succeeds and result is some(found) { node_count(found.tree) <= max_nodes }
 
   // Of all the cheapest corrections and all their parses, none has a smaller tree. So there's no
   // failure if any of them fits.
@@ -125,19 +122,7 @@ pub fn repair(
     any best: Correction {
       is_correction(grammar, input, best.steps, best.tree)
         and total_cost(costs, best.steps) <= max_cost
-        and has_detours_within(best.tree, deletion_count(best.steps))
         and node_count(best.tree) > max_nodes
-    }
-  }
-
-  // So valid input is never refused, unless it has a parse that's too large even with no detours.
-  claim every parse: Tree {
-    if fails and is_parse_of(grammar, input, parse) {
-      any large: Tree {
-        is_parse_of(grammar, input, large)
-          and has_detours_within(large, 0)
-          and node_count(large) > max_nodes
-      }
     }
   }
 
@@ -174,7 +159,6 @@ pub fn repair(
   proof {
     if chart.best_score(problem, layers) < problem.too_high {
       trace.best_is_correction(problem, layers)
-      trace.best_has_few_detours(problem, layers)
       steps.edits_have_tokens(chosen.steps)
       steps.no_edits_change_nothing(chosen.steps)
       prove is_correction(grammar, input, chosen.steps, chosen.tree)

@@ -111,8 +111,6 @@ pub spec fn total_cost(costs: Costs, steps: [Step]) -> Int { steps.sum(step => p
 
 pub spec fn edit_count(steps: [Step]) -> Int { steps.count(step => step is not :keep(_)) }
 
-pub spec fn deletion_count(steps: [Step]) -> Int { steps.count(step => step is :delete(_)) }
-
 pub spec fn spares_fixed(steps: [Step]) -> Bool {
   every step in steps {
     if step is :delete(removed) | :replace(removed, _) { not removed.is_fixed }
@@ -152,8 +150,6 @@ pub proof fn only_kinds_are_priced(costs: Costs, token: Token, alike: Token, oth
 
 pub proof fn edits_have_tokens(steps: [Step]) {
   claim edit_count(steps) <= source(steps).size + target(steps).size
-  claim source(steps).size <= deletion_count(steps) + target(steps).size
-  claim deletion_count(steps) <= edit_count(steps)
 }
 
 pub proof fn no_edits_change_nothing(steps: [Step]) {

@@ -1,11 +1,11 @@
 // Follows the ways in a filled chart, to build the correction that a score stands for.
 
-part trace_choice, trace_detours, trace_proofs
+part trace_choice, trace_proofs
 
 import ./chart { Layer, Problem, step_to }
 import ./score { Score, total_score }
-import ./steps { Step, Token, adds_plain_tokens, deletion_count, fixed_in, source, target }
-import ./tree { Tree, all_leaves, all_nodes, are_parses, is_parse, leaves, nests_within }
+import ./steps { Step, Token, adds_plain_tokens, fixed_in, source, target }
+import ./tree { Tree, all_leaves, all_nodes, are_parses, is_parse, leaves }
 
 // A few rules can make a tree of any size, even for no input, by each using the next one twice.
 pub data TooLarge { max_nodes: Size }

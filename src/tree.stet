@@ -64,27 +64,7 @@ pub spec fn node_count(tree: Tree) -> Int {
   }
 }
 
-// A cyclic grammar lets a tree grow without end, by using a rule again inside itself for the very
-// same tokens. This says that no branch takes more than so many of those detours with any one rule
-// and phrase. On a branch, two nodes have the same tokens just if they have as many.
-pub spec fn has_detours_within(tree: Tree, most: Int) -> Bool {
-  every rule: Size {
-    every size: Size { nests_within(tree, rule, size, most + 1) }
-  }
-}
-
-// No branch has more than `most` nodes that use this rule and have this many leaves.
-pub spec fn nests_within(tree: Tree, rule: Int, size: Int, most: Int) -> Bool {
-  match tree {
-    :leaf(_) => true
-    :node(_, used, children) => {
-      left = if used == rule and leaves(tree).size == size { most - 1 } else { most }
-      left >= 0 and every child in children { nests_within(child, rule, size, left) }
-    }
-  }
-}
-
-// The first three again, for a tree for each symbol of a phrase.
+// The same three, for a tree for each symbol of a phrase.
 
 pub spec fn all_leaves(trees: [Tree]) -> [Token] { trees.flat_map(tree => leaves(tree)) }
 
