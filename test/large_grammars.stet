@@ -1,0 +1,44 @@
+// Repairs short inputs with very large grammars. Each shape takes about a second, and would take a
+// minute or more if the work grew with the square of the grammar's size.
+
+import nearest { Grammar, Rule, Token }
+import random
+import tasks
+
+// Operators with this many levels of precedence.
+fn precedence(levels: Size) -> List<Rule> {
+  var rules = List<Rule>()
+  for n in 0..levels {
+    rules.push(Rule { name: "{n}", body: [:name("{n + 1}")] })
+    rules.push(Rule { name: "{n}", body: [:name("{n}"), :token("op{n}"), :name("{n + 1}")] })
+  }
+
+  rules.push(Rule { name: "{levels}", body: [:token("x")] })
+  rules.push(Rule { name: "{levels}", body: [:token("("), :name("0"), :token(")")] })
+  rules
+}
+
+// Tries the rules as they're given, reversed and shuffled.
+fn is_quick(shape: Str, rules: [Rule], text: Str, cost: Size) -> Bool {
+  input = text.words().map(word => Token(word))
+  var shuffled = copy rules, rng = random.new(1)
+  rng.shuffle(edit shuffled)
+  for ordered in [copy rules, rules.reversed(), shuffled] {
+    found = tasks.isolated(limits: tasks.Limits { cpu: :total(15s) }, () => {
+      nearest.repair(Grammar("0", ordered), input, cost)?.cost
+    }) catch e {
+      Log.line("{shape}: {e}")
+      return false
+    }
+
+    if found != cost { panic("it isn't the cheapest correction") }
+  }
+
+  true
+}
+
+fn main() -> u8 {
+  passed = [is_quick("precedence", precedence(10_000), "( x op1 x op9999 ? ) op5000 x", 1)]
+
+  if passed.has(false) { 1 } else { 0 }
+}
