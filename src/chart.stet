@@ -156,7 +156,8 @@ inline fn try_deletions(deletions: [Score], shorter: [Layer], row: Size, edit li
 }
 
 // The remaining ways read other rows of the same layer, and those may depend on each other in a
-// cycle. So whenever a row's scores fall, the rows that use it are tried again.
+// cycle. So whenever a row's scores fall, the rows that use it are tried again. Starting
+// with the parts makes that rare.
 fn settle(problem: Problem, shorter: [Layer], edit layer: Layer) {
   proved require shorter.size <= problem.input.size and have_shape(problem, shorter)
   proved require layer.size == problem.grammar.rows.size
@@ -164,7 +165,7 @@ fn settle(problem: Problem, shorter: [Layer], edit layer: Layer) {
   claim is_final(problem, shorter, layer) and has_no_cycle(problem, shorter.size, layer)
 
   spec var turn = 0
-  var queue = Deque.of(List.filled_by(layer.size, row => Size(row)))
+  var queue = Deque.of(problem.grammar.order)
   var is_queued = List.filled(layer.size, true)
   while queue.pop_front() is some(row) {
     invariant has_shape(problem, shorter.size, layer) and is_queued.size == layer.size

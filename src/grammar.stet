@@ -31,6 +31,8 @@ pub type Grammar {
   internal readonly body_rows: List<Size>,
   // For each row, the rows that are made directly from it.
   internal readonly users: List<List<Size>>,
+  // Every row, each after its parts as far as cycles allow.
+  internal readonly order: List<Size>,
   internal readonly phrases: ProofOnly<List<List<Symbol>>>,
 }
   claim have_phrases(@rules, @rows, @phrases)
@@ -38,6 +40,7 @@ pub type Grammar {
   claim are_bodies(@rules, @body_rows, @phrases) and @body_rows.size == @rules.size
   claim @users.size == @rows.size and lists_users(@users, @rows, @body_rows)
   claim every users in @users { are_below(users, @rows.size) }
+  claim lists_all(@order, @rows.size)
 
 // Any context-free grammar will do. It may be ambiguous or recursive, and have empty rules.
 pub fn Grammar.new(start: Str, rules: [Rule]) -> Grammar fails UndefinedName {
@@ -57,6 +60,7 @@ pub fn Grammar.new(start: Str, rules: [Rule]) -> Grammar fails UndefinedName {
   }
 
   users = users_of(builder.rows, body_rows)
+  order = parts_first(builder.rows, body_rows)
   Grammar {
     start,
     rules,
@@ -64,6 +68,7 @@ pub fn Grammar.new(start: Str, rules: [Rule]) -> Grammar fails UndefinedName {
     start_row,
     body_rows,
     users,
+    order,
     phrases: builder.phrases,
   }
 }
@@ -88,6 +93,44 @@ fn users_of(rows: [Row], body_rows: [Size]) -> List<List<Size>> {
 
   users
 }
+
+// A depth-first postorder. The graph library has one, but it isn't proved never to panic.
+fn parts_first(rows: [Row], body_rows: [Size]) -> List<Size> {
+  proved require every row in rows { refers_within(row, rows.size, body_rows.size) }
+  proved require are_below(body_rows, rows.size)
+  claim lists_all(result, rows.size)
+
+  var order = List<Size>(), is_seen = List.filled(rows.size, false)
+  var pending = List.filled_by(rows.size, at => Visit.enter(rows.size - 1 - at))
+  while pending.pop() is some(visit) {
+    invariant is_seen.size == rows.size and are_below(order, rows.size)
+    invariant every each in pending { each is :enter(row) | :leave(row) and row < rows.size }
+    invariant every row: Size {
+      if row < rows.size {
+        if is_seen[row] {
+          order.has(row) or pending.has(:leave(row))
+        } else {
+          pending.get(rows.size - 1 - row) == :enter(row)
+        }
+      }
+    }
+
+    decreases (is_seen.count(seen => not seen), pending.size)
+
+    match visit {
+      :leave(row) => order.push(row)
+      :enter(row) => if not is_seen[row] {
+        is_seen[row] = true
+        pending.push(:leave(row))
+        pending.append(parts_of(rows[row], body_rows).map(part => Visit.enter(part)))
+      }
+    }
+  }
+
+  order
+}
+
+type Visit = enter(row: Size) | leave(row: Size)
 
 fn parts_of(row: Row, body_rows: [Size]) -> List<Size> {
   proved require if row is :name(_, rules) { are_below(rules, body_rows.size) }
@@ -239,6 +282,12 @@ internal spec fn lists_users(users: [List<Size>], rows: [Row], body_rows: [Size]
     every part in 0..users.size {
       if is_part(part, row, body_rows) { users[part].has(user) }
     }
+  }
+}
+
+internal spec fn lists_all(indexes: [Size], count: Int) -> Bool {
+  are_below(indexes, count) and every index: Size {
+    if index < count { indexes.has(index) }
   }
 }
 

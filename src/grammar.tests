@@ -8,6 +8,7 @@ test "bodies are split into pairs, and share the rows that they begin with" {
   expect grammar.rows == [:name("list", [0, 1, 2]), :nothing, :token("x"), :pair(0, 2), :pair(3, 2)]
   expect grammar.start_row == 0 and grammar.body_rows == [1, 3, 4]
   expect grammar.users == [[3], [0], [3, 4], [0, 4], [0]]
+  expect grammar.order == [2, 3, 4, 1, 0]
 }
 
 test "a kind of token may be spelled like a name" {
