@@ -18,6 +18,12 @@ fn precedence(levels: Size) -> List<Rule> {
   rules
 }
 
+// One name that has this many rules, and is used by all of them.
+fn vocabulary(words: Size) -> List<Rule> {
+  List.filled_by(words, n => Rule { name: "0", body: [:name("0"), :token("w{n}")] })
+    + [Rule { name: "0", body: [] }]
+}
+
 // Tries the rules as they're given, reversed and shuffled.
 fn is_quick(shape: Str, rules: [Rule], text: Str, cost: Size) -> Bool {
   input = text.words().map(word => Token(word))
@@ -38,7 +44,10 @@ fn is_quick(shape: Str, rules: [Rule], text: Str, cost: Size) -> Bool {
 }
 
 fn main() -> u8 {
-  passed = [is_quick("precedence", precedence(10_000), "( x op1 x op9999 ? ) op5000 x", 1)]
+  passed = [
+    is_quick("precedence", precedence(10_000), "( x op1 x op9999 ? ) op5000 x", 1),
+    is_quick("vocabulary", vocabulary(250_000), "w1 ?", 1),
+  ]
 
   if passed.has(false) { 1 } else { 0 }
 }
