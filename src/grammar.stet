@@ -162,12 +162,17 @@ type Builder {
   rules_by_name: Map<Text, List<Size>>,
   rows: List<Row> = [],
   positions: Map<Row, Size> = Map(),
+  // A name's row lists all its rules, so it's too slow to make and look up for each use.
+  name_positions: Map<Text, Size> = Map(),
   rules: ProofOnly<List<Rule>>,
   phrases: ProofOnly<List<List<Symbol>>> = proof_only([]),
 }
   claim is_index(@rules_by_name, @rules)
   claim have_phrases(@rules, @rows, @phrases)
   claim every row, position in @positions { position < @rows.size and @rows[position] == row }
+  claim every name, position in @name_positions {
+    position < @rows.size and @phrases[position] == [Symbol.name(name)] and defines(@rules, name)
+  }
   claim every method {
     @rules == old @rules and (old @phrases).is_prefix_of(@phrases)
   }
@@ -197,8 +202,11 @@ fn Builder.add_symbol(edit self, symbol: Symbol) -> Size fails UndefinedName {
   match symbol {
     :token(kind) => @add_row(:token(kind))
     :name(name) => {
+      if @name_positions.get(name) is some(position) { return position }
       rules = @rules_by_name.get(name) else fail UndefinedName { name }
-      @add_row(:name(name, rules))
+      position = @add_row(:name(name, rules))
+      @name_positions[name] = position
+      position
     }
   }
 }
