@@ -24,6 +24,14 @@ fn vocabulary(words: Size) -> List<Rule> {
     + [Rule { name: "0", body: [] }]
 }
 
+// The only sentence has twice this many tokens, and its tree grows on both sides.
+fn nesting(depth: Size) -> List<Rule> {
+  List.filled_by(depth, n => Rule {
+    name: "{n}",
+    body: [:token("("), :name("{n + 1}"), :token(")")],
+  }) + [Rule { name: "{depth}", body: [] }]
+}
+
 // Tries the rules as they're given, reversed and shuffled.
 fn is_quick(shape: Str, rules: [Rule], text: Str, cost: Size) -> Bool {
   input = text.words().map(word => Token(word))
@@ -47,6 +55,7 @@ fn main() -> u8 {
   passed = [
     is_quick("precedence", precedence(10_000), "( x op1 x op9999 ? ) op5000 x", 1),
     is_quick("vocabulary", vocabulary(250_000), "w1 ?", 1),
+    is_quick("nesting", nesting(200_000), "", 400_000),
   ]
 
   if passed.has(false) { 1 } else { 0 }
