@@ -167,11 +167,12 @@ pub fn repair(
   }
 
   var piece = try trace.best_piece(problem, layers, max_nodes)
+  path = (take piece.steps).into_list()
   Repair {
-    cost: steps.cost_of(costs, piece.steps),
-    edits: edits.edits_in(piece.steps),
-    steps: piece.steps,
-    tokens: steps.corrected(piece.steps),
+    cost: steps.cost_of(costs, path),
+    edits: edits.edits_in(path),
+    steps: path,
+    tokens: steps.corrected(path),
     tree: piece.trees.remove(0),
   }
 }

@@ -20,7 +20,7 @@ TooLarge is Shown {
 type Goal { row: Size, start: Size, size: Size }
 
 // How a goal is met: the steps that correct its stretch, and a tree for each symbol of its phrase.
-pub data Piece { steps: List<Step>, trees: List<Tree> }
+pub data Piece { steps: Deque<Step>, trees: List<Tree> }
 
 // A goal that's under way, with the pieces for the first of its subgoals.
 type Frame { goal: Goal, subgoals: List<Goal>, pieces: List<Piece> }
@@ -35,7 +35,7 @@ pub fn best_piece(problem: Problem, layers: [Layer], max_nodes: Size) -> Piece? 
   claim fails == (not is_over_limit and all_nodes(best.trees) > max_nodes)
   claim if succeeds { (result is none) == is_over_limit }
   claim if succeeds and result is some(piece) {
-    piece.steps == best.steps and piece.trees == best.trees
+    piece.steps.items() == best.steps and piece.trees == best.trees
   }
 
   whole = Goal { row: problem.grammar.start_row, start: 0, size: problem.input.size }
@@ -107,7 +107,7 @@ fn assemble(problem: Problem, layers: [Layer], take frame: Frame) -> Piece {
   Goal { row, start, size } = frame.goal
   var pieces = take frame.pieces
   match (problem.grammar.rows[row], layers[size][row].ways[start]) {
-    (:nothing, :from_empty) => Piece { steps: [], trees: [] }
+    (:nothing, :from_empty) => Piece { steps: Deque(), trees: [] }
     (:token(kind), :from_empty) => one_step(:insert(Token(kind)))
     (:token(kind), :from_token) => one_step(step_to(kind, problem.input[start]))
     (_, :delete_first) => joined(one_step(:delete(problem.input[start])), pieces.remove(0))
@@ -126,22 +126,48 @@ fn assemble(problem: Problem, layers: [Layer], take frame: Frame) -> Piece {
 }
 
 fn one_step(step: Step) -> Piece {
-  claim result.steps == [step] and result.trees == draft_of(step).trees
+  claim result.steps.items() == [step] and result.trees == draft_of(step).trees
 
   match step {
     :keep(token) | :insert(token) | :replace(_, token) => Piece {
-      steps: [step],
+      steps: Deque.of([step]),
       trees: [:leaf(token)],
     }
-    :delete(_) => Piece { steps: [step], trees: [] }
+    :delete(_) => Piece { steps: Deque.of([step]), trees: [] }
   }
 }
 
 fn joined(take first: Piece, take second: Piece) -> Piece {
-  claim result.steps == old first.steps + old second.steps
+  claim result.steps.items() == old first.steps.items() + old second.steps.items()
   claim result.trees == old first.trees + old second.trees
 
-  first.steps.append(take second.steps)
   first.trees.append(take second.trees)
-  first
+  Piece { steps: chained(take first.steps, take second.steps), trees: take first.trees }
+}
+
+// Only the shorter side is moved. Otherwise a deep tree would move every step at every level.
+fn chained(take front: Deque<Step>, take back: Deque<Step>) -> Deque<Step> {
+  spec both = old front.items() + old back.items()
+
+  claim result.items() == both
+
+  if front.size < back.size {
+    while front.pop_back() is some(step) {
+      invariant front.items() + back.items() == both
+      decreases front.size
+
+      back.push_front(step)
+    }
+
+    return back
+  }
+
+  while back.pop_front() is some(step) {
+    invariant front.items() + back.items() == both
+    decreases back.size
+
+    front.push_back(step)
+  }
+
+  front
 }

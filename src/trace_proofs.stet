@@ -3,7 +3,7 @@
 part of trace
 
 spec fn is_chosen(problem: Problem, layers: [Layer], goal: Goal, piece: Piece) -> Bool {
-  piece.steps == chosen(problem, layers, goal).steps
+  piece.steps.items() == chosen(problem, layers, goal).steps
     and piece.trees == chosen(problem, layers, goal).trees
 }
 
