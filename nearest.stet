@@ -159,7 +159,6 @@ pub fn repair(
   proof {
     if chart.best_score(problem, layers) < problem.too_high {
       trace.best_is_correction(problem, layers)
-      steps.edits_have_tokens(chosen.steps)
       steps.no_edits_change_nothing(chosen.steps)
       prove is_correction(grammar, input, chosen.steps, chosen.tree)
         and total_cost(costs, chosen.steps) <= max_cost

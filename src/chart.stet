@@ -87,8 +87,6 @@ fn Line.consider(edit self, way: Way, score_at: fn(Size) -> Score) {
   }
 
   for start in 0..@scores.size {
-    invariant every done in 0..start { has_considered(old self, self, done, way, score_at(done)) }
-
     score = score_at(start)
     if score < @scores[start] {
       @scores[start] = score

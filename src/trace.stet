@@ -163,6 +163,7 @@ fn chained(take front: Deque<Step>, take back: Deque<Step>) -> Deque<Step> {
   }
 
   while back.pop_front() is some(step) {
+    // As above, a step only crosses from one side to the other.
     invariant front.items() + back.items() == both
     decreases back.size
 
