@@ -28,6 +28,7 @@
 - A token that's inserted or put in place of another is never fixed.
 - If corrections or parses tie in cost, edits and nodes, one is chosen. The same call always gets the
   same one, but the order of the rules sets no precedence.
+- Trees and edits print a token's text as it is, with no escapes, so that text is only for reading.
 - Leaves count as nodes, for `max_nodes`.
 - Names and kinds of token are separate, so one may be spelled like the other. Both are compared byte
   for byte.

@@ -57,8 +57,11 @@ demo/main.stet is a whole formula field, with a tokenizer. Try `stet run demo/ma
 ## Speed
 The time grows with the cube of the input's size, and the memory with its square. Both grow with the
 grammar too, and a low `max_cost` saves little. With the 8 rules in bench/main.stet, 50 tokens take
-2 ms, 200 take 80 ms, and 1,000 take 17 s and 250 MB. With 1,000 rules, 30 tokens take about half a
-second. So if strangers send the input or the grammar, limit their size first.
+1 ms, 200 take 40 ms, and 1,000 take 9 s and 330 MB. With 1,000 rules, 30 tokens take about 0.2 s.
+
+The time usually grows in proportion to the grammar, but it can grow with its square if long chains
+of names derive each other both ways. Each node has a copy of its name, so `max_nodes` doesn't limit
+bytes. If strangers send the input or the grammar, limit their size first.
 
 ## What's proved
 For every grammar, input and set of costs, `repair` comes to an end and never panics. It either
@@ -90,6 +93,8 @@ those grammars that use a name with no rule.
 
 ## What's only tested
 - How trees, edits and failures print, and the name or the limit that a failure reports.
+- That the shorthand `Token(kind, is_fixed: true)` marks its token as fixed.
+- That three shapes of very large grammar are quick, in test/large_grammars.stet.
 - The demo's tokenizer and its output.
 
 The speeds above are only measured.
