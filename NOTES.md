@@ -1,28 +1,31 @@
 # Notes
 
 ## Open questions about the spec
-- **May input be refused for the size of its tree?** The spec has no such limit, but forty short rules
-  can make the only parse too large for any memory. So `repair` fails with `TooLarge`, even for valid
-  input, if no cheapest correction has a tree within `max_nodes`. The alternative is to return the
-  edits and tokens without a tree.
-- **Can an edit be free?** The spec says "whole-number costs", so 0 is allowed. To keep valid input
-  untouched even then, a tie in cost goes to the correction with the fewest edits.
-- **Does "a cost for each kind of token edit" mean three costs, or costs for each kind of token?**
-  Both work: there are three, and a caller may override them for particular kinds of token.
-- **May a token be inserted between two fixed ones?** Yes. The spec only rules out deleting or
-  replacing them.
+None.
 
 ## Rules that must always hold
+Rules 1, 2 and 6 hold for what `repair` returns, and for every suggestion.
+
 1. The corrected input always belongs to my grammar, and the tree is a parse of it.
 2. The edits turn my input into the corrected tokens, and cost what I'm told, within my limit.
-3. No cheaper correction exists.
+3. No correction is cheaper than the one that `repair` returns, which is also the first suggestion.
 4. I'm only told that there's no correction if there's none within my limit.
-5. Valid input comes back untouched.
+5. Valid input comes back untouched, and is its own only suggestion.
 6. A token that I marked as fixed is never deleted or replaced.
 7. A call always ends, and never panics. It only fails if every cheapest correction with the fewest
    edits needs a tree of more than `max_nodes` nodes.
+8. No two suggestions read the same, with the same kinds and texts in the same order.
+9. No suggestion is passed over. For broken input, whatever is within reach and left out ranks no
+   better than the last one listed, and then I'm told that the list isn't complete.
 
 ## Other rules
+- Even valid input is refused with `TooLarge`, if its every parse is over `max_nodes`.
+- An edit may be free. A tie in cost goes to the fewest edits, so valid input is untouched even then.
+- There's a cost for each of the three kinds of edit, and a caller may override it by kind of token.
+- A token may be inserted between two fixed ones.
+- A token is never replaced by one of its own kind. But it may be deleted, and one of its kind
+  inserted, so a suggestion can have "number" where the input had "7", for the cost of both edits.
+- If a later suggestion's tree is too large, the list stops there, even if a dearer one would fit.
 - A correction edits each token at most once. It doesn't replace a with b, and then b with c, even
   if the overrides would make that cheaper than replacing a with c.
 - A token that's inserted or put in place of another is never fixed.
@@ -35,4 +38,4 @@
 - A name that can't be reached, or whose rules never end, isn't an error. A grammar with no
   sentences has no correction for any input.
 - A negative cost or limit is the caller's mistake, and panics where the `Cost` is made. Check one
-  from outside with `Cost.of`.
+  from outside with `Cost.of`. The same goes for a negative margin, and for a `Count` below 1.
