@@ -2,7 +2,7 @@
 
 part trace_choice, trace_proofs
 
-import ./chart { Layer, Problem, step_to }
+import ./chart { Layer, Problem, Way, step_to }
 import ./score { Score, total_score }
 import ./steps { Step, Token, adds_plain_tokens, fixed_in, source, target }
 import ./tree { Tree, all_leaves, all_nodes, are_parses, is_parse, leaves }
@@ -17,7 +17,7 @@ TooLarge is Shown {
 }
 
 // A row and a stretch of the input that it has to derive.
-type Goal { row: Size, start: Size, size: Size }
+pub data Goal { row: Size, start: Size, size: Size }
 
 // How a goal is met: the steps that correct its stretch, and a tree for each symbol of its phrase.
 pub data Piece { steps: Deque<Step>, trees: List<Tree> }
@@ -62,7 +62,7 @@ pub fn best_piece(problem: Problem, layers: [Layer], max_nodes: Size) -> Piece? 
       prove agenda(parents, frame) == rest + frame.subgoals
       prove goals_for(problem, layers, agenda(parents, frame)) < goals_for(problem, layers, before)
     } else {
-      piece = assemble(problem, layers, take frame)
+      piece = close(problem, layers, take frame)
       frame = parents.pop() else return piece
       frame.pieces.push(piece)
       prove agenda(parents, frame) == before
@@ -76,15 +76,30 @@ fn open(problem: Problem, layers: [Layer], goal: Goal) -> Frame {
   claim goals_for(problem, layers, result.subgoals) < goal_count(problem, layers, goal)
 
   proof leads_down(problem, layers, goal)
-  Frame { goal, subgoals: subgoals_of(problem, layers, goal), pieces: [] }
+  way = layers[goal.size][goal.row].ways[goal.start]
+  Frame { goal, subgoals: subgoals_of(problem, goal, way), pieces: [] }
 }
 
-fn subgoals_of(problem: Problem, layers: [Layer], goal: Goal) -> List<Goal> {
-  proved require is_in_reach(problem, layers, goal) and is_backed(problem, layers, goal)
-  claim result == subgoals_for(problem, layers, goal)
+fn close(problem: Problem, layers: [Layer], take frame: Frame) -> Piece {
+  proved require is_traceable(problem, layers)
+  proved require is_sound(problem, layers, frame) and frame.pieces.size == frame.subgoals.size
+  claim is_chosen(problem, layers, old frame.goal, result)
+
+  goal = frame.goal
+  proof leads_down(problem, layers, goal)
+  proof {
+    if frame.subgoals.size > 0 { chosen_fits(problem, layers, frame.subgoals[0]) }
+  }
+
+  assemble(problem, goal, layers[goal.size][goal.row].ways[goal.start], take frame.pieces)
+}
+
+pub fn subgoals_of(problem: Problem, goal: Goal, way: Way) -> List<Goal> {
+  proved require suits(problem, goal, way)
+  claim result == subgoals_by(problem, goal, way)
 
   Goal { row, start, size } = goal
-  match (problem.grammar.rows[row], layers[size][row].ways[start]) {
+  match (problem.grammar.rows[row], way) {
     (_, :delete_first) => [Goal { row, start: start + 1, size: size - 1 }]
     (_, :delete_last) => [Goal { row, start, size: size - 1 }]
     (_, :rule(rule)) => [Goal { row: problem.grammar.body_rows[rule], start, size }]
@@ -97,16 +112,18 @@ fn subgoals_of(problem: Problem, layers: [Layer], goal: Goal) -> List<Goal> {
 }
 
 // Makes a goal's piece, once all its subgoals have theirs.
-fn assemble(problem: Problem, layers: [Layer], take frame: Frame) -> Piece {
-  proved require is_traceable(problem, layers)
-  proved require is_sound(problem, layers, frame) and frame.pieces.size == frame.subgoals.size
-  claim is_chosen(problem, layers, old frame.goal, result)
+pub fn assemble(problem: Problem, goal: Goal, way: Way, take pieces: List<Piece>) -> Piece {
+  spec draft = built(problem, goal, way, draft_at(old pieces, 0), draft_at(old pieces, 1))
 
-  proof leads_down(problem, layers, frame.goal)
-  proof chosen_fits(problem, layers, frame.goal)
-  Goal { row, start, size } = frame.goal
-  var pieces = take frame.pieces
-  match (problem.grammar.rows[row], layers[size][row].ways[start]) {
+  proved require suits(problem, goal, way) and pieces.size == subgoals_by(problem, goal, way).size
+  proved require if pieces.size > 0 {
+    fits(problem, subgoals_by(problem, goal, way)[0], draft_at(pieces, 0))
+  }
+
+  claim result.steps.items() == draft.steps and result.trees == draft.trees
+
+  Goal { row, start, size } = goal
+  match (problem.grammar.rows[row], way) {
     (:nothing, :from_empty) => Piece { steps: Deque(), trees: [] }
     (:token(kind), :from_empty) => one_step(:insert(Token(kind)))
     (:token(kind), :from_token) => one_step(step_to(kind, problem.input[start]))

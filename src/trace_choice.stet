@@ -16,9 +16,9 @@ spec fn turn_of(layers: [Layer], goal: Goal) -> Int {
   chart.turn_in(layers.get(goal.size) else [], goal.row, goal.start)
 }
 
-spec fn way_of(layers: [Layer], goal: Goal) -> chart.Way? {
-  line = try (try layers.get(goal.size)).get(goal.row)
-  try line.ways.get(goal.start)
+spec fn way_of(layers: [Layer], goal: Goal) -> Way {
+  line = (layers.get(goal.size) else []).get(goal.row) else return :from_empty
+  line.ways.get(goal.start) else :from_empty
 }
 
 spec fn is_in_reach(problem: Problem, layers: [Layer], goal: Goal) -> Bool {
@@ -32,12 +32,28 @@ spec fn is_below(layers: [Layer], goal: Goal, other: Goal) -> Bool {
     < (other.size, score_of(layers, other), turn_of(layers, other))
 }
 
+// The way is one that the goal's row has for a stretch of that size.
+pub spec fn suits(problem: Problem, goal: Goal, way: Way) -> Bool {
+  shape = problem.grammar.rows.get(goal.row) else return false
+  goal.start + goal.size <= problem.input.size and match (shape, way) {
+    (:nothing | :token(_), :from_empty) => goal.size == 0
+    (:token(_), :from_token) => goal.size == 1
+    (:nothing | :token(_), :delete_first | :delete_last) => goal.size > 0
+    (:pair(_, _), :split(left_size)) => left_size <= goal.size
+    (:name(_, rules), :rule(rule)) => rules.has(rule)
+    else => false
+  }
+}
+
 spec fn subgoals_for(problem: Problem, layers: [Layer], goal: Goal) -> [Goal] {
+  subgoals_by(problem, goal, way_of(layers, goal))
+}
+
+pub spec fn subgoals_by(problem: Problem, goal: Goal, way: Way) -> [Goal] {
   claim result.size <= 2
 
   Goal { row, start, size } = goal
   shape = problem.grammar.rows.get(row) else return []
-  way = way_of(layers, goal) else return []
   if start + size > problem.input.size { return [] }
   match (shape, way) {
     (_, :delete_first) if size > 0 => [Goal { row, start: start + 1, size: size - 1 }]
@@ -53,7 +69,7 @@ spec fn subgoals_for(problem: Problem, layers: [Layer], goal: Goal) -> [Goal] {
   }
 }
 
-spec fn no_draft() -> Draft { Draft { steps: [], trees: [] } }
+pub spec fn no_draft() -> Draft { Draft { steps: [], trees: [] } }
 
 spec fn draft_of(step: Step) -> Draft {
   if step is :keep(token) | :insert(token) | :replace(_, token) {
@@ -63,15 +79,19 @@ spec fn draft_of(step: Step) -> Draft {
   }
 }
 
+spec fn draft_at(pieces: [Piece], at: Int) -> Draft {
+  piece = pieces.get(at) else return no_draft()
+  Draft { steps: piece.steps.items(), trees: piece.trees }
+}
+
 spec fn Draft.then(self, next: Draft) -> Draft {
   Draft { steps: @steps + next.steps, trees: @trees + next.trees }
 }
 
 // A goal's draft, given those of its subgoals.
-spec fn built(problem: Problem, layers: [Layer], goal: Goal, first: Draft, second: Draft) -> Draft {
+pub spec fn built(problem: Problem, goal: Goal, way: Way, first: Draft, second: Draft) -> Draft {
   Goal { row, start, size } = goal
   shape = problem.grammar.rows.get(row) else return no_draft()
-  way = way_of(layers, goal) else return no_draft()
   if start + size > problem.input.size { return no_draft() }
   match (shape, way) {
     (:token(kind), :from_empty) => draft_of(:insert(Token(kind)))
@@ -105,7 +125,7 @@ spec fn chosen(problem: Problem, layers: [Layer], goal: Goal) -> Draft {
     no_draft()
   }
 
-  built(problem, layers, goal, first, second)
+  built(problem, goal, way_of(layers, goal), first, second)
 }
 
 spec fn chosen_for(problem: Problem, layers: [Layer], subgoals: [Goal], at: Int) -> Draft {
@@ -114,7 +134,7 @@ spec fn chosen_for(problem: Problem, layers: [Layer], subgoals: [Goal], at: Int)
 
 // What the goal's way offers.
 spec fn offer_of(problem: Problem, layers: [Layer], goal: Goal) -> Score {
-  way = way_of(layers, goal) else return problem.too_high
+  way = way_of(layers, goal)
   Goal { row, start, size } = goal
   earlier = chart.earlier_offer(problem, layers[..size], row, start, way)
   same = chart.same_offer(problem, layers[..size], layers[size], row, start, way)
@@ -132,13 +152,14 @@ pub spec fn is_traceable(problem: Problem, layers: [Layer]) -> Bool {
 proof fn leads_down(problem: Problem, layers: [Layer], goal: Goal) {
   require is_traceable(problem, layers), is_in_reach(problem, layers, goal)
   claim is_backed(problem, layers, goal)
+  claim suits(problem, goal, way_of(layers, goal))
   claim every subgoal in subgoals_for(problem, layers, goal) {
     is_in_reach(problem, layers, subgoal) and is_below(layers, subgoal, goal)
   }
 }
 
 // The draft corrects the goal's stretch to fit its phrase.
-spec fn fits(problem: Problem, goal: Goal, draft: Draft) -> Bool {
+pub spec fn fits(problem: Problem, goal: Goal, draft: Draft) -> Bool {
   goal.row < problem.grammar.rows.size
     and goal.start + goal.size <= problem.input.size
     and are_parses(problem.grammar.rules, problem.grammar.phrases[goal.row], draft.trees)
@@ -167,9 +188,9 @@ proof fn built_fits(problem: Problem, layers: [Layer], goal: Goal, first: Draft,
   require if subgoals.size > 0 { fits(problem, subgoals[0], first) }
   require if subgoals.size > 1 { fits(problem, subgoals[1], second) }
 
-  claim fits(problem, goal, built(problem, layers, goal, first, second))
+  claim fits(problem, goal, built(problem, goal, way_of(layers, goal), first, second))
 
-  match way_of(layers, goal) else :from_empty {
+  match way_of(layers, goal) {
     :delete_first => joins(draft_of(:delete(problem.input[goal.start])), first)
     :delete_last => joins(first, draft_of(:delete(problem.input[goal.start + goal.size - 1])))
     :split(_) => joins(first, second)
@@ -215,8 +236,9 @@ proof fn built_has_score(
 
   require if subgoals.size > 1 { score_of(layers, subgoals[1]) == second.score(problem) }
 
-  claim score_of(layers, goal) == built(problem, layers, goal, first, second).score(problem) by {
-    cases way_of(layers, goal) else :from_empty
+  claim score_of(layers, goal)
+      == built(problem, goal, way_of(layers, goal), first, second).score(problem) by {
+    cases way_of(layers, goal)
   }
 }
 
