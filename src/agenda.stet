@@ -9,6 +9,10 @@ import ./trace { Goal }
 // best one has rank 0, and so does a subgoal that the way doesn't have.
 pub data Choice { goal: Goal, way: Way, first_rank: Size = 0, second_rank: Size = 0 }
 
+pub fn Choice.rank(self, at: Size) -> Size {
+  if at == 0 { @first_rank } else { @second_rank }
+}
+
 // A choice, and the least that it can score.
 pub data Candidate { choice: Choice, bound: Score }
 
