@@ -7,9 +7,11 @@ must only panic explicitly
 
 import ./src/chart
 import ./src/cheapest
+import ./src/derivation
 import ./src/edits
 import ./src/grammar as grammars
 import ./src/score
+import ./src/search as searches { Scope, Search }
 import ./src/steps { edit_count, source, spares_fixed, target, total_cost }
 import ./src/trace
 import ./src/tree { is_parse, leaves, node_count }
@@ -36,6 +38,8 @@ pub data Repair {
   tree: Tree,
 }
 
+const default_max_nodes = 1_000_000
+
 // Returns the cheapest correction of the input, or none if none costs `max_cost` or less. Of the
 // cheapest ones, it returns one with the fewest edits, and of those, one with the smallest tree. It
 // fails if even that tree has more than `max_nodes` nodes.
@@ -46,7 +50,7 @@ pub fn repair(
   input: [Token],
   max_cost: Cost,
   costs: Costs = Costs {},
-  max_nodes: Size = 1_000_000,
+  max_nodes: Size = default_max_nodes,
 ) -> Repair? fails TooLarge {
   claim never panics
   claim terminates
@@ -165,7 +169,67 @@ pub fn repair(
     }
   }
 
-  var piece = try trace.best_piece(problem, layers, max_nodes)
+  repair_of(costs, try trace.best_piece(problem, layers, max_nodes))
+}
+
+// How many suggestions a caller wants, at most.
+pub type Count = Int where it >= 1
+
+pub data Suggestions {
+  // From the best to the worst.
+  repairs: List<Repair>,
+  // No other suggestion is within reach.
+  is_complete: Bool,
+}
+
+// Returns the best corrections whose tokens read differently, up to `count` of them. They're ranked
+// as `repair` ranks them, and the first is the one that it returns. None costs more than
+// `max_cost`, or more than `margin` above the first. Valid input is its own only suggestion.
+//
+// It fails just where `repair` does. If a later tree is too large, the list stops before it.
+pub fn suggest(
+  grammar: Grammar,
+  input: [Token],
+  max_cost: Cost,
+  count: Count,
+  costs: Costs = Costs {},
+  max_nodes: Size = default_max_nodes,
+  margin: Cost? = none,
+) -> Suggestions fails TooLarge {
+  problem = chart.Problem(grammar, input, costs, max_cost)
+  layers = chart.fill(problem)
+  best = trace.best_piece(problem, layers, max_nodes)
+    else return Suggestions { repairs: [], is_complete: true }
+  first = repair_of(costs, best)
+  if first.edits.is_empty() { return Suggestions { repairs: [first], is_complete: true } }
+
+  reach = first.cost + min(margin else max_cost, max_cost - first.cost)
+  scope = Scope { problem, layers, vocabulary: derivation.vocabulary_of(problem), max_cost: reach }
+  suggestions_from(scope, first, count, max_nodes)
+}
+
+fn suggestions_from(
+  scope: Scope,
+  take first: Repair,
+  count: Count,
+  max_nodes: Size,
+) -> Suggestions {
+  // The search will come to the first one too, though maybe after others that tie with it.
+  first_reading = scope.vocabulary.reading(first.tokens)
+  var repairs: List<Repair> = [first], search = Search(scope)
+  while search.next(scope) is some(found) {
+    if found.reading.is_same_as(first_reading) { continue }
+    if repairs.size == count or found.score.nodes > max_nodes {
+      return Suggestions { repairs, is_complete: false }
+    }
+
+    repairs.push(repair_of(scope.problem.costs, found.piece(scope.problem)))
+  }
+
+  Suggestions { repairs, is_complete: true }
+}
+
+fn repair_of(costs: Costs, take piece: trace.Piece) -> Repair {
   path = (take piece.steps).into_list()
   Repair {
     cost: steps.cost_of(costs, path),

@@ -1,4 +1,4 @@
-import ./src/samples { arithmetic, brackets, grammar_of, tokens_of }
+import ./src/samples { arithmetic, brackets, doubling_rules, grammar_of, tokens_of }
 
 fn repaired(rules: Str, text: Str, costs: Costs = Costs {}) -> Repair {
   repair(grammar_of(rules), tokens_of(text), 20, costs) else panic("there's a correction")
@@ -76,12 +76,6 @@ test "the largest costs don't overflow" {
   costs = Costs { insert: most, delete: most, replace: most }
   expect repair(grammar_of("S = a b"), tokens_of("a"), most, costs)?.cost == most
   expect repair(grammar_of("S = a b"), [], most, costs) is none
-}
-
-// Each rule uses the next one twice, so the only tree for A0 has about 2^levels nodes.
-fn doubling_rules(levels: Size, last_body: Str) -> Text {
-  rules = List.filled_by(levels, n => "A{n} = A{n + 1} A{n + 1}")
-  "{rules.join(";")}; A{levels} = {last_body}"
 }
 
 fn doubling(levels: Size, last_body: Str) -> Grammar {

@@ -73,7 +73,7 @@ pub fn Derivation.new(
 
 fn own_reading(problem: Problem, vocabulary: Vocabulary, goal: Goal, way: Way) -> Reading {
   if own_step(problem, goal, way) is some(:keep(token) | :insert(token) | :replace(_, token)) {
-    vocabulary.reading(token)
+    vocabulary.reading([token])
   } else {
     readings.blank()
   }

@@ -12,8 +12,13 @@ pub fn Vocabulary.new(tokens: [Token]) -> Vocabulary {
   Vocabulary { words }
 }
 
-pub fn Vocabulary.reading(self, token: Token) -> Reading {
-  :short([@words[(token.kind, token.text)]])
+pub fn Vocabulary.reading(self, tokens: [Token]) -> Reading {
+  var reading = blank()
+  for token in tokens {
+    reading = reading.then(:short([@words[(token.kind, token.text)]]))
+  }
+
+  reading
 }
 
 // Flat lists are the quickest to compare, but a few rules can call for more words than would fit in
@@ -42,6 +47,11 @@ pub fn Reading.then(self, next: Reading) -> Reading {
   :long(min(size, countless), Frozen.of(self), Frozen.of(next))
 }
 
+// They're only spelled out if they're equally long.
+pub fn Reading.is_same_as(self, other: Reading) -> Bool {
+  @word_count() == other.word_count() and @flattened() == other.flattened()
+}
+
 fn Reading.flattened(self) -> List<Size> {
   var words = List<Size>(), pending: List<read Reading> = [self]
   while pending.pop() is some(next) {
@@ -62,15 +72,10 @@ pub type Readings { short: Set<List<Size>>, long: List<Reading> }
 
 pub fn Readings.new() -> Readings { Readings { short: Set(), long: [] } }
 
-// Returns whether the reading is new. A long one is only spelled out if another is just as long.
+// Returns whether the reading is new.
 pub fn Readings.add(edit self, reading: Reading) -> Bool {
   if reading is :short(words) { return @short.add(words) }
-  for other in @long {
-    if other.word_count() == reading.word_count() and other.flattened() == reading.flattened() {
-      return false
-    }
-  }
-
+  if @long.any(other => other.is_same_as(reading)) { return false }
   @long.push(reading)
   true
 }

@@ -17,7 +17,8 @@ test "tokens are told apart by kind and text, and not by a fixed mark" {
 
   vocabulary = Vocabulary(tokens)
   var seen = Readings()
-  expect tokens.map(token => seen.add(vocabulary.reading(token))) == [true, true, true, true, false]
+  expect tokens.map(token => seen.add(vocabulary.reading([token])))
+    == [true, true, true, true, false]
 }
 
 test "it doesn't matter how a reading was joined" {

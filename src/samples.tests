@@ -28,3 +28,9 @@ pub fn tokens_of(text: Str) -> List<Token> {
 
 pub const arithmetic = "E = E + T; E = T; T = T * F; T = F; F = n; F = ( E )"
 pub const brackets = "S = ( S ) S; S ="
+
+// Each rule uses the next one twice, so the only tree for A0 has about 2^levels nodes.
+pub fn doubling_rules(levels: Size, last_body: Str) -> Text {
+  rules = List.filled_by(levels, n => "A{n} = A{n + 1} A{n + 1}")
+  "{rules.join(";")}; A{levels} = {last_body}"
+}

@@ -149,7 +149,7 @@ fn with_edits(input: [Token], edits: [Edit]) -> List<Token> {
   tokens
 }
 
-fn node_count(tree: Tree) -> Int {
+pub fn node_count(tree: Tree) -> Int {
   if tree is :node(_, _, children) { 1 + children.sum(child => node_count(child)) } else { 1 }
 }
 
