@@ -153,6 +153,21 @@ pub fn node_count(tree: Tree) -> Int {
   if tree is :node(_, _, children) { 1 + children.sum(child => node_count(child)) } else { 1 }
 }
 
+// Returns a repair's price, once it's seen to be a real correction within the limit.
+pub fn checked_price(
+  rules: [Rule],
+  input: [Token],
+  costs: Costs,
+  max_cost: Size,
+  found: Repair,
+) -> Price {
+  expect parsed(rules, :name("S"), found.tree) == found.tokens
+  price = replayed(found, input, costs)
+  expect price.0 == found.cost and found.cost <= max_cost
+  expect price.1 == found.edits.size and with_edits(input, found.edits) == found.tokens
+  price
+}
+
 // Returns the package's repair and its price, once it's seen to be a real correction.
 pub fn checked_repair(
   rules: [Rule],
@@ -162,10 +177,7 @@ pub fn checked_repair(
 ) -> (Repair, Price)? {
   grammar = Grammar("S", rules)
   found = try nearest.repair(grammar, input, max_cost, costs)
-  expect parsed(rules, :name("S"), found.tree) == found.tokens
-  price = replayed(found, input, costs)
-  expect price.0 == found.cost and found.cost <= max_cost
-  expect price.1 == found.edits.size and with_edits(input, found.edits) == found.tokens
+  price = checked_price(rules, input, costs, max_cost, found)
 
   // It only gives up if that very tree has too many nodes.
   nodes = node_count(found.tree)
@@ -193,7 +205,7 @@ fn compare(rules: [Rule], language: Set<Sentence>, input: [Token], costs: Costs,
 }
 
 // Every name gets a rule, and any of them may be empty, recursive, cyclic or of no use.
-fn random_rules(edit rng: random.Rng) -> List<Rule> {
+pub fn random_rules(edit rng: random.Rng) -> List<Rule> {
   var rules = List<Rule>()
   for at in 0..3 + rng.below(5) {
     var body = List<Symbol>()
@@ -210,13 +222,13 @@ fn random_rules(edit rng: random.Rng) -> List<Rule> {
   rules
 }
 
-fn random_input(edit rng: random.Rng) -> List<Token> {
+pub fn random_input(edit rng: random.Rng) -> List<Token> {
   List.filled_by(rng.below(7), at => {
     Token { kind: kinds[rng.below(3)], text: "#{at}", is_fixed: rng.below(5) == 0 }
   })
 }
 
-fn random_costs(edit rng: random.Rng) -> Costs {
+pub fn random_costs(edit rng: random.Rng) -> Costs {
   var costs = Costs { insert: rng.below(4), delete: rng.below(4), replace: rng.below(6) }
   for _ in 0..rng.below(3) {
     costs.insert_by_kind[kinds[rng.below(3)]] = rng.below(6)
