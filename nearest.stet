@@ -204,8 +204,7 @@ pub fn suggest(
   if first.edits.is_empty() { return Suggestions { repairs: [first], is_complete: true } }
 
   reach = first.cost + min(margin else max_cost, max_cost - first.cost)
-  scope = Scope { problem, layers, vocabulary: derivation.vocabulary_of(problem), max_cost: reach }
-  suggestions_from(scope, first, count, max_nodes)
+  suggestions_from(Scope(problem, layers, reach), first, count, max_nodes)
 }
 
 fn suggestions_from(

@@ -9,12 +9,36 @@ import ./agenda { Agenda, Candidate, Choice }
 import ./chart { Layer, Problem }
 import ./derivation as derivations { Derivation, own_score, ways_of }
 import ./reading { Readings, Vocabulary }
+import ./repeats
 import ./score { Score }
 import ./steps { Cost }
 import ./trace { Goal, subgoals_of }
 
 // What stays the same throughout a search.
-pub data Scope { problem: Problem, layers: [Layer], vocabulary: Vocabulary, max_cost: Cost }
+pub type Scope {
+  pub readonly problem: Problem,
+  pub readonly layers: [Layer],
+  pub readonly max_cost: Cost,
+  pub readonly vocabulary: Vocabulary,
+  first_starts: List<List<Size>>,
+}
+
+pub fn Scope.new(problem: Problem, layers: [Layer], max_cost: Cost) -> Scope {
+  Scope {
+    problem,
+    layers,
+    max_cost,
+    vocabulary: derivations.vocabulary_of(problem),
+    first_starts: repeats.first_starts(problem.input),
+  }
+}
+
+// Stretches with the same tokens share a ranking. It's repetitive input that has the most ways to
+// reach each reading, so that's where this saves the most.
+fn Scope.subgoals(self, choice: Choice) -> List<Goal> {
+  subgoals_of(@problem, choice.goal, choice.way)
+    .map(goal => Goal { ..goal, start: @first_starts[goal.size][goal.start] })
+}
 
 type Ranking { derivations: List<Frozen<Derivation>>, readings: Readings }
 
@@ -43,7 +67,7 @@ pub fn Search.next(edit self, scope: Scope) -> Frozen<Derivation>? {
 fn Search.attempt(edit self, scope: Scope, candidate: Candidate) -> Frozen<Derivation>? {
   choice = candidate.choice
   var parts = List<Frozen<Derivation>>()
-  for at, subgoal in subgoals_of(scope.problem, choice.goal, choice.way) {
+  for at, subgoal in scope.subgoals(choice) {
     part = ranked(@rankings, subgoal).get(choice.rank(at)) else {
       @open(scope, subgoal)
       @agenda.wait(choice, subgoal)
@@ -105,7 +129,7 @@ fn ranked(rankings: Rankings, goal: Goal) -> [Frozen<Derivation>] {
 // be no better than the last one that is, or than the chart's.
 fn bound_of(scope: Scope, rankings: Rankings, choice: Choice) -> Score {
   var bound = own_score(scope.problem, choice.goal, choice.way)
-  for at, subgoal in subgoals_of(scope.problem, choice.goal, choice.way) {
+  for at, subgoal in scope.subgoals(choice) {
     known = ranked(rankings, subgoal)
     bound = bound.plus(
       if known.is_empty() {

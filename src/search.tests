@@ -7,7 +7,7 @@ fn searched(rules: Str, text: Str, max_cost: Cost, costs: Costs = Costs {}) -> L
   input = tokens_of(text)
   problem = Problem(grammar, input, costs, max_cost)
   layers = chart.fill(problem)
-  scope = Scope { problem, layers, vocabulary: derivations.vocabulary_of(problem), max_cost }
+  scope = Scope(problem, layers, max_cost)
   var search = Search(scope), trees = List<Text>()
   while trees.size < 5 and search.next(scope) is some(found) {
     trees.push("{found.piece(problem).trees[0]}")
