@@ -15,49 +15,65 @@ pub fn Vocabulary.new(tokens: [Token]) -> Vocabulary {
 pub fn Vocabulary.reading(self, tokens: [Token]) -> Reading {
   var reading = blank()
   for token in tokens {
-    reading = reading.then(:short([@words[(token.kind, token.text)]]))
+    reading = reading.then(one_word(@words[(token.kind, token.text)]))
   }
 
   reading
 }
 
+// A polynomial hash of some words, and how many there are. It doesn't depend on how they were
+// joined.
+data Fingerprint { size: Count = 0, hash: u64 = 0, scale: u64 = 1 }
+
+const hash_base: u64 = 0x9e37_79b9_7f4a_7c15
+
+fn word_fingerprint(word: Size) -> Fingerprint {
+  Fingerprint { size: 1, hash: u64(word), scale: hash_base }
+}
+
+fn Fingerprint.then(self, next: Fingerprint) -> Fingerprint {
+  Fingerprint {
+    size: min(@size + next.size, countless),
+    hash: @hash *% next.scale +% next.hash,
+    scale: @scale *% next.scale,
+  }
+}
+
+pub type Reading { fingerprint: Fingerprint, form: Form }
+
+type Form = flat(words: List<Size>) | joined(front: Frozen<Reading>, back: Frozen<Reading>)
+
 // Flat lists are the quickest to compare, but a few rules can call for more words than would fit in
 // memory. So a reading with more than this many only refers to its two halves.
-const longest_flat = 1024
+const longest_flat = 256
 
-pub type Reading =
-  | short(words: List<Size>)
-  | long(size: Count, front: Frozen<Reading>, back: Frozen<Reading>)
+pub fn blank() -> Reading { Reading { fingerprint: Fingerprint {}, form: :flat([]) } }
 
-pub fn blank() -> Reading { :short([]) }
-
-fn Reading.word_count(self) -> Count {
-  match self {
-    :short(words) => words.size
-    :long(size, _, _) => size
-  }
+fn one_word(word: Size) -> Reading {
+  Reading { fingerprint: word_fingerprint(word), form: :flat([word]) }
 }
 
 pub fn Reading.then(self, next: Reading) -> Reading {
-  size = @word_count() + next.word_count()
-  if self is :short(front) and next is :short(back) and size <= longest_flat {
-    return :short(front + back)
+  fingerprint = @fingerprint.then(next.fingerprint)
+  if @form is :flat(front) and next.form is :flat(back) and fingerprint.size <= longest_flat {
+    return Reading { fingerprint, form: :flat(front + back) }
   }
 
-  :long(min(size, countless), Frozen.of(self), Frozen.of(next))
+  Reading { fingerprint, form: :joined(Frozen.of(self), Frozen.of(next)) }
 }
 
-// They're only spelled out if they're equally long.
+// They're only spelled out if their fingerprints match.
 pub fn Reading.is_same_as(self, other: Reading) -> Bool {
-  @word_count() == other.word_count() and @flattened() == other.flattened()
+  if @form is :flat(words) and other.form is :flat(other_words) { return words == other_words }
+  @fingerprint == other.fingerprint and @flattened() == other.flattened()
 }
 
 fn Reading.flattened(self) -> List<Size> {
   var words = List<Size>(), pending: List<read Reading> = [self]
   while pending.pop() is some(next) {
-    match next {
-      :short(more) => words.extend(more)
-      :long(_, front, back) => {
+    match next.form {
+      :flat(more) => words.extend(more)
+      :joined(front, back) => {
         pending.push(back.value)
         pending.push(front.value)
       }
@@ -68,14 +84,14 @@ fn Reading.flattened(self) -> List<Size> {
 }
 
 // A set of readings.
-pub type Readings { short: Set<List<Size>>, long: List<Reading> }
+pub type Readings { by_fingerprint: Map<Fingerprint, List<Reading>> }
 
-pub fn Readings.new() -> Readings { Readings { short: Set(), long: [] } }
+pub fn Readings.new() -> Readings { Readings { by_fingerprint: Map() } }
 
 // Returns whether the reading is new.
 pub fn Readings.add(edit self, reading: Reading) -> Bool {
-  if reading is :short(words) { return @short.add(words) }
-  if @long.any(other => other.is_same_as(reading)) { return false }
-  @long.push(reading)
+  edit alike = @by_fingerprint.get_or_insert(reading.fingerprint, [])
+  if alike.any(other => other.is_same_as(reading)) { return false }
+  alike.push(reading)
   true
 }

@@ -1,8 +1,8 @@
 // Joins the words one at a time, from the front up to the cut, and from the back down to it.
 fn joined_at(words: [Size], cut: Size) -> Reading {
   var front = blank(), back = blank()
-  for word in words[..cut] { front = front.then(:short([word])) }
-  for word in reverse words[cut..] { back = Reading.short([word]).then(back) }
+  for word in words[..cut] { front = front.then(one_word(word)) }
+  for word in reverse words[cut..] { back = one_word(word).then(back) }
   front.then(back)
 }
 
@@ -31,11 +31,19 @@ test "it doesn't matter how a reading was joined" {
 }
 
 test "a reading may be too long to spell out" {
-  var reading = Reading.short([0]), seen = Readings()
+  var reading = one_word(0), seen = Readings()
   for _ in 0..58 {
     reading = reading.then(reading)
     expect seen.add(reading)
   }
 
-  expect reading.then(reading).word_count() == countless
+  expect reading.then(reading).fingerprint.size == countless
+}
+
+// The Thue-Morse sequence and its opposite collide under any polynomial hash of 64 bits.
+test "readings with the same fingerprint are still told apart" {
+  var even = one_word(0), odd = one_word(1), seen = Readings()
+  for _ in 0..11 { (even, odd) = (even.then(odd), odd.then(even)) }
+  expect even.fingerprint == odd.fingerprint
+  expect seen.add(even) and seen.add(odd) and not seen.add(odd)
 }

@@ -25,6 +25,12 @@ fn grammar_of(text: Str) -> Grammar {
   Grammar(rules[0].name, rules)
 }
 
+// There are two sentences, which only differ inside this many brackets.
+fn nesting(depth: Size) -> Text {
+  rules = List.filled_by(depth, n => "A{n} = ( A{n + 1} )")
+  "{rules.join(";")}; A{depth} = a; A{depth} = b"
+}
+
 // The margin is 0.
 fn is_quick(shape: Str, rules: Str, text: Str, costs: Costs, count: Size, expected: Size) -> Bool {
   input = text.words().map(word => Token(word))
@@ -50,6 +56,7 @@ fn main() -> u8 {
     is_quick("many parses", "S = S S; S = a", "{"a ".repeat(400)} b", Costs {}, everything, 2),
     is_quick("many edits", "S = S S; S = S; S = a; S =", "{"a ".repeat(70)} b", free, 40, 40),
     is_quick("all wrong", "S = S S; S = S; S = a; S = b; S =", "? ".repeat(50), free, 100, 100),
+    is_quick("long corrections", nesting(30_000), "", Costs {}, everything, 2),
   ]
 
   if passed.has(false) { 1 } else { 0 }
