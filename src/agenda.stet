@@ -34,13 +34,17 @@ pub fn Agenda.new(root: Goal) -> Agenda {
 pub fn Agenda.is_wanted(self, goal: Goal) -> Bool { goal == @root or @waiting.has(goal) }
 
 pub fn Agenda.add(edit self, candidate: Candidate) {
-  @ready.get_or_insert(candidate.choice.goal, Heap()).push(candidate, (a, b) => a.bound < b.bound)
-  @issue_ticket(candidate.choice.goal)
+  goal = candidate.choice.goal
+  edit ready = @ready.get_or_insert(goal, Heap())
+  is_best = not (ready.peek() is some(best) and best.bound <= candidate.bound)
+  ready.push(candidate, (a, b) => a.bound < b.bound)
+  if is_best { @issue_ticket(goal) }
 }
 
 pub fn Agenda.wait(edit self, choice: Choice, subgoal: Goal) {
+  was_wanted = @is_wanted(subgoal)
   @waiting.get_or_insert(subgoal, []).push(choice)
-  @issue_ticket(subgoal)
+  if not was_wanted { @issue_ticket(subgoal) }
 }
 
 // Removes and returns the choices that were waiting for a goal.
