@@ -1,10 +1,15 @@
 // Suggests corrections for formulas, as a spreadsheet's formula field might. Give it formulas as
 // arguments, or none to see some samples. A ! after a token marks it as fixed.
 
-import nearest { Costs, Grammar, Rule, Token }
+import nearest { Costs, Grammar, Repair, Rule, Token }
 
-const samples: List<Text> = ["2 * (3 + 4)", "2 * (3 + 4]", "(1 + * 2", "1 + 2 )!", "1 ? ? ? ? ? ?"]
+const samples: List<Text> = [
+  "2 * (3 + 4)", "2 * (3 + 4]", "(1 + * 2", "1 + 2 )!", "1 2 3", "1 ? ? ? ? ? ?",
+]
+
 const max_cost = 8
+const max_suggestions = 5
+const margin = 1
 
 fn formula_grammar() -> Grammar {
   Grammar("sum", [
@@ -48,20 +53,27 @@ fn tokenize(formula: Str) -> List<Token> {
   tokens
 }
 
-fn suggestion(grammar: Grammar, formula: Str) -> Text {
-  found = nearest.repair(grammar, tokenize(formula), max_cost, costs)
-    else return "  no correction costs {max_cost} or less"
-  if found.edits.is_empty() { return "  valid\n  {found.tree}" }
+fn suggestions(grammar: Grammar, formula: Str) -> Text {
+  found =
+    nearest.suggest(grammar, tokenize(formula), max_cost, max_suggestions, costs, margin: margin)
+  first = found.repairs.first() else return "  no correction costs {max_cost} or less"
+  if first.edits.is_empty() { return "  valid\n  {first.tree}" }
 
+  var lines = found.repairs.map(described)
+  if not found.is_complete { lines.push("  and there are more") }
+  lines.join("\n")
+}
+
+fn described(found: Repair) -> Text {
   """
       did you mean {found.tokens.map(token => token.text).join(" ")}
-      cost {found.cost}: {found.edits.map(change => "{change}").join(", ")}
-      {found.tree}
+        cost {found.cost}: {found.edits.map(change => "{change}").join(", ")}
+        {found.tree}
     """
 }
 
 fn main() {
   grammar = formula_grammar()
   formulas = if Env.args().is_empty() { samples } else { Env.args().map(arg => "{arg}") }
-  for formula in formulas { Console.print("{formula}\n{suggestion(grammar, formula)}") }
+  for formula in formulas { Console.print("{formula}\n{suggestions(grammar, formula)}") }
 }

@@ -1,5 +1,5 @@
 fn suggested(formula: Str) -> List<Text> {
-  suggestion(formula_grammar(), formula).lines().map(line => Text(line.trim()))
+  suggestions(formula_grammar(), formula).lines().map(line => Text(line.trim()))
 }
 
 test "a valid formula is only parsed" {
@@ -16,3 +16,17 @@ test "a fixed bracket gets a partner" {
 }
 
 expect suggested("1 ? ? ? ? ? ?") == ["no correction costs 8 or less"]
+
+fn offered(formula: Str) -> List<Text> {
+  suggested(formula).filter_map(line => Text(try line.strip_prefix("did you mean ")))
+}
+
+test "a suggestion may cost one more than the first, but not two" {
+  expect offered("(1 + 2").sorted() == ["( 1 ) + 2", "( 1 + 2 )", "1 + 2"]
+  expect offered("1 +") == ["1", "1 + number"]
+  expect not suggested("1 +").has("and there are more")
+}
+
+test "five suggestions are listed, and then that there are more" {
+  expect offered("1 2 3").size == 5 and suggested("1 2 3").last() == "and there are more"
+}
