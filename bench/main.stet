@@ -1,5 +1,6 @@
-// Times repairs of a formula that has an error in every seventh token, at the sizes that are given
-// as arguments. It fails if a repair is missing, or costs more than undoing the errors would.
+// Times a repair and ten suggestions for a formula that has an error in every seventh token, at the
+// sizes that are given as arguments. It fails if a repair is missing, or costs more than undoing
+// the errors would.
 
 import nearest { Grammar, Rule, Token }
 
@@ -27,5 +28,9 @@ fn main() {
     start = Clock.monotonic()
     found = nearest.repair(grammar, input, errors) else panic("the errors can be undone")
     Console.print("{input.size} tokens, cost {found.cost}, in {Clock.monotonic() - start}")
+
+    restart = Clock.monotonic()
+    listed = nearest.suggest(grammar, input, errors + 2, count: 10).repairs.size
+    Console.print("  {listed} suggestions in {Clock.monotonic() - restart}")
   }
 }
