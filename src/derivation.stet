@@ -1,12 +1,20 @@
 // The ways to meet a goal. The chart only keeps the best of them, and suggestions need the others.
 
-import ./chart { Problem, Way, step_to }
+part derivation_proofs
+
+import ./chart { Problem, Way }
+import ./grammar { Grammar, Symbol }
 import ./reading as readings { Reading, Vocabulary }
-import ./score as scores { Score, one_node }
-import ./steps { Step, Token }
-import ./trace { Goal, Piece }
+import ./repeats { is_repeat }
+import ./score as scores { Score, impossible }
+import ./steps { Step, Token, adds_plain_tokens, changes_kinds, source, target }
+import ./trace { Draft, Goal, Piece, built, fits, own_score, own_step, subgoals_by, suits }
+import ./tree { Tree, is_parse, leaves }
 
 pub fn ways_of(problem: Problem, goal: Goal) -> List<Way> {
+  proved require is_goal(problem, goal)
+  claim every way: Way { result.has(way) == suits(problem, goal, way) }
+
   match problem.grammar.rows[goal.row] {
     :nothing | :token(_) if goal.size == 0 => [:from_empty]
     :token(_) if goal.size == 1 => [:from_token, :delete_last, :delete_first]
@@ -16,27 +24,17 @@ pub fn ways_of(problem: Problem, goal: Goal) -> List<Way> {
   }
 }
 
-// The step that a way takes itself, rather than leaving it to its subgoals.
-fn own_step(problem: Problem, goal: Goal, way: Way) -> Step? {
-  match (problem.grammar.rows[goal.row], way) {
-    (:token(kind), :from_empty) => :insert(Token(kind))
-    (:token(kind), :from_token) => step_to(kind, problem.input[goal.start])
-    (_, :delete_first) => :delete(problem.input[goal.start])
-    (_, :delete_last) => :delete(problem.input[goal.start + goal.size - 1])
-    else => none
-  }
-}
-
-// What a way adds to the scores of its subgoals.
-pub fn own_score(problem: Problem, goal: Goal, way: Way) -> Score {
-  if way is :rule(_) { return one_node }
-  if own_step(problem, goal, way) is some(step) { problem.score(step) } else { Score {} }
-}
-
 // Every token that a correction can end with.
 pub fn vocabulary_of(problem: Problem) -> Vocabulary {
+  claim is_vocabulary(problem, result)
+
   var tokens = copy problem.input
-  for row in problem.grammar.rows {
+  for at, row in problem.grammar.rows {
+    invariant problem.input.is_prefix_of(tokens)
+    invariant every earlier in problem.grammar.rows[..at] {
+      if earlier is :token(kind) { tokens.has(Token(kind)) }
+    }
+
     if row is :token(kind) { tokens.push(Token(kind)) }
   }
 
@@ -49,6 +47,7 @@ pub type Derivation {
   pub readonly score: Score,
   pub readonly reading: Reading,
   pub readonly goal: Goal,
+  pub readonly draft: ProofOnly<Draft>,
   way: Way,
   parts: List<Frozen<Derivation>>,
 }
@@ -60,6 +59,24 @@ pub fn Derivation.new(
   way: Way,
   take parts: List<Frozen<Derivation>>,
 ) -> Derivation {
+  proved require is_vocabulary(problem, vocabulary) and suits(problem, goal, way)
+  proved require own_score(problem, goal, way) < impossible
+  proved require parts.size == subgoals_by(problem, goal, way).size
+  proved require every at, part in parts {
+    is_sound(problem, vocabulary, part.value)
+      and are_alike(problem, subgoals_by(problem, goal, way)[at], part.goal)
+  }
+
+  claim result.goal == goal and is_sound(problem, vocabulary, result)
+  claim result.score
+    == own_score(problem, goal, way).plus(score_at(old parts, 0)).plus(score_at(old parts, 1))
+  claim result.reading.words
+    == own_words(problem, vocabulary, goal, way) + words_at(old parts, 0) + words_at(old parts, 1)
+
+  spec draft = built(problem, goal, way, draft_at(parts, 0), draft_at(parts, 1))
+  proof trace.built_fits(problem, goal, way, draft_at(parts, 0), draft_at(parts, 1))
+  proof adds_scores(problem, goal, way, draft_at(parts, 0), draft_at(parts, 1))
+  proof adds_words(problem, vocabulary, goal, way, draft_at(parts, 0), draft_at(parts, 1))
   own = own_score(problem, goal, way)
   (score, reading) = match parts {
     [] => (own, own_reading(problem, vocabulary, goal, way))
@@ -68,10 +85,13 @@ pub fn Derivation.new(
       (own.plus(first.score).plus(second.score), first.reading.then(second.reading))
   }
 
-  Derivation { score, reading, goal, way, parts }
+  Derivation { score, reading, goal, draft: proof_only(draft), way, parts }
 }
 
 fn own_reading(problem: Problem, vocabulary: Vocabulary, goal: Goal, way: Way) -> Reading {
+  proved require is_vocabulary(problem, vocabulary) and suits(problem, goal, way)
+  claim result.words == own_words(problem, vocabulary, goal, way)
+
   if own_step(problem, goal, way) is some(:keep(token) | :insert(token) | :replace(_, token)) {
     vocabulary.reading([token])
   } else {
@@ -83,9 +103,16 @@ fn own_reading(problem: Problem, vocabulary: Vocabulary, goal: Goal, way: Way) -
 type Frame { derivation: read Derivation, pieces: List<Piece> = [] }
 
 pub fn Derivation.piece(self, problem: Problem) -> Piece {
+  proved require is_buildable(problem, self)
+  claim terminates
+  claim result.steps.items() == @draft.steps and result.trees == @draft.trees
+
   // A tree can be deeper than the call stack, so this keeps its own.
   var parents = List<Frame>(), frame = Frame { derivation: self }
   loop {
+    invariant is_under_way(problem, frame) and leads_up(problem, self, parents, frame.derivation)
+    decreases parents.sum(parent => moves_left(parent, 1)) + moves_left(frame, 0)
+
     if frame.derivation.parts.get(frame.pieces.size) is some(next) {
       parents.push(replace(edit frame, Frame { derivation: next.value }))
     } else {

@@ -7,12 +7,12 @@
 
 import ./agenda { Agenda, Candidate, Choice }
 import ./chart { Layer, Problem }
-import ./derivation as derivations { Derivation, own_score, ways_of }
+import ./derivation as derivations { Derivation, ways_of }
 import ./reading { Readings, Vocabulary }
 import ./repeats
 import ./score { Score }
 import ./steps { Cost }
-import ./trace { Goal, subgoals_of }
+import ./trace { Goal, own_score, subgoals_of }
 
 // What stays the same throughout a search.
 pub type Scope {

@@ -126,6 +126,20 @@ pub spec fn adds_plain_tokens(steps: [Step]) -> Bool {
   }
 }
 
+// No token is replaced by one of its own kind.
+pub spec fn changes_kinds(steps: [Step]) -> Bool {
+  every step in steps {
+    if step is :replace(removed, added) { removed.kind != added.kind }
+  }
+}
+
+// They have the same kinds and texts, in order.
+pub spec fn read_the_same(tokens: [Token], others: [Token]) -> Bool {
+  tokens.size == others.size and every at, token in tokens {
+    token.kind == others[at].kind and token.text == others[at].text
+  }
+}
+
 pub spec fn fixed_in(tokens: [Token]) -> [Token] { tokens.filter(token => token.is_fixed) }
 
 pub proof fn keeping_all(costs: Costs, tokens: [Token], steps: [Step]) {

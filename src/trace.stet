@@ -3,7 +3,7 @@
 part trace_choice, trace_proofs
 
 import ./chart { Layer, Problem, Way, step_to }
-import ./score { Score, total_score }
+import ./score { Score, impossible, one_node, total_score }
 import ./steps { Step, Token, adds_plain_tokens, fixed_in, source, target }
 import ./tree { Tree, all_leaves, all_nodes, are_parses, is_parse, leaves }
 
@@ -109,6 +109,27 @@ pub fn subgoals_of(problem: Problem, goal: Goal, way: Way) -> List<Goal> {
     ]
     else => []
   }
+}
+
+// The step that a way takes itself, rather than leaving it to its subgoals.
+pub fn own_step(problem: Problem, goal: Goal, way: Way) -> Step? {
+  proved require suits(problem, goal, way)
+
+  match (problem.grammar.rows[goal.row], way) {
+    (:token(kind), :from_empty) => :insert(Token(kind))
+    (:token(kind), :from_token) => step_to(kind, problem.input[goal.start])
+    (_, :delete_first) => :delete(problem.input[goal.start])
+    (_, :delete_last) => :delete(problem.input[goal.start + goal.size - 1])
+    else => none
+  }
+}
+
+// What a way adds to the scores of its subgoals.
+pub fn own_score(problem: Problem, goal: Goal, way: Way) -> Score {
+  proved require suits(problem, goal, way)
+
+  if way is :rule(_) { return one_node }
+  if own_step(problem, goal, way) is some(step) { problem.score(step) } else { Score {} }
 }
 
 // Makes a goal's piece, once all its subgoals have theirs.

@@ -181,16 +181,16 @@ proof fn joins(first: Draft, second: Draft) {
     == fixed_in(target(first.steps)) + fixed_in(target(second.steps))
 }
 
-proof fn built_fits(problem: Problem, layers: [Layer], goal: Goal, first: Draft, second: Draft) {
-  spec subgoals = subgoals_for(problem, layers, goal)
+pub proof fn built_fits(problem: Problem, goal: Goal, way: Way, first: Draft, second: Draft) {
+  spec subgoals = subgoals_by(problem, goal, way)
 
-  require is_in_reach(problem, layers, goal), is_backed(problem, layers, goal)
+  require suits(problem, goal, way), own_score(problem, goal, way) < impossible
   require if subgoals.size > 0 { fits(problem, subgoals[0], first) }
   require if subgoals.size > 1 { fits(problem, subgoals[1], second) }
 
-  claim fits(problem, goal, built(problem, goal, way_of(layers, goal), first, second))
+  claim fits(problem, goal, built(problem, goal, way, first, second))
 
-  match way_of(layers, goal) {
+  match way {
     :delete_first => joins(draft_of(:delete(problem.input[goal.start])), first)
     :delete_last => joins(first, draft_of(:delete(problem.input[goal.start + goal.size - 1])))
     :split(_) => joins(first, second)
@@ -209,8 +209,8 @@ proof fn chosen_fits(problem: Problem, layers: [Layer], goal: Goal) {
   if subgoals.size > 1 { chosen_fits(problem, layers, subgoals[1]) }
   built_fits(
     problem,
-    layers,
     goal,
+    way_of(layers, goal),
     chosen_for(problem, layers, subgoals, 0),
     chosen_for(problem, layers, subgoals, 1),
   )
