@@ -2,7 +2,7 @@
 // waiting for its next derivation. Only the choices of wanted goals are handed out.
 
 import ./chart { Way }
-import ./score { Score }
+import ./score { Score, impossible }
 import ./trace { Goal }
 
 // A way to meet a goal, and which derivations of its first and second subgoals to use. Each goal's
@@ -28,12 +28,26 @@ pub type Agenda {
 }
 
 pub fn Agenda.new(root: Goal) -> Agenda {
+  claim result.is_valid() and result.root == root
+  claim every other: Candidate { not result.is_ready(other) }
+  claim every goal: Goal {
+    result.waiting_for(goal).is_empty() and result.is_wanted(goal) == (goal == root)
+  }
+
   Agenda { root, ready: Map(), waiting: Map(), tickets: Heap() }
 }
 
 pub fn Agenda.is_wanted(self, goal: Goal) -> Bool { goal == @root or @waiting.has(goal) }
 
 pub fn Agenda.add(edit self, candidate: Candidate) {
+  proved require @is_valid()
+  claim @is_valid() and @waits_like(old self)
+  claim every other: Candidate {
+    @is_ready(other) == (other == candidate or (old self).is_ready(other))
+  }
+
+  claim @work() == (old self).work() + candidate.work()
+
   goal = candidate.choice.goal
   edit ready = @ready.get_or_insert(goal, Heap())
   is_best = not (ready.peek() is some(best) and best.bound <= candidate.bound)
@@ -42,24 +56,89 @@ pub fn Agenda.add(edit self, candidate: Candidate) {
 }
 
 pub fn Agenda.wait(edit self, choice: Choice, subgoal: Goal) {
+  proved require @is_valid()
+  claim @is_valid() and @is_ready_like(old self)
+  claim @waiting_for(subgoal) == (old self).waiting_for(subgoal) + [choice]
+  claim every other: Goal {
+    other == subgoal or @waiting_for(other) == (old self).waiting_for(other)
+  }
+
+  claim every other: Goal {
+    @is_wanted(other) == (other == subgoal or (old self).is_wanted(other))
+  }
+
   was_wanted = @is_wanted(subgoal)
   @waiting.get_or_insert(subgoal, []).push(choice)
   if not was_wanted { @issue_ticket(subgoal) }
 }
 
 // Removes and returns the choices that were waiting for a goal.
-pub fn Agenda.release(edit self, goal: Goal) -> List<Choice> { @waiting.swap_remove(goal) else [] }
+pub fn Agenda.release(edit self, goal: Goal) -> List<Choice> {
+  proved require @is_valid()
+  claim @is_valid() and @is_ready_like(old self)
+  claim result == (old self).waiting_for(goal) and @waiting_for(goal).is_empty()
+  claim every other: Goal {
+    other == goal or @waiting_for(other) == (old self).waiting_for(other)
+  }
+
+  claim every other: Goal {
+    @is_wanted(other) == (other == @root or (other != goal and (old self).is_wanted(other)))
+  }
+
+  @waiting.swap_remove(goal) else []
+}
 
 // Removes and returns the best candidate of any wanted goal.
 pub fn Agenda.pop(edit self) -> Candidate? {
+  proved require @is_valid()
+  claim terminates
+  claim @is_valid() and @waits_like(old self)
+  claim if result is some(best) {
+    (old self).is_ready(best)
+      and @is_wanted(best.choice.goal)
+      and @work() == (old self).work() - best.work()
+  }
+
+  claim every other: Candidate {
+    result == other or @is_ready(other) == (old self).is_ready(other)
+  }
+
+  claim every other: Candidate {
+    if (old self).is_ready(other) and @is_wanted(other.choice.goal) {
+      result is some(best) and best.bound <= other.bound
+    }
+  }
+
+  proof has_lower_tickets(self)
   while @tickets.pop((a, b) => a.bound < b.bound) is some(ticket) {
-    if @ticket_for(ticket.goal) != ticket { continue }
-    best = @ready[ticket.goal].pop((a, b) => a.bound < b.bound)
-    @issue_ticket(ticket.goal)
-    return best
+    invariant @is_valid() and @waits_like(old self) and @is_ready_like(old self)
+    invariant @tickets_bound_all()
+    decreases @tickets.size
+
+    if @ticket_for(ticket.goal) != ticket {
+      proof has_lower_tickets(self)
+      continue
+    }
+
+    return @pop_from(ticket.goal)
   }
 
   none
+}
+
+fn Agenda.pop_from(edit self, goal: Goal) -> Candidate? {
+  proved require @is_valid_but(goal) and @ready.has(goal) and @ready[goal].size > 0
+  claim @is_valid() and @waits_like(old self)
+  claim result is some(best)
+    and best == (old @ready)[goal].items()[0]
+    and @work() == (old self).work() - best.work()
+  claim every other: Candidate {
+    result == other or @is_ready(other) == (old self).is_ready(other)
+  }
+
+  best = @ready[goal].pop((a, b) => a.bound < b.bound)
+  @issue_ticket(goal)
+  best
 }
 
 fn Agenda.ticket_for(self, goal: Goal) -> Ticket? {
@@ -68,5 +147,90 @@ fn Agenda.ticket_for(self, goal: Goal) -> Ticket? {
 }
 
 fn Agenda.issue_ticket(edit self, goal: Goal) {
+  proved require @is_valid_but(goal)
+  claim @is_valid() and @waits_like(old self) and @is_ready_like(old self)
+
   if @ticket_for(goal) is some(ticket) { @tickets.push(ticket, (a, b) => a.bound < b.bound) }
+}
+
+// The claims above are written in terms of these definitions.
+
+pub spec fn Agenda.is_valid(self) -> Bool {
+  opaque
+
+  @is_valid_but(none)
+}
+
+// One goal may be owed a ticket.
+spec fn Agenda.is_valid_but(self, owed: Goal?) -> Bool {
+  is_heap(@tickets.items(), (a, b) => a.bound < b.bound) and every goal, ready in @ready {
+    is_heap(ready.items(), (a, b) => a.bound < b.bound)
+      and (every candidate in ready.items() { candidate.choice.goal == goal })
+      and if owed != goal and @is_wanted(goal) and ready.size > 0 {
+        @tickets.items().has(Ticket { goal, bound: ready.items()[0].bound })
+      }
+  }
+}
+
+pub spec fn Agenda.is_ready(self, candidate: Candidate) -> Bool {
+  @ready.get(candidate.choice.goal) is some(ready) and ready.items().has(candidate)
+}
+
+pub spec fn Agenda.waiting_for(self, goal: Goal) -> [Choice] { @waiting.get(goal) else [] }
+
+pub spec fn Agenda.is_ready_like(self, other: Agenda) -> Bool {
+  @root == other.root and identical(@ready, other.ready)
+}
+
+pub spec fn Agenda.waits_like(self, other: Agenda) -> Bool {
+  @root == other.root and identical(@waiting, other.waiting)
+}
+
+spec fn Agenda.tickets_bound_all(self) -> Bool {
+  every candidate: Candidate {
+    if @is_ready(candidate) and @is_wanted(candidate.choice.goal) {
+      @tickets.size > 0 and @tickets.items()[0].bound <= candidate.bound
+    }
+  }
+}
+
+proof fn has_lower_tickets(agenda: Agenda) {
+  require agenda.is_valid()
+  claim agenda.tickets_bound_all()
+
+  heap_root_is_minimum(agenda.tickets.items(), (a, b) => a.bound < b.bound)
+  prove every candidate: Candidate {
+    if agenda.is_ready(candidate) {
+      agenda.ready[candidate.choice.goal].items()[0].bound <= candidate.bound
+    }
+  } by {
+    heap_root_is_minimum(agenda.ready[candidate.choice.goal].items(), (a, b) => a.bound < b.bound)
+  }
+}
+
+// Work is a number that shows that a search ends. It falls if a candidate's bound rises, or if the
+// candidate gives way to its successors.
+pub spec fn Agenda.work(self) -> Int {
+  claim result >= 0
+
+  @ready.values().sum(ready => work_in(ready))
+}
+
+spec fn work_in(ready: Heap<Candidate>) -> Int {
+  claim result >= 0
+
+  ready.items().sum(candidate => candidate.work())
+}
+
+pub spec fn Candidate.work(self) -> Int {
+  claim result > 0
+
+  @choice.work() - @bound.rank()
+}
+
+// It's in proportion to the pairs of ranks that can follow from the choice, counting its own.
+pub spec fn Choice.work(self) -> Int {
+  ranks = (1 << 56) + 1
+  pairs = if @second_rank == 0 { (ranks - @first_rank) * ranks } else { ranks - @second_rank }
+  pairs * (impossible.rank() + 1)
 }
