@@ -10,8 +10,9 @@ import ./src/cheapest
 import ./src/derivation
 import ./src/edits
 import ./src/grammar as grammars
+import ./src/scope as scopes { Scope }
 import ./src/score
-import ./src/search as searches { Scope, Search }
+import ./src/search as searches { Search }
 import ./src/steps { edit_count, source, spares_fixed, target, total_cost }
 import ./src/trace
 import ./src/tree { is_parse, leaves, node_count }

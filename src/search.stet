@@ -1,97 +1,58 @@
 // Lists the corrections that read differently, from the best to the worst.
 //
-// Each goal has a ranking, with its best derivation for each reading. A ranking only grows when a
-// choice is waiting for it to, so none gets far ahead of the whole input's. Of all the choices that
-// are wanted, the best is tried first, which keeps the rankings in order even if rules form a
-// cycle.
+// A goal's ranking only grows when a choice is waiting for it to, so none gets more than one ahead
+// of the whole input's. Of all the choices that are wanted, the best is tried first, which keeps
+// the rankings in order even if rules form a cycle.
 
-import ./agenda { Agenda, Candidate, Choice }
-import ./chart { Layer, Problem }
-import ./derivation as derivations { Derivation, ways_of }
-import ./reading { Readings, Vocabulary }
-import ./repeats
-import ./score { Score }
-import ./steps { Cost }
-import ./trace { Goal, own_score, subgoals_of }
+import ./agenda as agendas { Agenda, Candidate, Choice }
+import ./derivation { Derivation, ways_of }
+import ./rankings as ranking { Rankings }
+import ./scope as scopes { Scope }
+import ./trace { Goal }
 
-// What stays the same throughout a search.
-pub type Scope {
-  pub readonly problem: Problem,
-  pub readonly layers: [Layer],
-  pub readonly max_cost: Cost,
-  pub readonly vocabulary: Vocabulary,
-  first_starts: List<List<Size>>,
-}
-
-pub fn Scope.new(problem: Problem, layers: [Layer], max_cost: Cost) -> Scope {
-  Scope {
-    problem,
-    layers,
-    max_cost,
-    vocabulary: derivations.vocabulary_of(problem),
-    first_starts: repeats.first_starts(problem.input),
-  }
-}
-
-// Stretches with the same tokens share a ranking. It's repetitive input that has the most ways to
-// reach each reading, so that's where this saves the most.
-fn Scope.subgoals(self, choice: Choice) -> List<Goal> {
-  subgoals_of(@problem, choice.goal, choice.way)
-    .map(goal => Goal { ..goal, start: @first_starts[goal.size][goal.start] })
-}
-
-type Ranking { derivations: List<Frozen<Derivation>>, readings: Readings }
-
-type Rankings = Map<Goal, Ranking>
-
-pub type Search { rankings: Rankings, agenda: Agenda }
+pub type Search { rankings: Rankings, agenda: Agenda, opened: Set<Goal> }
 
 pub fn Search.new(scope: Scope) -> Search {
-  root = Goal { row: scope.problem.grammar.start_row, start: 0, size: scope.problem.input.size }
-  var search = Search { rankings: Map(), agenda: Agenda(root) }
-  search.open(scope, root)
+  var search = Search { rankings: Rankings(), agenda: Agenda(scope.root()), opened: Set() }
+  search.open(scope, scope.root())
   search
 }
 
 // Returns the best derivation of the whole input that reads like none before it.
 pub fn Search.next(edit self, scope: Scope) -> Frozen<Derivation>? {
+  rank = @rankings.of(scope.root()).size
   while @agenda.pop() is some(candidate) {
-    found = @attempt(scope, candidate) else continue
-    if found.goal == @agenda.root { return found }
+    @attempt(scope, candidate)
+    if @rankings.of(scope.root()).get(rank) is some(found) { return found }
   }
 
   none
 }
 
-// Returns the candidate's derivation, if that's the next in its goal's ranking.
-fn Search.attempt(edit self, scope: Scope, candidate: Candidate) -> Frozen<Derivation>? {
+fn Search.attempt(edit self, scope: Scope, candidate: Candidate) {
   choice = candidate.choice
-  var parts = List<Frozen<Derivation>>()
-  for at, subgoal in scope.subgoals(choice) {
-    part = ranked(@rankings, subgoal).get(choice.rank(at)) else {
-      @open(scope, subgoal)
-      @agenda.wait(choice, subgoal)
-      return none
-    }
+  if @rankings.lacking(scope, choice) is some(subgoal) {
+    @wait(scope, choice, subgoal)
+  } else if @rankings.bound(scope, choice) > candidate.bound {
+    // Its bound dates from before its parts were known.
+    @offer(scope, choice)
+  } else {
+    @accept(scope, choice)
+  }
+}
 
-    parts.push(part)
+fn Search.wait(edit self, scope: Scope, choice: Choice, subgoal: Goal) {
+  @open(scope, subgoal)
+  @agenda.wait(choice, subgoal)
+}
+
+fn Search.accept(edit self, scope: Scope, choice: Choice) {
+  if @rankings.add(scope, choice) {
+    released = @agenda.release(choice.goal)
+    @offer_all(scope, released)
   }
 
-  // Its bound may date from before its parts were known.
-  if bound_of(scope, @rankings, choice) > candidate.bound {
-    @offer(scope, [choice])
-    return none
-  }
-
-  @offer(scope, successors(choice, parts.size))
-  found = Derivation(scope.problem, scope.vocabulary, choice.goal, choice.way, parts)
-  edit ranking = @rankings[choice.goal]
-  if not ranking.readings.add(found.reading) { return none }
-  shared = Frozen.of(found)
-  ranking.derivations.push(shared)
-  released = @agenda.release(choice.goal)
-  @offer(scope, released)
-  shared
+  @offer_all(scope, successors(choice, scope.subgoals(choice).size))
 }
 
 // The choices to try after this one. Every pair of ranks comes after just one other.
@@ -109,36 +70,16 @@ fn successors(choice: Choice, subgoal_count: Size) -> List<Choice> {
 }
 
 fn Search.open(edit self, scope: Scope, goal: Goal) {
-  if @rankings.has(goal) { return }
-  @rankings[goal] = Ranking { derivations: [], readings: Readings() }
-  @offer(scope, ways_of(scope.problem, goal).map(way => Choice { goal, way }))
+  if @opened.has(goal) { return }
+  @offer_all(scope, ways_of(scope.problem, goal).map(way => Choice { goal, way }))
+  @opened.add(goal)
 }
 
-fn Search.offer(edit self, scope: Scope, choices: [Choice]) {
-  for choice in choices {
-    bound = bound_of(scope, @rankings, choice)
-    if bound.cost <= u64(scope.max_cost) { @agenda.add(Candidate { choice, bound }) }
-  }
+fn Search.offer_all(edit self, scope: Scope, choices: [Choice]) {
+  for choice in choices { @offer(scope, choice) }
 }
 
-fn ranked(rankings: Rankings, goal: Goal) -> [Frozen<Derivation>] {
-  if rankings.get(goal) is some(ranking) { ranking.derivations[..] } else { [] }
-}
-
-// The least that a choice can score, which is exact once its parts are known. A part that isn't can
-// be no better than the last one that is, or than the chart's.
-fn bound_of(scope: Scope, rankings: Rankings, choice: Choice) -> Score {
-  var bound = own_score(scope.problem, choice.goal, choice.way)
-  for at, subgoal in scope.subgoals(choice) {
-    known = ranked(rankings, subgoal)
-    bound = bound.plus(
-      if known.is_empty() {
-        scope.layers[subgoal.size][subgoal.row].scores[subgoal.start]
-      } else {
-        known[min(choice.rank(at), known.size - 1)].score
-      }
-    )
-  }
-
-  bound
+fn Search.offer(edit self, scope: Scope, choice: Choice) {
+  bound = @rankings.bound(scope, choice)
+  if bound.cost <= u64(scope.max_cost) { @agenda.add(Candidate { choice, bound }) }
 }

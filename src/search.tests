@@ -1,5 +1,6 @@
+import ./chart { Problem }
 import ./samples { grammar_of, tokens_of }
-import ./steps { Costs }
+import ./steps { Cost, Costs }
 
 // The trees of up to five derivations.
 fn searched(rules: Str, text: Str, max_cost: Cost, costs: Costs = Costs {}) -> List<Text> {
