@@ -128,7 +128,7 @@ fn first_line(problem: Problem, deletions: [Score], shorter: [Layer], row: Size)
     // On a long input, the time goes here.
     :pair(left, right) => for left_size in 1..size {
       invariant every start in 0..count {
-        every tried: Size {
+        line.scores[start] <= problem.too_high and every tried: Size {
           if tried < left_size {
             line.scores[start] <= earlier_offer(problem, shorter, row, start, :split(tried))
           }

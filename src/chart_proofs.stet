@@ -69,7 +69,7 @@ internal spec fn same_offer(
 
 internal spec fn beats_earlier(problem: Problem, shorter: [Layer], row: Int, line: Line) -> Bool {
   every start in 0..line.scores.size {
-    every way: Way {
+    line.scores[start] <= problem.too_high and every way: Way {
       line.scores[start] <= earlier_offer(problem, shorter, row, start, way)
     }
   }

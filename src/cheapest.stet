@@ -26,7 +26,7 @@ spec fn begin_at(problem: Problem, start: Int, steps: [Step]) -> Bool {
   0 <= start and end <= problem.input.size and source(steps) == problem.input[start..end]
 }
 
-proof fn bounds_row(
+pub proof fn bounds_row(
   problem: Problem,
   layers: [Layer],
   row: Int,
@@ -94,7 +94,14 @@ proof fn bounds_leaf(problem: Problem, layers: [Layer], row: Int, start: Int, st
   }
 }
 
-proof fn has_tried(problem: Problem, layers: [Layer], row: Int, start: Int, size: Int, way: Way) {
+pub proof fn has_tried(
+  problem: Problem,
+  layers: [Layer],
+  row: Int,
+  start: Int,
+  size: Int,
+  way: Way,
+) {
   require is_filled(problem, layers), 0 <= row < problem.grammar.rows.size
   require 0 <= start, 0 <= size, start + size <= problem.input.size
   claim score_in(layers[size], row, start)

@@ -20,6 +20,8 @@ pub spec fn is_vocabulary(problem: Problem, vocabulary: Vocabulary) -> Bool {
 }
 
 pub spec fn is_sound(problem: Problem, vocabulary: Vocabulary, found: Derivation) -> Bool {
+  opaque
+
   fits(problem, found.goal, found.draft)
     and changes_kinds(found.draft.steps)
     and found.score == found.draft.score(problem)

@@ -4,15 +4,11 @@ import ./steps { Token }
 
 // For each size of stretch, and then each start, where those same tokens first appear.
 pub fn first_starts(input: [Token]) -> List<List<Size>> {
-  claim result.size == input.size + 1 and every size, line in result {
-    are_repeats(input, size, line) and line.size == input.size + 1 - size
-  }
+  claim result.size == input.size + 1 and are_lines(input, result)
 
   var table: List<List<Size>> = [List.filled(input.size + 1, 0)]
   for size in 1..input.size + 1 {
-    invariant table.size == size and every shorter, line in table {
-      are_repeats(input, shorter, line) and line.size == input.size + 1 - shorter
-    }
+    invariant table.size == size and are_lines(input, table)
 
     // A stretch is known by its last token, and by where the rest of it first appears.
     var firsts = Map<(Size, Token), Size>(), line = List<Size>()
@@ -31,7 +27,13 @@ pub fn first_starts(input: [Token]) -> List<List<Size>> {
   table
 }
 
-pub spec fn are_repeats(input: [Token], size: Int, firsts: [Size]) -> Bool {
+pub spec fn are_lines(input: [Token], table: [List<Size>]) -> Bool {
+  every size, line in table {
+    are_repeats(input, size, line) and line.size == input.size + 1 - size
+  }
+}
+
+spec fn are_repeats(input: [Token], size: Int, firsts: [Size]) -> Bool {
   every start, first in firsts { is_repeat(input, size, start, first) }
 }
 

@@ -1,12 +1,13 @@
 // What stays the same throughout a search for suggestions.
 
 import ./agenda { Choice }
-import ./chart { Layer, Problem }
-import ./derivation
+import ./chart { Layer, Problem, Way }
+import ./cheapest
+import ./derivation { are_alike, is_goal, is_vocabulary }
 import ./reading { Vocabulary }
 import ./repeats
 import ./steps { Cost }
-import ./trace { Goal, subgoals_of }
+import ./trace { Goal, score_of, subgoals_by, subgoals_of, suits }
 
 pub type Scope {
   pub readonly problem: Problem,
@@ -15,8 +16,14 @@ pub type Scope {
   pub readonly vocabulary: Vocabulary,
   first_starts: List<List<Size>>,
 }
+  claim is_prepared(@problem, @layers, @vocabulary, @first_starts)
 
 pub fn Scope.new(problem: Problem, layers: [Layer], max_cost: Cost) -> Scope {
+  proved require trace.is_traceable(problem, layers)
+  claim identical(result.problem, problem)
+    and result.layers == layers
+    and result.max_cost == max_cost
+
   Scope {
     problem,
     layers,
@@ -33,6 +40,65 @@ pub fn Scope.root(self) -> Goal {
 // Stretches with the same tokens share a ranking. It's repetitive input that has the most ways to
 // reach each reading, so that's where this saves the most.
 pub fn Scope.subgoals(self, choice: Choice) -> List<Goal> {
+  proved require suits(@problem, choice.goal, choice.way)
+  claim result == @parts(choice.goal, choice.way)
+
+  proof parts_are_alike(self, choice.goal, choice.way)
   subgoals_of(@problem, choice.goal, choice.way)
     .map(goal => Goal { ..goal, start: @first_starts[goal.size][goal.start] })
 }
+
+// The claims above are written in terms of these definitions.
+
+spec fn is_prepared(
+  problem: Problem,
+  layers: [Layer],
+  vocabulary: Vocabulary,
+  first_starts: [List<Size>],
+) -> Bool {
+  opaque
+
+  trace.is_traceable(problem, layers)
+    and is_vocabulary(problem, vocabulary)
+    and first_starts.size == problem.input.size + 1
+    and repeats.are_lines(problem.input, first_starts)
+}
+
+spec fn Scope.first_like(self, goal: Goal) -> Goal {
+  Goal { ..goal, start: (@first_starts.get(goal.size) else []).get(goal.start) else 0 }
+}
+
+pub spec fn Scope.parts(self, goal: Goal, way: Way) -> [Goal] {
+  opaque
+
+  claim result.size <= 2
+
+  subgoals_by(@problem, goal, way).map(subgoal => @first_like(subgoal))
+}
+
+pub proof fn parts_are_alike(scope: Scope, goal: Goal, way: Way) {
+  spec subgoals = subgoals_by(scope.problem, goal, way)
+
+  require suits(scope.problem, goal, way)
+
+  claim scope.parts(goal, way).size == subgoals.size and every at, part in scope.parts(goal, way) {
+    is_goal(scope.problem, part) and are_alike(scope.problem, subgoals[at], part)
+  }
+}
+
+// The chart's best correction of one stretch will do for any other with the same tokens.
+pub proof fn alike_scores_no_more(scope: Scope, goal: Goal, other: Goal) {
+  require is_goal(scope.problem, other), are_alike(scope.problem, goal, other)
+  claim score_of(scope.layers, goal) <= score_of(scope.layers, other)
+
+  if score_of(scope.layers, other) < scope.problem.too_high {
+    best = trace.chosen(scope.problem, scope.layers, other)
+    trace.chosen_fits(scope.problem, scope.layers, other)
+    trace.chosen_has_score(scope.problem, scope.layers, other)
+    cheapest.bounds_row(scope.problem, scope.layers, goal.row, goal.start, best.steps, best.trees)
+  }
+}
+
+pub proof fn has_chart(scope: Scope) { claim chart.is_filled(scope.problem, scope.layers) }
+
+pub proof fn has_vocabulary(scope: Scope) { claim is_vocabulary(scope.problem, scope.vocabulary) }

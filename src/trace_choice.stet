@@ -6,7 +6,7 @@ part of trace
 // A piece of any size.
 pub spec data Draft { steps: List<Step>, trees: List<Tree> }
 
-spec fn score_of(layers: [Layer], goal: Goal) -> Score {
+pub spec fn score_of(layers: [Layer], goal: Goal) -> Score {
   chart.score_in(layers.get(goal.size) else [], goal.row, goal.start)
 }
 
@@ -109,7 +109,7 @@ pub spec fn built(problem: Problem, goal: Goal, way: Way, first: Draft, second: 
   }
 }
 
-spec fn chosen(problem: Problem, layers: [Layer], goal: Goal) -> Draft {
+pub spec fn chosen(problem: Problem, layers: [Layer], goal: Goal) -> Draft {
   decreases (goal.size, score_of(layers, goal).rank(), turn_of(layers, goal))
 
   subgoals = subgoals_for(problem, layers, goal)
@@ -198,7 +198,7 @@ pub proof fn built_fits(problem: Problem, goal: Goal, way: Way, first: Draft, se
   }
 }
 
-proof fn chosen_fits(problem: Problem, layers: [Layer], goal: Goal) {
+pub proof fn chosen_fits(problem: Problem, layers: [Layer], goal: Goal) {
   require is_traceable(problem, layers), is_in_reach(problem, layers, goal)
   decreases (goal.size, score_of(layers, goal).rank(), turn_of(layers, goal))
   claim fits(problem, goal, chosen(problem, layers, goal))
@@ -242,7 +242,7 @@ proof fn built_has_score(
   }
 }
 
-proof fn chosen_has_score(problem: Problem, layers: [Layer], goal: Goal) {
+pub proof fn chosen_has_score(problem: Problem, layers: [Layer], goal: Goal) {
   require is_traceable(problem, layers), is_in_reach(problem, layers, goal)
   decreases (goal.size, score_of(layers, goal).rank(), turn_of(layers, goal))
   claim score_of(layers, goal) == chosen(problem, layers, goal).score(problem)
