@@ -57,15 +57,7 @@ pub fn Agenda.add(edit self, candidate: Candidate) {
 
 pub fn Agenda.wait(edit self, choice: Choice, subgoal: Goal) {
   proved require @is_valid()
-  claim @is_valid() and @is_ready_like(old self)
-  claim @waiting_for(subgoal) == (old self).waiting_for(subgoal) + [choice]
-  claim every other: Goal {
-    other == subgoal or @waiting_for(other) == (old self).waiting_for(other)
-  }
-
-  claim every other: Goal {
-    @is_wanted(other) == (other == subgoal or (old self).is_wanted(other))
-  }
+  claim @has_queued(old self, choice, subgoal)
 
   was_wanted = @is_wanted(subgoal)
   @waiting.get_or_insert(subgoal, []).push(choice)
@@ -75,15 +67,7 @@ pub fn Agenda.wait(edit self, choice: Choice, subgoal: Goal) {
 // Removes and returns the choices that were waiting for a goal.
 pub fn Agenda.release(edit self, goal: Goal) -> List<Choice> {
   proved require @is_valid()
-  claim @is_valid() and @is_ready_like(old self)
-  claim result == (old self).waiting_for(goal) and @waiting_for(goal).is_empty()
-  claim every other: Goal {
-    other == goal or @waiting_for(other) == (old self).waiting_for(other)
-  }
-
-  claim every other: Goal {
-    @is_wanted(other) == (other == @root or (other != goal and (old self).is_wanted(other)))
-  }
+  claim @has_released(old self, goal) and result == (old self).waiting_for(goal)
 
   @waiting.swap_remove(goal) else []
 }
@@ -184,6 +168,27 @@ pub spec fn Agenda.is_ready_like(self, other: Agenda) -> Bool {
 
 pub spec fn Agenda.waits_like(self, other: Agenda) -> Bool {
   @root == other.root and identical(@waiting, other.waiting)
+}
+
+pub spec fn Agenda.has_queued(self, before: Agenda, choice: Choice, subgoal: Goal) -> Bool {
+  @differs_only_at(before, subgoal)
+    and @is_wanted(subgoal)
+    and @waiting_for(subgoal) == before.waiting_for(subgoal) + [choice]
+}
+
+pub spec fn Agenda.has_released(self, before: Agenda, goal: Goal) -> Bool {
+  @differs_only_at(before, goal)
+    and @is_wanted(goal) == (goal == @root)
+    and @waiting_for(goal).is_empty()
+}
+
+// Nothing has changed but the choices that wait for one goal.
+spec fn Agenda.differs_only_at(self, before: Agenda, goal: Goal) -> Bool {
+  @is_valid() and @is_ready_like(before) and every other: Goal {
+    other == goal
+      or (@waiting_for(other) == before.waiting_for(other)
+        and @is_wanted(other) == before.is_wanted(other))
+  }
 }
 
 spec fn Agenda.tickets_bound_all(self) -> Bool {
