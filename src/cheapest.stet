@@ -21,7 +21,7 @@ spec fn best(layers: [Layer], row: Int, start: Int, steps: [Step]) -> Score {
   score_in(layers.get(source(steps).size) else [], row, start)
 }
 
-spec fn begin_at(problem: Problem, start: Int, steps: [Step]) -> Bool {
+pub spec fn begin_at(problem: Problem, start: Int, steps: [Step]) -> Bool {
   end = start + source(steps).size
   0 <= start and end <= problem.input.size and source(steps) == problem.input[start..end]
 }
@@ -111,7 +111,7 @@ pub proof fn has_tried(
 }
 
 // How many of the steps it takes to end with this many tokens.
-spec fn steps_for(steps: [Step], count: Int) -> Int {
+pub spec fn steps_for(steps: [Step], count: Int) -> Int {
   claim 0 <= result <= steps.size
   claim if 0 <= count <= target(steps).size { target(steps[..result]).size == count }
 
@@ -119,7 +119,7 @@ spec fn steps_for(steps: [Step], count: Int) -> Int {
   steps_for(steps[..steps.size - 1], count)
 }
 
-proof fn splits_steps(problem: Problem, start: Int, steps: [Step], cut: Int) {
+pub proof fn splits_steps(problem: Problem, start: Int, steps: [Step], cut: Int) {
   require begin_at(problem, start, steps), 0 <= cut <= steps.size
   claim source(steps) == source(steps[..cut]) + source(steps[cut..])
   claim target(steps) == target(steps[..cut]) + target(steps[cut..])
@@ -127,7 +127,7 @@ proof fn splits_steps(problem: Problem, start: Int, steps: [Step], cut: Int) {
   claim begin_at(problem, start + source(steps[..cut]).size, steps[cut..])
 }
 
-proof fn splits_trees(rules: [Rule], left: [Symbol], right: [Symbol], trees: [Tree]) {
+pub proof fn splits_trees(rules: [Rule], left: [Symbol], right: [Symbol], trees: [Tree]) {
   require are_parses(rules, left + right, trees)
   claim are_parses(rules, left, trees[..left.size]) and are_parses(rules, right, trees[left.size..])
   claim all_leaves(trees) == all_leaves(trees[..left.size]) + all_leaves(trees[left.size..])
