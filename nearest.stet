@@ -5,15 +5,18 @@ pub module
 // No grammar, input or cost can put an index out of range, or make a sum overflow.
 must only panic explicitly
 
+part src/listing_proofs
+
 import ./src/chart
 import ./src/cheapest
-import ./src/derivation
+import ./src/derivation { Derivation }
 import ./src/edits
 import ./src/grammar as grammars
+import ./src/reading
 import ./src/scope as scopes { Scope }
 import ./src/score
 import ./src/search as searches { Search }
-import ./src/steps { edit_count, source, spares_fixed, target, total_cost }
+import ./src/steps { edit_count, read_the_same, source, spares_fixed, target, total_cost }
 import ./src/trace
 import ./src/tree { is_parse, leaves, node_count }
 
@@ -197,8 +200,66 @@ pub fn suggest(
   max_nodes: Size = default_max_nodes,
   margin: Cost? = none,
 ) -> Suggestions fails TooLarge {
+  claim never panics
+  claim terminates
+
+  // It begins with the answer that `repair` gives, and so is only empty if that's none.
+  claim succeeds == (repair(grammar, input, max_cost, costs, max_nodes) returns _)
+  claim if succeeds {
+    result.repairs.first() == repair(grammar, input, max_cost, costs, max_nodes)
+  }
+
+  // Each one is a real correction, and they're within all four limits.
+  claim if succeeds {
+    result.repairs.size <= count and every found in result.repairs {
+      is_honest(grammar, input, costs, found)
+        and is_in_reach(result, max_cost, margin, found.cost)
+        and node_count(found.tree) <= max_nodes
+    }
+  }
+
+  // They're in order, and no two read the same.
+  claim if succeeds { are_ranked(costs, result.repairs) }
+
+  // Valid input comes back untouched and alone.
+  claim every parse: Tree {
+    if succeeds and is_parse_of(grammar, input, parse) {
+      result.is_complete
+        and result.repairs is [only]
+        and only.tokens == input
+        and only.edits.is_empty()
+    }
+  }
+
+  // For broken input, none is passed over. Whatever is within reach is listed, with edits and a
+  // tree that are at least as good. Or else it's no better than the last one, and the list isn't
+  // complete.
+  claim every other: Correction {
+    if succeeds
+        and is_broken(grammar, input)
+        and may_suggest(grammar, input, other)
+        and is_in_reach(result, max_cost, margin, total_cost(costs, other.steps)) {
+      is_listed(costs, result.repairs, other)
+        or (not result.is_complete
+          and result.repairs.last() is some(last)
+          and last.correction().rank(costs) <= other.rank(costs))
+    }
+  }
+
+  // A list that isn't complete has left out a suggestion that's within reach, for a good reason.
+  claim if succeeds and not result.is_complete {
+    any next: Correction {
+      may_suggest(grammar, input, next)
+        and is_in_reach(result, max_cost, margin, total_cost(costs, next.steps))
+        and is_new(result.repairs, next)
+        and (result.repairs.size == count
+          or is_in_the_way(grammar, input, costs, max_nodes, result.repairs, next))
+    }
+  }
+
   problem = chart.Problem(grammar, input, costs, max_cost)
   layers = chart.fill(problem)
+  proof traces_the_best(problem, layers)
   best = trace.best_piece(problem, layers, max_nodes)
     else return Suggestions { repairs: [], is_complete: true }
   first = repair_of(costs, best)
@@ -214,22 +275,62 @@ fn suggestions_from(
   count: Count,
   max_nodes: Size,
 ) -> Suggestions {
+  proved require is_first(scope, first, max_nodes)
+  claim terminates
+  claim result.repairs.first() == old first and result.repairs.size <= count
+  claim are_listable(scope, result.repairs, max_nodes)
+  claim if result.is_complete {
+    lists_all_below(scope, result.repairs, over_limit(scope))
+  } else {
+    any next: Correction { stops_before(scope, result.repairs, count, max_nodes, next) }
+  }
+
+  proof scopes.has_vocabulary(scope)
+  proof derivation.knows_corrections(scope.problem, scope.vocabulary, first.steps, first.tree)
+
   // The search will come to the first one too, though maybe after others that tie with it.
   first_reading = scope.vocabulary.reading(first.tokens)
   var repairs: List<Repair> = [first], search = Search(scope)
-  while search.next(scope) is some(found) {
-    if found.reading.is_same_as(first_reading) { continue }
+  spec var has_met_first = false
+  loop {
+    invariant search.is_valid(scope) and mirrors(scope, repairs, search.found(scope))
+    invariant repairs.first() == old first
+      and repairs.size <= count
+      and are_listable(scope, repairs, max_nodes)
+    invariant if has_met_first {
+      any known in search.found(scope) { known.reading.words == first_reading.words }
+    }
+
+    decreases (count - repairs.size, Int(not has_met_first))
+
+    spec before = search.found(scope)
+    found = search.next(scope) else {
+      proof lists_all(scope, search, before, repairs, over_limit(scope))
+      return Suggestions { repairs, is_complete: true }
+    }
+
+    proof comes_next(scope, search, before, repairs, max_nodes, found)
+    if found.reading.is_same_as(first_reading) {
+      spec has_met_first = true
+      continue
+    }
+
     if repairs.size == count or found.score.nodes > max_nodes {
+      proof may_stop(scope, repairs, count, max_nodes, correction_in(found.draft))
       return Suggestions { repairs, is_complete: false }
     }
 
-    repairs.push(repair_of(scope.problem.costs, found.piece(scope.problem)))
+    next = repair_of(scope.problem.costs, found.piece(scope.problem))
+    proof may_list(scope, before, repairs, max_nodes, found, next)
+    repairs.push(next)
   }
-
-  Suggestions { repairs, is_complete: true }
 }
 
 fn repair_of(costs: Costs, take piece: trace.Piece) -> Repair {
+  proved require piece.trees.size == 1 and total_cost(costs, piece.steps.items()) <= Int.max_value()
+  claim result.steps == old piece.steps.items() and result.tree == old piece.trees[0]
+  claim describes_steps(costs, result)
+
   path = (take piece.steps).into_list()
   Repair {
     cost: steps.cost_of(costs, path),
@@ -262,6 +363,83 @@ pub spec fn is_cheapest(grammar: Grammar, input: [Token], costs: Costs, best: Co
     if is_correction(grammar, input, other.steps, other.tree) {
       (total_cost(costs, best.steps), edit_count(best.steps))
         <= (total_cost(costs, other.steps), edit_count(other.steps))
+    }
+  }
+}
+
+pub spec fn is_broken(grammar: Grammar, input: [Token]) -> Bool {
+  every parse: Tree { not is_parse_of(grammar, input, parse) }
+}
+
+// It's a correction that only adds plain tokens, and replaces none by one of its own kind.
+pub spec fn may_suggest(grammar: Grammar, input: [Token], other: Correction) -> Bool {
+  is_correction(grammar, input, other.steps, other.tree)
+    and steps.adds_plain_tokens(other.steps)
+    and steps.changes_kinds(other.steps)
+}
+
+pub spec fn Repair.correction(self) -> Correction { Correction { steps: @steps, tree: @tree } }
+
+// The lower, the better.
+pub spec fn Correction.rank(self, costs: Costs) -> (Int, Int, Int) {
+  (total_cost(costs, @steps), edit_count(@steps), node_count(@tree))
+}
+
+pub spec fn is_honest(grammar: Grammar, input: [Token], costs: Costs, found: Repair) -> Bool {
+  may_suggest(grammar, input, found.correction())
+    and describes_steps(costs, found)
+    and steps.fixed_in(found.tokens) == steps.fixed_in(input)
+}
+
+// Its cost, edits and tokens are those of its steps.
+pub spec fn describes_steps(costs: Costs, found: Repair) -> Bool {
+  found.cost == total_cost(costs, found.steps)
+    and found.tokens == target(found.steps)
+    and found.edits.map(change => change.step()) == found.steps.filter(step => step is not :keep(_))
+    and edits.applied(source(found.steps), found.edits) == found.tokens
+    and edits.are_in_place(source(found.steps), found.edits)
+}
+
+pub spec fn is_in_reach(list: Suggestions, max_cost: Cost, margin: Cost?, cost: Int) -> Bool {
+  cost <= max_cost
+    and if margin is some(extra) and list.repairs.first() is some(first) {
+      cost <= first.cost + extra
+    }
+}
+
+pub spec fn are_ranked(costs: Costs, repairs: [Repair]) -> Bool {
+  every at, later in repairs {
+    every earlier in repairs[..at] {
+      earlier.correction().rank(costs) <= later.correction().rank(costs)
+        and not read_the_same(later.tokens, earlier.tokens)
+    }
+  }
+}
+
+// One of the repairs reads the same, and ranks at least as well.
+pub spec fn is_listed(costs: Costs, repairs: [Repair], other: Correction) -> Bool {
+  any found in repairs {
+    read_the_same(found.tokens, target(other.steps))
+      and found.correction().rank(costs) <= other.rank(costs)
+  }
+}
+
+pub spec fn is_new(repairs: [Repair], other: Correction) -> Bool {
+  every found in repairs { not read_the_same(target(other.steps), found.tokens) }
+}
+
+// Its tree is too large, and all that would fit and rank better are listed.
+pub spec fn is_in_the_way(
+  grammar: Grammar,
+  input: [Token],
+  costs: Costs,
+  max_nodes: Size,
+  repairs: [Repair],
+  next: Correction,
+) -> Bool {
+  node_count(next.tree) > max_nodes and every other: Correction {
+    if may_suggest(grammar, input, other) and node_count(other.tree) <= max_nodes {
+      is_listed(costs, repairs, other) or next.rank(costs) <= other.rank(costs)
     }
   }
 }

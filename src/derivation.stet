@@ -7,7 +7,7 @@ import ./grammar { Grammar, Symbol }
 import ./reading as readings { Reading, Vocabulary }
 import ./repeats { is_repeat }
 import ./score as scores { Score, impossible }
-import ./steps { Step, Token, adds_plain_tokens, changes_kinds, source, target }
+import ./steps { Step, Token, adds_plain_tokens, source, target }
 import ./trace { Draft, Goal, Piece, built, fits, own_score, own_step, subgoals_by, suits }
 import ./tree { Tree, is_parse, leaves }
 

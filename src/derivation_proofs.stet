@@ -23,7 +23,6 @@ pub spec fn is_sound(problem: Problem, vocabulary: Vocabulary, found: Derivation
   opaque
 
   fits(problem, found.goal, found.draft)
-    and changes_kinds(found.draft.steps)
     and found.score == found.draft.score(problem)
     and found.reading.words == vocabulary.spelling(target(found.draft.steps))
     and is_buildable(problem, found)
@@ -82,8 +81,6 @@ proof fn adds_words(
         + vocabulary.spelling(target(second.steps)) by {
     cases way
   }
-
-  claim if changes_kinds(first.steps) and changes_kinds(second.steps) { changes_kinds(both.steps) }
 }
 
 // Why `piece` builds the draft, and comes to an end.

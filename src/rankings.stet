@@ -97,7 +97,7 @@ fn Rankings.part_bound(self, scope: Scope, subgoal: Goal?, rank: Size) -> Score 
 pub fn Rankings.add(edit self, scope: Scope, choice: Choice) -> Bool {
   proved require @is_valid(scope) and is_choice(scope, choice) and @has_parts(scope, choice)
   proved require @least(scope, choice) <= @floor(scope, choice.goal)
-    and @least(scope, choice) < impossible
+    and @least(scope, choice).cost <= scope.max_cost
   claim @is_valid(scope) and @follows(scope, old self) and @covers(scope, choice)
   claim every goal: Goal {
     @of(goal).size == (old self).of(goal).size + Int(result and goal == choice.goal)

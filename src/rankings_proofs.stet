@@ -112,6 +112,7 @@ pub spec fn is_ranking(
     found.goal == goal
       and is_sound(scope.problem, scope.vocabulary, found.value)
       and found.score <= floor
+      and found.score.cost <= scope.max_cost
       and every better in 0..rank {
         ranking[better].score <= found.score and words_of(ranking[better]) != words_of(found)
       }
@@ -240,6 +241,7 @@ proof fn adding_keeps_order(
   require before.is_valid(scope), is_choice(scope, choice), before.has_parts(scope, choice)
   require before.is_made_by(scope, choice, found.value),
     found.score <= before.floor(scope, choice.goal)
+  require found.score.cost <= scope.max_cost
   require is_new == every known in before.of(choice.goal) { words_of(known) != words_of(found) }
   require identical(after.raises, before.raises),
     every goal: Goal {

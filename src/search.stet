@@ -10,9 +10,12 @@ import ./agenda as agendas { Agenda, Candidate, Choice }
 import ./chart
 import ./derivation { Derivation, is_goal, ways_of }
 import ./rankings as ranking { Raise, Rankings, is_choice }
+import ./rivals
 import ./scope as scopes { Scope }
 import ./score { Score }
+import ./steps
 import ./trace { Goal }
+import ./tree
 
 pub type Search { rankings: Rankings, agenda: Agenda, opened: Set<Goal> }
 

@@ -386,3 +386,19 @@ proof fn successors_take_on(scope: Scope, search: Search, choice: Choice) {
     }
   }
 }
+
+// Any correction has been found, with a score that's as good, or else is no better than the floor.
+pub proof fn misses_none(scope: Scope, search: Search, path: [steps.Step], parse: tree.Tree) {
+  spec rival = rivals.rival_for(scope, path, tree.node_count(parse))
+
+  require search.is_valid(scope),
+    rivals.are_steps_for(scope, scope.root(), path),
+    steps.target(path) == tree.leaves(parse)
+  require tree.is_parse(scope.problem.grammar.rules, :name(scope.problem.grammar.start), parse)
+
+  claim search.floor(scope) <= rival.score or any found in search.found(scope) {
+    found.reading.words == rival.words and found.score <= rival.score
+  }
+
+  rivals.matches_all(scope, search.rankings, scope.root(), path, [parse])
+}

@@ -167,6 +167,7 @@ pub spec fn fits(problem: Problem, goal: Goal, draft: Draft) -> Bool {
     and target(draft.steps) == all_leaves(draft.trees)
     and fixed_in(target(draft.steps)) == fixed_in(source(draft.steps))
     and adds_plain_tokens(draft.steps)
+    and steps.changes_kinds(draft.steps)
 }
 
 proof fn joins(first: Draft, second: Draft) {
@@ -282,7 +283,7 @@ pub proof fn best_is_correction(problem: Problem, layers: [Layer]) {
     and is_parse(problem.grammar.rules, :name(problem.grammar.start), best.trees[0])
   claim source(best.steps) == problem.input and target(best.steps) == leaves(best.trees[0])
   claim fixed_in(target(best.steps)) == fixed_in(problem.input) and adds_plain_tokens(best.steps)
-  claim chart.best_score(problem, layers) == best.score(problem)
+  claim chart.best_score(problem, layers) == best.score(problem) and steps.changes_kinds(best.steps)
 
   whole = Goal { row: problem.grammar.start_row, start: 0, size: problem.input.size }
   chosen_fits(problem, layers, whole)
