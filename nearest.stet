@@ -285,7 +285,6 @@ fn suggestions_from(
     any next: Correction { stops_before(scope, result.repairs, count, max_nodes, next) }
   }
 
-  proof scopes.has_vocabulary(scope)
   proof derivation.knows_corrections(scope.problem, scope.vocabulary, first.steps, first.tree)
 
   // The search will come to the first one too, though maybe after others that tie with it.
@@ -293,6 +292,7 @@ fn suggestions_from(
   var repairs: List<Repair> = [first], search = Search(scope)
   spec var has_met_first = false
   loop {
+    // The list keeps up with the search.
     invariant search.is_valid(scope) and mirrors(scope, repairs, search.found(scope))
     invariant repairs.first() == old first
       and repairs.size <= count

@@ -202,15 +202,6 @@ spec fn Agenda.tickets_bound_all(self) -> Bool {
 proof fn has_lower_tickets(agenda: Agenda) {
   require agenda.is_valid()
   claim agenda.tickets_bound_all()
-
-  heap_root_is_minimum(agenda.tickets.items(), (a, b) => a.bound < b.bound)
-  prove every candidate: Candidate {
-    if agenda.is_ready(candidate) {
-      agenda.ready[candidate.choice.goal].items()[0].bound <= candidate.bound
-    }
-  } by {
-    heap_root_is_minimum(agenda.ready[candidate.choice.goal].items(), (a, b) => a.bound < b.bound)
-  }
 }
 
 // Work is a number that shows that a search ends. It falls if a candidate's bound rises, or if the

@@ -30,7 +30,6 @@ pub fn vocabulary_of(problem: Problem) -> Vocabulary {
 
   var tokens = copy problem.input
   for at, row in problem.grammar.rows {
-    invariant problem.input.is_prefix_of(tokens)
     invariant every earlier in problem.grammar.rows[..at] {
       if earlier is :token(kind) { tokens.has(Token(kind)) }
     }

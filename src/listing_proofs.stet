@@ -28,6 +28,7 @@ proof fn traces_the_best(problem: chart.Problem, layers: [chart.Layer]) {
   claim every other: Correction {
     if solves(problem, other) { least <= other.score(problem) }
   } by {
+    // It's the same reason that `repair` gives.
     cheapest.none_scores_less(problem, layers, other.steps, other.tree)
   }
 
@@ -61,7 +62,6 @@ proof fn ranks_like_scores(problem: chart.Problem, better: Correction, worse: Co
   }
 
   edits_have_nodes(problem, better)
-  edits_have_nodes(problem, worse)
 }
 
 proof fn edits_have_nodes(problem: chart.Problem, other: Correction) {
@@ -243,11 +243,8 @@ proof fn may_list(
     and are_listable(scope, repairs + [next], max_nodes)
 
   prove stands_for(scope, next, found.value)
-  prove (repairs + [next])[repairs.size] == next and (known + [found])[known.size] == found
   prove every listed in repairs {
     listed.correction().rank(scope.problem.costs) <= next.correction().rank(scope.problem.costs)
-  } by {
-    ranks_like_scores(scope.problem, listed.correction(), next.correction())
   }
 }
 
@@ -290,6 +287,5 @@ proof fn may_stop(
     }
   } by {
     ranks_like_scores(scope.problem, last, other)
-    if node_count(other.tree) <= max_nodes { ranks_like_scores(scope.problem, next, other) }
   }
 }

@@ -86,7 +86,6 @@ fn Rankings.part_bound(self, scope: Scope, subgoal: Goal?, rank: Size) -> Score 
   }
 
   goal = subgoal else return Score {}
-  proof scopes.has_chart(scope)
   known = @of(goal)
   if known.is_empty() { return scope.layers[goal.size][goal.row].scores[goal.start] }
   known[min(rank, known.size - 1)].score

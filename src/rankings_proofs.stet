@@ -203,15 +203,7 @@ proof fn growth_follows(scope: Scope, before: Rankings, after: Rankings) {
 
   claim after.follows(scope, before)
 
-  prove every choice: Choice { before.least(scope, choice) <= after.least(scope, choice) } by {
-    adds_in_order(
-      own(scope, choice),
-      before.part_score(scope, choice, 0),
-      before.part_score(scope, choice, 1),
-      after.part_score(scope, choice, 0),
-      after.part_score(scope, choice, 1),
-    )
-  }
+  prove every choice: Choice { before.least(scope, choice) <= after.least(scope, choice) }
 
   prove every choice: Choice {
     if before.covers(scope, choice) { after.covers(scope, choice) }
@@ -263,9 +255,7 @@ proof fn adding_keeps_order(
   prove after.is_ordered(scope)
   prove before.least(scope, choice) == after.least(scope, choice)
   prove before.words(scope, choice) == after.words(scope, choice)
-  prove every other: Choice { after.settles(scope, other) } by {
-    prove before.settles(scope, other)
-  }
+  prove every other: Choice { after.settles(scope, other) }
 }
 
 pub proof fn raising_keeps_order(scope: Scope, before: Rankings, after: Rankings, raise: Raise) {
@@ -280,8 +270,6 @@ pub proof fn raising_keeps_order(scope: Scope, before: Rankings, after: Rankings
           before.floor(scope, goal)
         }
   }
-
-  prove every goal: Goal { before.floor(scope, goal) <= after.floor(scope, goal) }
 
   growth_follows(scope, before, after)
 }

@@ -13,7 +13,6 @@ pub fn Vocabulary.new(tokens: [Token]) -> Vocabulary {
   var words = Map<(Text, Text), Size>()
   for at, token in tokens {
     invariant are_unique(words) and every _, word in words { word < at }
-    invariant every earlier in tokens[..at] { words.has((earlier.kind, earlier.text)) }
 
     words[(token.kind, token.text)] = at
   }
@@ -26,9 +25,7 @@ pub fn Vocabulary.reading(self, tokens: [Token]) -> Reading {
   claim result.words == @spelling(tokens)
 
   var reading = blank()
-  for at, token in tokens {
-    invariant reading.words == @spelling(tokens[..at])
-
+  for token in tokens {
     reading = reading.then(one_word(@words[(token.kind, token.text)]))
   }
 

@@ -202,8 +202,6 @@ proof fn splits_rival(scope: Scope, steps: [Step], cut: Int, front_nodes: Int, b
   require 0 <= cut <= steps.size, min(front_nodes, back_nodes) >= 0
   claim rival_for(scope, steps, front_nodes + back_nodes)
     == rival_for(scope, steps[..cut], front_nodes).then(rival_for(scope, steps[cut..], back_nodes))
-
-  prove target(steps) == target(steps[..cut]) + target(steps[cut..])
 }
 
 spec fn Rival.then(self, next: Rival) -> Rival {
@@ -277,6 +275,8 @@ proof fn matches_way(
     second.score,
   )
   prove rankings.settles(scope, choice)
+
+  // If the choice is covered, it has both parts, and so reads like the rival.
   prove if rankings.has_parts(scope, choice) {
     rankings.part_words(scope, choice, 0) == first.words
       and rankings.part_words(scope, choice, 1) == second.words

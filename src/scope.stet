@@ -43,7 +43,6 @@ pub fn Scope.subgoals(self, choice: Choice) -> List<Goal> {
   proved require suits(@problem, choice.goal, choice.way)
   claim result == @parts(choice.goal, choice.way)
 
-  proof parts_are_alike(self, choice.goal, choice.way)
   subgoals_of(@problem, choice.goal, choice.way)
     .map(goal => Goal { ..goal, start: @first_starts[goal.size][goal.start] })
 }

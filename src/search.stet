@@ -187,8 +187,6 @@ fn Search.offer_all(edit self, scope: Scope, choices: [Choice]) {
   claim @agenda.work() <= (old @agenda).work() + work_of(choices)
 
   for at, choice in choices {
-    invariant @is_orderly(scope) and @has_only_offered(old self) and @loses_nothing(scope, old self)
-    invariant every earlier in choices[..at] { @accounts_from(scope, earlier) }
     invariant @agenda.work() <= (old @agenda).work() + work_of(choices[..at])
 
     @offer(scope, choice)

@@ -83,8 +83,6 @@ proof fn uses_up_room(scope: Scope, before: Search, after: Search) {
     }
   } by {
     lists_goal(scope, goal)
-    prove before.progress(goal) < count + 2
-    uses_up_room_in(before, after, all_goals(scope), count, goal)
   }
 }
 
@@ -169,10 +167,6 @@ proof fn ranks_read_apart(
   claim lowered_words(scope, rankings, choice, at, lower)
     != lowered_words(scope, rankings, choice, at, higher)
 
-  low = lowered(choice, at, lower)
   high = lowered(choice, at, higher)
-  prove rankings.covers(scope, high)
   prove rankings.has_parts(scope, high) and rankings.is_ordered(scope)
-  prove rankings.part_words(scope, low, at) != rankings.part_words(scope, high, at)
-  prove rankings.part_words(scope, low, 1 - at) == rankings.part_words(scope, high, 1 - at)
 }

@@ -290,6 +290,7 @@ proof fn opening_keeps_order(scope: Scope, before: Search, after: Search, goal: 
 
   claim after.is_orderly(scope) and after.loses_nothing(scope, before)
 
+  // A way's first choice leads to all its others.
   prove every choice: Choice {
     if choice.goal == goal and is_choice(scope, choice) { before.accounts_for(scope, choice) }
   } by {
@@ -382,7 +383,6 @@ proof fn successors_take_on(scope: Scope, search: Search, choice: Choice) {
 
       prove is_successor(choice, scope.parts(choice.goal, choice.way).size, next)
         and leads_to(next, later)
-      prove search.accounts_from(scope, next)
     }
   }
 }
