@@ -2,7 +2,8 @@
 
 Finds the cheapest insertions, deletions and replacements that make a short token sequence fit a
 context-free grammar, and returns the repaired parse. It weighs all the errors together, so a
-teaching tool or a formula field can suggest one complete correction.
+teaching tool or a formula field can suggest a complete correction. `repair` gives the best one, and
+`suggest` gives a choice.
 
 Add it to a Stet program with `stet add PATH/TO/THIS/FOLDER local/nearest`.
 
@@ -32,7 +33,8 @@ replace "+" with ")" at 2
 cost 1: sum[value[( sum[value[7]] )]]
 ```
 
-demo/main.stet is a whole formula field, with a tokenizer. Try `stet run demo/main.stet -- '(1 + * 2'`.
+demo/main.stet is a whole formula field, with a tokenizer and up to five suggestions. Try
+`stet run demo/main.stet -- '(1 + * 2'`.
 
 ## What you give it
 | | |
@@ -54,20 +56,73 @@ demo/main.stet is a whole formula field, with a tokenizer. Try `stet run demo/ma
 | `tokens` | The corrected input. |
 | `tree` | A `:node(name, rule, children)`, where `rule` is an index into your rules. Each child is another node or a `:leaf(token)`. |
 
+## Several suggestions
+The input seldom settles what was meant, so `suggest` lists the best few corrections. With the
+grammar above:
+
+```stet
+(one, two) = (Token { kind: "number", text: "1" }, Token { kind: "number", text: "2" })
+input = [Token("("), one, Token("+"), two]
+costs = Costs { insert: 1, delete: 2, replace: 3 }
+found = nearest.suggest(grammar, input, max_cost: 9, count: 5, costs: costs, margin: 1)
+
+for each in found.repairs {
+  Console.print("cost {each.cost}: {each.tokens.map(token => token.text).join(" ")}")
+}
+
+Console.print(if found.is_complete { "that's all" } else { "there are more" })
+```
+```text
+cost 1: ( 1 + 2 )
+cost 1: ( 1 ) + 2
+cost 2: 1 + 2
+that's all
+```
+
+It takes all that `repair` does, and two more:
+
+| | |
+|-|-|
+| `count` | The most suggestions to list, from 1. Raising it only adds to the end of the list. A huge one asks for everything, but with free insertions, everything may be more than fits in memory. |
+| `margin` | Optional, from 0. A suggestion is *within reach* if it costs no more than `max_cost`, and no more than the first one plus the margin. |
+
+It returns `Suggestions`:
+
+| | |
+|-|-|
+| `repairs` | A `Repair` for each suggestion. Cheaper comes first, then fewer edits, then the smaller tree. The first is what `repair` returns, so the list is empty if that's none. |
+| `is_complete` | No other suggestion is within reach. |
+
+- Corrections are one suggestion if their tokens *read the same*: the same kinds and texts, in order.
+  It comes with the cheapest edits that reach it, then the fewest, and its smallest tree. A token is
+  never replaced by one of its own kind.
+- Valid input is its own only suggestion, and that list is complete.
+- `max_nodes` applies to each tree alone. `suggest` fails just where `repair` does. If a later tree
+  is too large, the list stops before it, and isn't complete.
+
 ## Speed
 The time grows with the cube of the input's size, and the memory with its square. Both grow with the
 grammar too, and a low `max_cost` saves little. With the 8 rules in bench/main.stet, 50 tokens take
 1 ms, 200 take 40 ms, and 1,000 take 9 s and 330 MB. With 1,000 rules, 30 tokens take about 0.2 s.
+
+`suggest` does that work once, and then searches only as far as its list needs. With the same rules,
+which are the demo's, ten suggestions take 2 ms for 50 tokens, and about as long as `repair` for 200
+or 1,000. For 50 tokens, a thousand take 50 ms, and 100,000 take 6 s and 3.5 GB.
+
+In a very ambiguous grammar, the time can grow with the square of the list's length. That happens
+where nearly all edits lead to the same few sentences. In `S = S S | a`, with every edit free and 50
+tokens of which several are strays, ten suggestions take 0.4 s, thirty take 5 s, and a hundred take
+about a minute. The two suggestions for forty `a` and a `b`, with a limit of 1, take 2 ms.
 
 The time usually grows in proportion to the grammar, but it can grow with its square if long chains
 of names derive each other both ways. Each node has a copy of its name, so `max_nodes` doesn't limit
 bytes. If strangers send the input or the grammar, limit their size first.
 
 ## What's proved
-For every grammar, input and set of costs, `repair` comes to an end and never panics. It either
-returns or fails with `TooLarge`.
+For every grammar, input and set of costs, `repair` and `suggest` come to an end and never panic.
+They either return or fail with `TooLarge`.
 
-When it returns:
+When `repair` returns:
 - The corrected tokens belong to the grammar, and the tree is a parse of them, within `max_nodes`.
 - The edits turn the input into those tokens. They go from left to right, each one that removes a
   token points at it in your input, and the tokens that they add are like `Token("+")`.
@@ -84,6 +139,19 @@ When it fails:
   any parse within `max_nodes`.
 - So valid input is never refused, as long as one of its parses is within `max_nodes`.
 
+`suggest` fails just where `repair` does. When it returns:
+- The first suggestion is exactly what `repair` returns, and there are no more than `count`.
+- Each belongs to the grammar, with a parse within `max_nodes`. It spares the fixed tokens, and comes
+  from the input by its edits, at the cost that you're told, which is within reach. No token is
+  replaced by one of its own kind.
+- They're in order, and no two read the same.
+- Valid input comes back untouched and alone, in a complete list.
+- For broken input, none is passed over. Any correction within reach reads the same as a suggestion
+  whose edits and tree rank at least as well. Or else it ranks no better than the last suggestion,
+  and the list isn't complete.
+- If the list isn't complete, another suggestion really is within reach. And the list is as long as
+  `count`, or else a tree that's too large ranks at least as well as all the rest that would fit.
+
 `Grammar` is proved to end without a panic, to keep your rules as you gave them, and to refuse just
 those grammars that use a name with no rule.
 
@@ -92,6 +160,8 @@ those grammars that use a name with no rule.
 - They don't say which is chosen if corrections or parses tie in cost, edits and nodes.
 
 ## What's only tested
+- That raising `count` only adds to the end of the list, without reordering ties.
+- That suggestions are quick for seven shapes of request, in test/quick_suggestions.stet.
 - How trees, edits and failures print, and the name or the limit that a failure reports.
 - That the shorthand `Token(kind, is_fixed: true)` marks its token as fixed.
 - That three shapes of very large grammar are quick, in test/large_grammars.stet.
@@ -99,7 +169,8 @@ those grammars that use a name with no rule.
 
 The speeds above are only measured.
 
-The tests also check the proved rules against two models that share no code with the package.
+The tests also check the proved rules against three models that share no code with the package.
 tests/model.tests tries every sentence of up to six tokens. tests/long_model.tests has no such
 limit, and takes random grammars of up to ten names, with inputs of up to about thirty tokens.
+tests/suggest_model.tests ranks every suggestion of up to five tokens.
 test/long_input.stet repairs 600 tokens.
