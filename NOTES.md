@@ -4,7 +4,7 @@
 None.
 
 ## Rules that must always hold
-Rules 1, 2 and 6 hold for what `repair` returns, and for every suggestion.
+Rules 1, 2, 6 and 10 hold for what `repair` returns, and for every suggestion.
 
 1. The corrected input always belongs to my grammar, and the tree is a parse of it.
 2. The edits turn my input into the corrected tokens, and cost what I'm told, within my limit.
@@ -17,6 +17,9 @@ Rules 1, 2 and 6 hold for what `repair` returns, and for every suggestion.
 8. No two suggestions read the same, with the same kinds and texts in the same order.
 9. No suggestion is passed over. For broken input, whatever is within reach and left out ranks no
    better than the last one listed, and then I'm told that the list isn't complete.
+10. Every added token has the text that I gave for its kind, or else is spelled like its kind,
+    wherever it appears.
+11. Spellings never change whether there's a correction, or what the best one costs.
 
 ## Other rules
 - Even valid input is refused with `TooLarge`, if its every parse is over `max_nodes`.
@@ -25,6 +28,9 @@ Rules 1, 2 and 6 hold for what `repair` returns, and for every suggestion.
 - A token may be inserted between two fixed ones.
 - A token is never replaced by one of its own kind. But it may be deleted, and one of its kind
   inserted, so a suggestion can have "number" where the input had "7", for the cost of both edits.
+- Suggestions are told apart as they're spelled, so spellings can lengthen or shorten a list. With
+  `number` spelled "0", an added number reads the same as a number "0" that I typed, and a
+  suggestion that could have either is listed once, with its best edits.
 - If a later suggestion's tree is too large, the list stops there, even if a dearer one would fit.
 - A correction edits each token at most once. It doesn't replace a with b, and then b with c, even
   if the overrides would make that cheaper than replacing a with c.
