@@ -24,7 +24,7 @@ pub spec fn is_sound(problem: Problem, vocabulary: Vocabulary, found: Derivation
 
   fits(problem, found.goal, found.draft)
     and found.score == found.draft.score(problem)
-    and found.reading.words == vocabulary.spelling(target(found.draft.steps))
+    and found.reading.words == vocabulary.words_for(target(found.draft.steps))
     and is_buildable(problem, found)
 }
 
@@ -42,7 +42,7 @@ pub spec fn words_at(parts: [Frozen<Derivation>], at: Int) -> [Int] {
 
 pub spec fn own_words(problem: Problem, vocabulary: Vocabulary, goal: Goal, way: Way) -> [Int] {
   if suits(problem, goal, way) and own_step(problem, goal, way) is some(step) {
-    vocabulary.spelling(step.after())
+    vocabulary.words_for(step.after())
   } else {
     []
   }
@@ -75,10 +75,10 @@ proof fn adds_words(
 
   require suits(problem, goal, way), are_parts(problem, goal, way, first, second)
 
-  claim vocabulary.spelling(target(both.steps))
+  claim vocabulary.words_for(target(both.steps))
       == own_words(problem, vocabulary, goal, way)
-        + vocabulary.spelling(target(first.steps))
-        + vocabulary.spelling(target(second.steps)) by {
+        + vocabulary.words_for(target(first.steps))
+        + vocabulary.words_for(target(second.steps)) by {
     cases way
   }
 }

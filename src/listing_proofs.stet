@@ -11,7 +11,7 @@ spec fn Correction.score(self, problem: chart.Problem) -> score.Score {
   score.total_score(problem.costs, @steps, node_count(@tree))
 }
 
-spec fn Repair.words(self, scope: Scope) -> [Int] { scope.vocabulary.spelling(@tokens) }
+spec fn Repair.words(self, scope: Scope) -> [Int] { scope.vocabulary.words_for(@tokens) }
 
 spec fn over_limit(scope: Scope) -> score.Score { score.Score { cost: u64(scope.max_cost) + 1 } }
 
@@ -134,7 +134,7 @@ proof fn lists_all(
     }
   } by {
     searches.misses_none(scope, search, other.steps, other.tree)
-    words = scope.vocabulary.spelling(target(other.steps))
+    words = scope.vocabulary.words_for(target(other.steps))
     if known.first_where(
       each => each.reading.words == words and each.score <= other.score(scope.problem)
     ) is some(found) {
@@ -221,7 +221,7 @@ spec fn is_whole(scope: Scope, found: Derivation) -> Bool {
     and derivation.is_buildable(scope.problem, found)
     and found.score == whole.score(scope.problem)
     and total_cost(scope.problem.costs, whole.steps) <= scope.max_cost
-    and found.reading.words == scope.vocabulary.spelling(target(whole.steps))
+    and found.reading.words == scope.vocabulary.words_for(target(whole.steps))
     and steps.fixed_in(target(whole.steps)) == steps.fixed_in(scope.problem.input)
 }
 

@@ -22,7 +22,7 @@ pub fn Vocabulary.new(tokens: [Token]) -> Vocabulary {
 
 pub fn Vocabulary.reading(self, tokens: [Token]) -> Reading {
   proved require every token in tokens { @knows(token) }
-  claim result.words == @spelling(tokens)
+  claim result.words == @words_for(tokens)
 
   var reading = blank()
   for token in tokens {
@@ -153,7 +153,7 @@ spec fn Vocabulary.word_for(self, token: Token) -> Int {
   if @words.get((token.kind, token.text)) is some(word) { word } else { -1 }
 }
 
-pub spec fn Vocabulary.spelling(self, tokens: [Token]) -> [Int] {
+pub spec fn Vocabulary.words_for(self, tokens: [Token]) -> [Int] {
   tokens.map(token => @word_for(token))
 }
 
@@ -169,8 +169,8 @@ pub proof fn words_tell_apart(
   tokens: [Token],
   others: [Token],
 ) {
-  require reading.words == vocabulary.spelling(tokens)
-  claim (reading.words == vocabulary.spelling(others)) == read_the_same(tokens, others)
+  require reading.words == vocabulary.words_for(tokens)
+  claim (reading.words == vocabulary.words_for(others)) == read_the_same(tokens, others)
 }
 
 spec fn fingerprint_of(words: [Int]) -> Fingerprint {

@@ -17,7 +17,7 @@ pub spec data Rival { words: List<Int>, score: Score }
 
 pub spec fn rival_for(scope: Scope, steps: [Step], nodes: Int) -> Rival {
   Rival {
-    words: scope.vocabulary.spelling(target(steps)),
+    words: scope.vocabulary.words_for(target(steps)),
     score: total_score(scope.problem.costs, steps, nodes),
   }
 }
