@@ -29,6 +29,7 @@ pub type Step = steps.Step
 pub type Edit = edits.Edit
 pub type Cost = steps.Cost
 pub type Costs = steps.Costs
+pub type Spellings = steps.Spellings
 pub type Tree = tree.Tree
 pub type TooLarge = trace.TooLarge
 
@@ -48,6 +49,9 @@ const default_max_nodes = 1_000_000
 // cheapest ones, it returns one with the fewest edits, and of those, one with the smallest tree. It
 // fails if even that tree has more than `max_nodes` nodes.
 //
+// A token that it adds has the text that `spellings` gives for its kind, or else is spelled like
+// its kind.
+//
 // The time grows with the cube of the input's size, and the memory with its square.
 pub fn repair(
   grammar: Grammar,
@@ -55,6 +59,7 @@ pub fn repair(
   max_cost: Cost,
   costs: Costs = Costs {},
   max_nodes: Size = default_max_nodes,
+  spellings: Spellings = Map(),
 ) -> Repair? fails TooLarge {
   claim never panics
   claim terminates
@@ -72,7 +77,7 @@ pub fn repair(
 
   // An editor can mark the edits in the original input, and show the tokens that they add.
   claim if succeeds and result is some(found) {
-    edits.are_in_place(input, found.edits) and steps.adds_plain_tokens(found.steps)
+    edits.are_in_place(input, found.edits) and steps.adds_as_spelled(spellings, found.steps)
   }
 
   // The cost is that of the steps, and is within the limit.
@@ -134,7 +139,7 @@ pub fn repair(
     }
   }
 
-  problem = chart.Problem(grammar, input, costs, max_cost)
+  problem = chart.Problem(grammar, input, costs, max_cost, spellings)
   layers = chart.fill(problem)
 
   // No correction scores less than the chart says, and the one that's traced scores no more.
@@ -199,20 +204,21 @@ pub fn suggest(
   costs: Costs = Costs {},
   max_nodes: Size = default_max_nodes,
   margin: Cost? = none,
+  spellings: Spellings = Map(),
 ) -> Suggestions fails TooLarge {
   claim never panics
   claim terminates
 
   // It begins with the answer that `repair` gives, and so is only empty if that's none.
-  claim succeeds == (repair(grammar, input, max_cost, costs, max_nodes) returns _)
+  claim succeeds == (repair(grammar, input, max_cost, costs, max_nodes, spellings) returns _)
   claim if succeeds {
-    result.repairs.first() == repair(grammar, input, max_cost, costs, max_nodes)
+    result.repairs.first() == repair(grammar, input, max_cost, costs, max_nodes, spellings)
   }
 
   // Each one is a real correction, and they're within all four limits.
   claim if succeeds {
     result.repairs.size <= count and every found in result.repairs {
-      is_honest(grammar, input, costs, found)
+      is_honest_with(grammar, input, costs, found, spellings)
         and is_in_reach(result, max_cost, margin, found.cost)
         and node_count(found.tree) <= max_nodes
     }
@@ -237,7 +243,7 @@ pub fn suggest(
   claim every other: Correction {
     if succeeds
         and is_broken(grammar, input)
-        and may_suggest(grammar, input, other)
+        and may_suggest_with(grammar, input, other, spellings)
         and is_in_reach(result, max_cost, margin, total_cost(costs, other.steps)) {
       is_listed(costs, result.repairs, other)
         or (not result.is_complete
@@ -249,15 +255,15 @@ pub fn suggest(
   // A list that isn't complete has left out a suggestion that's within reach, for a good reason.
   claim if succeeds and not result.is_complete {
     any next: Correction {
-      may_suggest(grammar, input, next)
+      may_suggest_with(grammar, input, next, spellings)
         and is_in_reach(result, max_cost, margin, total_cost(costs, next.steps))
         and is_new(result.repairs, next)
         and (result.repairs.size == count
-          or is_in_the_way(grammar, input, costs, max_nodes, result.repairs, next))
+          or is_in_the_way_with(grammar, input, costs, max_nodes, result.repairs, next, spellings))
     }
   }
 
-  problem = chart.Problem(grammar, input, costs, max_cost)
+  problem = chart.Problem(grammar, input, costs, max_cost, spellings)
   layers = chart.fill(problem)
   proof traces_the_best(problem, layers)
   best = trace.best_piece(problem, layers, max_nodes)
@@ -371,10 +377,15 @@ pub spec fn is_broken(grammar: Grammar, input: [Token]) -> Bool {
   every parse: Tree { not is_parse_of(grammar, input, parse) }
 }
 
-// It's a correction that only adds plain tokens, and replaces none by one of its own kind.
-pub spec fn may_suggest(grammar: Grammar, input: [Token], other: Correction) -> Bool {
+// It's a correction that adds tokens as they're spelled, and replaces none by one of its own kind.
+pub spec fn may_suggest_with(
+  grammar: Grammar,
+  input: [Token],
+  other: Correction,
+  spellings: Spellings,
+) -> Bool {
   is_correction(grammar, input, other.steps, other.tree)
-    and steps.adds_plain_tokens(other.steps)
+    and steps.adds_as_spelled(spellings, other.steps)
     and steps.changes_kinds(other.steps)
 }
 
@@ -385,8 +396,14 @@ pub spec fn Correction.rank(self, costs: Costs) -> (Int, Int, Int) {
   (total_cost(costs, @steps), edit_count(@steps), node_count(@tree))
 }
 
-pub spec fn is_honest(grammar: Grammar, input: [Token], costs: Costs, found: Repair) -> Bool {
-  may_suggest(grammar, input, found.correction())
+pub spec fn is_honest_with(
+  grammar: Grammar,
+  input: [Token],
+  costs: Costs,
+  found: Repair,
+  spellings: Spellings,
+) -> Bool {
+  may_suggest_with(grammar, input, found.correction(), spellings)
     and describes_steps(costs, found)
     and steps.fixed_in(found.tokens) == steps.fixed_in(input)
 }
@@ -429,6 +446,33 @@ pub spec fn is_new(repairs: [Repair], other: Correction) -> Bool {
 }
 
 // Its tree is too large, and all that would fit and rank better are listed.
+pub spec fn is_in_the_way_with(
+  grammar: Grammar,
+  input: [Token],
+  costs: Costs,
+  max_nodes: Size,
+  repairs: [Repair],
+  next: Correction,
+  spellings: Spellings,
+) -> Bool {
+  node_count(next.tree) > max_nodes and every other: Correction {
+    if may_suggest_with(grammar, input, other, spellings) and node_count(other.tree) <= max_nodes {
+      is_listed(costs, repairs, other) or next.rank(costs) <= other.rank(costs)
+    }
+  }
+}
+
+// These three are for the claims of a caller who gives no spellings, since a spec function's
+// parameter can't have a default.
+
+pub spec fn may_suggest(grammar: Grammar, input: [Token], other: Correction) -> Bool {
+  may_suggest_with(grammar, input, other, Map())
+}
+
+pub spec fn is_honest(grammar: Grammar, input: [Token], costs: Costs, found: Repair) -> Bool {
+  is_honest_with(grammar, input, costs, found, Map())
+}
+
 pub spec fn is_in_the_way(
   grammar: Grammar,
   input: [Token],
@@ -437,9 +481,5 @@ pub spec fn is_in_the_way(
   repairs: [Repair],
   next: Correction,
 ) -> Bool {
-  node_count(next.tree) > max_nodes and every other: Correction {
-    if may_suggest(grammar, input, other) and node_count(other.tree) <= max_nodes {
-      is_listed(costs, repairs, other) or next.rank(costs) <= other.rank(costs)
-    }
-  }
+  is_in_the_way_with(grammar, input, costs, max_nodes, repairs, next, Map())
 }

@@ -4,18 +4,25 @@ part chart_cycles, chart_proofs
 
 import ./grammar { Grammar, is_part }
 import ./score as scores { Score, impossible, one_node }
-import ./steps { Cost, Costs, Step, Token }
+import ./steps { Cost, Costs, Spellings, Step, Token, added_token }
 
 pub data Problem {
   grammar: read Grammar,
   input: [Token],
   costs: read Costs,
+  spellings: read Spellings,
   // The lowest score that's over the caller's limit.
   too_high: Score,
 } where too_high.edits == 0 and too_high.nodes == 0
 
-pub fn Problem.new(grammar: Grammar, input: [Token], costs: Costs, max_cost: Cost) -> Problem {
-  Problem { grammar, input, costs, too_high: Score { cost: u64(max_cost) + 1 } }
+pub fn Problem.new(
+  grammar: Grammar,
+  input: [Token],
+  costs: Costs,
+  max_cost: Cost,
+  spellings: Spellings,
+) -> Problem {
+  Problem { grammar, input, costs, spellings, too_high: Score { cost: u64(max_cost) + 1 } }
 }
 
 // Every step but a deletion adds a leaf to the tree.
@@ -73,9 +80,11 @@ pub fn fill(problem: Problem) -> List<Layer> {
   layers
 }
 
+internal fn Problem.insertion(self, kind: Str) -> Step { :insert(added_token(@spellings, kind)) }
+
 // The step that makes a token of the input into one of this kind.
-internal fn step_to(kind: Str, token: Token) -> Step {
-  if token.kind == kind { :keep(token) } else { :replace(token, Token(kind)) }
+internal fn Problem.step_to(self, kind: Str, token: Token) -> Step {
+  if token.kind == kind { :keep(token) } else { :replace(token, added_token(@spellings, kind)) }
 }
 
 // Tries one way on every stretch. A tie goes to the way that came first, which is what keeps the
@@ -115,11 +124,14 @@ fn first_line(problem: Problem, deletions: [Score], shorter: [Layer], row: Size)
     }
     :token(kind) => {
       if size == 0 {
-        line.consider(:from_empty, _ => problem.score(:insert(Token(kind))))
+        line.consider(:from_empty, _ => problem.score(problem.insertion(kind)))
       }
 
       if size == 1 {
-        line.consider(:from_token, start => problem.score(step_to(kind, problem.input[start])))
+        line.consider(
+          :from_token,
+          start => problem.score(problem.step_to(kind, problem.input[start])),
+        )
       }
 
       try_deletions(deletions, shorter, row, edit line)

@@ -4,7 +4,7 @@ import ./samples { arithmetic, brackets, grammar_of, tokens_of }
 fn best(rules: Str, text: Str, costs: Costs = Costs {}, max_cost: Cost = 9) -> (u64, Int)? {
   grammar = grammar_of(rules)
   input = tokens_of(text)
-  problem = Problem(grammar, input, costs, max_cost)
+  problem = Problem(grammar, input, costs, max_cost, Map())
   score = fill(problem)[input.size][grammar.start_row].scores[0]
   if score < problem.too_high { (score.cost, score.edits) } else { none }
 }

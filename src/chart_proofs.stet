@@ -28,9 +28,9 @@ internal spec fn earlier_offer(
   shape = problem.grammar.rows.get(row) else return impossible
   match (shape, way) {
     (:nothing, :from_empty) if size == 0 => Score {}
-    (:token(kind), :from_empty) if size == 0 => problem.score(:insert(Token(kind)))
+    (:token(kind), :from_empty) if size == 0 => problem.score(problem.insertion(kind))
     (:token(kind), :from_token) if size == 1 and 0 <= start < problem.input.size =>
-      problem.score(step_to(kind, problem.input[start]))
+      problem.score(problem.step_to(kind, problem.input[start]))
     (:nothing | :token(_), :delete_first) if size > 0 =>
       deletion_at(problem, start).plus(score_in(shorter[size - 1], row, start + 1))
     (:nothing | :token(_), :delete_last) if size > 0 =>

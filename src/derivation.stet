@@ -7,7 +7,7 @@ import ./grammar { Grammar, Symbol }
 import ./reading as readings { Reading, Vocabulary }
 import ./repeats { is_repeat }
 import ./score as scores { Score, impossible }
-import ./steps { Step, Token, adds_plain_tokens, source, target }
+import ./steps { Spellings, Step, Token, added_token, adds_as_spelled, source, target }
 import ./trace { Draft, Goal, Piece, built, fits, own_score, own_step, subgoals_by, suits }
 import ./tree { Tree, is_parse, leaves }
 
@@ -31,10 +31,10 @@ pub fn vocabulary_of(problem: Problem) -> Vocabulary {
   var tokens = copy problem.input
   for at, row in problem.grammar.rows {
     invariant every earlier in problem.grammar.rows[..at] {
-      if earlier is :token(kind) { tokens.has(Token(kind)) }
+      if earlier is :token(kind) { tokens.has(added_token(problem.spellings, kind)) }
     }
 
-    if row is :token(kind) { tokens.push(Token(kind)) }
+    if row is :token(kind) { tokens.push(added_token(problem.spellings, kind)) }
   }
 
   Vocabulary(tokens)

@@ -18,7 +18,7 @@ test "the ways lead to every correction, each with its score" {
   grammar = grammar_of("S = a; S =")
   input = tokens_of("x")
   costs = Costs { insert: 1, delete: 2, replace: 4 }
-  problem = Problem(grammar, input, costs, 9)
+  problem = Problem(grammar, input, costs, 9, Map())
   found = derivations(problem, Goal { row: grammar.start_row, start: 0, size: 1 })
   (a, x) = (Token("a"), Token("x"))
 

@@ -15,7 +15,7 @@ pub spec fn are_alike(problem: Problem, goal: Goal, other: Goal) -> Bool {
 
 pub spec fn is_vocabulary(problem: Problem, vocabulary: Vocabulary) -> Bool {
   (every token in problem.input { vocabulary.knows(token) }) and every row in problem.grammar.rows {
-    if row is :token(kind) { vocabulary.knows(Token(kind)) }
+    if row is :token(kind) { vocabulary.knows(added_token(problem.spellings, kind)) }
   }
 }
 
@@ -135,20 +135,24 @@ pub proof fn knows_corrections(
   path: [Step],
   parse: Tree,
 ) {
-  require is_vocabulary(problem, vocabulary), source(path) == problem.input, adds_plain_tokens(path)
+  require is_vocabulary(problem, vocabulary),
+    source(path) == problem.input,
+    adds_as_spelled(problem.spellings, path)
   require is_parse(problem.grammar.rules, :name(problem.grammar.start), parse),
     target(path) == leaves(parse)
   claim every token in target(path) { vocabulary.knows(token) }
 
   leaves_have_rows(problem.grammar, problem.grammar.start_row, 0, parse)
-  are_kept_or_plain(path)
+  are_kept_or_added(problem.spellings, path)
 }
 
-proof fn are_kept_or_plain(path: [Step]) {
-  require adds_plain_tokens(path)
-  claim every token in target(path) { source(path).has(token) or token.text == token.kind }
+proof fn are_kept_or_added(spellings: Spellings, path: [Step]) {
+  require adds_as_spelled(spellings, path)
+  claim every token in target(path) {
+    source(path).has(token) or token == added_token(spellings, token.kind)
+  }
 
-  if path.size > 0 { are_kept_or_plain(path[..path.size - 1]) }
+  if path.size > 0 { are_kept_or_added(spellings, path[..path.size - 1]) }
 }
 
 proof fn leaves_have_rows(grammar: Grammar, row: Int, at: Int, parse: Tree) {

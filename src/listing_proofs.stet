@@ -16,7 +16,7 @@ spec fn Repair.words(self, scope: Scope) -> [Int] { scope.vocabulary.words_for(@
 spec fn over_limit(scope: Scope) -> score.Score { score.Score { cost: u64(scope.max_cost) + 1 } }
 
 spec fn solves(problem: chart.Problem, other: Correction) -> Bool {
-  may_suggest(problem.grammar, problem.input, other)
+  may_suggest_with(problem.grammar, problem.input, other, problem.spellings)
 }
 
 proof fn traces_the_best(problem: chart.Problem, layers: [chart.Layer]) {
@@ -73,7 +73,9 @@ proof fn edits_have_nodes(problem: chart.Problem, other: Correction) {
 }
 
 spec fn is_listable(scope: Scope, found: Repair, max_nodes: Size) -> Bool {
-  is_honest(scope.problem.grammar, scope.problem.input, scope.problem.costs, found)
+  is_honest_with(
+    scope.problem.grammar, scope.problem.input, scope.problem.costs, found, scope.problem.spellings,
+  )
     and found.cost <= scope.max_cost
     and node_count(found.tree) <= max_nodes
 }
@@ -255,11 +257,12 @@ spec fn stops_before(
   max_nodes: Size,
   next: Correction,
 ) -> Bool {
-  chart.Problem { grammar, input, costs, .. } = scope.problem
+  chart.Problem { grammar, input, costs, spellings, .. } = scope.problem
   solves(scope.problem, next)
     and total_cost(costs, next.steps) <= scope.max_cost
     and is_new(repairs, next)
-    and (repairs.size == count or is_in_the_way(grammar, input, costs, max_nodes, repairs, next))
+    and (repairs.size == count
+      or is_in_the_way_with(grammar, input, costs, max_nodes, repairs, next, spellings))
     and every other: Correction {
       if solves(scope.problem, other) and not is_listed(costs, repairs, other) {
         repairs.last() is some(last) and last.correction().rank(costs) <= other.rank(costs)

@@ -8,7 +8,7 @@ import ./derivation { own_words }
 import ./rankings as ranking { Rankings, total, way_score, words_of }
 import ./scope as scopes { Scope }
 import ./score as scores { Score, total_score }
-import ./steps { Step, adds_plain_tokens, changes_kinds, source, target }
+import ./steps { Step, adds_as_spelled, changes_kinds, source, target }
 import ./trace { Goal, suits }
 import ./tree { Tree, all_leaves, all_nodes, are_parses, node_count }
 
@@ -34,7 +34,7 @@ pub spec fn are_steps_for(scope: Scope, goal: Goal, steps: [Step]) -> Bool {
   goal.row < scope.problem.grammar.rows.size
     and goal.size == source(steps).size
     and begin_at(scope.problem, goal.start, steps)
-    and adds_plain_tokens(steps)
+    and adds_as_spelled(scope.problem.spellings, steps)
     and changes_kinds(steps)
 }
 

@@ -6,7 +6,7 @@ import ./steps { Cost, Costs }
 fn searched(rules: Str, text: Str, max_cost: Cost, costs: Costs = Costs {}) -> List<Text> {
   grammar = grammar_of(rules)
   input = tokens_of(text)
-  problem = Problem(grammar, input, costs, max_cost)
+  problem = Problem(grammar, input, costs, max_cost, Map())
   layers = chart.fill(problem)
   scope = Scope(problem, layers, max_cost)
   var search = Search(scope), trees = List<Text>()

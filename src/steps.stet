@@ -4,9 +4,17 @@
 // A fixed token is never deleted or replaced.
 pub data Token { kind: Text, text: Text, is_fixed: Bool = false }
 
-// A token that's spelled like its kind, such as "+". The tokens that a repair adds are like this.
+// A token that's spelled like its kind, such as "+".
 pub fn Token.new(kind: Str, is_fixed: Bool = false) -> Token {
   Token { kind, text: kind, is_fixed }
+}
+
+// For any kind, the text that an added token of that kind gets.
+pub type Spellings = Map<Text, Text>
+
+// The token that's inserted, or put in place of another, where the grammar calls for this kind.
+internal fn added_token(spellings: Spellings, kind: Str) -> Token {
+  if spellings.get(kind) is some(text) { Token { kind, text } } else { Token(kind) }
 }
 
 // A correction goes through the input from left to right, and keeps, deletes or replaces each token
@@ -117,11 +125,13 @@ pub spec fn spares_fixed(steps: [Step]) -> Bool {
   }
 }
 
-// Each token that's added is spelled like its kind, and isn't fixed.
-pub spec fn adds_plain_tokens(steps: [Step]) -> Bool {
+// No token that's added is fixed. Each has its kind's spelling, or else is spelled like its kind.
+// This mustn't call `added_token`, which is checked against it.
+pub spec fn adds_as_spelled(spellings: Spellings, steps: [Step]) -> Bool {
   every step in steps {
     if step is :insert(added) | :replace(_, added) {
-      added.text == added.kind and not added.is_fixed
+      not added.is_fixed
+        and added.text == if spellings.has(added.kind) { spellings[added.kind] } else { added.kind }
     }
   }
 }

@@ -2,9 +2,9 @@
 
 part trace_choice, trace_proofs
 
-import ./chart { Layer, Problem, Way, step_to }
+import ./chart { Layer, Problem, Way }
 import ./score { Score, impossible, one_node, total_score }
-import ./steps { Step, Token, adds_plain_tokens, fixed_in, source, target }
+import ./steps { Step, adds_as_spelled, fixed_in, source, target }
 import ./tree { Tree, all_leaves, all_nodes, are_parses, is_parse, leaves }
 
 // A few rules can make a tree of any size, even for no input, by each using the next one twice.
@@ -116,8 +116,8 @@ pub fn own_step(problem: Problem, goal: Goal, way: Way) -> Step? {
   proved require suits(problem, goal, way)
 
   match (problem.grammar.rows[goal.row], way) {
-    (:token(kind), :from_empty) => :insert(Token(kind))
-    (:token(kind), :from_token) => step_to(kind, problem.input[goal.start])
+    (:token(kind), :from_empty) => problem.insertion(kind)
+    (:token(kind), :from_token) => problem.step_to(kind, problem.input[goal.start])
     (_, :delete_first) => :delete(problem.input[goal.start])
     (_, :delete_last) => :delete(problem.input[goal.start + goal.size - 1])
     else => none
@@ -146,8 +146,8 @@ pub fn assemble(problem: Problem, goal: Goal, way: Way, take pieces: List<Piece>
   Goal { row, start, size } = goal
   match (problem.grammar.rows[row], way) {
     (:nothing, :from_empty) => Piece { steps: Deque(), trees: [] }
-    (:token(kind), :from_empty) => one_step(:insert(Token(kind)))
-    (:token(kind), :from_token) => one_step(step_to(kind, problem.input[start]))
+    (:token(kind), :from_empty) => one_step(problem.insertion(kind))
+    (:token(kind), :from_token) => one_step(problem.step_to(kind, problem.input[start]))
     (_, :delete_first) => joined(one_step(:delete(problem.input[start])), pieces.remove(0))
     (_, :delete_last) =>
       joined(pieces.remove(0), one_step(:delete(problem.input[start + size - 1])))

@@ -94,8 +94,8 @@ pub spec fn built(problem: Problem, goal: Goal, way: Way, first: Draft, second: 
   shape = problem.grammar.rows.get(row) else return no_draft()
   if start + size > problem.input.size { return no_draft() }
   match (shape, way) {
-    (:token(kind), :from_empty) => draft_of(:insert(Token(kind)))
-    (:token(kind), :from_token) if size > 0 => draft_of(step_to(kind, problem.input[start]))
+    (:token(kind), :from_empty) => draft_of(problem.insertion(kind))
+    (:token(kind), :from_token) if size > 0 => draft_of(problem.step_to(kind, problem.input[start]))
     (_, :delete_first) if size > 0 => draft_of(:delete(problem.input[start])).then(first)
     (_, :delete_last) if size > 0 => first.then(draft_of(:delete(problem.input[start + size - 1])))
     (:pair(_, _), :split(_)) => first.then(second)
@@ -166,7 +166,7 @@ pub spec fn fits(problem: Problem, goal: Goal, draft: Draft) -> Bool {
     and source(draft.steps) == problem.input[goal.start..goal.start + goal.size]
     and target(draft.steps) == all_leaves(draft.trees)
     and fixed_in(target(draft.steps)) == fixed_in(source(draft.steps))
-    and adds_plain_tokens(draft.steps)
+    and adds_as_spelled(problem.spellings, draft.steps)
     and steps.changes_kinds(draft.steps)
 }
 
@@ -282,7 +282,8 @@ pub proof fn best_is_correction(problem: Problem, layers: [Layer]) {
   claim best.trees.size == 1
     and is_parse(problem.grammar.rules, :name(problem.grammar.start), best.trees[0])
   claim source(best.steps) == problem.input and target(best.steps) == leaves(best.trees[0])
-  claim fixed_in(target(best.steps)) == fixed_in(problem.input) and adds_plain_tokens(best.steps)
+  claim fixed_in(target(best.steps)) == fixed_in(problem.input)
+    and adds_as_spelled(problem.spellings, best.steps)
   claim chart.best_score(problem, layers) == best.score(problem) and steps.changes_kinds(best.steps)
 
   whole = Goal { row: problem.grammar.start_row, start: 0, size: problem.input.size }

@@ -4,19 +4,19 @@ import nearest { Costs, Suggestions, Token, TooLarge, repair, suggest }
 import /src/samples { doubling_rules, grammar_of, tokens_of }
 import ./model { node_count }
 
-const sums = "Sum = Value; Sum = Sum + Value; Value = number; Value = ( Sum )"
+pub const sums = "Sum = Value; Sum = Sum + Value; Value = number; Value = ( Sum )"
 const free = Costs { insert: 0, delete: 0, replace: 0 }
 const billion = 1_000_000_000
 
 // A digit is a token of kind "number".
-fn formula(text: Str) -> List<Token> {
+pub fn formula(text: Str) -> List<Token> {
   tokens_of(text).map(token => {
     if token.text[0].is_digit() { Token { ..token, kind: "number" } } else { token }
   })
 }
 
 // A list that isn't complete ends with "...".
-fn spelled(found: Suggestions) -> List<Text> {
+pub fn spelled(found: Suggestions) -> List<Text> {
   var lines = found.repairs.map(each => each.tokens.map(token => token.text).join(" "))
   if not found.is_complete { lines.push("...") }
   lines
