@@ -1,7 +1,7 @@
 // Compares `suggest` with a slow model, which calls none of the package's code. The model lists the
 // grammar's short sentences, and every way that edits can make the input read as each of them.
 
-import nearest { Costs, Grammar, Rule, Suggestions, Symbol, Token, TooLarge, suggest }
+import nearest { Costs, Grammar, Rule, Spellings, Suggestions, Symbol, Token, TooLarge, suggest }
 import random
 import /src/samples
 import ./model { Price, checked_price, deletion, edited, insertion, node_count, replacement }
@@ -62,8 +62,15 @@ fn derived(body: [Symbol], known: Map<Text, Language>) -> Language {
   heads
 }
 
+fn added_text(spellings: Spellings, kind: Text) -> Text { spellings.get(kind) else kind }
+
 // Every reading with the sentence's kinds that edits can reach, at its best price.
-fn readings(input: [Token], sentence: [Text], costs: Costs) -> Map<Reading, Price> {
+fn readings(
+  input: [Token],
+  sentence: [Text],
+  costs: Costs,
+  spellings: Spellings,
+) -> Map<Reading, Price> {
   var table = List.filled(input.size + 1, List.filled(sentence.size + 1, Map<Reading, Price>()))
   table[0][0][Reading()] = (0, 0)
   for i in 0..=input.size {
@@ -74,7 +81,7 @@ fn readings(input: [Token], sentence: [Text], costs: Costs) -> Map<Reading, Pric
         }
 
         kind = sentence.get(j) else continue
-        added = head + [(kind, kind)]
+        added = head + [(kind, added_text(spellings, kind))]
         keep_least(edit table[i][j + 1], added, edited(price, insertion(costs, kind)))
         token = input.get(i) else continue
         if token.kind == kind {
@@ -90,10 +97,15 @@ fn readings(input: [Token], sentence: [Text], costs: Costs) -> Map<Reading, Pric
   table[input.size][sentence.size]
 }
 
-fn ranks_of(language: Language, input: [Token], costs: Costs) -> Map<Reading, Rank> {
+fn ranks_of(
+  language: Language,
+  input: [Token],
+  costs: Costs,
+  spellings: Spellings,
+) -> Map<Reading, Rank> {
   var ranks = Map<Reading, Rank>()
   for sentence, nodes in language {
-    for reading, price in readings(input, sentence, costs) {
+    for reading, price in readings(input, sentence, costs, spellings) {
       ranks[reading] = (price.0, price.1, nodes)
     }
   }
@@ -101,25 +113,34 @@ fn ranks_of(language: Language, input: [Token], costs: Costs) -> Map<Reading, Ra
   ranks
 }
 
-data Request { input: List<Token>, costs: Costs, max_cost: Size, count: Size, margin: Size? }
+data Request {
+  input: List<Token>,
+  costs: Costs,
+  max_cost: Size,
+  count: Size,
+  margin: Size?,
+  spellings: Spellings,
+}
 
 fn Request.answer(self, grammar: Grammar, max_nodes: Size = 1_000_000) -> Suggestions {
-  suggest(grammar, @input, @max_cost, @count, @costs, max_nodes, @margin)
+  suggest(grammar, @input, @max_cost, @count, @costs, max_nodes, @margin, @spellings)
 }
 
 // Where a suggestion is too long for the model, it's only seen to be real, new and in order.
 fn compare(rules: [Rule], language: Language, request: Request) {
-  Request { input, costs, max_cost, count, margin } = request
+  Request { input, costs, max_cost, count, margin, spellings } = request
   grammar = Grammar("S", rules)
   found = request.answer(grammar)
-  expect found.repairs.first() == nearest.repair(grammar, input, max_cost, costs)
+  expect found.repairs.first()
+    == nearest.repair(grammar, input, max_cost, costs, spellings: spellings)
+  expect found.repairs.first()?.cost == nearest.repair(grammar, input, max_cost, costs)?.cost
   expect found.repairs.size == count or (found.is_complete and found.repairs.size < count)
   if language.has(input.map(token => token.kind)) {
     expect found.is_complete and found.repairs.map(each => each.tokens) == [input]
     return
   }
 
-  expected = ranks_of(language, input, costs)
+  expected = ranks_of(language, input, costs, spellings)
   var reach: Int = max_cost, listed = Map<Reading, Rank>()
   if found.repairs.first() is some(first) and margin is some(extra) {
     reach = min(reach, first.cost + extra)
@@ -127,6 +148,12 @@ fn compare(rules: [Rule], language: Language, request: Request) {
 
   for each in found.repairs {
     (cost, edits) = checked_price(rules, input, costs, reach, each)
+    for step in each.steps {
+      if step is :insert(added) | :replace(_, added) {
+        expect added.text == added_text(spellings, added.kind) and not added.is_fixed
+      }
+    }
+
     reading = each.tokens.map(token => (token.kind, token.text))
     expect not listed.has(reading)
     listed[reading] = (cost, edits, node_count(each.tree))
@@ -160,6 +187,18 @@ fn compare(rules: [Rule], language: Language, request: Request) {
   }
 }
 
+// There may be none. A text may be empty, name a kind, or be one that the input has.
+fn random_spellings(edit rng: random.Rng) -> Spellings {
+  kinds: List<Text> = ["a", "b", "?"]
+  texts: List<Text> = ["", "a", "b", "0", "1"]
+  var spellings = Spellings()
+  for _ in 0..rng.below(4) {
+    spellings[kinds[rng.below(kinds.size)]] = texts[rng.below(texts.size)]
+  }
+
+  spellings
+}
+
 // Some tokens read alike, and some read like those that a repair adds.
 fn random_request(edit rng: random.Rng) -> Request {
   Request {
@@ -170,6 +209,7 @@ fn random_request(edit rng: random.Rng) -> Request {
     max_cost: rng.below(14),
     count: 1 + rng.below(40),
     margin: if rng.below(2) == 0 { rng.below(4) } else { none },
+    spellings: random_spellings(edit rng),
   }
 }
 
