@@ -1,7 +1,7 @@
 // Suggests corrections for formulas, as a spreadsheet's formula field might. Give it formulas as
 // arguments, or none to see some samples. A ! after a token marks it as fixed.
 
-import nearest { Costs, Grammar, Repair, Rule, Token }
+import nearest { Costs, Grammar, Repair, Rule, Spellings, Token }
 
 const samples: List<Text> = [
   "2 * (3 + 4)", "2 * (3 + 4]", "(1 + * 2", "1 + 2 )!", "1 2 3", "1 ? ? ? ? ? ?",
@@ -34,6 +34,9 @@ const costs = Costs {
   replace_by_kinds: Map.of_pairs([(("[", "("), 1), (("]", ")"), 1)]),
 }
 
+// The other kinds can be typed as they are.
+const spellings: Spellings = Map.of_pairs([("number", "1")])
+
 // A run of digits is a number, and any other character but a space is a token of its own.
 fn tokenize(formula: Str) -> List<Token> {
   var tokens = List<Token>(), is_in_number = false
@@ -54,8 +57,15 @@ fn tokenize(formula: Str) -> List<Token> {
 }
 
 fn suggestions(grammar: Grammar, formula: Str) -> Text {
-  found =
-    nearest.suggest(grammar, tokenize(formula), max_cost, max_suggestions, costs, margin: margin)
+  found = nearest.suggest(
+    grammar,
+    tokenize(formula),
+    max_cost,
+    max_suggestions,
+    costs,
+    margin: margin,
+    spellings: spellings,
+  )
   first = found.repairs.first() else return "  no correction costs {max_cost} or less"
   if first.edits.is_empty() { return "  valid\n  {first.tree}" }
 

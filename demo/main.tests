@@ -23,10 +23,27 @@ fn offered(formula: Str) -> List<Text> {
 
 test "a suggestion may cost one more than the first, but not two" {
   expect offered("(1 + 2").sorted() == ["( 1 ) + 2", "( 1 + 2 )", "1 + 2"]
-  expect offered("1 +") == ["1", "1 + number"]
+  expect offered("1 +") == ["1", "1 + 1"]
   expect not suggested("1 +").has("and there are more")
 }
 
 test "five suggestions are listed, and then that there are more" {
   expect offered("1 2 3").size == 5 and suggested("1 2 3").last() == "and there are more"
+}
+
+test "a missing number is spelled 1" {
+  expect suggested("3 /") == [
+    "did you mean 3",
+    `cost 2: delete "/" at 1`,
+    "sum[product[value[3]]]",
+    "did you mean 3 / 1",
+    `cost 3: insert "1" at 2`,
+    "sum[product[product[value[3]] / value[1]]]",
+  ]
+}
+
+test "a suggestion is valid when it's typed back in" {
+  formulas = offered(each("", "3 /", "( )", "(1 + * 2", "1 2 3", "? *! ?"))
+  expect not formulas.is_empty()
+  for formula in formulas { expect suggested(formula)[0] == "valid" }
 }
