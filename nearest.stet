@@ -347,6 +347,22 @@ fn repair_of(costs: Costs, take piece: trace.Piece) -> Repair {
   }
 }
 
+// Spellings never change whether there's a correction, or what the best one costs.
+pub proof fn spellings_keep_the_cost(
+  grammar: Grammar,
+  input: [Token],
+  max_cost: Cost,
+  costs: Costs,
+  max_nodes: Size,
+  spellings: Spellings,
+  other_spellings: Spellings,
+) {
+  claim if repair(grammar, input, max_cost, costs, max_nodes, spellings) returns found {
+    not (repair(grammar, input, max_cost, costs, max_nodes, other_spellings) fails _)
+      and found?.cost == repair(grammar, input, max_cost, costs, max_nodes, other_spellings)?.cost
+  }
+}
+
 // A correction is some steps that begin with the input and spare its fixed tokens, and a parse of
 // the tokens that they end with.
 pub spec fn is_correction(grammar: Grammar, input: [Token], path: [Step], parse: Tree) -> Bool {
