@@ -61,6 +61,12 @@ test "a spelling may name another kind, or be for a kind that isn't used" {
   expect found.is_complete and found.repairs.map(each => each.cost) == [1, 2]
 }
 
+test "a spelling for a kind that the grammar doesn't use changes nothing, even among ties" {
+  (grammar, input) = (grammar_of(sums), formula("1 ? 2 3"))
+  spellings: Spellings = Map.of_pairs([("?", "+"), ("Sum", "s")])
+  expect suggest(grammar, input, 3, 20, spellings: spellings) == suggest(grammar, input, 3, 20)
+}
+
 test "an added token that reads like a typed one makes no second suggestion" {
   found = suggest(grammar_of(sums), formula("0 +"), 2, each(3, 9), spellings: zero)
   expect spelled(found) == ["0", "0 + 0", "( 0 )"]
