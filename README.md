@@ -40,10 +40,11 @@ demo/main.stet is a whole formula field, with a tokenizer and up to five suggest
 | | |
 |-|-|
 | `Grammar(start, rules)` | Any context-free grammar. It may be ambiguous, left-recursive or cyclic, and have empty rules. It fails with `UndefinedName` if a name has no rule. Build it once, and reuse it. |
-| `Token` | The grammar sees its `kind`. Its `text` is yours, and comes back in the tree. With `is_fixed`, it's never deleted or replaced. `Token("+")` is one whose text is its kind, like those that a repair adds. |
+| `Token` | The grammar sees its `kind`. Its `text` is yours, and comes back in the tree. With `is_fixed`, it's never deleted or replaced. `Token("+")` is one whose text is its kind. |
 | `max_cost` | The most that a correction may cost. |
 | `Costs` | Whole numbers, from 0, for `insert`, `delete` and `replace`. Each is 1 by default. The maps `insert_by_kind`, `delete_by_kind` and `replace_by_kinds` override them for particular kinds of token. |
 | `max_nodes` | `repair` fails with `TooLarge` if the smallest tree would have more nodes than this, which is a million by default. Forty short rules can call for a trillion. |
+| `spellings` | Optional. For any kind, the text that an added token of that kind gets. See [Spellings](#spellings). |
 
 ## What you get
 `repair` returns none if no correction is within the limit, and otherwise a `Repair`.
@@ -100,6 +101,28 @@ It returns `Suggestions`:
 - `max_nodes` applies to each tree alone. `suggest` fails just where `repair` does. If a later tree
   is too large, the list stops before it, and isn't complete.
 
+## Spellings
+A token is *added* if it's inserted, or put in place of another. It's spelled like its kind, as in
+`7 + number`, unless you give `repair` or `suggest` a text for that kind. With the grammar above:
+
+```stet
+spellings: nearest.Spellings = Map.of_pairs([("number", "0")])
+input = [Token { kind: "number", text: "7" }, Token("+"), Token("?")]
+found = nearest.repair(grammar, input, max_cost: 1, spellings: spellings) else return
+
+Console.print("{found.edits[0]}: {found.tree}")
+```
+```text
+replace "?" with "0" at 2: sum[sum[value[7]] + value[0]]
+```
+
+- The spelling shows in the edits, the steps, the tokens and the tree. The token keeps its kind, and
+  isn't fixed.
+- Any text will do, even an empty one or the name of another kind, since the grammar and the costs
+  go by kind alone. A spelling for a kind that the grammar doesn't use is ignored.
+- Suggestions are told apart as they're spelled. An added `0` reads the same as one that was typed,
+  so `0 +` gets the suggestion `0` just once.
+
 ## Speed
 The time grows with the cube of the input's size, and the memory with its square. Both grow with the
 grammar too, and a low `max_cost` saves little. With the 8 rules in bench/main.stet, 50 tokens take
@@ -115,17 +138,20 @@ tokens of which several are strays, ten suggestions take 0.4 s, thirty take 5 s,
 about a minute. The two suggestions for forty `a` and a `b`, with a limit of 1, take 2 ms.
 
 The time usually grows in proportion to the grammar, but it can grow with its square if long chains
-of names derive each other both ways. Each node has a copy of its name, so `max_nodes` doesn't limit
-bytes. If strangers send the input or the grammar, limit their size first.
+of names derive each other both ways. Each node has a copy of its name, and each added token of its
+spelling, so `max_nodes` doesn't limit bytes. If strangers send the input, the grammar or the
+spellings, limit their size first.
 
 ## What's proved
-For every grammar, input and set of costs, `repair` and `suggest` come to an end and never panic.
-They either return or fail with `TooLarge`.
+For every grammar, input, set of costs and spellings, `repair` and `suggest` come to an end and never
+panic. They either return or fail with `TooLarge`.
 
 When `repair` returns:
 - The corrected tokens belong to the grammar, and the tree is a parse of them, within `max_nodes`.
 - The edits turn the input into those tokens. They go from left to right, each one that removes a
-  token points at it in your input, and the tokens that they add are like `Token("+")`.
+  token points at it in your input.
+- Every added token has the text that you gave for its kind, or else is spelled like its kind, in
+  the edits, the steps, the tokens and the tree. It isn't fixed.
 - Their costs add up to `cost`, which is within the limit. An edit costs its override if it has one,
   and otherwise your cost for that kind of edit.
 - No correction is cheaper, and none that's as cheap has fewer edits.
@@ -143,7 +169,7 @@ When it fails:
 - The first suggestion is exactly what `repair` returns, and there are no more than `count`.
 - Each belongs to the grammar, with a parse within `max_nodes`. It spares the fixed tokens, and comes
   from the input by its edits, at the cost that you're told, which is within reach. No token is
-  replaced by one of its own kind.
+  replaced by one of its own kind, and added tokens are spelled as for `repair`.
 - They're in order, and no two read the same.
 - Valid input comes back untouched and alone, in a complete list.
 - For broken input, none is passed over. Any correction within reach reads the same as a suggestion
@@ -151,6 +177,9 @@ When it fails:
   and the list isn't complete.
 - If the list isn't complete, another suggestion really is within reach. And the list is as long as
   `count`, or else a tree that's too large ranks at least as well as all the rest that would fit.
+
+Spellings never change whether there's a correction, what the best one costs, or whether a call fails
+with `TooLarge`.
 
 `Grammar` is proved to end without a panic, to keep your rules as you gave them, and to refuse just
 those grammars that use a name with no rule.
@@ -161,6 +190,7 @@ those grammars that use a name with no rule.
 
 ## What's only tested
 - That raising `count` only adds to the end of the list, without reordering ties.
+- That a spelling for a kind that the grammar doesn't use changes nothing, even among ties.
 - That suggestions are quick for seven shapes of request, in test/quick_suggestions.stet.
 - How trees, edits and failures print, and the name or the limit that a failure reports.
 - That the shorthand `Token(kind, is_fixed: true)` marks its token as fixed.
@@ -172,5 +202,5 @@ The speeds above are only measured.
 The tests also check the proved rules against three models that share no code with the package.
 tests/model.tests tries every sentence of up to six tokens. tests/long_model.tests has no such
 limit, and takes random grammars of up to ten names, with inputs of up to about thirty tokens.
-tests/suggest_model.tests ranks every suggestion of up to five tokens.
+tests/suggest_model.tests ranks every suggestion of up to five tokens, with random spellings.
 test/long_input.stet repairs 600 tokens.
