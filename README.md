@@ -146,10 +146,14 @@ spellings, limit their size first.
 For every grammar, input, set of costs and spellings, `repair` and `suggest` come to an end and never
 panic. They either return or fail with `TooLarge`.
 
+Here a *correction* makes the input fit the grammar, spares the fixed tokens, and edits each token
+at most once. So replacing `a` with `b` and then that `b` with `c` isn't one, even if your costs make
+it cheaper than replacing `a` with `c`.
+
 When `repair` returns:
 - The corrected tokens belong to the grammar, and the tree is a parse of them, within `max_nodes`.
-- The edits turn the input into those tokens. They go from left to right, each one that removes a
-  token points at it in your input.
+- The edits turn the input into those tokens. They go from left to right, and each one that removes
+  a token points at it in your input.
 - Every added token has the text that you gave for its kind, or else is spelled like its kind, in
   the edits, the steps, the tokens and the tree. It isn't fixed.
 - Their costs add up to `cost`, which is within the limit. An edit costs its override if it has one,
@@ -170,13 +174,13 @@ When it fails:
 - Each belongs to the grammar, with a parse within `max_nodes`. It spares the fixed tokens, and comes
   from the input by its edits, at the cost that you're told, which is within reach. No token is
   replaced by one of its own kind, and added tokens are spelled as for `repair`.
-- They're in order, and no two read the same.
+- They're ranked by cost, then by number of edits, then by size of tree. No two read the same.
 - Valid input comes back untouched and alone, in a complete list.
-- For broken input, none is passed over. Any correction within reach reads the same as a suggestion
-  whose edits and tree rank at least as well. Or else it ranks no better than the last suggestion,
-  and the list isn't complete.
-- If the list isn't complete, another suggestion really is within reach. And the list is as long as
-  `count`, or else a tree that's too large ranks at least as well as all the rest that would fit.
+- Each comes with the best edits and tree of any suggestion that reads the same.
+- For broken input, none is passed over. If a suggestion within reach is left out, it ranks no better
+  than the last one listed, and the list isn't complete.
+- If the list isn't complete, another suggestion really is within reach. Such a list only stops short
+  of `count` where the next suggestion's tree is over `max_nodes`.
 
 Spellings never change whether there's a correction, what the best one costs, or whether a call fails
 with `TooLarge`.
@@ -186,7 +190,11 @@ those grammars that use a name with no rule.
 
 ### Where the proofs stop
 - They suppose that memory and time don't run out, and set no bound on either.
-- They don't say which is chosen if corrections or parses tie in cost, edits and nodes.
+- They don't say which is chosen if corrections or parses tie in cost, edits and nodes. So an
+  ambiguous grammar may parse `5 - 2 - 1` as `5 - (2 - 1)`.
+- They suppose that costs, `max_cost`, `max_nodes` and `margin` aren't negative, and that `count` is
+  at least 1. Passing anything else panics in your own code, so check numbers from outside first, as
+  with `Cost.of` and `Count.of`.
 
 ## What's only tested
 - That raising `count` only adds to the end of the list, without reordering ties.
