@@ -88,6 +88,27 @@ test "a tree is refused if it has more than max_nodes nodes" {
   expect repair(doubling(200, ""), [], 0, max_nodes: 999) fails TooLarge { max_nodes: 999 }
 }
 
+test "the largest Int is a limit on nodes like any other" {
+  (grammar, most) = (grammar_of("S = a"), Int.max_value())
+  kept = try repair(grammar, tokens_of("a"), 1, max_nodes: most)
+  expect kept.spelled() == "a" and kept.edits.is_empty()
+  expect suggest(grammar, tokens_of("a"), 1, 9, max_nodes: most)
+    == Suggestions { repairs: [kept], is_complete: true }
+
+  (stray, over) = (tokens_of("b"), Int(2).pow(56) + 1)
+  replaced = try repair(grammar, stray, 1, max_nodes: over)
+  expect replaced.spelled() == "a" and replaced.cost == 1
+  expect suggest(grammar, stray, 1, 9, max_nodes: over).repairs == [replaced]
+}
+
+test "both calls need room for a node and its leaf" {
+  (grammar, input) = (grammar_of("S = a"), tokens_of("a"))
+  expect repair(grammar, input, 1, max_nodes: 1) fails TooLarge { max_nodes: 1 }
+  expect suggest(grammar, input, 1, 9, max_nodes: 1) fails TooLarge { max_nodes: 1 }
+  expect repair(grammar, input, 1, max_nodes: 2)?.tokens == input
+  expect suggest(grammar, input, 1, 9, max_nodes: 2).repairs.map(each => each.tokens) == [input]
+}
+
 test "no number of free insertions adds up to a cost" {
   expect repair(doubling(200, "a"), [], 0, Costs { insert: 0 }) fails TooLarge { .. }
 }
