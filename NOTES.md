@@ -44,4 +44,5 @@ Rules 1, 2, 6 and 10 hold for what `repair` returns, and for every suggestion.
 - A name that can't be reached, or whose rules never end, isn't an error. A grammar with no
   sentences has no correction for any input.
 - A negative cost or limit is the caller's mistake, and panics where the `Cost` is made. Check one
-  from outside with `Cost.of`. The same goes for a negative margin, and for a `Count` below 1.
+  from outside with `Cost.of`. The same goes for a negative margin or `NodeLimit`, and for a `Count`
+  below 1. Every other Int is taken as it is.

@@ -43,7 +43,7 @@ demo/main.stet is a whole formula field, with a tokenizer and up to five suggest
 | `Token` | The grammar sees its `kind`. Its `text` is yours, and comes back in the tree. With `is_fixed`, it's never deleted or replaced. `Token("+")` is one whose text is its kind. |
 | `max_cost` | The most that a correction may cost. |
 | `Costs` | Whole numbers, from 0, for `insert`, `delete` and `replace`. Each is 1 by default. The maps `insert_by_kind`, `delete_by_kind` and `replace_by_kinds` override them for particular kinds of token. |
-| `max_nodes` | `repair` fails with `TooLarge` if the smallest tree would have more nodes than this, which is a million by default. Forty short rules can call for a trillion. |
+| `max_nodes` | Any whole number from 0, and a million by default. `repair` fails with `TooLarge` if the smallest tree would have more nodes than this. A tree within it is built, whether or not it fits in memory, and forty short rules can call for a trillion nodes. |
 | `spellings` | Optional. For any kind, the text that an added token of that kind gets. See [Spellings](#spellings). |
 
 ## What you get

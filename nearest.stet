@@ -31,6 +31,7 @@ pub type Cost = steps.Cost
 pub type Costs = steps.Costs
 pub type Spellings = steps.Spellings
 pub type Tree = tree.Tree
+pub type NodeLimit = trace.NodeLimit
 pub type TooLarge = trace.TooLarge
 
 pub data Repair {
@@ -58,7 +59,7 @@ pub fn repair(
   input: [Token],
   max_cost: Cost,
   costs: Costs = Costs {},
-  max_nodes: Size = default_max_nodes,
+  max_nodes: NodeLimit = default_max_nodes,
   spellings: Spellings = Map(),
 ) -> Repair? fails TooLarge {
   claim never panics
@@ -202,7 +203,7 @@ pub fn suggest(
   max_cost: Cost,
   count: Count,
   costs: Costs = Costs {},
-  max_nodes: Size = default_max_nodes,
+  max_nodes: NodeLimit = default_max_nodes,
   margin: Cost? = none,
   spellings: Spellings = Map(),
 ) -> Suggestions fails TooLarge {
@@ -279,7 +280,7 @@ fn suggestions_from(
   scope: Scope,
   take first: Repair,
   count: Count,
-  max_nodes: Size,
+  max_nodes: NodeLimit,
 ) -> Suggestions {
   proved require is_first(scope, first, max_nodes)
   claim terminates
@@ -353,7 +354,7 @@ pub proof fn spellings_keep_the_cost(
   input: [Token],
   max_cost: Cost,
   costs: Costs,
-  max_nodes: Size,
+  max_nodes: NodeLimit,
   spellings: Spellings,
   other_spellings: Spellings,
 ) {
@@ -466,7 +467,7 @@ pub spec fn is_in_the_way_with(
   grammar: Grammar,
   input: [Token],
   costs: Costs,
-  max_nodes: Size,
+  max_nodes: NodeLimit,
   repairs: [Repair],
   next: Correction,
   spellings: Spellings,
@@ -493,7 +494,7 @@ pub spec fn is_in_the_way(
   grammar: Grammar,
   input: [Token],
   costs: Costs,
-  max_nodes: Size,
+  max_nodes: NodeLimit,
   repairs: [Repair],
   next: Correction,
 ) -> Bool {

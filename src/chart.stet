@@ -104,6 +104,24 @@ fn Line.consider(edit self, way: Way, score_at: fn(Size) -> Score) {
   }
 }
 
+// The same for a split. Most lose on cost alone, which is the quickest to add up.
+fn Line.consider_split(edit self, left_size: Size, lefts: [Score], rights: [Score]) {
+  proved require lefts.size == @scores.size and rights.size == @scores.size
+  claim @scores.size == old @scores.size
+  claim every start in 0..@scores.size {
+    has_considered(old self, self, start, :split(left_size), lefts[start].plus(rights[start]))
+  }
+
+  for start in 0..@scores.size {
+    if lefts[start].cost.saturating_add(rights[start].cost) > @scores[start].cost { continue }
+    score = lefts[start].plus(rights[start])
+    if score < @scores[start] {
+      @scores[start] = score
+      @ways[start] = :split(left_size)
+    }
+  }
+}
+
 // A row's line in the next layer, by the ways that only need the shorter stretches.
 fn first_line(problem: Problem, deletions: [Score], shorter: [Layer], row: Size) -> Line {
   proved require are_deletions(problem, deletions) and row < problem.grammar.rows.size
@@ -149,7 +167,7 @@ fn first_line(problem: Problem, deletions: [Score], shorter: [Layer], row: Size)
 
       lefts = shorter[left_size][left].scores[..count]
       rights = shorter[size - left_size][right].scores[left_size..]
-      line.consider(:split(left_size), start => lefts[start].plus(rights[start]))
+      line.consider_split(left_size, lefts, rights)
     }
   }
 

@@ -1,7 +1,7 @@
 import ./samples { arithmetic, brackets, grammar_of, tokens_of }
 
 // The cost and the number of edits that the chart gives for the whole input.
-fn best(rules: Str, text: Str, costs: Costs = Costs {}, max_cost: Cost = 9) -> (u64, Int)? {
+fn best(rules: Str, text: Str, costs: Costs = Costs {}, max_cost: Cost = 9) -> (u64, u64)? {
   grammar = grammar_of(rules)
   input = tokens_of(text)
   problem = Problem(grammar, input, costs, max_cost, Map())

@@ -52,11 +52,11 @@ proof fn traces_the_best(problem: chart.Problem, layers: [chart.Layer]) {
   }
 }
 
-// Scores stop counting, but that can't mislead if one of two trees would fit in memory.
+// Scores stop counting, but that can't mislead if one of two trees is within some limit.
 proof fn ranks_like_scores(problem: chart.Problem, better: Correction, worse: Correction) {
   require solves(problem, better), solves(problem, worse)
   require total_cost(problem.costs, better.steps) <= Int.max_value()
-  require min(node_count(better.tree), node_count(worse.tree)) <= 1 << 56
+  require min(node_count(better.tree), node_count(worse.tree)) <= Int.max_value()
   claim if better.score(problem) <= worse.score(problem) {
     better.rank(problem.costs) <= worse.rank(problem.costs)
   }
@@ -72,7 +72,7 @@ proof fn edits_have_nodes(problem: chart.Problem, other: Correction) {
   tree.leaves_are_nodes([other.tree])
 }
 
-spec fn is_listable(scope: Scope, found: Repair, max_nodes: Size) -> Bool {
+spec fn is_listable(scope: Scope, found: Repair, max_nodes: NodeLimit) -> Bool {
   is_honest_with(
     scope.problem.grammar, scope.problem.input, scope.problem.costs, found, scope.problem.spellings,
   )
@@ -80,12 +80,12 @@ spec fn is_listable(scope: Scope, found: Repair, max_nodes: Size) -> Bool {
     and node_count(found.tree) <= max_nodes
 }
 
-spec fn are_listable(scope: Scope, repairs: [Repair], max_nodes: Size) -> Bool {
+spec fn are_listable(scope: Scope, repairs: [Repair], max_nodes: NodeLimit) -> Bool {
   are_ranked(scope.problem.costs, repairs)
     and every found in repairs { is_listable(scope, found, max_nodes) }
 }
 
-spec fn is_first(scope: Scope, first: Repair, max_nodes: Size) -> Bool {
+spec fn is_first(scope: Scope, first: Repair, max_nodes: NodeLimit) -> Bool {
   is_listable(scope, first, max_nodes)
     and first.correction().score(scope.problem) == chart.best_score(scope.problem, scope.layers)
 }
@@ -96,7 +96,7 @@ spec fn stands_for(scope: Scope, listed: Repair, found: Derivation) -> Bool {
   listed.words(scope) == found.reading.words
     and listed.correction().score(scope.problem) <= found.score
     and solves(scope.problem, listed.correction())
-    and node_count(listed.tree) <= 1 << 56
+    and node_count(listed.tree) <= Int.max_value()
 }
 
 // The repairs are the first one and what the search has found.
@@ -170,7 +170,7 @@ proof fn comes_next(
   search: Search,
   known: [Frozen<Derivation>],
   repairs: [Repair],
-  max_nodes: Size,
+  max_nodes: NodeLimit,
   found: Frozen<Derivation>,
 ) {
   spec next = correction_in(found.draft)
@@ -231,7 +231,7 @@ proof fn may_list(
   scope: Scope,
   known: [Frozen<Derivation>],
   repairs: [Repair],
-  max_nodes: Size,
+  max_nodes: NodeLimit,
   found: Frozen<Derivation>,
   next: Repair,
 ) {
@@ -254,7 +254,7 @@ spec fn stops_before(
   scope: Scope,
   repairs: [Repair],
   count: Count,
-  max_nodes: Size,
+  max_nodes: NodeLimit,
   next: Correction,
 ) -> Bool {
   chart.Problem { grammar, input, costs, spellings, .. } = scope.problem
@@ -274,7 +274,7 @@ proof fn may_stop(
   scope: Scope,
   repairs: [Repair],
   count: Count,
-  max_nodes: Size,
+  max_nodes: NodeLimit,
   next: Correction,
 ) {
   require are_listable(scope, repairs, max_nodes), repairs.size > 0, is_next(scope, repairs, next)

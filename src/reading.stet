@@ -1,6 +1,5 @@
 // How some tokens read: their kinds and texts, in order. That's what tells suggestions apart.
 
-import ./score { Count, countless }
 import ./steps { Token, read_the_same }
 
 // Gives each token a number, its word, which it shares with just those that read the same.
@@ -32,9 +31,9 @@ pub fn Vocabulary.reading(self, tokens: [Token]) -> Reading {
   reading
 }
 
-// A polynomial hash of some words, and how many there are. It doesn't depend on how they were
-// joined.
-data Fingerprint { size: Count = 0, hash: u64 = 0, scale: u64 = 1 }
+// A polynomial hash of some words, and how many there are, as far as a u64 counts. It doesn't
+// depend on how they were joined.
+data Fingerprint { size: u64 = 0, hash: u64 = 0, scale: u64 = 1 }
 
 const hash_base: u64 = 0x9e37_79b9_7f4a_7c15
 
@@ -44,7 +43,7 @@ fn word_fingerprint(word: Size) -> Fingerprint {
 
 fn Fingerprint.then(self, next: Fingerprint) -> Fingerprint {
   Fingerprint {
-    size: min(@size + next.size, countless),
+    size: @size.saturating_add(next.size),
     hash: @hash *% next.scale +% next.hash,
     scale: @scale *% next.scale,
   }

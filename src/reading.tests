@@ -32,12 +32,12 @@ test "it doesn't matter how a reading was joined" {
 
 test "a reading may be too long to spell out" {
   var reading = one_word(0), seen = Readings()
-  for _ in 0..58 {
+  for _ in 0..63 {
     reading = reading.then(reading)
     expect seen.add(reading)
   }
 
-  expect reading.then(reading).fingerprint.size == countless
+  expect reading.then(reading).fingerprint.size == u64.max_value()
 }
 
 // The Thue-Morse sequence and its opposite collide under any polynomial hash of 64 bits.

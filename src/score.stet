@@ -4,14 +4,12 @@
 import ./steps { Costs, Step, edit_count, spares_fixed, total_cost }
 
 // A grammar can call for any number of nodes and free insertions. The counts stop here, which is
-// more than any list can hold.
-pub const countless = 1 << 58
-
-pub type Count = Int where 0 <= it <= countless
+// more than any limit on nodes and any input's size put together.
+pub const countless = u64.max_value()
 
 // Once the edits are too many to count, so are the nodes. Otherwise the nodes would break a tie
 // that isn't one, and adding the same score to two others could swap their order.
-pub data Score { cost: u64 = 0, edits: Count = 0, nodes: Count = 0 }
+pub data Score { cost: u64 = 0, edits: u64 = 0, nodes: u64 = 0 }
   where edits < countless or nodes == countless
 
 pub Score is Ordered
@@ -23,9 +21,10 @@ pub const one_node = Score { nodes: 1 }
 
 pub fn Score.plus(self, other: Score) -> Score {
   cost = @cost.checked_add(other.cost) else return impossible
-  edits = @edits + other.edits
-  if edits >= countless { return Score { cost, edits: countless, nodes: countless } }
-  Score { cost, edits, nodes: min(@nodes + other.nodes, countless) }
+  edits = @edits.checked_add(other.edits)
+    else return Score { cost, edits: countless, nodes: countless }
+  if edits == countless { return Score { cost, edits, nodes: countless } }
+  Score { cost, edits, nodes: @nodes.checked_add(other.nodes) else countless }
 }
 
 // The score of a correction of any size.
@@ -35,7 +34,11 @@ pub spec fn score_for(cost: Int, edits: Int, nodes: Int) -> Score {
     return Score { cost: u64(cost), edits: countless, nodes: countless }
   }
 
-  Score { cost: u64(cost), edits, nodes: min(nodes, countless) }
+  Score {
+    cost: u64(cost),
+    edits: u64(edits),
+    nodes: if nodes < countless { u64(nodes) } else { countless },
+  }
 }
 
 // The score of some steps, whose trees have this many nodes.

@@ -7,8 +7,11 @@ import ./score { Score, impossible, one_node, total_score }
 import ./steps { Step, adds_as_spelled, fixed_in, source, target }
 import ./tree { Tree, all_leaves, all_nodes, are_parses, is_parse, leaves }
 
+// The most nodes that a tree may have.
+pub type NodeLimit = Int where it >= 0
+
 // A few rules can make a tree of any size, even for no input, by each using the next one twice.
-pub data TooLarge { max_nodes: Size }
+pub data TooLarge { max_nodes: NodeLimit }
 
 TooLarge is Shown {
   fn text(self) -> Text {
@@ -26,7 +29,8 @@ pub data Piece { steps: Deque<Step>, trees: List<Tree> }
 type Frame { goal: Goal, subgoals: List<Goal>, pieces: List<Piece> }
 
 // Returns the piece for the whole input, or none if it's over the limit.
-pub fn best_piece(problem: Problem, layers: [Layer], max_nodes: Size) -> Piece? fails TooLarge {
+pub fn best_piece(problem: Problem, layers: [Layer], max_nodes: NodeLimit) -> Piece?
+    fails TooLarge {
   spec best = best_draft(problem, layers)
   spec is_over_limit = chart.best_score(problem, layers) >= problem.too_high
 

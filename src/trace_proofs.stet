@@ -70,7 +70,7 @@ spec fn goals_for(problem: Problem, layers: [Layer], goals: [Goal]) -> Int {
 
 // A score tells whether the tree is too large, even if it has stopped counting. An input is never
 // long enough for countless edits, so nearly all of those have to add a leaf.
-proof fn counts_nodes(problem: Problem, layers: [Layer], goal: Goal, max_nodes: Size) {
+proof fn counts_nodes(problem: Problem, layers: [Layer], goal: Goal, max_nodes: NodeLimit) {
   spec draft = chosen(problem, layers, goal)
 
   require is_traceable(problem, layers), is_in_reach(problem, layers, goal)
