@@ -1,29 +1,12 @@
 // Asks for suggestions where there are vast numbers of parses, edits or ties. Each request takes a
 // second or less, and would take far longer if the search went through them.
 
-import nearest { Costs, Grammar, Rule, Symbol, Token }
+import nearest { Costs, Token }
 import tasks
+import ./requests { formulas, grammar_of }
 
-const formulas = "E = E + T; E = E - T; E = T; T = T * F; T = T / F; T = F; F = n; F = ( E )"
 const free = Costs { insert: 0, delete: 0, replace: 0 }
 const everything = 1_000_000_000
-
-// A word that begins with a capital is a name, and the first rule's name is the start.
-fn grammar_of(text: Str) -> Grammar {
-  rules = text.split(';').map(line => {
-    words = line.words().list()
-    Rule {
-      name: words[0],
-      body: words[2..].map(word => if word[0] is 'A'..='Z' {
-        Symbol.name(word)
-      } else {
-        :token(word)
-      }),
-    }
-  })
-
-  Grammar(rules[0].name, rules)
-}
 
 // There are two sentences, which only differ inside this many brackets.
 fn nesting(depth: Size) -> Text {

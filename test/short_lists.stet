@@ -1,0 +1,89 @@
+// Asks for short lists where each suggestion can be reached in a vast number of ways, and checks
+// their time, their memory and what they say.
+
+import nearest { Token }
+import ./requests { Request, formulas, passage }
+
+// Each group has suggestions that may come in any order, and a last group of "..." means that the
+// list isn't complete.
+fn lists(title: Str, request: Request, groups: [List<Text>]) -> Bool {
+  found = request.quick_list(title) else return false
+  var lines = found.repairs.map(each => {
+    "cost {each.cost} in {each.edits.size}: {each.tokens.map(token => token.text).join(" ")}"
+  })
+
+  if not found.is_complete { lines.push("...") }
+  for group in groups {
+    rest = lines.split_off(min(group.size, lines.size))
+    if lines.sorted() != group.sorted() { panic("{title}: it lists {lines}, and not {group}") }
+    lines = rest
+  }
+
+  if not lines.is_empty() { panic("{title}: it also lists {lines}") }
+  true
+}
+
+// Suggestions that tie, and take this many edits that each cost 1.
+fn at(cost: Size, readings: [Text]) -> List<Text> {
+  readings.map(reading => "cost {cost} in {cost}: {reading}")
+}
+
+fn lists_for_prose() -> Bool {
+  input = passage(500).map(text => Token { kind: "word", text })
+  lists("prose", Request { rules: formulas, input, count: 10 }, [
+    at(500, ["n"]),
+    at(500, ["n * n", "n / n"]),
+    at(500, ["( n )", "n + n", "n - n"]),
+    at(500, ["n * n * n", "n * n / n", "n / n * n", "n / n / n"]),
+    ["..."],
+  ])
+}
+
+fn lists_for_a_long_sum() -> Bool {
+  numbers = List.filled_by(500, at => "{at + 1}")
+  input = numbers.flat_map(text => [Token { kind: "n", text }, Token("+")])
+  (sum, one) =
+    (numbers.join(" + "), Request { rules: "E = E + E; E = n", input, count: 1, max_cost: 1 })
+  lists("one for a sum", one, [at(1, [sum]), ["..."]])
+    and lists("all for a sum", Request { ..one, count: 9 }, [at(1, [sum]), at(1, ["{sum} + n"])])
+}
+
+fn lists_for_many_parses() -> Bool {
+  texts = List.filled_by(400, at => "a{at + 1}")
+  input = texts.map(text => Token { kind: "a", text }) + [Token("b")]
+  lists("many parses", Request { rules: "S = S S; S = a", input, count: 9, margin: 0 }, [
+    at(1, [texts.join(" ")]),
+    at(1, ["{texts.join(" ")} a"]),
+  ])
+}
+
+fn mistyped(words: [Text], typo: Str) -> List<Token> {
+  words.map(word => Token(if word == typo { "?" } else { word }))
+}
+
+fn lists_for_a_passage(size: Size) -> Bool {
+  (words, text) = (passage(size), passage(size).join(" "))
+  request = Request { rules: "S = {text}", input: mistyped(words, "w{size / 2}"), count: 1 }
+  lists("a passage of {size}", request, [at(1, [text])])
+}
+
+fn lists_for_two_endings() -> Bool {
+  (input, text) = (mistyped(passage(99), "w50") + [Token("yes")], passage(99).join(" "))
+  lists("two endings", Request { rules: "S = {text} X; X = yes; X = no", input, count: 9 }, [
+    at(1, ["{text} yes"]),
+    at(2, ["{text} no"]),
+  ])
+}
+
+fn main() -> u8 {
+  passed = [
+    lists_for_prose(),
+    lists_for_a_long_sum(),
+    lists_for_many_parses(),
+    lists_for_a_passage(150),
+    lists_for_a_passage(200),
+    lists_for_two_endings(),
+  ]
+
+  if passed.has(false) { 1 } else { 0 }
+}
