@@ -15,8 +15,8 @@ fn lists(title: Str, request: Request, groups: [List<Text>]) -> Bool {
   if not found.is_complete { lines.push("...") }
   for group in groups {
     rest = lines.split_off(min(group.size, lines.size))
-    if lines.sorted() != group.sorted() { panic("{title}: it lists {lines}, and not {group}") }
-    lines = rest
+    listed = replace(edit lines, rest)
+    if listed.sorted() != group.sorted() { panic("{title}: it lists {listed}, and not {group}") }
   }
 
   if not lines.is_empty() { panic("{title}: it also lists {lines}") }
