@@ -1,6 +1,6 @@
 // The chart, which has the cheapest way to derive every stretch of the input from every row.
 
-part chart_cycles, chart_proofs
+part chart_cycles, chart_proofs, tidy
 
 import ./grammar { Grammar, is_part }
 import ./score as scores { Score, impossible, one_node }
@@ -13,6 +13,8 @@ pub data Problem {
   spellings: read Spellings,
   // The lowest score that's over the caller's limit.
   too_high: Score,
+  // Only tidy derivations count.
+  is_tidy: Bool = false,
 } where too_high.edits == 0 and too_high.nodes == 0
 
 pub fn Problem.new(
@@ -23,6 +25,11 @@ pub fn Problem.new(
   spellings: Spellings,
 ) -> Problem {
   Problem { grammar, input, costs, spellings, too_high: Score { cost: u64(max_cost) + 1 } }
+}
+
+// The same problem for a tidy chart, given the tidied grammar.
+pub fn Problem.tidied(self, grammar: Grammar) -> Problem {
+  Problem { ..self, grammar, is_tidy: true }
 }
 
 // Every step but a deletion adds a leaf to the tree.
@@ -138,7 +145,7 @@ fn first_line(problem: Problem, deletions: [Score], shorter: [Layer], row: Size)
   match problem.grammar.rows[row] {
     :nothing => {
       if size == 0 { line.consider(:from_empty, _ => Score {}) }
-      try_deletions(deletions, shorter, row, edit line)
+      try_deletions(problem, deletions, shorter, row, edit line)
     }
     :token(kind) => {
       if size == 0 {
@@ -152,7 +159,7 @@ fn first_line(problem: Problem, deletions: [Score], shorter: [Layer], row: Size)
         )
       }
 
-      try_deletions(deletions, shorter, row, edit line)
+      try_deletions(problem, deletions, shorter, row, edit line)
     }
     :name(_, _) => {}
     // On a long input, the time goes here.
@@ -175,12 +182,28 @@ fn first_line(problem: Problem, deletions: [Score], shorter: [Layer], row: Size)
 }
 
 // Only the rows without parts need these, since every token of the input falls to one of them.
-inline fn try_deletions(deletions: [Score], shorter: [Layer], row: Size, edit line: Line) {
+inline fn try_deletions(
+  problem: Problem,
+  deletions: [Score],
+  shorter: [Layer],
+  row: Size,
+  edit line: Line,
+) {
   size = shorter.size
   if size == 0 { return }
   rest = shorter[size - 1][row].scores[..]
-  line.consider(:delete_last, start => rest[start].plus(deletions[start + size - 1]))
-  line.consider(:delete_first, start => deletions[start].plus(rest[start + 1]))
+  if not problem.is_tidy {
+    line.consider(:delete_last, start => rest[start].plus(deletions[start + size - 1]))
+  }
+
+  line.consider(:delete_first, start => {
+    score = deletions[start].plus(rest[start + 1])
+    if score >= problem.too_high or problem.may_delete_first(row, start, size) {
+      score
+    } else {
+      impossible
+    }
+  })
 }
 
 // The remaining ways read other rows of the same layer, and those may depend on each other in a

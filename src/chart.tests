@@ -38,3 +38,30 @@ test "rules may form a cycle, and may never end" {
   expect best("S = A; A = B; B = S; B = S S; A = a; S =", "a a b") == (1, 1)
   expect best("S = S; S = a S", "a") is none
 }
+
+// The tidy chart's cost for a token of kind "a" from all of the text, if it has one.
+fn tidy_cost(text: Str, costs: Costs = Costs {}) -> u64? {
+  (grammar, input) = (grammar_of("S = a"), tokens_of(text))
+  tidied = grammar.tidied()
+  problem = Problem(grammar, input, costs, 99, Map()).tidied(tidied)
+  score = fill(problem)[input.size][tidied.body_rows[0]].scores[0]
+  if score < problem.too_high { score.cost } else { none }
+}
+
+test "a tidy chart only deletes tokens to get to a better one" {
+  expect tidy_cost("") == 1 and tidy_cost("x") == 1 and tidy_cost("x y a") == 2
+  expect tidy_cost(each("x y", "a x", "a x a")) is none
+  expect tidy_cost("a x a!") == 2
+
+  costs = Costs { replace: 5, replace_by_kinds: Map.of_pairs([(("y", "a"), 2)]) }
+  expect tidy_cost("x x y", costs) == 4 and tidy_cost("y x y", costs) is none
+}
+
+test "a tidy chart has the same score for the whole input" {
+  grammar = grammar_of(each(arithmetic, brackets, "S = S S; S = S; S = n", "S ="))
+  input = tokens_of(each("", "x x n x + x x", "x ( x! ) ) x", "n n! n ( n"))
+  costs = each(Costs {}, Costs { insert: 0, replace: 3 }, Costs { delete: 0 })
+  (plain, tidied) = (Problem(grammar, input, costs, 9, Map()), grammar.tidied())
+  expect fill(plain.tidied(tidied))[input.size][tidied.start_row].scores[0]
+    == fill(plain)[input.size][grammar.start_row].scores[0]
+}

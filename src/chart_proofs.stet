@@ -16,6 +16,13 @@ internal spec fn deletion_at(problem: Problem, at: Int) -> Score {
   if problem.input.get(at) is some(token) { problem.score(:delete(token)) } else { impossible }
 }
 
+spec fn is_allowed(problem: Problem, row: Int, start: Int, size: Int, way: Way) -> Bool {
+  0 <= row < problem.grammar.rows.size
+    and 0 <= min(start, size)
+    and start + size <= problem.input.size
+    and problem.allows(row, start, size, way)
+}
+
 // What a way offers for a stretch of size `shorter.size`, if it only reads shorter stretches.
 internal spec fn earlier_offer(
   problem: Problem,
@@ -31,10 +38,12 @@ internal spec fn earlier_offer(
     (:token(kind), :from_empty) if size == 0 => problem.score(problem.insertion(kind))
     (:token(kind), :from_token) if size == 1 and 0 <= start < problem.input.size =>
       problem.score(problem.step_to(kind, problem.input[start]))
-    (:nothing | :token(_), :delete_first) if size > 0 =>
-      deletion_at(problem, start).plus(score_in(shorter[size - 1], row, start + 1))
-    (:nothing | :token(_), :delete_last) if size > 0 =>
-      score_in(shorter[size - 1], row, start).plus(deletion_at(problem, start + size - 1))
+    (:nothing | :token(_), :delete_first)
+      if size > 0 and is_allowed(problem, row, start, size, way) =>
+        deletion_at(problem, start).plus(score_in(shorter[size - 1], row, start + 1))
+    (:nothing | :token(_), :delete_last)
+      if size > 0 and is_allowed(problem, row, start, size, way) =>
+        score_in(shorter[size - 1], row, start).plus(deletion_at(problem, start + size - 1))
     (:pair(left, right), :split(left_size)) if 0 < left_size < size => score_in(
       shorter[left_size],
       left,

@@ -22,10 +22,17 @@ internal type Row =
   | name(name: Text, rules: List<Size>)
   | pair(left: Size, right: Size)
 
+// What a row's phrase ends with, for a chart that only has tidy derivations. See tidy.stet.
+internal type Role =
+  | plain
+  // The tokens that are deleted at the end of the input.
+  | tail
+
 pub type Grammar {
   pub readonly start: Text,
   pub readonly rules: List<Rule>,
   internal readonly rows: List<Row>,
+  internal readonly roles: List<Role>,
   internal readonly start_row: Size,
   // The row of each rule's body.
   internal readonly body_rows: List<Size>,
@@ -35,7 +42,8 @@ pub type Grammar {
   internal readonly order: List<Size>,
   internal readonly phrases: ProofOnly<List<List<Symbol>>>,
 }
-  claim have_phrases(@rules, @rows, @phrases)
+  claim is_closed(@start, @rules) and have_phrases(@rules, @rows, @phrases)
+  claim have_roles(@rows, @roles) and every row in @body_rows { @roles[row] == :plain }
   claim @start_row < @rows.size and @phrases[@start_row] == [Symbol.name(@start)]
   claim are_bodies(@rules, @body_rows, @phrases) and @body_rows.size == @rules.size
   claim @users.size == @rows.size and lists_users(@users, @rows, @body_rows)
@@ -50,8 +58,31 @@ pub fn Grammar.new(start: Str, rules: [Rule]) -> Grammar fails UndefinedName {
   claim succeeds
     == (defines(rules, start) and every rule in rules { are_defined(rules, rule.body) })
 
+  grammar_for(start, rules, is_tidy: false)
+}
+
+// The same rules, with the rows that a tidy chart needs.
+internal fn Grammar.tidied(self) -> Grammar {
+  claim result.start == @start and result.rules == @rules and result.has_tail()
+
+  grammar_for(@start, @rules, is_tidy: true) catch _ { panic("its names are defined") }
+}
+
+internal fn Grammar.has_tail(self) -> Bool { @roles[@start_row] == :tail }
+
+fn grammar_for(start: Str, rules: [Rule], is_tidy: Bool) -> Grammar fails UndefinedName {
+  claim succeeds == is_closed(start, rules)
+  claim if succeeds {
+    result.start == start and result.rules == rules and result.has_tail() == is_tidy
+  }
+
   var builder = Builder { rules: proof_only(rules), rules_by_name: rules_by_name(rules) }
-  start_row = builder.add_symbol(:name(start))
+  var start_row = builder.add_symbol(:name(start))
+  if is_tidy {
+    tail = builder.add_row(:nothing, :tail)
+    start_row = builder.add_row(:pair(start_row, tail), :tail)
+  }
+
   var body_rows = List<Size>()
   for index, rule in rules {
     invariant builder.rules == rules and body_rows.size == index
@@ -65,6 +96,7 @@ pub fn Grammar.new(start: Str, rules: [Rule]) -> Grammar fails UndefinedName {
     start,
     rules,
     rows: builder.rows,
+    roles: builder.roles,
     start_row,
     body_rows,
     users,
@@ -161,35 +193,35 @@ fn rules_by_name(rules: [Rule]) -> Map<Text, List<Size>> {
 type Builder {
   rules_by_name: Map<Text, List<Size>>,
   rows: List<Row> = [],
-  positions: Map<Row, Size> = Map(),
+  roles: List<Role> = [],
+  positions: Map<(Row, Role), Size> = Map(),
   // A name's row lists all its rules, so it's too slow to make and look up for each use.
   name_positions: Map<Text, Size> = Map(),
   rules: ProofOnly<List<Rule>>,
   phrases: ProofOnly<List<List<Symbol>>> = proof_only([]),
 }
   claim is_index(@rules_by_name, @rules)
-  claim have_phrases(@rules, @rows, @phrases)
-  claim every row, position in @positions { position < @rows.size and @rows[position] == row }
+  claim have_phrases(@rules, @rows, @phrases) and have_roles(@rows, @roles)
+  claim every key, position in @positions {
+    position < @rows.size and key == (@rows[position], @roles[position])
+  }
   claim every name, position in @name_positions {
-    position < @rows.size and @phrases[position] == [Symbol.name(name)] and defines(@rules, name)
+    @stands_for(position, [Symbol.name(name)], :plain) and defines(@rules, name)
   }
-  claim every method {
-    @rules == old @rules and (old @phrases).is_prefix_of(@phrases)
-  }
+  claim every method { @extends(old self) }
 
 fn Builder.add_body(edit self, body: [Symbol]) -> Size fails UndefinedName {
   claim succeeds == are_defined(@rules, body)
-  claim if succeeds { result < @rows.size and @phrases[result] == body }
+  claim if succeeds { @stands_for(result, body, :plain) }
 
-  if body.is_empty() { return @add_row(:nothing) }
+  if body.is_empty() { return @add_row(:nothing, :plain) }
   var left = @add_symbol(body[0])
   for at in 1..body.size {
-    invariant @rules == old @rules and (old @phrases).is_prefix_of(@phrases)
-    invariant left < @rows.size and @phrases[left] == body[..at]
+    invariant @extends(old self) and @stands_for(left, body[..at], :plain)
     invariant are_defined(@rules, body[..at])
 
     right = @add_symbol(body[at])
-    left = @add_row(:pair(left, right))
+    left = @add_row(:pair(left, right), :plain)
   }
 
   left
@@ -197,29 +229,30 @@ fn Builder.add_body(edit self, body: [Symbol]) -> Size fails UndefinedName {
 
 fn Builder.add_symbol(edit self, symbol: Symbol) -> Size fails UndefinedName {
   claim fails == (symbol is :name(name) and not defines(@rules, name))
-  claim if succeeds { result < @rows.size and @phrases[result] == [symbol] }
+  claim if succeeds { @stands_for(result, [symbol], :plain) }
 
   match symbol {
-    :token(kind) => @add_row(:token(kind))
+    :token(kind) => @add_row(:token(kind), :plain)
     :name(name) => {
       if @name_positions.get(name) is some(position) { return position }
       rules = @rules_by_name.get(name) else fail UndefinedName { name }
-      position = @add_row(:name(name, rules))
+      position = @add_row(:name(name, rules), :plain)
       @name_positions[name] = position
       position
     }
   }
 }
 
-fn Builder.add_row(edit self, take row: Row) -> Size {
-  proved require is_row(@rules, row, @rows.size)
-  claim result < @rows.size and @phrases[result] == phrase_of(old row, old @phrases)
+fn Builder.add_row(edit self, take row: Row, role: Role) -> Size {
+  proved require is_row(@rules, row, @rows.size) and may_have(row, role, @roles)
+  claim @stands_for(result, phrase_of(old row, old @phrases), role)
 
-  if @positions.get(row) is some(position) { return position }
+  if @positions.get((row, role)) is some(position) { return position }
   position = @rows.size
   @phrases = proof_only(@phrases + [phrase_of(row, @phrases)])
-  @positions[row] = position
+  @positions[(row, role)] = position
   @rows.push(row)
+  @roles.push(role)
   position
 }
 
@@ -233,6 +266,32 @@ pub spec fn are_defined(rules: [Rule], body: [Symbol]) -> Bool {
   every symbol in body {
     if symbol is :name(name) { defines(rules, name) }
   }
+}
+
+spec fn is_closed(start: Str, rules: [Rule]) -> Bool {
+  defines(rules, start) and every rule in rules { are_defined(rules, rule.body) }
+}
+
+spec fn Builder.stands_for(self, row: Size, phrase: [Symbol], role: Role) -> Bool {
+  @phrases.get(row) == phrase and @roles.get(row) == role
+}
+
+spec fn Builder.extends(self, before: Builder) -> Bool {
+  @rules == before.rules
+    and before.phrases.is_prefix_of(@phrases)
+    and before.roles.is_prefix_of(@roles)
+}
+
+spec fn may_have(row: Row, role: Role, roles: [Role]) -> Bool {
+  match row {
+    :nothing => true
+    :token(_) | :name(_, _) => role == :plain
+    :pair(left, right) => roles.get(left) == :plain and roles.get(right) == role
+  }
+}
+
+spec fn have_roles(rows: [Row], roles: [Role]) -> Bool {
+  roles.size == rows.size and every at, row in rows { may_have(row, roles[at], roles) }
 }
 
 // The indexes are those of all the name's rules, and of no others.

@@ -32,6 +32,11 @@ internal fn Step.is_allowed(self) -> Bool {
   }
 }
 
+// The token that a step ends with.
+internal fn Step.made(self) -> read Token? {
+  if self is :keep(token) | :insert(token) | :replace(_, token) { token } else { none }
+}
+
 pub type Cost = Int where it >= 0
 
 // The cost of each kind of edit. The maps override those for particular kinds of token.

@@ -132,6 +132,7 @@ pub fn own_step(problem: Problem, goal: Goal, way: Way) -> Step? {
 pub fn own_score(problem: Problem, goal: Goal, way: Way) -> Score {
   proved require suits(problem, goal, way)
 
+  if not problem.allows(goal.row, goal.start, goal.size, way) { return impossible }
   if way is :rule(_) { return one_node }
   if own_step(problem, goal, way) is some(step) { problem.score(step) } else { Score {} }
 }

@@ -1,0 +1,36 @@
+// One reading can have a vast number of derivations that are as good as each other, and a search
+// has to go through them all to learn that they bring nothing new. A tidy chart leaves nearly all
+// of them out, but keeps a best one for each reading.
+//
+// In a tidy derivation, tokens are deleted as late as they can be. So a run of deletions is either
+// at the end of the input, where the tail has it, or comes just before a token that's kept or
+// replaced, and which none of the deleted ones could stand in for.
+
+part of chart
+
+// Whether a derivation may use one of the ways that a row has for a stretch.
+internal fn Problem.allows(self, row: Size, start: Size, size: Size, way: Way) -> Bool {
+  proved require row < @grammar.rows.size and start + size <= @input.size
+
+  match way {
+    :from_empty | :from_token | :split(_) | :rule(_) => true
+    :delete_first => @may_delete_first(row, start, size)
+    :delete_last => not @is_tidy
+  }
+}
+
+fn Problem.may_delete_first(self, row: Size, start: Size, size: Size) -> Bool {
+  proved require row < @grammar.rows.size and start + size <= @input.size
+
+  if not @is_tidy { return true }
+  :token(kind) = @grammar.rows[row] else return @grammar.roles[row] == :tail
+  size > 1 and not @can_stand_in(kind, @input[start], @input[start + size - 1])
+}
+
+// The earlier token makes the same token of this kind as the later one, and it's at least as good
+// to delete the later one.
+internal fn Problem.can_stand_in(self, kind: Str, earlier: Token, later: Token) -> Bool {
+  (early, late) = (@step_to(kind, earlier), @step_to(kind, later))
+  early.made() == late.made()
+    and @score(early).plus(@score(:delete(later))) <= @score(:delete(earlier)).plus(@score(late))
+}
