@@ -12,7 +12,8 @@ import ./src/cheapest
 import ./src/derivation { Derivation }
 import ./src/edits
 import ./src/grammar as grammars
-import ./src/reading
+import ./src/patience { Patience }
+import ./src/reading { Readings }
 import ./src/scope as scopes { Scope }
 import ./src/score
 import ./src/search as searches { Search }
@@ -273,64 +274,65 @@ pub fn suggest(
   if first.edits.is_empty() { return Suggestions { repairs: [first], is_complete: true } }
 
   reach = first.cost + min(margin else max_cost, max_cost - first.cost)
-  suggestions_from(Scope(problem, layers, reach), first, count, max_nodes)
+  suggestions_from(problem, layers, reach, first, count, max_nodes, Patience(problem))
 }
 
-fn suggestions_from(
-  scope: Scope,
+// Searches the chart that gave the first suggestion. If that takes too long, it's because the same
+// readings keep coming up, so a tidy chart is searched for the rest of the list.
+internal fn suggestions_from(
+  problem: chart.Problem,
+  take layers: List<chart.Layer>,
+  reach: Cost,
   take first: Repair,
   count: Count,
   max_nodes: NodeLimit,
+  patience: Patience,
 ) -> Suggestions {
-  proved require is_first(scope, first, max_nodes)
-  claim terminates
-  claim result.repairs.first() == old first and result.repairs.size <= count
-  claim are_listable(scope, result.repairs, max_nodes)
-  claim if result.is_complete {
-    lists_all_below(scope, result.repairs, over_limit(scope))
-  } else {
-    any next: Correction { stops_before(scope, result.repairs, count, max_nodes, next) }
+  var repairs: List<Repair> = [first]
+  var ending = extend(Scope(problem, layers, reach), edit repairs, count, max_nodes, patience)
+  if ending is :gave_up {
+    layers.clear()  // There may not be room for both charts.
+    grammar = grammars.tidied(problem.grammar)
+    tidy = problem.tidied(grammar)
+    layers = chart.fill(tidy)
+    ending = extend(Scope(tidy, layers, reach), edit repairs, count, max_nodes, none)
   }
 
-  proof derivation.knows_corrections(scope.problem, scope.vocabulary, first.steps, first.tree)
+  Suggestions { repairs, is_complete: ending is :complete }
+}
 
-  // The search will come to the first one too, though maybe after others that tie with it.
-  first_reading = scope.vocabulary.reading(first.tokens)
-  var repairs: List<Repair> = [first], search = Search(scope)
-  spec var has_met_first = false
+type Ending = complete | cut_short | gave_up
+
+// Adds to a list that has the best few suggestions.
+fn extend(
+  scope: Scope,
+  edit repairs: List<Repair>,
+  count: Count,
+  max_nodes: NodeLimit,
+  take patience: Patience?,
+) -> Ending {
+  // The search will come to these too, though maybe after others that tie with them.
+  var listed = readings_of(scope, repairs), search = Search(scope)
+  patience = patience.map(limit => limit.after(repairs[0].steps.size))
   loop {
-    // The list keeps up with the search.
-    invariant search.is_valid(scope) and mirrors(scope, repairs, search.found(scope))
-    invariant repairs.first() == old first
-      and repairs.size <= count
-      and are_listable(scope, repairs, max_nodes)
-    invariant if has_met_first {
-      any known in search.found(scope) { known.reading.words == first_reading.words }
+    found = match search.next(scope, patience) {
+      :found(found) => found
+      :no_more => return :complete
+      :gave_up => return :gave_up
     }
 
-    decreases (count - repairs.size, Int(not has_met_first))
-
-    spec before = search.found(scope)
-    found = search.next(scope) else {
-      proof lists_all(scope, search, before, repairs, over_limit(scope))
-      return Suggestions { repairs, is_complete: true }
-    }
-
-    proof comes_next(scope, search, before, repairs, max_nodes, found)
-    if found.reading.is_same_as(first_reading) {
-      spec has_met_first = true
-      continue
-    }
-
-    if repairs.size == count or found.score.nodes > max_nodes {
-      proof may_stop(scope, repairs, count, max_nodes, correction_in(found.draft))
-      return Suggestions { repairs, is_complete: false }
-    }
-
+    if not listed.add(found.reading) { continue }
+    if repairs.size == count or found.score.nodes > max_nodes { return :cut_short }
     next = repair_of(scope.problem.costs, found.piece(scope.problem))
-    proof may_list(scope, before, repairs, max_nodes, found, next)
+    patience = patience.map(limit => limit.after(next.steps.size))
     repairs.push(next)
   }
+}
+
+fn readings_of(scope: Scope, repairs: [Repair]) -> Readings {
+  var readings = Readings()
+  for each in repairs { _ = readings.add(scope.vocabulary.reading(each.tokens)) }
+  readings
 }
 
 fn repair_of(costs: Costs, take piece: trace.Piece) -> Repair {

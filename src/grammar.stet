@@ -62,10 +62,12 @@ pub fn Grammar.new(start: Str, rules: [Rule]) -> Grammar fails UndefinedName {
 }
 
 // The same rules, with the rows that a tidy chart needs.
-internal fn Grammar.tidied(self) -> Grammar {
-  claim result.start == @start and result.rules == @rules and result.has_tail()
+pub fn tidied(grammar: Grammar) -> Grammar {
+  claim result.start == grammar.start and result.rules == grammar.rules and result.has_tail()
 
-  grammar_for(@start, @rules, is_tidy: true) catch _ { panic("its names are defined") }
+  grammar_for(grammar.start, grammar.rules, is_tidy: true) catch _ {
+    panic("its names are defined")
+  }
 }
 
 internal fn Grammar.has_tail(self) -> Bool { @roles[@start_row] == :tail }

@@ -9,6 +9,7 @@ part search_ends, search_proofs
 import ./agenda as agendas { Agenda, Candidate, Choice }
 import ./chart
 import ./derivation { Derivation, is_goal, ways_of }
+import ./patience { Patience }
 import ./rankings as ranking { Raise, Rankings, is_choice }
 import ./rivals
 import ./scope as scopes { Scope }
@@ -17,7 +18,18 @@ import ./steps
 import ./trace { Goal }
 import ./tree
 
-pub type Search { rankings: Rankings, agenda: Agenda, opened: Set<Goal> }
+pub type Search {
+  rankings: Rankings,
+  agenda: Agenda,
+  opened: Set<Goal>,
+  // It's one for each choice that has been weighed, and more for each goal.
+  effort: Int = 0,
+}
+
+// A goal's heap and ranking take about as much time and memory as this many choices.
+const goal_effort = 16
+
+pub type Outcome = found(Frozen<Derivation>) | no_more | gave_up
 
 pub fn Search.new(scope: Scope) -> Search {
   claim result.is_valid(scope) and result.found(scope).is_empty()
@@ -28,15 +40,16 @@ pub fn Search.new(scope: Scope) -> Search {
   search
 }
 
-// Returns the best derivation of the whole input that reads like none before it.
-pub fn Search.next(edit self, scope: Scope) -> Frozen<Derivation>? {
+// Finds the best derivation of the whole input that reads like none before it. It gives up once all
+// the search's effort so far is more than its patience, if that's limited.
+pub fn Search.next(edit self, scope: Scope, patience: Patience?) -> Outcome {
   proved require @is_valid(scope)
   claim terminates
   claim @is_valid(scope)
-  claim if result is some(found) {
-    @found(scope) == (old self).found(scope) + [found]
-  } else {
-    @found(scope) == (old self).found(scope) and @floor(scope).cost > scope.max_cost
+  claim match result {
+    :found(found) => @found(scope) == (old self).found(scope) + [found]
+    :no_more => @found(scope) == (old self).found(scope) and @floor(scope).cost > scope.max_cost
+    :gave_up => patience is not none
   }
 
   rank = @rankings.of(scope.root()).size
@@ -44,10 +57,11 @@ pub fn Search.next(edit self, scope: Scope) -> Frozen<Derivation>? {
     invariant @is_valid(scope) and @found(scope) == (old self).found(scope)
     decreases (@room(scope, rank), @agenda.work())
 
+    if patience is some(most) and @effort > most.effort { return :gave_up }
     spec before = self
-    candidate = try @pop(scope)
+    candidate = @pop(scope) else return :no_more
     @attempt(scope, candidate)
-    if @rankings.of(scope.root()).get(rank) is some(found) { return found }
+    if @rankings.of(scope.root()).get(rank) is some(found) { return :found(found) }
     proof uses_up_room(scope, before, self)
   }
 }
@@ -177,6 +191,7 @@ fn Search.open(edit self, scope: Scope, goal: Goal) {
   @offer_all(scope, firsts)
   spec before = self
   @opened.add(goal)
+  @effort += goal_effort
   proof opening_keeps_order(scope, before, self, goal)
 }
 
@@ -200,6 +215,7 @@ fn Search.offer(edit self, scope: Scope, choice: Choice) {
     <= (old @agenda).work() + choice.work() - (old @rankings).bound(scope, choice).rank()
 
   spec before = self
+  @effort += 1
   bound = @rankings.bound(scope, choice)
   if bound.cost <= u64(scope.max_cost) { @agenda.add(Candidate { choice, bound }) }
   proof offering_keeps_order(scope, before, self, Candidate { choice, bound })

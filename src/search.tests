@@ -10,7 +10,7 @@ fn searched(rules: Str, text: Str, max_cost: Cost, costs: Costs = Costs {}) -> L
   layers = chart.fill(problem)
   scope = Scope(problem, layers, max_cost)
   var search = Search(scope), trees = List<Text>()
-  while trees.size < 5 and search.next(scope) is some(found) {
+  while trees.size < 5 and search.next(scope, none) is :found(found) {
     trees.push("{found.piece(problem).trees[0]}")
   }
 

@@ -1,8 +1,10 @@
 // Compares `suggest` with a slow model, which calls none of the package's code. The model lists the
 // grammar's short sentences, and every way that edits can make the input read as each of them.
 
-import nearest { Costs, Grammar, Rule, Spellings, Suggestions, Symbol, Token, TooLarge, suggest }
 import random
+import /nearest { Costs, Grammar, Rule, Spellings, Suggestions, Symbol, Token, TooLarge, suggest }
+import /src/chart { Problem }
+import /src/patience { Patience }
 import /src/samples
 import ./model { Price, checked_price, deletion, edited, insertion, node_count, replacement }
 
@@ -120,15 +122,29 @@ data Request {
   count: Size,
   margin: Size?,
   spellings: Spellings,
+  // These requests are too small to need a tidy chart, unless they're given less patience.
+  patience: Patience?,
 }
 
 fn Request.answer(self, grammar: Grammar, max_nodes: Size = 1_000_000) -> Suggestions {
-  suggest(grammar, @input, @max_cost, @count, @costs, max_nodes, @margin, @spellings)
+  found = suggest(grammar, @input, @max_cost, @count, @costs, max_nodes, @margin, @spellings)
+  patience = @patience else return found
+  first = found.repairs.first() else return found
+  if first.edits.is_empty() { return found }
+
+  problem = Problem(grammar, @input, @costs, @max_cost, @spellings)
+  reach = min(@max_cost, first.cost + (@margin else @max_cost))
+  nearest.suggestions_from(problem, chart.fill(problem), reach, first, @count, max_nodes, patience)
+}
+
+fn compare(rules: [Rule], language: Language, request: Request) {
+  compare_once(rules, language, Request { ..request, patience: none })
+  compare_once(rules, language, request)
 }
 
 // Where a suggestion is too long for the model, it's only seen to be real, new and in order.
-fn compare(rules: [Rule], language: Language, request: Request) {
-  Request { input, costs, max_cost, count, margin, spellings } = request
+fn compare_once(rules: [Rule], language: Language, request: Request) {
+  Request { input, costs, max_cost, count, margin, spellings, .. } = request
   grammar = Grammar("S", rules)
   found = request.answer(grammar)
   expect found.repairs.first()
@@ -210,6 +226,7 @@ fn random_request(edit rng: random.Rng) -> Request {
     count: 1 + rng.below(40),
     margin: if rng.below(2) == 0 { rng.below(4) } else { none },
     spellings: random_spellings(edit rng),
+    patience: Patience { effort: rng.below(2) * rng.below(2000) },
   }
 }
 
