@@ -289,6 +289,7 @@ fn improved_line(problem: Problem, shorter: [Layer], layer: Layer, row: Size) ->
         }
       }
 
+      if not problem.may_use(row, rule) { continue }
       bodies = layer[problem.grammar.body_rows[rule]].scores[..]
       line.consider(:rule(rule), start => bodies[start].plus(one_node))
     }

@@ -6,6 +6,16 @@ pub type Symbol = token(kind: Text) | name(name: Text)
 // One way to derive a name. A name with several alternatives has a rule for each.
 pub data Rule { name: Text, body: List<Symbol> }
 
+// It begins with its own name, and goes on, as `sum = sum + sum` does.
+internal fn Rule.is_left_recursive(self) -> Bool {
+  @body.size > 1 and @body[0] is :name(name) and name == @name
+}
+
+// It ends with its own name.
+internal fn Rule.is_right_recursive(self) -> Bool {
+  @body.last() is some(:name(name)) and name == @name
+}
+
 // A name that no rule defines is nearly always misspelled. Left alone, it would silently take
 // sentences out of the grammar.
 pub data UndefinedName { name: Text }
@@ -25,6 +35,8 @@ internal type Row =
 // What a row's phrase ends with, for a chart that only has tidy derivations. See tidy.stet.
 internal type Role =
   | plain
+  // The name at the end of a right-recursive rule.
+  | operand
   // The tokens that are deleted at the end of the input.
   | tail
 
@@ -43,7 +55,7 @@ pub type Grammar {
   internal readonly phrases: ProofOnly<List<List<Symbol>>>,
 }
   claim is_closed(@start, @rules) and have_phrases(@rules, @rows, @phrases)
-  claim have_roles(@rows, @roles) and every row in @body_rows { @roles[row] == :plain }
+  claim have_roles(@rows, @roles) and end_as_allowed(@rules, @body_rows, @roles)
   claim @start_row < @rows.size and @phrases[@start_row] == [Symbol.name(@start)]
   claim are_bodies(@rules, @body_rows, @phrases) and @body_rows.size == @rules.size
   claim @users.size == @rows.size and lists_users(@users, @rows, @body_rows)
@@ -79,7 +91,7 @@ fn grammar_for(start: Str, rules: [Rule], is_tidy: Bool) -> Grammar fails Undefi
   }
 
   var builder = Builder { rules: proof_only(rules), rules_by_name: rules_by_name(rules) }
-  var start_row = builder.add_symbol(:name(start))
+  var start_row = builder.add_symbol(:name(start), :plain)
   if is_tidy {
     tail = builder.add_row(:nothing, :tail)
     start_row = builder.add_row(:pair(start_row, tail), :tail)
@@ -88,8 +100,10 @@ fn grammar_for(start: Str, rules: [Rule], is_tidy: Bool) -> Grammar fails Undefi
   var body_rows = List<Size>()
   for index, rule in rules {
     invariant builder.rules == rules and body_rows.size == index
+    invariant end_as_allowed(rules, body_rows, builder.roles)
 
-    body_rows.push(builder.add_body(rule.body))
+    role: Role = if is_tidy and rule.is_right_recursive() { :operand } else { :plain }
+    body_rows.push(builder.add_body(rule.body, role))
   }
 
   users = users_of(builder.rows, body_rows)
@@ -198,7 +212,7 @@ type Builder {
   roles: List<Role> = [],
   positions: Map<(Row, Role), Size> = Map(),
   // A name's row lists all its rules, so it's too slow to make and look up for each use.
-  name_positions: Map<Text, Size> = Map(),
+  name_positions: Map<(Text, Role), Size> = Map(),
   rules: ProofOnly<List<Rule>>,
   phrases: ProofOnly<List<List<Symbol>>> = proof_only([]),
 }
@@ -207,39 +221,46 @@ type Builder {
   claim every key, position in @positions {
     position < @rows.size and key == (@rows[position], @roles[position])
   }
-  claim every name, position in @name_positions {
-    @stands_for(position, [Symbol.name(name)], :plain) and defines(@rules, name)
+  claim every key, position in @name_positions {
+    @stands_for(position, [Symbol.name(key.0)], key.1) and defines(@rules, key.0)
   }
   claim every method { @extends(old self) }
 
-fn Builder.add_body(edit self, body: [Symbol]) -> Size fails UndefinedName {
+fn Builder.add_body(edit self, body: [Symbol], role: Role) -> Size fails UndefinedName {
+  proved require role == :plain or (role == :operand and body.last() is some(:name(_)))
   claim succeeds == are_defined(@rules, body)
-  claim if succeeds { @stands_for(result, body, :plain) }
+  claim if succeeds { @stands_for(result, body, role) }
 
   if body.is_empty() { return @add_row(:nothing, :plain) }
-  var left = @add_symbol(body[0])
+  var left = @add_symbol(body[0], role_after(body, 1, role))
   for at in 1..body.size {
-    invariant @extends(old self) and @stands_for(left, body[..at], :plain)
+    invariant @extends(old self) and @stands_for(left, body[..at], role_after(body, at, role))
     invariant are_defined(@rules, body[..at])
 
-    right = @add_symbol(body[at])
-    left = @add_row(:pair(left, right), :plain)
+    right = @add_symbol(body[at], role_after(body, at + 1, role))
+    left = @add_row(:pair(left, right), role_after(body, at + 1, role))
   }
 
   left
 }
 
-fn Builder.add_symbol(edit self, symbol: Symbol) -> Size fails UndefinedName {
+// The role of a body's first few symbols, given that of the whole.
+fn role_after(body: [Symbol], count: Size, role: Role) -> Role {
+  if count == body.size { role } else { :plain }
+}
+
+fn Builder.add_symbol(edit self, symbol: Symbol, role: Role) -> Size fails UndefinedName {
+  proved require role == :plain or (role == :operand and symbol is :name(_))
   claim fails == (symbol is :name(name) and not defines(@rules, name))
-  claim if succeeds { @stands_for(result, [symbol], :plain) }
+  claim if succeeds { @stands_for(result, [symbol], role) }
 
   match symbol {
     :token(kind) => @add_row(:token(kind), :plain)
     :name(name) => {
-      if @name_positions.get(name) is some(position) { return position }
+      if @name_positions.get((name, role)) is some(position) { return position }
       rules = @rules_by_name.get(name) else fail UndefinedName { name }
-      position = @add_row(:name(name, rules), :plain)
-      @name_positions[name] = position
+      position = @add_row(:name(name, rules), role)
+      @name_positions[(name, role)] = position
       position
     }
   }
@@ -286,14 +307,21 @@ spec fn Builder.extends(self, before: Builder) -> Bool {
 
 spec fn may_have(row: Row, role: Role, roles: [Role]) -> Bool {
   match row {
-    :nothing => true
-    :token(_) | :name(_, _) => role == :plain
+    :nothing => role != :operand
+    :token(_) => role == :plain
+    :name(_, _) => role != :tail
     :pair(left, right) => roles.get(left) == :plain and roles.get(right) == role
   }
 }
 
 spec fn have_roles(rows: [Row], roles: [Role]) -> Bool {
   roles.size == rows.size and every at, row in rows { may_have(row, roles[at], roles) }
+}
+
+spec fn end_as_allowed(rules: [Rule], body_rows: [Size], roles: [Role]) -> Bool {
+  body_rows.size <= rules.size and every index, row in body_rows {
+    roles.get(row) == :plain or (roles.get(row) == :operand and rules[index].is_right_recursive())
+  }
 }
 
 // The indexes are those of all the name's rules, and of no others.

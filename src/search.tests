@@ -1,12 +1,14 @@
 import ./chart { Problem }
+import ./grammar as grammars
 import ./samples { grammar_of, tokens_of }
 import ./steps { Cost, Costs }
 
 // The trees of up to five derivations.
 fn searched(rules: Str, text: Str, max_cost: Cost, costs: Costs = Costs {}) -> List<Text> {
-  grammar = grammar_of(rules)
-  input = tokens_of(text)
-  problem = Problem(grammar, input, costs, max_cost, Map())
+  trees_for(Problem(grammar_of(rules), tokens_of(text), costs, max_cost, Map()), max_cost)
+}
+
+fn trees_for(problem: Problem, max_cost: Cost) -> List<Text> {
   layers = chart.fill(problem)
   scope = Scope(problem, layers, max_cost)
   var search = Search(scope), trees = List<Text>()
@@ -31,4 +33,23 @@ test "a cycle that adds no tokens is exhausted" {
 test "endless free insertions don't hold up a search that can't use them" {
   costs = Costs { insert: 0, insert_by_kind: Map.of_pairs([("c", 5)]) }
   expect searched("S = b; S = A c; A = A a; A =", "", 4, costs) == ["S[b]"]
+}
+
+// The one tree that a tidy chart has for valid input.
+fn tidy_tree(rules: Str, text: Str) -> Text {
+  (grammar, input, costs) = (grammar_of(rules), tokens_of(text), Costs {})
+  tidied = grammars.tidied(grammar)
+  trees_for(Problem(grammar, input, costs, 0, Map()).tidied(tidied), 0).join(" or ")
+}
+
+test "in a tidy chart, operators group to the left" {
+  rules = "E = E + E; E = - E; E = E ?; E = n"
+  expect tidy_tree(rules, "n + n + n") == "E[E[E[n] + E[n]] + E[n]]"
+  expect tidy_tree(rules, "- n + - n ?") == "E[E[E[- E[n]] + E[- E[n]]] ?]"
+  expect tidy_tree("S = S S; S = S; S = a", "a a a") == "S[S[S[a] S[a]] S[a]]"
+}
+
+test "a rule that only begins like a right-recursive one may still group to the right" {
+  expect tidy_tree("S = E + E ?; E = E + E; E = E * E; E = n", "n + n * n ?")
+    == "S[E[n] + E[E[n] * E[n]] ?]"
 }

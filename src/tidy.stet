@@ -5,18 +5,29 @@
 // In a tidy derivation, tokens are deleted as late as they can be. So a run of deletions is either
 // at the end of the input, where the tail has it, or comes just before a token that's kept or
 // replaced, and which none of the deleted ones could stand in for.
+//
+// Its operators also group to the left, since `1 + (2 + 3)` has as many nodes as `(1 + 2) + 3`. So
+// the operand at the end of a right-recursive rule never uses a left-recursive one.
 
 part of chart
 
 // Whether a derivation may use one of the ways that a row has for a stretch.
 internal fn Problem.allows(self, row: Size, start: Size, size: Size, way: Way) -> Bool {
   proved require row < @grammar.rows.size and start + size <= @input.size
+  proved require if way is :rule(rule) { rule < @grammar.rules.size }
 
   match way {
-    :from_empty | :from_token | :split(_) | :rule(_) => true
+    :from_empty | :from_token | :split(_) => true
+    :rule(rule) => @may_use(row, rule)
     :delete_first => @may_delete_first(row, start, size)
     :delete_last => not @is_tidy
   }
+}
+
+fn Problem.may_use(self, row: Size, rule: Size) -> Bool {
+  proved require row < @grammar.rows.size and rule < @grammar.rules.size
+
+  not (@is_tidy and @grammar.roles[row] == :operand and @grammar.rules[rule].is_left_recursive())
 }
 
 fn Problem.may_delete_first(self, row: Size, start: Size, size: Size) -> Bool {

@@ -238,6 +238,13 @@ test "random grammars and requests agree with the model" (seed: u64) {
   for _ in 0..5 { compare(rules, language, random_request(edit rng)) }
 }
 
+test "operators that may group either way agree with the model" (seed: u64) {
+  set_time_limit(120s)
+  var rng = random.new(seed)
+  rules = samples.rules_of("S = S a S; S = b S; S = S A; S = A; A = A A; A = a S a; A = b")
+  compare(rules, language_of(rules), random_request(edit rng))
+}
+
 test "an ambiguous, cyclic grammar with many sentences agrees with the model" (seed: u64) {
   set_time_limit(120s)
   var rng = random.new(seed)
