@@ -7,6 +7,7 @@ must only panic explicitly
 
 part src/listing_proofs
 
+import ./src/census
 import ./src/chart
 import ./src/cheapest
 import ./src/derivation { Derivation }
@@ -291,11 +292,11 @@ internal fn suggestions_from(
   var repairs: List<Repair> = [first]
   var ending = extend(Scope(problem, layers, reach), edit repairs, count, max_nodes, patience)
   if ending is :gave_up {
-    layers.clear()  // There may not be room for both charts.
+    _ = take layers  // There may not be room for both charts.
     grammar = grammars.tidied(problem.grammar)
     tidy = problem.tidied(grammar)
-    layers = chart.fill(tidy)
-    ending = extend(Scope(tidy, layers, reach), edit repairs, count, max_nodes, none)
+    tidy_layers = chart.fill(tidy)
+    ending = extend(Scope(tidy, tidy_layers, reach), edit repairs, count, max_nodes, none)
   }
 
   Suggestions { repairs, is_complete: ending is :complete }
@@ -314,7 +315,9 @@ fn extend(
   // The search will come to these too, though maybe after others that tie with them.
   var listed = readings_of(scope, repairs), search = Search(scope)
   patience = patience.map(limit => limit.after(repairs[0].steps.size))
+  most = census.most_readings(scope.problem.grammar, scope.vocabulary)
   loop {
+    if most == repairs.size { return :complete }
     found = match search.next(scope, patience) {
       :found(found) => found
       :no_more => return :complete

@@ -31,6 +31,12 @@ pub fn Vocabulary.reading(self, tokens: [Token]) -> Reading {
   reading
 }
 
+pub fn Vocabulary.words_by_kind(self) -> Map<Text, List<Size>> {
+  var by_kind = Map<Text, List<Size>>()
+  for (kind, _), word in @words { by_kind.get_or_insert(kind, []).push(word) }
+  by_kind
+}
+
 // A polynomial hash of some words, and how many there are, as far as a u64 counts. It doesn't
 // depend on how they were joined.
 data Fingerprint { size: u64 = 0, hash: u64 = 0, scale: u64 = 1 }

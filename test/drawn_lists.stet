@@ -47,8 +47,11 @@ fn long_sum(edit rng: Rng) -> Shape {
 fn set_passage(edit rng: Rng) -> Shape {
   var kinds = passage(100)
   (text, choice) = (kinds.join(" "), "X = w1; X = other")
+  chain = List.filled_by(kinds.size, at => "A{at} = {kinds[at]} A{at + 1}").join(";")
   rules = one_of(edit rng, [
     "S = {text}",
+    "S = A B; A = {kinds[..50].join(" ")}; B = {kinds[50..].join(" ")}",
+    "{chain}; A{kinds.size} =",
     "S = X {kinds[1..].join(" ")}; {choice}",
     "S = X P; P = {kinds[1..].join(" ")}; {choice}",
     "S = {text}; S = {kinds.reversed().join(" ")}",
