@@ -161,7 +161,9 @@ fn first_line(problem: Problem, deletions: [Score], shorter: [Layer], row: Size)
 
       try_deletions(problem, deletions, shorter, row, edit line)
     }
-    :name(_, _) => {}
+    :name(_, _) => if problem.grammar.roles[row] == :whole {
+      try_delete_last(deletions, shorter, row, edit line)
+    }
     // On a long input, the time goes here.
     :pair(left, right) => for left_size in 1..size {
       invariant every start in 0..count {
@@ -189,13 +191,10 @@ inline fn try_deletions(
   row: Size,
   edit line: Line,
 ) {
+  if problem.may_delete_last(row) { try_delete_last(deletions, shorter, row, edit line) }
   size = shorter.size
   if size == 0 { return }
   rest = shorter[size - 1][row].scores[..]
-  if not problem.is_tidy {
-    line.consider(:delete_last, start => rest[start].plus(deletions[start + size - 1]))
-  }
-
   line.consider(:delete_first, start => {
     score = deletions[start].plus(rest[start + 1])
     if score >= problem.too_high or problem.may_delete_first(row, start, size) {
@@ -204,6 +203,13 @@ inline fn try_deletions(
       impossible
     }
   })
+}
+
+inline fn try_delete_last(deletions: [Score], shorter: [Layer], row: Size, edit line: Line) {
+  size = shorter.size
+  if size == 0 { return }
+  rest = shorter[size - 1][row].scores[..]
+  line.consider(:delete_last, start => rest[start].plus(deletions[start + size - 1]))
 }
 
 // The remaining ways read other rows of the same layer, and those may depend on each other in a

@@ -45,6 +45,8 @@ internal spec fn earlier_offer(
     (:nothing | :token(_), :delete_last)
       if size > 0 and is_allowed(problem, row, start, size, way) =>
         score_in(shorter[size - 1], row, start).plus(deletion_at(problem, start + size - 1))
+    (:name(_, _), :delete_last) if size > 0 and problem.grammar.roles.get(row) == :whole =>
+      score_in(shorter[size - 1], row, start).plus(deletion_at(problem, start + size - 1))
     (:pair(left, right), :split(left_size)) if 0 < left_size < size => score_in(
       shorter[left_size],
       left,

@@ -19,6 +19,8 @@ pub fn ways_of(problem: Problem, goal: Goal) -> List<Way> {
     :nothing | :token(_) if goal.size == 0 => [:from_empty]
     :token(_) if goal.size == 1 => [:from_token, :delete_last, :delete_first]
     :nothing | :token(_) => [:delete_last, :delete_first]
+    :name(_, rules) if goal.size > 0 and problem.grammar.roles[goal.row] == :whole =>
+      rules.map(rule => Way.rule(rule)) + [Way.delete_last]
     :name(_, rules) => rules.map(rule => Way.rule(rule))
     :pair(_, _) => List.filled_by(goal.size + 1, left_size => Way.split(left_size))
   }

@@ -32,13 +32,13 @@ internal type Row =
   | name(name: Text, rules: List<Size>)
   | pair(left: Size, right: Size)
 
-// What a row's phrase ends with, for a chart that only has tidy derivations. See tidy.stet.
+// What a row is for in a tidy chart. See tidy.stet.
 internal type Role =
   | plain
-  // The name at the end of a right-recursive rule.
+  // The name at the end of a right-recursive rule, or a pair that ends with it.
   | operand
-  // The tokens that are deleted at the end of the input.
-  | tail
+  // The start, which also has the tokens that are deleted at the end of the input.
+  | whole
 
 pub type Grammar {
   pub readonly start: Text,
@@ -75,28 +75,21 @@ pub fn Grammar.new(start: Str, rules: [Rule]) -> Grammar fails UndefinedName {
 
 // The same rules, with the rows that a tidy chart needs.
 pub fn tidied(grammar: Grammar) -> Grammar {
-  claim result.start == grammar.start and result.rules == grammar.rules and result.has_tail()
+  claim result.start == grammar.start and result.rules == grammar.rules and result.is_tidied()
 
   grammar_for(grammar.start, grammar.rules, is_tidy: true) catch _ {
     panic("its names are defined")
   }
 }
 
-internal fn Grammar.has_tail(self) -> Bool { @roles[@start_row] == :tail }
-
 fn grammar_for(start: Str, rules: [Rule], is_tidy: Bool) -> Grammar fails UndefinedName {
   claim succeeds == is_closed(start, rules)
   claim if succeeds {
-    result.start == start and result.rules == rules and result.has_tail() == is_tidy
+    result.start == start and result.rules == rules and result.is_tidied() == is_tidy
   }
 
   var builder = Builder { rules: proof_only(rules), rules_by_name: rules_by_name(rules) }
-  var start_row = builder.add_symbol(:name(start), :plain)
-  if is_tidy {
-    tail = builder.add_row(:nothing, :tail)
-    start_row = builder.add_row(:pair(start_row, tail), :tail)
-  }
-
+  start_row = builder.add_symbol(:name(start), if is_tidy { :whole } else { :plain })
   var body_rows = List<Size>()
   for index, rule in rules {
     invariant builder.rules == rules and body_rows.size == index
@@ -250,7 +243,7 @@ fn role_after(body: [Symbol], count: Size, role: Role) -> Role {
 }
 
 fn Builder.add_symbol(edit self, symbol: Symbol, role: Role) -> Size fails UndefinedName {
-  proved require role == :plain or (role == :operand and symbol is :name(_))
+  proved require role == :plain or symbol is :name(_)
   claim fails == (symbol is :name(name) and not defines(@rules, name))
   claim if succeeds { @stands_for(result, [symbol], role) }
 
@@ -291,6 +284,8 @@ pub spec fn are_defined(rules: [Rule], body: [Symbol]) -> Bool {
   }
 }
 
+pub spec fn Grammar.is_tidied(self) -> Bool { @roles.get(@start_row) == :whole }
+
 spec fn is_closed(start: Str, rules: [Rule]) -> Bool {
   defines(rules, start) and every rule in rules { are_defined(rules, rule.body) }
 }
@@ -307,10 +302,9 @@ spec fn Builder.extends(self, before: Builder) -> Bool {
 
 spec fn may_have(row: Row, role: Role, roles: [Role]) -> Bool {
   match row {
-    :nothing => role != :operand
-    :token(_) => role == :plain
-    :name(_, _) => role != :tail
-    :pair(left, right) => roles.get(left) == :plain and roles.get(right) == role
+    :nothing | :token(_) => role == :plain
+    :name(_, _) => true
+    :pair(left, right) => roles.get(left) == :plain and roles.get(right) == role and role != :whole
   }
 }
 

@@ -3,8 +3,8 @@
 // of them out, but keeps a best one for each reading.
 //
 // In a tidy derivation, tokens are deleted as late as they can be. So a run of deletions is either
-// at the end of the input, where the tail has it, or comes just before a token that's kept or
-// replaced, and which none of the deleted ones could stand in for.
+// at the end of the input, or comes just before a token that's kept or replaced, and which none of
+// the deleted ones could stand in for.
 //
 // Its operators also group to the left, since `1 + (2 + 3)` has as many nodes as `(1 + 2) + 3`. So
 // the operand at the end of a right-recursive rule never uses a left-recursive one.
@@ -20,7 +20,7 @@ internal fn Problem.allows(self, row: Size, start: Size, size: Size, way: Way) -
     :from_empty | :from_token | :split(_) => true
     :rule(rule) => @may_use(row, rule)
     :delete_first => @may_delete_first(row, start, size)
-    :delete_last => not @is_tidy
+    :delete_last => @may_delete_last(row)
   }
 }
 
@@ -30,11 +30,17 @@ fn Problem.may_use(self, row: Size, rule: Size) -> Bool {
   not (@is_tidy and @grammar.roles[row] == :operand and @grammar.rules[rule].is_left_recursive())
 }
 
+fn Problem.may_delete_last(self, row: Size) -> Bool {
+  proved require row < @grammar.rows.size
+
+  not @is_tidy or @grammar.roles[row] == :whole
+}
+
 fn Problem.may_delete_first(self, row: Size, start: Size, size: Size) -> Bool {
   proved require row < @grammar.rows.size and start + size <= @input.size
 
   if not @is_tidy { return true }
-  :token(kind) = @grammar.rows[row] else return @grammar.roles[row] == :tail
+  :token(kind) = @grammar.rows[row] else return false
   size > 1 and not @can_stand_in(kind, @input[start], @input[start + size - 1])
 }
 

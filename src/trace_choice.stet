@@ -41,6 +41,7 @@ pub spec fn suits(problem: Problem, goal: Goal, way: Way) -> Bool {
     (:nothing | :token(_), :delete_first | :delete_last) => goal.size > 0
     (:pair(_, _), :split(left_size)) => left_size <= goal.size
     (:name(_, rules), :rule(rule)) => rules.has(rule)
+    (:name(_, _), :delete_last) => goal.size > 0 and problem.grammar.roles.get(goal.row) == :whole
     else => false
   }
 }
