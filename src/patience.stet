@@ -4,10 +4,18 @@
 // So a search gets about as long as that would take. A list's count plays no part, since raising it
 // mustn't change where the search starts again, which could reorder ties.
 
+import ./agenda { Candidate }
 import ./chart { Problem }
 
 // Effort is counted in the choices that a search weighs, each of which takes about 0.2 microseconds
-// and 100 bytes.
+// and 100 bytes. A goal's heap and ranking take as much as this many.
+pub const goal_effort = 16
+
+// Readings that are the same are compared word by word.
+pub fn comparing_effort(candidate: Candidate) -> Int {
+  Int(min(candidate.bound.nodes, u64(candidate.choice.goal.size))) / 128
+}
+
 pub data Patience {
   effort: Int,
   // It's added for each step of a suggestion that's listed, so a long list needn't start again.

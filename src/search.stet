@@ -9,7 +9,7 @@ part search_ends, search_proofs
 import ./agenda as agendas { Agenda, Candidate, Choice }
 import ./chart
 import ./derivation { Derivation, is_goal, ways_of }
-import ./patience { Patience }
+import ./patience { Patience, comparing_effort, goal_effort }
 import ./rankings as ranking { Raise, Rankings, is_choice }
 import ./rivals
 import ./scope as scopes { Scope }
@@ -22,12 +22,9 @@ pub type Search {
   rankings: Rankings,
   agenda: Agenda,
   opened: Set<Goal>,
-  // It's one for each choice that has been weighed, and more for each goal.
+  // How much it has done, as patience.stet counts that.
   effort: Int = 0,
 }
-
-// A goal's heap and ranking take about as much time and memory as this many choices.
-const goal_effort = 16
 
 pub type Outcome = found(Frozen<Derivation>) | no_more | gave_up
 
@@ -61,6 +58,7 @@ pub fn Search.next(edit self, scope: Scope, patience: Patience?) -> Outcome {
     spec before = self
     candidate = @pop(scope) else return :no_more
     @attempt(scope, candidate)
+    @effort += comparing_effort(candidate)
     if @rankings.of(scope.root()).get(rank) is some(found) { return :found(found) }
     proof uses_up_room(scope, before, self)
   }
