@@ -7,13 +7,14 @@ must only panic explicitly
 
 part src/listing_proofs
 
-import ./src/census
+import ./src/census { Census }
 import ./src/chart
 import ./src/cheapest
 import ./src/derivation { Derivation }
 import ./src/edits
 import ./src/grammar as grammars
 import ./src/patience { Patience }
+import ./src/rankings
 import ./src/reading { Readings }
 import ./src/scope as scopes { Scope }
 import ./src/score
@@ -275,6 +276,7 @@ pub fn suggest(
   if first.edits.is_empty() { return Suggestions { repairs: [first], is_complete: true } }
 
   reach = first.cost + min(margin else max_cost, max_cost - first.cost)
+  proof is_best_alone(problem, Request { reach, count, max_nodes }, first)
   suggestions_from(problem, layers, reach, first, count, max_nodes, Patience(problem))
 }
 
@@ -289,6 +291,17 @@ internal fn suggestions_from(
   max_nodes: NodeLimit,
   patience: Patience,
 ) -> Suggestions {
+  spec request = Request { reach, count, max_nodes }
+
+  proved require trace.is_traceable(problem, layers) and are_best(problem, request, [first])
+  claim terminates
+  claim result.repairs.first() == old first and are_best(problem, request, result.repairs)
+  claim if result.is_complete {
+    lists_all_below(problem, result.repairs, over_limit(reach))
+  } else {
+    any next: Correction { stops_before(problem, request, result.repairs, next) }
+  }
+
   var repairs: List<Repair> = [first]
   var ending = extend(Scope(problem, layers, reach), edit repairs, count, max_nodes, patience)
   if ending is :gave_up {
@@ -296,7 +309,9 @@ internal fn suggestions_from(
     grammar = grammars.tidied(problem.grammar)
     tidy = problem.tidied(grammar)
     tidy_layers = chart.fill(tidy)
+    proof asks_the_same(problem, tidy, request, repairs)
     ending = extend(Scope(tidy, tidy_layers, reach), edit repairs, count, max_nodes, none)
+    proof asks_the_same(problem, tidy, request, repairs)
   }
 
   Suggestions { repairs, is_complete: ending is :complete }
@@ -312,29 +327,71 @@ fn extend(
   max_nodes: NodeLimit,
   take patience: Patience?,
 ) -> Ending {
+  spec request = Request { reach: scope.max_cost, count, max_nodes }
+
+  proved require are_best(scope.problem, request, repairs)
+  claim terminates
+  claim repairs.first() == (old repairs).first() and are_best(scope.problem, request, repairs)
+  claim match result {
+    :complete => lists_all_below(scope.problem, repairs, over_limit(scope.max_cost))
+    :cut_short => any next: Correction { stops_before(scope.problem, request, repairs, next) }
+    :gave_up => old patience is not none
+  }
+
+  proof knows_all(scope)
+
   // The search will come to these too, though maybe after others that tie with them.
   var listed = readings_of(scope, repairs), search = Search(scope)
   patience = patience.map(limit => limit.after(repairs[0].steps.size))
-  most = census.most_readings(scope.problem.grammar, scope.vocabulary)
+  all_readings = census.of_start(scope.problem.grammar, scope.vocabulary)
   loop {
-    if most == repairs.size { return :complete }
+    // The list keeps up with the search.
+    invariant search.is_valid(scope) and mirrors(scope, repairs, listed, search.found(scope))
+    invariant repairs.first() == (old repairs).first() and are_best(scope.problem, request, repairs)
+    invariant (patience is none) == (old patience is none)
+      and search.found(scope).size <= repairs.size
+    decreases (count - repairs.size, repairs.size - search.found(scope).size)
+
+    if all_readings is some(all) and all.count == repairs.size {
+      proof lists_every_reading(scope, request, repairs, all)
+      return :complete
+    }
+
+    spec before = search.found(scope)
     found = match search.next(scope, patience) {
       :found(found) => found
-      :no_more => return :complete
+      :no_more => {
+        proof lists_all(scope, request, search, before, repairs, listed, over_limit(scope.max_cost))
+        return :complete
+      }
       :gave_up => return :gave_up
     }
 
+    proof comes_next(scope, request, search, before, repairs, listed, found)
     if not listed.add(found.reading) { continue }
-    if repairs.size == count or found.score.nodes > max_nodes { return :cut_short }
+    if repairs.size == count or found.score.nodes > max_nodes {
+      proof may_stop(scope.problem, request, repairs, correction_in(found.draft))
+      return :cut_short
+    }
+
     next = repair_of(scope.problem.costs, found.piece(scope.problem))
+    proof may_list(scope, request, repairs, found, next)
     patience = patience.map(limit => limit.after(next.steps.size))
     repairs.push(next)
   }
 }
 
 fn readings_of(scope: Scope, repairs: [Repair]) -> Readings {
+  proved require every each in repairs { scope.vocabulary.knows_all(each.tokens) }
+  claim are_readings_of(scope, repairs, result)
+
   var readings = Readings()
-  for each in repairs { _ = readings.add(scope.vocabulary.reading(each.tokens)) }
+  for at, each in repairs {
+    invariant are_readings_of(scope, repairs[..at], readings)
+
+    _ = readings.add(scope.vocabulary.reading(each.tokens))
+  }
+
   readings
 }
 

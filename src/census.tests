@@ -5,7 +5,7 @@ import ./steps { Costs, Token }
 
 fn counted(rules: Str, input: [Token] = []) -> Int? {
   grammar = grammar_of(rules)
-  most_readings(grammar, vocabulary_of(Problem(grammar, input, Costs {}, 0, Map())))
+  of_start(grammar, vocabulary_of(Problem(grammar, input, Costs {}, 0, Map())))?.count
 }
 
 test "choices add up, and the parts of a rule multiply" {

@@ -15,7 +15,7 @@ pub data Problem {
   too_high: Score,
   // Only tidy derivations count.
   is_tidy: Bool = false,
-} where too_high.edits == 0 and too_high.nodes == 0
+} where too_high.edits == 0 and too_high.nodes == 0 and (grammar.is_tidied() or not is_tidy)
 
 pub fn Problem.new(
   grammar: Grammar,
@@ -29,6 +29,8 @@ pub fn Problem.new(
 
 // The same problem for a tidy chart, given the tidied grammar.
 pub fn Problem.tidied(self, grammar: Grammar) -> Problem {
+  proved require grammar.is_tidied()
+
   Problem { ..self, grammar, is_tidy: true }
 }
 

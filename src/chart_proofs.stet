@@ -16,7 +16,7 @@ internal spec fn deletion_at(problem: Problem, at: Int) -> Score {
   if problem.input.get(at) is some(token) { problem.score(:delete(token)) } else { impossible }
 }
 
-spec fn is_allowed(problem: Problem, row: Int, start: Int, size: Int, way: Way) -> Bool {
+internal spec fn is_allowed(problem: Problem, row: Int, start: Int, size: Int, way: Way) -> Bool {
   0 <= row < problem.grammar.rows.size
     and 0 <= min(start, size)
     and start + size <= problem.input.size

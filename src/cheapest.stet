@@ -8,7 +8,7 @@ import ./steps { Step, source, target }
 import ./tree { Tree, all_leaves, all_nodes, are_parses, is_parse, leaves, node_count }
 
 pub proof fn none_scores_less(problem: Problem, layers: [Layer], steps: [Step], tree: Tree) {
-  require is_filled(problem, layers)
+  require is_filled(problem, layers), not problem.is_tidy
   require is_parse(problem.grammar.rules, :name(problem.grammar.start), tree)
   require source(steps) == problem.input, target(steps) == leaves(tree)
   claim chart.best_score(problem, layers) <= total_score(problem.costs, steps, node_count(tree))
@@ -26,7 +26,7 @@ pub spec fn begin_at(problem: Problem, start: Int, steps: [Step]) -> Bool {
   0 <= start and end <= problem.input.size and source(steps) == problem.input[start..end]
 }
 
-pub proof fn bounds_row(
+proof fn bounds_row(
   problem: Problem,
   layers: [Layer],
   row: Int,
@@ -34,7 +34,7 @@ pub proof fn bounds_row(
   steps: [Step],
   trees: [Tree],
 ) {
-  require is_filled(problem, layers), 0 <= row < problem.grammar.rows.size
+  require is_filled(problem, layers), not problem.is_tidy, 0 <= row < problem.grammar.rows.size
   require are_parses(problem.grammar.rules, problem.grammar.phrases[row], trees)
   require begin_at(problem, start, steps), target(steps) == all_leaves(trees)
   decreases (trees.sum(tree => node_count(tree)), row)
@@ -65,7 +65,7 @@ pub proof fn bounds_row(
 
 // A row without parts ends with one token or none, so all its other steps are deletions.
 proof fn bounds_leaf(problem: Problem, layers: [Layer], row: Int, start: Int, steps: [Step]) {
-  require is_filled(problem, layers), 0 <= row < problem.grammar.rows.size
+  require is_filled(problem, layers), not problem.is_tidy, 0 <= row < problem.grammar.rows.size
   require begin_at(problem, start, steps)
   require match problem.grammar.rows[row] {
     :nothing => target(steps).size == 0
@@ -114,8 +114,10 @@ pub proof fn has_tried(
 pub spec fn steps_for(steps: [Step], count: Int) -> Int {
   claim 0 <= result <= steps.size
   claim if 0 <= count <= target(steps).size { target(steps[..result]).size == count }
+  claim result == 0 or steps[result - 1] is not :delete(_)
 
-  if steps.size == 0 or target(steps).size <= count { return steps.size }
+  last = steps.last() else return 0
+  if target(steps).size <= count and last is not :delete(_) { return steps.size }
   steps_for(steps[..steps.size - 1], count)
 }
 

@@ -57,6 +57,7 @@ spec fn are_parts(problem: Problem, goal: Goal, way: Way, first: Draft, second: 
 
 proof fn adds_scores(problem: Problem, goal: Goal, way: Way, first: Draft, second: Draft) {
   require suits(problem, goal, way), are_parts(problem, goal, way, first, second)
+  require own_score(problem, goal, way) < impossible
   claim built(problem, goal, way, first, second).score(problem)
       == own_score(problem, goal, way).plus(first.score(problem)).plus(second.score(problem)) by {
     cases way

@@ -82,6 +82,8 @@ pub fn tidied(grammar: Grammar) -> Grammar {
   }
 }
 
+internal fn Grammar.is_tidied(self) -> Bool { @roles[@start_row] == :whole }
+
 fn grammar_for(start: Str, rules: [Rule], is_tidy: Bool) -> Grammar fails UndefinedName {
   claim succeeds == is_closed(start, rules)
   claim if succeeds {
@@ -283,8 +285,6 @@ pub spec fn are_defined(rules: [Rule], body: [Symbol]) -> Bool {
     if symbol is :name(name) { defines(rules, name) }
   }
 }
-
-pub spec fn Grammar.is_tidied(self) -> Bool { @roles.get(@start_row) == :whole }
 
 spec fn is_closed(start: Str, rules: [Rule]) -> Bool {
   defines(rules, start) and every rule in rules { are_defined(rules, rule.body) }

@@ -13,7 +13,7 @@ spec fn Correction.score(self, problem: chart.Problem) -> score.Score {
 
 spec fn Repair.words(self, scope: Scope) -> [Int] { scope.vocabulary.words_for(@tokens) }
 
-spec fn over_limit(scope: Scope) -> score.Score { score.Score { cost: u64(scope.max_cost) + 1 } }
+spec fn over_limit(reach: Cost) -> score.Score { score.Score { cost: u64(reach) + 1 } }
 
 spec fn solves(problem: chart.Problem, other: Correction) -> Bool {
   may_suggest_with(problem.grammar, problem.input, other, problem.spellings)
@@ -23,7 +23,7 @@ proof fn traces_the_best(problem: chart.Problem, layers: [chart.Layer]) {
   spec best = correction_in(trace.best_draft(problem, layers))
   spec least = chart.best_score(problem, layers)
 
-  require trace.is_traceable(problem, layers)
+  require trace.is_traceable(problem, layers), not problem.is_tidy
 
   claim every other: Correction {
     if solves(problem, other) { least <= other.score(problem) }
@@ -72,63 +72,139 @@ proof fn edits_have_nodes(problem: chart.Problem, other: Correction) {
   tree.leaves_are_nodes([other.tree])
 }
 
-spec fn is_listable(scope: Scope, found: Repair, max_nodes: NodeLimit) -> Bool {
-  is_honest_with(
-    scope.problem.grammar, scope.problem.input, scope.problem.costs, found, scope.problem.spellings,
-  )
-    and found.cost <= scope.max_cost
-    and node_count(found.tree) <= max_nodes
+// The limits on a list.
+spec data Request { reach: Cost, count: Count, max_nodes: NodeLimit }
+
+spec fn is_listable(problem: chart.Problem, request: Request, found: Repair) -> Bool {
+  is_honest_with(problem.grammar, problem.input, problem.costs, found, problem.spellings)
+    and found.cost <= request.reach
+    and node_count(found.tree) <= request.max_nodes
 }
 
-spec fn are_listable(scope: Scope, repairs: [Repair], max_nodes: NodeLimit) -> Bool {
-  are_ranked(scope.problem.costs, repairs)
-    and every found in repairs { is_listable(scope, found, max_nodes) }
-}
-
-spec fn is_first(scope: Scope, first: Repair, max_nodes: NodeLimit) -> Bool {
-  is_listable(scope, first, max_nodes)
-    and first.correction().score(scope.problem) == chart.best_score(scope.problem, scope.layers)
-}
-
-spec fn stands_for(scope: Scope, listed: Repair, found: Derivation) -> Bool {
-  opaque
-
-  listed.words(scope) == found.reading.words
-    and listed.correction().score(scope.problem) <= found.score
-    and solves(scope.problem, listed.correction())
-    and node_count(listed.tree) <= Int.max_value()
-}
-
-// The repairs are the first one and what the search has found.
-spec fn mirrors(scope: Scope, repairs: [Repair], known: [Frozen<Derivation>]) -> Bool {
-  opaque
-
-  (every found in known {
-    any listed in repairs { stands_for(scope, listed, found.value) }
-  })
-    and every at in 1..repairs.size {
-      any found in known { stands_for(scope, repairs[at], found.value) }
+// They're in order, and whatever they leave out is no better than the last.
+spec fn are_best(problem: chart.Problem, request: Request, repairs: [Repair]) -> Bool {
+  0 < repairs.size <= request.count
+    and are_ranked(problem.costs, repairs)
+    and (every found in repairs { is_listable(problem, request, found) })
+    and every other: Correction {
+      if solves(problem, other) and not is_listed(problem.costs, repairs, other) {
+        repairs[repairs.size - 1].correction().rank(problem.costs) <= other.rank(problem.costs)
+      }
     }
 }
 
-spec fn lists_all_below(scope: Scope, repairs: [Repair], bound: score.Score) -> Bool {
+proof fn is_best_alone(problem: chart.Problem, request: Request, first: Repair) {
+  require is_listable(problem, request, first),
+    every other: Correction {
+      if solves(problem, other) { first.correction().score(problem) <= other.score(problem) }
+    }
+
+  claim are_best(problem, request, [first])
+
+  prove every other: Correction {
+    if solves(problem, other) {
+      first.correction().rank(problem.costs) <= other.rank(problem.costs)
+    }
+  } by {
+    ranks_like_scores(problem, first.correction(), other)
+  }
+}
+
+// Nothing that's claimed of a list depends on the grammar's rows.
+proof fn asks_the_same(
+  problem: chart.Problem,
+  tidy: chart.Problem,
+  request: Request,
+  repairs: [Repair],
+) {
+  require tidy.grammar.rules == problem.grammar.rules, tidy.grammar.start == problem.grammar.start
+  require tidy.input == problem.input,
+    identical(tidy.costs, problem.costs),
+    identical(tidy.spellings, problem.spellings)
+  claim are_best(tidy, request, repairs) == are_best(problem, request, repairs)
+  claim lists_all_below(tidy, repairs, over_limit(request.reach))
+    == lists_all_below(problem, repairs, over_limit(request.reach))
+  claim every next: Correction {
+    stops_before(tidy, request, repairs, next) == stops_before(problem, request, repairs, next)
+  }
+
+  prove every other: Correction { solves(tidy, other) == solves(problem, other) }
+}
+
+proof fn knows_all(scope: Scope) {
+  claim every other: Correction {
+    if solves(scope.problem, other) { scope.vocabulary.knows_all(target(other.steps)) }
+  } by {
+    scopes.has_vocabulary(scope)
+    derivation.knows_corrections(scope.problem, scope.vocabulary, other.steps, other.tree)
+  }
+}
+
+spec fn has_words(scope: Scope, repairs: [Repair], words: [Int]) -> Bool {
+  any found in repairs { found.words(scope) == words }
+}
+
+// A list has the best correction for each reading that it has.
+proof fn lists_by_words(scope: Scope, request: Request, repairs: [Repair], other: Correction) {
+  spec words = scope.vocabulary.words_for(target(other.steps))
+
+  require are_best(scope.problem, request, repairs), solves(scope.problem, other)
+
+  claim if has_words(scope, repairs, words) {
+    is_listed(scope.problem.costs, repairs, other)
+  } else {
+    is_new(repairs, other)
+  }
+
+  knows_all(scope)
+  prove every found in repairs {
+    (found.words(scope) == words) == read_the_same(found.tokens, target(other.steps))
+      and read_the_same(found.tokens, target(other.steps))
+        == read_the_same(target(other.steps), found.tokens)
+  } by {
+    reading.words_tell_apart(scope.vocabulary, target(other.steps), found.tokens)
+  }
+}
+
+spec fn are_readings_of(scope: Scope, repairs: [Repair], readings: Readings) -> Bool {
+  (every found in repairs { readings.added.has(found.words(scope)) })
+    and every words in readings.added { has_words(scope, repairs, words) }
+}
+
+// The readings are those of the repairs, and have all that the search has found.
+spec fn mirrors(
+  scope: Scope,
+  repairs: [Repair],
+  listed: Readings,
+  known: [Frozen<Derivation>],
+) -> Bool {
+  are_readings_of(scope, repairs, listed)
+    and every found in known { listed.added.has(found.reading.words) }
+}
+
+spec fn lists_all_below(problem: chart.Problem, repairs: [Repair], bound: score.Score) -> Bool {
   every other: Correction {
-    if solves(scope.problem, other) and other.score(scope.problem) < bound {
-      is_listed(scope.problem.costs, repairs, other)
+    if solves(problem, other) and other.score(problem) < bound {
+      is_listed(problem.costs, repairs, other)
     }
   }
 }
 
 proof fn lists_all(
   scope: Scope,
+  request: Request,
   search: Search,
   known: [Frozen<Derivation>],
   repairs: [Repair],
+  listed: Readings,
   bound: score.Score,
 ) {
-  require search.is_valid(scope), mirrors(scope, repairs, known), bound <= search.floor(scope)
+  require search.is_valid(scope),
+    mirrors(scope, repairs, listed, known),
+    bound <= search.floor(scope)
+  require are_best(scope.problem, request, repairs)
   require every found in search.found(scope) { known.has(found) or bound <= found.score }
-  claim lists_all_below(scope, repairs, bound)
+  claim lists_all_below(scope.problem, repairs, bound)
 
   prove every other: Correction {
     if solves(scope.problem, other) and other.score(scope.problem) < bound {
@@ -136,82 +212,92 @@ proof fn lists_all(
     }
   } by {
     searches.misses_none(scope, search, other.steps, other.tree)
-    words = scope.vocabulary.words_for(target(other.steps))
-    if known.first_where(
-      each => each.reading.words == words and each.score <= other.score(scope.problem)
-    ) is some(found) {
-      if repairs.first_where(each => stands_for(scope, each, found.value)) is some(listed) {
-        reading.words_tell_apart(
-          scope.vocabulary,
-          found.reading,
-          listed.tokens,
-          target(other.steps),
-        )
-        ranks_like_scores(scope.problem, listed.correction(), other)
-      }
-    }
+    prove has_words(scope, repairs, scope.vocabulary.words_for(target(other.steps)))
+    lists_by_words(scope, request, repairs, other)
+  }
+}
+
+// The repairs read differently, so if they're as many as the grammar has, none is missing.
+proof fn lists_every_reading(scope: Scope, request: Request, repairs: [Repair], all: Census) {
+  spec grammar = scope.problem.grammar
+
+  require are_best(scope.problem, request, repairs), all.count == repairs.size
+  require census.has_sentences(grammar, scope.vocabulary, all)
+
+  claim lists_all_below(scope.problem, repairs, over_limit(request.reach))
+
+  knows_all(scope)
+  prove every found in repairs { all.readings.has(found.words(scope)) } by {
+    prove solves(scope.problem, found.correction())
+  }
+
+  prove every at, later in repairs {
+    every earlier in repairs[..at] { later.words(scope) != earlier.words(scope) }
+  } by {
+    prove solves(scope.problem, later.correction())
+    reading.words_tell_apart(scope.vocabulary, later.tokens, earlier.tokens)
+  }
+
+  pigeonhole(repairs, found => found.words(scope), all.readings)
+  prove every other: Correction {
+    if solves(scope.problem, other) { is_listed(scope.problem.costs, repairs, other) }
+  } by {
+    prove all.readings.has(scope.vocabulary.words_for(target(other.steps)))
+    lists_by_words(scope, request, repairs, other)
   }
 }
 
 // It's the best correction that reads like none of the repairs.
-spec fn is_next(scope: Scope, repairs: [Repair], next: Correction) -> Bool {
-  costs = scope.problem.costs
-  solves(scope.problem, next)
-    and total_cost(costs, next.steps) <= scope.max_cost
+spec fn is_next(
+  problem: chart.Problem,
+  request: Request,
+  repairs: [Repair],
+  next: Correction,
+) -> Bool {
+  solves(problem, next)
+    and total_cost(problem.costs, next.steps) <= request.reach
     and is_new(repairs, next)
-    and lists_all_below(scope, repairs, next.score(scope.problem))
-    and every listed in repairs {
-      listed.correction().score(scope.problem) <= next.score(scope.problem)
-    }
+    and lists_all_below(problem, repairs, next.score(problem))
 }
 
 proof fn comes_next(
   scope: Scope,
+  request: Request,
   search: Search,
   known: [Frozen<Derivation>],
   repairs: [Repair],
-  max_nodes: NodeLimit,
+  listed: Readings,
   found: Frozen<Derivation>,
 ) {
   spec next = correction_in(found.draft)
 
   require search.is_valid(scope),
     search.found(scope) == known + [found],
-    mirrors(scope, repairs, known)
-  require repairs.size > 0, is_first(scope, repairs[0], max_nodes)
+    mirrors(scope, repairs, listed, known)
+  require are_best(scope.problem, request, repairs), request.reach == scope.max_cost
 
   claim is_whole(scope, found.value)
-    and (found.score.nodes > max_nodes) == (node_count(next.tree) > max_nodes)
-  claim every earlier in known { earlier.reading.words != found.reading.words }
-  claim if found.reading.words == repairs[0].words(scope) {
-    mirrors(scope, repairs, known + [found])
+    and (found.score.nodes > request.max_nodes) == (node_count(next.tree) > request.max_nodes)
+  claim if listed.added.has(found.reading.words) {
+    known.size < repairs.size
   } else {
-    is_next(scope, repairs, next)
+    is_next(scope.problem, request, repairs, next)
   }
 
   prove search.found(scope)[known.size] == found
   prove derivation.is_sound(scope.problem, scope.vocabulary, found.value)
     and found.goal == scope.root()
   prove is_whole(scope, found.value)
-  prove every earlier in known {
-    earlier.reading.words != found.reading.words and earlier.score <= found.score
-  }
-
   edits_have_nodes(scope.problem, next)
-  scopes.has_chart(scope)
-  cheapest.none_scores_less(scope.problem, scope.layers, next.steps, next.tree)
-  if found.reading.words == repairs[0].words(scope) {
-    prove stands_for(scope, repairs[0], found.value)
+  if listed.added.has(found.reading.words) {
+    pigeonhole(
+      search.found(scope),
+      each => rankings.words_of(each),
+      repairs.map(each => each.words(scope)),
+    )
   } else {
-    lists_all(scope, search, known, repairs, found.score)
-    prove every listed in repairs {
-      listed.words(scope) != found.reading.words
-        and listed.correction().score(scope.problem) <= found.score
-    }
-
-    prove every listed in repairs { not read_the_same(target(next.steps), listed.tokens) } by {
-      reading.words_tell_apart(scope.vocabulary, found.reading, target(next.steps), listed.tokens)
-    }
+    lists_all(scope, request, search, known, repairs, listed, found.score)
+    lists_by_words(scope, request, repairs, next)
   }
 }
 
@@ -229,66 +315,62 @@ spec fn is_whole(scope: Scope, found: Derivation) -> Bool {
 
 proof fn may_list(
   scope: Scope,
-  known: [Frozen<Derivation>],
+  request: Request,
   repairs: [Repair],
-  max_nodes: NodeLimit,
   found: Frozen<Derivation>,
   next: Repair,
 ) {
-  require mirrors(scope, repairs, known),
-    are_listable(scope, repairs, max_nodes),
-    is_whole(scope, found.value)
-  require next.correction() == correction_in(found.draft),
-    is_next(scope, repairs, next.correction())
-  require describes_steps(scope.problem.costs, next), node_count(next.tree) <= max_nodes
-  claim mirrors(scope, repairs + [next], known + [found])
-    and are_listable(scope, repairs + [next], max_nodes)
+  spec problem = scope.problem
 
-  prove stands_for(scope, next, found.value)
+  require are_best(problem, request, repairs),
+    is_whole(scope, found.value),
+    repairs.size < request.count
+  require next.correction() == correction_in(found.draft),
+    is_next(problem, request, repairs, next.correction())
+  require describes_steps(problem.costs, next), node_count(next.tree) <= request.max_nodes
+
+  claim are_best(problem, request, repairs + [next]) and next.words(scope) == found.reading.words
+
+  prove is_listable(problem, request, next)
+    and not is_listed(problem.costs, repairs, next.correction())
   prove every listed in repairs {
-    listed.correction().rank(scope.problem.costs) <= next.correction().rank(scope.problem.costs)
+    listed.correction().rank(problem.costs) <= next.correction().rank(problem.costs)
+  }
+
+  prove every other: Correction {
+    if solves(problem, other) and not is_listed(problem.costs, repairs, other) {
+      next.correction().rank(problem.costs) <= other.rank(problem.costs)
+    }
+  } by {
+    ranks_like_scores(problem, next.correction(), other)
   }
 }
 
 spec fn stops_before(
-  scope: Scope,
+  problem: chart.Problem,
+  request: Request,
   repairs: [Repair],
-  count: Count,
-  max_nodes: NodeLimit,
   next: Correction,
 ) -> Bool {
-  chart.Problem { grammar, input, costs, spellings, .. } = scope.problem
-  solves(scope.problem, next)
-    and total_cost(costs, next.steps) <= scope.max_cost
+  chart.Problem { grammar, input, costs, spellings, .. } = problem
+  solves(problem, next)
+    and total_cost(costs, next.steps) <= request.reach
     and is_new(repairs, next)
-    and (repairs.size == count
-      or is_in_the_way_with(grammar, input, costs, max_nodes, repairs, next, spellings))
-    and every other: Correction {
-      if solves(scope.problem, other) and not is_listed(costs, repairs, other) {
-        repairs.last() is some(last) and last.correction().rank(costs) <= other.rank(costs)
-      }
-    }
+    and (repairs.size == request.count
+      or is_in_the_way_with(grammar, input, costs, request.max_nodes, repairs, next, spellings))
 }
 
-proof fn may_stop(
-  scope: Scope,
-  repairs: [Repair],
-  count: Count,
-  max_nodes: NodeLimit,
-  next: Correction,
-) {
-  require are_listable(scope, repairs, max_nodes), repairs.size > 0, is_next(scope, repairs, next)
-  require repairs.size == count or node_count(next.tree) > max_nodes
-  claim stops_before(scope, repairs, count, max_nodes, next)
+proof fn may_stop(problem: chart.Problem, request: Request, repairs: [Repair], next: Correction) {
+  require is_next(problem, request, repairs, next)
+  require repairs.size == request.count or node_count(next.tree) > request.max_nodes
+  claim stops_before(problem, request, repairs, next)
 
-  costs = scope.problem.costs
-  last = repairs[repairs.size - 1].correction()
   prove every other: Correction {
-    if solves(scope.problem, other) and not is_listed(costs, repairs, other) {
-      last.rank(costs) <= other.rank(costs)
-        and (node_count(other.tree) > max_nodes or next.rank(costs) <= other.rank(costs))
+    if solves(problem, other) and not is_listed(problem.costs, repairs, other) {
+      node_count(other.tree) > request.max_nodes
+        or next.rank(problem.costs) <= other.rank(problem.costs)
     }
   } by {
-    ranks_like_scores(scope.problem, last, other)
+    if node_count(other.tree) <= request.max_nodes { ranks_like_scores(problem, next, other) }
   }
 }

@@ -5,7 +5,6 @@ part rankings_proofs
 
 import ./agenda as agendas { Agenda, Choice }
 import ./chart
-import ./cheapest
 import ./derivation { Derivation, is_goal, is_sound, own_words }
 import ./reading { Readings }
 import ./scope as scopes { Scope }

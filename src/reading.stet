@@ -32,8 +32,17 @@ pub fn Vocabulary.reading(self, tokens: [Token]) -> Reading {
 }
 
 pub fn Vocabulary.words_by_kind(self) -> Map<Text, List<Size>> {
+  claim @is_indexed_by(result)
+
   var by_kind = Map<Text, List<Size>>()
-  for (kind, _), word in @words { by_kind.get_or_insert(kind, []).push(word) }
+  for key, word in @words {
+    invariant every done, number in @words {
+      _rest.has(done) or (by_kind.get(done.0) is some(words) and words.has(number))
+    }
+
+    by_kind.get_or_insert(key.0, []).push(word)
+  }
+
   by_kind
 }
 
@@ -153,6 +162,18 @@ pub fn Readings.add(edit self, reading: Reading) -> Bool {
 
 pub spec fn Vocabulary.knows(self, token: Token) -> Bool { @words.has((token.kind, token.text)) }
 
+pub spec fn Vocabulary.knows_all(self, tokens: [Token]) -> Bool {
+  every token in tokens { @knows(token) }
+}
+
+pub spec fn Vocabulary.is_indexed_by(self, by_kind: Map<Text, List<Size>>) -> Bool {
+  every token: Token {
+    if @knows(token) {
+      by_kind.get(token.kind) is some(words) and any word in words { word == @word_for(token) }
+    }
+  }
+}
+
 // A token that isn't in the vocabulary gets a word that's in no reading.
 spec fn Vocabulary.word_for(self, token: Token) -> Int {
   if @words.get((token.kind, token.text)) is some(word) { word } else { -1 }
@@ -168,14 +189,10 @@ spec fn are_unique(words: Map<(Text, Text), Size>) -> Bool {
   }
 }
 
-pub proof fn words_tell_apart(
-  vocabulary: Vocabulary,
-  reading: Reading,
-  tokens: [Token],
-  others: [Token],
-) {
-  require reading.words == vocabulary.words_for(tokens)
-  claim (reading.words == vocabulary.words_for(others)) == read_the_same(tokens, others)
+pub proof fn words_tell_apart(vocabulary: Vocabulary, tokens: [Token], others: [Token]) {
+  require vocabulary.knows_all(tokens)
+  claim (vocabulary.words_for(tokens) == vocabulary.words_for(others))
+    == read_the_same(tokens, others)
 }
 
 spec fn fingerprint_of(words: [Int]) -> Fingerprint {

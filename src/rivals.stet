@@ -2,15 +2,17 @@
 // parts, as in cheapest.stet, and the ranks of those parts make a choice that has been settled.
 
 import ./agenda { Choice }
-import ./chart { Way }
+import ./chart { Problem, Way }
 import ./cheapest { begin_at, splits_steps, splits_trees, steps_for }
 import ./derivation { own_words }
+import ./grouping { ends_left_recursive, groups_left }
+import ./late_deletions { delete_late }
 import ./rankings as ranking { Rankings, total, way_score, words_of }
 import ./scope as scopes { Scope }
 import ./score as scores { Score, total_score }
 import ./steps { Step, adds_as_spelled, changes_kinds, source, target }
 import ./trace { Goal, suits }
-import ./tree { Tree, all_leaves, all_nodes, are_parses, node_count }
+import ./tree { Tree, all_leaves, all_nodes, are_parses, is_parse, leaves, node_count }
 
 // How a rival reads, and what it scores.
 pub spec data Rival { words: List<Int>, score: Score }
@@ -29,6 +31,20 @@ pub spec fn is_matched(scope: Scope, rankings: Rankings, goal: Goal, rival: Riva
   rankings.has(goal, rival.words, rival.score) or rankings.floor(scope, goal) <= rival.score
 }
 
+// In a tidy chart, a row only answers for the tidy derivations that suit its role.
+spec fn is_open_to(problem: Problem, row: Size, steps: [Step], trees: [Tree]) -> Bool {
+  rules = problem.grammar.rules
+  role = problem.grammar.roles.get(row)
+  if problem.is_tidy {
+    delete_late(problem, steps)
+      and (every tree in trees { groups_left(rules, tree) })
+      and (role == :whole or not ends_by_deleting(steps))
+      and (role != :operand or not ends_left_recursive(rules, trees))
+  }
+}
+
+spec fn ends_by_deleting(steps: [Step]) -> Bool { steps.last() is some(:delete(_)) }
+
 // The steps go through the goal's stretch, and only make the edits that a suggestion may.
 pub spec fn are_steps_for(scope: Scope, goal: Goal, steps: [Step]) -> Bool {
   goal.row < scope.problem.grammar.rows.size
@@ -38,18 +54,35 @@ pub spec fn are_steps_for(scope: Scope, goal: Goal, steps: [Step]) -> Bool {
     and changes_kinds(steps)
 }
 
-pub proof fn matches_all(
-  scope: Scope,
-  rankings: Rankings,
-  goal: Goal,
-  steps: [Step],
-  trees: [Tree],
-) {
+// A rival of the whole input reads like a tidy one that's as good.
+pub proof fn matches_whole(scope: Scope, rankings: Rankings, steps: [Step], parse: Tree) {
+  spec grammar = scope.problem.grammar
+
+  require rankings.is_valid(scope), are_steps_for(scope, scope.root(), steps)
+  require target(steps) == leaves(parse), is_parse(grammar.rules, :name(grammar.start), parse)
+
+  claim is_matched(scope, rankings, scope.root(), rival_for(scope, steps, node_count(parse)))
+
+  tidy_steps = late_deletions.delayed(scope.problem, steps)
+  tidy_parse = grouping.regrouped(grammar.rules, parse)
+  late_deletions.delaying_does_no_harm(scope.problem, steps)
+  grouping.regrouping_does_no_harm(grammar.rules, :name(grammar.start), parse)
+  if scope.problem.is_tidy {
+    matches_all(scope, rankings, scope.root(), tidy_steps, [tidy_parse])
+    prove rival_for(scope, tidy_steps, node_count(parse)).score
+      <= rival_for(scope, steps, node_count(parse)).score
+  } else {
+    matches_all(scope, rankings, scope.root(), steps, [parse])
+  }
+}
+
+proof fn matches_all(scope: Scope, rankings: Rankings, goal: Goal, steps: [Step], trees: [Tree]) {
   require rankings.is_valid(scope),
     are_steps_for(scope, goal, steps),
     target(steps) == all_leaves(trees)
   require are_parses(scope.problem.grammar.rules, scope.problem.grammar.phrases[goal.row], trees)
-  decreases (trees.sum(tree => node_count(tree)), goal.row)
+  require is_open_to(scope.problem, goal.row, steps, trees)
+  decreases (trees.sum(tree => node_count(tree)), goal.row, steps.size)
   claim is_matched(scope, rankings, goal, rival_for(scope, steps, all_nodes(trees)))
 
   grammar = scope.problem.grammar
@@ -58,6 +91,7 @@ pub proof fn matches_all(
     cut = steps_for(steps, all_leaves(trees[..count]).size)
     splits_trees(grammar.rules, grammar.phrases[left], grammar.phrases[right], trees)
     splits_steps(scope.problem, goal.start, steps, cut)
+    late_deletions.splits(scope.problem, steps, cut)
     way = Way.split(Size(source(steps[..cut]).size))
     scopes.parts_are_alike(scope, goal, way)
     matches_all(scope, rankings, scope.parts(goal, way)[0], steps[..cut], trees[..count])
@@ -74,7 +108,14 @@ pub proof fn matches_all(
     )
   } else {
     if grammar.rows[goal.row] is :name(_, _) {
-      if trees[0] is :node(_, rule, children) {
+      if grammar.roles[goal.row] == :whole and ends_by_deleting(steps) {
+        last = steps.size - 1
+        splits_steps(scope.problem, goal.start, steps, last)
+        late_deletions.splits(scope.problem, steps, last)
+        scopes.parts_are_alike(scope, goal, :delete_last)
+        matches_all(scope, rankings, scope.parts(goal, :delete_last)[0], steps[..last], trees)
+        matches_delete_last(scope, rankings, goal, steps, all_nodes(trees))
+      } else if trees[0] is :node(_, rule, children) {
         scopes.parts_are_alike(scope, goal, :rule(rule))
         matches_all(scope, rankings, scope.parts(goal, :rule(rule))[0], steps, children)
         matches_rule(scope, rankings, goal, rule, steps, all_nodes(children))
@@ -128,7 +169,9 @@ proof fn matches_rule(
   steps: [Step],
   nodes: Int,
 ) {
-  require rankings.is_valid(scope), nodes >= 0
+  require rankings.is_valid(scope),
+    nodes >= 0,
+    way_score(scope, goal, :rule(rule)) == scores.one_node
   require are_matched(
     scope,
     rankings,
@@ -142,34 +185,29 @@ proof fn matches_rule(
   matches_way(scope, rankings, goal, :rule(rule), rival_for(scope, steps, nodes), no_rival())
 }
 
+spec fn is_leaf_for(scope: Scope, goal: Goal, steps: [Step]) -> Bool {
+  match scope.problem.grammar.rows.get(goal.row) {
+    some(:nothing) => target(steps).size == 0
+    some(:token(kind)) => target(steps).size == 1 and target(steps)[0].kind == kind
+    else => false
+  }
+}
+
 // A row without parts ends with one token or none, so all its other steps are deletions.
 proof fn matches_leaf(scope: Scope, rankings: Rankings, goal: Goal, steps: [Step]) {
   require rankings.is_valid(scope), are_steps_for(scope, goal, steps)
-  require match scope.problem.grammar.rows[goal.row] {
-    :nothing => target(steps).size == 0
-    :token(kind) => target(steps).size == 1 and target(steps)[0].kind == kind
-    else => false
-  }
-
+  require is_leaf_for(scope, goal, steps), is_open_to(scope.problem, goal.row, steps, [])
   decreases steps.size
   claim is_matched(scope, rankings, goal, rival_for(scope, steps, target(steps).size))
 
   nodes = target(steps).size
   if steps.size > 0 and steps[0] is :delete(_) {
     splits_steps(scope.problem, goal.start, steps, 1)
+    late_deletions.splits(scope.problem, steps, 1)
+    may_delete_first(scope, goal, steps)
     scopes.parts_are_alike(scope, goal, :delete_first)
     matches_leaf(scope, rankings, scope.parts(goal, :delete_first)[0], steps[1..])
-    splits_rival(scope, steps, 1, 0, nodes)
-    prove rival_for(scope, steps, nodes)
-      == joined(scope, goal, :delete_first, rival_for(scope, steps[1..], nodes), no_rival())
-    matches_way(
-      scope,
-      rankings,
-      goal,
-      :delete_first,
-      rival_for(scope, steps[1..], nodes),
-      no_rival(),
-    )
+    matches_delete_first(scope, rankings, goal, steps, nodes)
   } else {
     if steps.size > 1 {
       last = steps.size - 1
@@ -177,25 +215,92 @@ proof fn matches_leaf(scope: Scope, rankings: Rankings, goal: Goal, steps: [Step
       prove steps[last] is :delete(_)
       scopes.parts_are_alike(scope, goal, :delete_last)
       matches_leaf(scope, rankings, scope.parts(goal, :delete_last)[0], steps[..last])
-      splits_rival(scope, steps, last, nodes, 0)
-      prove rival_for(scope, steps, nodes)
-        == joined(scope, goal, :delete_last, rival_for(scope, steps[..last], nodes), no_rival())
-      matches_way(
-        scope,
-        rankings,
-        goal,
-        :delete_last,
-        rival_for(scope, steps[..last], nodes),
-        no_rival(),
-      )
+      matches_delete_last(scope, rankings, goal, steps, nodes)
     } else {
-      way: Way = if goal.size == 0 { :from_empty } else { :from_token }
-      scopes.parts_are_alike(scope, goal, way)
-      prove trace.own_step(scope.problem, goal, way) == steps.first()
-      prove rival_for(scope, steps, nodes) == joined(scope, goal, way, no_rival(), no_rival())
-      matches_way(scope, rankings, goal, way, no_rival(), no_rival())
+      matches_one_step(scope, rankings, goal, steps)
     }
   }
+}
+
+proof fn matches_one_step(scope: Scope, rankings: Rankings, goal: Goal, steps: [Step]) {
+  spec rival = rival_for(scope, steps, target(steps).size)
+
+  require rankings.is_valid(scope), steps.size <= 1, are_steps_for(scope, goal, steps)
+  require is_leaf_for(scope, goal, steps), not ends_by_deleting(steps)
+
+  claim is_matched(scope, rankings, goal, rival)
+
+  way: Way = if goal.size == 0 { :from_empty } else { :from_token }
+  scopes.parts_are_alike(scope, goal, way)
+  prove trace.own_step(scope.problem, goal, way) == steps.first()
+  prove rival == joined(scope, goal, way, no_rival(), no_rival())
+  matches_way(scope, rankings, goal, way, no_rival(), no_rival())
+}
+
+// In a tidy chart, the last step makes the row's token, and the deleted one couldn't stand in.
+proof fn may_delete_first(scope: Scope, goal: Goal, steps: [Step]) {
+  require are_steps_for(scope, goal, steps), is_open_to(scope.problem, goal.row, steps, [])
+  require steps.first() is some(:delete(_)), is_leaf_for(scope, goal, steps)
+
+  claim chart.is_allowed(scope.problem, goal.row, goal.start, goal.size, :delete_first)
+
+  if scope.problem.is_tidy {
+    last = steps.size - 1
+    splits_steps(scope.problem, goal.start, steps, last)
+    splits_steps(scope.problem, goal.start, steps, 1)
+    prove target(steps[..last]).size == 0
+    late_deletions.blocks_none(scope.problem, steps)
+    prove steps[last] is :keep(_) | :replace(_, _) and goal.size > 1
+    prove steps[0] == :delete(scope.problem.input[goal.start])
+    prove source([steps[last]]) == [scope.problem.input[goal.start + goal.size - 1]]
+    prove target(steps) == target([steps[last]])
+  }
+}
+
+proof fn matches_delete_first(
+  scope: Scope,
+  rankings: Rankings,
+  goal: Goal,
+  steps: [Step],
+  nodes: Int,
+) {
+  spec rest = rival_for(scope, steps[min(1, steps.size)..], nodes)
+
+  require rankings.is_valid(scope),
+    are_steps_for(scope, goal, steps),
+    steps.first() is some(:delete(_))
+  require nodes >= 0, are_matched(scope, rankings, goal, :delete_first, rest, no_rival())
+  require chart.is_allowed(scope.problem, goal.row, goal.start, goal.size, :delete_first)
+
+  claim is_matched(scope, rankings, goal, rival_for(scope, steps, nodes))
+
+  splits_steps(scope.problem, goal.start, steps, 1)
+  splits_rival(scope, steps, 1, 0, nodes)
+  prove steps[..1] == [Step.delete(scope.problem.input[goal.start])]
+  prove way_score(scope, goal, :delete_first) == rival_for(scope, steps[..1], 0).score
+  prove rival_for(scope, steps, nodes) == joined(scope, goal, :delete_first, rest, no_rival())
+  matches_way(scope, rankings, goal, :delete_first, rest, no_rival())
+}
+
+proof fn matches_delete_last(
+  scope: Scope,
+  rankings: Rankings,
+  goal: Goal,
+  steps: [Step],
+  nodes: Int,
+) {
+  spec rest = rival_for(scope, steps[..max(steps.size - 1, 0)], nodes)
+
+  require rankings.is_valid(scope), are_steps_for(scope, goal, steps), ends_by_deleting(steps)
+  require nodes >= 0, are_matched(scope, rankings, goal, :delete_last, rest, no_rival())
+  require not scope.problem.is_tidy or scope.problem.grammar.roles[goal.row] == :whole
+
+  claim is_matched(scope, rankings, goal, rival_for(scope, steps, nodes))
+
+  splits_steps(scope.problem, goal.start, steps, steps.size - 1)
+  splits_rival(scope, steps, steps.size - 1, nodes, 0)
+  prove rival_for(scope, steps, nodes) == joined(scope, goal, :delete_last, rest, no_rival())
+  matches_way(scope, rankings, goal, :delete_last, rest, no_rival())
 }
 
 proof fn splits_rival(scope: Scope, steps: [Step], cut: Int, front_nodes: Int, back_nodes: Int) {

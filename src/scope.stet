@@ -7,7 +7,7 @@ import ./derivation { are_alike, is_goal, is_vocabulary }
 import ./reading { Vocabulary }
 import ./repeats
 import ./steps { Cost }
-import ./trace { Goal, score_of, subgoals_by, subgoals_of, suits }
+import ./trace { Goal, own_score, score_of, subgoals_by, subgoals_of, suits }
 
 pub type Scope {
   pub readonly problem: Problem,
@@ -85,17 +85,41 @@ pub proof fn parts_are_alike(scope: Scope, goal: Goal, way: Way) {
   }
 }
 
-// The chart's best correction of one stretch will do for any other with the same tokens.
+// The chart's way for one stretch will do for any other with the same tokens.
 pub proof fn alike_scores_no_more(scope: Scope, goal: Goal, other: Goal) {
-  require is_goal(scope.problem, other), are_alike(scope.problem, goal, other)
-  claim score_of(scope.layers, goal) <= score_of(scope.layers, other)
+  spec layers = scope.layers
 
-  if score_of(scope.layers, other) < scope.problem.too_high {
-    best = trace.chosen(scope.problem, scope.layers, other)
-    trace.chosen_fits(scope.problem, scope.layers, other)
-    trace.chosen_has_score(scope.problem, scope.layers, other)
-    cheapest.bounds_row(scope.problem, scope.layers, goal.row, goal.start, best.steps, best.trees)
+  require is_goal(scope.problem, other), are_alike(scope.problem, goal, other)
+  decreases (other.size, score_of(layers, other).rank(), trace.turn_of(layers, other))
+
+  claim score_of(layers, goal) <= score_of(layers, other)
+
+  cheapest.has_tried(scope.problem, layers, goal.row, goal.start, goal.size, :from_empty)
+  if score_of(layers, other) < scope.problem.too_high {
+    way = trace.way_of(layers, other)
+    (parts, others) =
+      (subgoals_by(scope.problem, goal, way), subgoals_by(scope.problem, other, way))
+    trace.leads_down(scope.problem, layers, other)
+    ways_are_alike(scope.problem, goal, other, way)
+    if parts.size > 0 { alike_scores_no_more(scope, parts[0], others[0]) }
+    if parts.size > 1 { alike_scores_no_more(scope, parts[1], others[1]) }
+    trace.offers_a_sum(scope.problem, layers, goal, way)
+    trace.offers_a_sum(scope.problem, layers, other, way)
   }
+}
+
+proof fn ways_are_alike(problem: Problem, goal: Goal, other: Goal, way: Way) {
+  spec others = subgoals_by(problem, other, way)
+
+  require suits(problem, other, way), are_alike(problem, goal, other)
+
+  claim suits(problem, goal, way)
+      and own_score(problem, goal, way) == own_score(problem, other, way) by {
+    cases way
+  }
+
+  claim subgoals_by(problem, goal, way).size == others.size
+    and every at, part in subgoals_by(problem, goal, way) { are_alike(problem, part, others[at]) }
 }
 
 pub proof fn has_chart(scope: Scope) { claim chart.is_filled(scope.problem, scope.layers) }

@@ -58,7 +58,7 @@ pub fn Search.next(edit self, scope: Scope, patience: Patience?) -> Outcome {
     spec before = self
     candidate = @pop(scope) else return :no_more
     @attempt(scope, candidate)
-    @effort += comparing_effort(candidate)
+    @effort = @effort.saturating_add(comparing_effort(candidate))
     if @rankings.of(scope.root()).get(rank) is some(found) { return :found(found) }
     proof uses_up_room(scope, before, self)
   }
@@ -189,7 +189,7 @@ fn Search.open(edit self, scope: Scope, goal: Goal) {
   @offer_all(scope, firsts)
   spec before = self
   @opened.add(goal)
-  @effort += goal_effort
+  @effort = @effort.saturating_add(goal_effort)
   proof opening_keeps_order(scope, before, self, goal)
 }
 
@@ -213,7 +213,7 @@ fn Search.offer(edit self, scope: Scope, choice: Choice) {
     <= (old @agenda).work() + choice.work() - (old @rankings).bound(scope, choice).rank()
 
   spec before = self
-  @effort += 1
+  @effort = @effort.saturating_add(1)
   bound = @rankings.bound(scope, choice)
   if bound.cost <= u64(scope.max_cost) { @agenda.add(Candidate { choice, bound }) }
   proof offering_keeps_order(scope, before, self, Candidate { choice, bound })

@@ -400,5 +400,5 @@ pub proof fn misses_none(scope: Scope, search: Search, path: [steps.Step], parse
     found.reading.words == rival.words and found.score <= rival.score
   }
 
-  rivals.matches_all(scope, search.rankings, scope.root(), path, [parse])
+  rivals.matches_whole(scope, search.rankings, path, parse)
 }

@@ -37,7 +37,7 @@ fn Problem.may_delete_last(self, row: Size) -> Bool {
 }
 
 fn Problem.may_delete_first(self, row: Size, start: Size, size: Size) -> Bool {
-  proved require row < @grammar.rows.size and start + size <= @input.size
+  require row < @grammar.rows.size and start + size <= @input.size
 
   if not @is_tidy { return true }
   :token(kind) = @grammar.rows[row] else return false

@@ -10,24 +10,24 @@ pub spec fn score_of(layers: [Layer], goal: Goal) -> Score {
   chart.score_in(layers.get(goal.size) else [], goal.row, goal.start)
 }
 
-spec fn turn_of(layers: [Layer], goal: Goal) -> Int {
+pub spec fn turn_of(layers: [Layer], goal: Goal) -> Int {
   claim result >= 0
 
   chart.turn_in(layers.get(goal.size) else [], goal.row, goal.start)
 }
 
-spec fn way_of(layers: [Layer], goal: Goal) -> Way {
+pub spec fn way_of(layers: [Layer], goal: Goal) -> Way {
   line = (layers.get(goal.size) else []).get(goal.row) else return :from_empty
   line.ways.get(goal.start) else :from_empty
 }
 
-spec fn is_in_reach(problem: Problem, layers: [Layer], goal: Goal) -> Bool {
+pub spec fn is_in_reach(problem: Problem, layers: [Layer], goal: Goal) -> Bool {
   goal.row < problem.grammar.rows.size
     and goal.start + goal.size <= problem.input.size
     and score_of(layers, goal) < problem.too_high
 }
 
-spec fn is_below(layers: [Layer], goal: Goal, other: Goal) -> Bool {
+pub spec fn is_below(layers: [Layer], goal: Goal, other: Goal) -> Bool {
   (goal.size, score_of(layers, goal), turn_of(layers, goal))
     < (other.size, score_of(layers, other), turn_of(layers, other))
 }
@@ -46,7 +46,7 @@ pub spec fn suits(problem: Problem, goal: Goal, way: Way) -> Bool {
   }
 }
 
-spec fn subgoals_for(problem: Problem, layers: [Layer], goal: Goal) -> [Goal] {
+pub spec fn subgoals_for(problem: Problem, layers: [Layer], goal: Goal) -> [Goal] {
   subgoals_by(problem, goal, way_of(layers, goal))
 }
 
@@ -133,24 +133,42 @@ spec fn chosen_for(problem: Problem, layers: [Layer], subgoals: [Goal], at: Int)
   if subgoals.get(at) is some(subgoal) { chosen(problem, layers, subgoal) } else { no_draft() }
 }
 
-// What the goal's way offers.
-spec fn offer_of(problem: Problem, layers: [Layer], goal: Goal) -> Score {
-  way = way_of(layers, goal)
+// What a way offers the goal.
+pub spec fn offer_of(problem: Problem, layers: [Layer], goal: Goal, way: Way) -> Score {
   Goal { row, start, size } = goal
   earlier = chart.earlier_offer(problem, layers[..size], row, start, way)
   same = chart.same_offer(problem, layers[..size], layers[size], row, start, way)
   if earlier < same { earlier } else { same }
 }
 
-spec fn is_backed(problem: Problem, layers: [Layer], goal: Goal) -> Bool {
-  score_of(layers, goal) == offer_of(problem, layers, goal)
+pub spec fn is_backed(problem: Problem, layers: [Layer], goal: Goal) -> Bool {
+  score_of(layers, goal) == offer_of(problem, layers, goal, way_of(layers, goal))
+}
+
+pub spec fn part_score(problem: Problem, layers: [Layer], goal: Goal, way: Way, at: Size) -> Score {
+  if subgoals_by(problem, goal, way).get(at) is some(part) {
+    score_of(layers, part)
+  } else {
+    Score {}
+  }
+}
+
+pub proof fn offers_a_sum(problem: Problem, layers: [Layer], goal: Goal, way: Way) {
+  require chart.is_filled(problem, layers), suits(problem, goal, way)
+  claim score_of(layers, goal) <= offer_of(problem, layers, goal, way)
+  claim offer_of(problem, layers, goal, way)
+      == own_score(problem, goal, way)
+        .plus(part_score(problem, layers, goal, way, 0))
+        .plus(part_score(problem, layers, goal, way, 1)) by {
+    cases way
+  }
 }
 
 pub spec fn is_traceable(problem: Problem, layers: [Layer]) -> Bool {
   chart.is_filled(problem, layers) and chart.have_no_cycle(problem, layers)
 }
 
-proof fn leads_down(problem: Problem, layers: [Layer], goal: Goal) {
+pub proof fn leads_down(problem: Problem, layers: [Layer], goal: Goal) {
   require is_traceable(problem, layers), is_in_reach(problem, layers, goal)
   claim is_backed(problem, layers, goal)
   claim suits(problem, goal, way_of(layers, goal))
@@ -200,7 +218,7 @@ pub proof fn built_fits(problem: Problem, goal: Goal, way: Way, first: Draft, se
   }
 }
 
-pub proof fn chosen_fits(problem: Problem, layers: [Layer], goal: Goal) {
+proof fn chosen_fits(problem: Problem, layers: [Layer], goal: Goal) {
   require is_traceable(problem, layers), is_in_reach(problem, layers, goal)
   decreases (goal.size, score_of(layers, goal).rank(), turn_of(layers, goal))
   claim fits(problem, goal, chosen(problem, layers, goal))
@@ -244,7 +262,7 @@ proof fn built_has_score(
   }
 }
 
-pub proof fn chosen_has_score(problem: Problem, layers: [Layer], goal: Goal) {
+proof fn chosen_has_score(problem: Problem, layers: [Layer], goal: Goal) {
   require is_traceable(problem, layers), is_in_reach(problem, layers, goal)
   decreases (goal.size, score_of(layers, goal).rank(), turn_of(layers, goal))
   claim score_of(layers, goal) == chosen(problem, layers, goal).score(problem)
