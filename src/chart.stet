@@ -113,7 +113,7 @@ fn Line.consider(edit self, way: Way, score_at: fn(Size) -> Score) {
   }
 }
 
-// The same for a split. Most lose on cost alone, which is the quickest to add up.
+// The same for a split. Few are any better, so it pays to rule the others out first.
 fn Line.consider_split(edit self, left_size: Size, lefts: [Score], rights: [Score]) {
   proved require lefts.size == @scores.size and rights.size == @scores.size
   claim @scores.size == old @scores.size
@@ -122,7 +122,7 @@ fn Line.consider_split(edit self, left_size: Size, lefts: [Score], rights: [Scor
   }
 
   for start in 0..@scores.size {
-    if lefts[start].cost.saturating_add(rights[start].cost) > @scores[start].cost { continue }
+    if not @scores[start].may_lose_to(lefts[start], rights[start]) { continue }
     score = lefts[start].plus(rights[start])
     if score < @scores[start] {
       @scores[start] = score

@@ -21,10 +21,20 @@ pub const one_node = Score { nodes: 1 }
 
 pub fn Score.plus(self, other: Score) -> Score {
   cost = @cost.checked_add(other.cost) else return impossible
-  edits = @edits.checked_add(other.edits)
-    else return Score { cost, edits: countless, nodes: countless }
+  edits = @edits.saturating_add(other.edits)
   if edits == countless { return Score { cost, edits, nodes: countless } }
-  Score { cost, edits, nodes: @nodes.checked_add(other.nodes) else countless }
+  Score { cost, edits, nodes: @nodes.saturating_add(other.nodes) }
+}
+
+// A quick test that's only false if the sum is no better. A count that wraps comes out too low, so
+// it can only let a sum through to be worked out in full.
+pub fn Score.may_lose_to(self, first: Score, second: Score) -> Bool {
+  claim result or self <= first.plus(second)
+
+  (cost, edits) = (first.cost +% second.cost, first.edits +% second.edits)
+  if cost != @cost { return cost < @cost }
+  if edits != @edits { return edits < @edits }
+  first.nodes +% second.nodes < @nodes
 }
 
 // The score of a correction of any size.
