@@ -20,7 +20,6 @@ internal spec fn is_allowed(problem: Problem, row: Int, start: Int, size: Int, w
   0 <= row < problem.grammar.rows.size
     and 0 <= min(start, size)
     and start + size <= problem.input.size
-    and (if way is :rule(rule) { rule < problem.grammar.rules.size })
     and problem.allows(row, start, size, way)
 }
 
@@ -70,8 +69,10 @@ internal spec fn same_offer(
   shape = problem.grammar.rows.get(row) else return impossible
   match (shape, way) {
     (:name(_, rules), :rule(rule))
-      if rules.has(rule) and is_allowed(problem, row, start, size, way) =>
-        score_in(layer, problem.grammar.body_rows[rule], start).plus(one_node)
+      if rules.has(rule)
+        and rule < problem.grammar.body_rows.size
+        and is_allowed(problem, row, start, size, way) =>
+          score_in(layer, problem.grammar.body_rows[rule], start).plus(one_node)
     (:pair(left, right), :split(left_size)) if left_size == size =>
       score_in(layer, left, start).plus(score_in(empty, right, start + size))
     (:pair(left, right), :split(0)) =>

@@ -1,20 +1,12 @@
 // A caller's context-free grammar, and the rows that a chart needs for it.
 
+part operators
+
 // One item of a rule's body: a token of some kind, or whatever the rules for a name derive.
 pub type Symbol = token(kind: Text) | name(name: Text)
 
 // One way to derive a name. A name with several alternatives has a rule for each.
 pub data Rule { name: Text, body: List<Symbol> }
-
-// It begins with its own name, and goes on, as `sum = sum + sum` does.
-internal fn Rule.is_left_recursive(self) -> Bool {
-  @body.size > 1 and @body[0] is :name(name) and name == @name
-}
-
-// It ends with its own name.
-internal fn Rule.is_right_recursive(self) -> Bool {
-  @body.last() is some(:name(name)) and name == @name
-}
 
 // A name that no rule defines is nearly always misspelled. Left alone, it would silently take
 // sentences out of the grammar.
@@ -45,6 +37,8 @@ pub type Grammar {
   pub readonly rules: List<Rule>,
   internal readonly rows: List<Row>,
   internal readonly roles: List<Role>,
+  // The rules that an operand may not use.
+  internal readonly left_recursive: Set<Size>,
   internal readonly start_row: Size,
   // The row of each rule's body.
   internal readonly body_rows: List<Size>,
@@ -55,7 +49,8 @@ pub type Grammar {
   internal readonly phrases: ProofOnly<List<List<Symbol>>>,
 }
   claim is_closed(@start, @rules) and have_phrases(@rules, @rows, @phrases)
-  claim have_roles(@rows, @roles) and end_as_allowed(@rules, @body_rows, @roles)
+  claim have_roles(@rows, @roles) and end_as_allowed(@start, @rules, @body_rows, @roles)
+  claim every rule in @left_recursive { is_left_recursive(@rules, rule) }
   claim @start_row < @rows.size and @phrases[@start_row] == [Symbol.name(@start)]
   claim are_bodies(@rules, @body_rows, @phrases) and @body_rows.size == @rules.size
   claim @users.size == @rows.size and lists_users(@users, @rows, @body_rows)
@@ -92,12 +87,13 @@ fn grammar_for(start: Str, rules: [Rule], is_tidy: Bool) -> Grammar fails Undefi
 
   var builder = Builder { rules: proof_only(rules), rules_by_name: rules_by_name(rules) }
   start_row = builder.add_symbol(:name(start), if is_tidy { :whole } else { :plain })
+  operators = if is_tidy { operators_in(start, rules) } else { Operators {} }
   var body_rows = List<Size>()
   for index, rule in rules {
     invariant builder.rules == rules and body_rows.size == index
-    invariant end_as_allowed(rules, body_rows, builder.roles)
+    invariant end_as_allowed(start, rules, body_rows, builder.roles)
 
-    role: Role = if is_tidy and rule.is_right_recursive() { :operand } else { :plain }
+    role: Role = if operators.right_recursive.has(index) { :operand } else { :plain }
     body_rows.push(builder.add_body(rule.body, role))
   }
 
@@ -108,6 +104,7 @@ fn grammar_for(start: Str, rules: [Rule], is_tidy: Bool) -> Grammar fails Undefi
     rules,
     rows: builder.rows,
     roles: builder.roles,
+    left_recursive: operators.left_recursive,
     start_row,
     body_rows,
     users,
@@ -312,9 +309,10 @@ spec fn have_roles(rows: [Row], roles: [Role]) -> Bool {
   roles.size == rows.size and every at, row in rows { may_have(row, roles[at], roles) }
 }
 
-spec fn end_as_allowed(rules: [Rule], body_rows: [Size], roles: [Role]) -> Bool {
+spec fn end_as_allowed(start: Text, rules: [Rule], body_rows: [Size], roles: [Role]) -> Bool {
   body_rows.size <= rules.size and every index, row in body_rows {
-    roles.get(row) == :plain or (roles.get(row) == :operand and rules[index].is_right_recursive())
+    roles.get(row) == :plain
+      or (roles.get(row) == :operand and is_right_recursive(start, rules, index))
   }
 }
 

@@ -33,13 +33,12 @@ pub spec fn is_matched(scope: Scope, rankings: Rankings, goal: Goal, rival: Riva
 
 // In a tidy chart, a row only answers for the tidy derivations that suit its role.
 spec fn is_open_to(problem: Problem, row: Size, steps: [Step], trees: [Tree]) -> Bool {
-  rules = problem.grammar.rules
   role = problem.grammar.roles.get(row)
   if problem.is_tidy {
     delete_late(problem, steps)
-      and (every tree in trees { groups_left(rules, tree) })
+      and (every tree in trees { groups_left(problem.grammar, tree) })
       and (role == :whole or not ends_by_deleting(steps))
-      and (role != :operand or not ends_left_recursive(rules, trees))
+      and (role != :operand or not ends_left_recursive(problem.grammar, trees))
   }
 }
 
@@ -64,9 +63,9 @@ pub proof fn matches_whole(scope: Scope, rankings: Rankings, steps: [Step], pars
   claim is_matched(scope, rankings, scope.root(), rival_for(scope, steps, node_count(parse)))
 
   tidy_steps = late_deletions.delayed(scope.problem, steps)
-  tidy_parse = grouping.regrouped(grammar.rules, parse)
+  tidy_parse = grouping.regrouped(grammar, parse)
   late_deletions.delaying_does_no_harm(scope.problem, steps)
-  grouping.regrouping_does_no_harm(grammar.rules, :name(grammar.start), parse)
+  grouping.regroups_whole(grammar, parse)
   if scope.problem.is_tidy {
     matches_all(scope, rankings, scope.root(), tidy_steps, [tidy_parse])
     prove rival_for(scope, tidy_steps, node_count(parse)).score

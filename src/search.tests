@@ -53,3 +53,17 @@ test "a rule that only begins like a right-recursive one may still group to the 
   expect tidy_tree("S = E + E ?; E = E + E; E = E * E; E = n", "n + n * n ?")
     == "S[E[n] + E[E[n] * E[n]] ?]"
 }
+
+test "an operator with a name of its own groups to the left too" {
+  rules = "E = Sum; E = n; E = E ?; Sum = E + E"
+  expect tidy_tree(rules, "n + n + n ?") == "E[E[Sum[E[Sum[E[n] + E[n]]] + E[n]]] ?]"
+}
+
+test "it keeps its grouping if its name has another use, or a rule that isn't an operator" {
+  rules = "E = Sum; E = n; Sum = E + E; Sum = E * E"
+  expect tidy_tree("S = ( Sum ); {rules}; Sum = x", "( n + x )") == "S[( Sum[E[n] + E[Sum[x]]] )]"
+  expect tidy_tree("S = ( Neg ); E = Neg; E = n; E = E ?; Neg = - E", "( - n ? )")
+    == "S[( Neg[- E[E[n] ?]] )]"
+  expect tidy_tree("Neg = - E; E = Neg; E = n; E = E ?", "- n ?") == "Neg[- E[E[n] ?]]"
+  expect tidy_tree("{rules}; Sum = x", "n + x") == "E[Sum[E[n] + E[Sum[x]]]]"
+}

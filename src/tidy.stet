@@ -14,7 +14,6 @@ part of chart
 // Whether a derivation may use one of the ways that a row has for a stretch.
 internal fn Problem.allows(self, row: Size, start: Size, size: Size, way: Way) -> Bool {
   proved require row < @grammar.rows.size and start + size <= @input.size
-  proved require if way is :rule(rule) { rule < @grammar.rules.size }
 
   match way {
     :from_empty | :from_token | :split(_) => true
@@ -25,9 +24,9 @@ internal fn Problem.allows(self, row: Size, start: Size, size: Size, way: Way) -
 }
 
 fn Problem.may_use(self, row: Size, rule: Size) -> Bool {
-  proved require row < @grammar.rows.size and rule < @grammar.rules.size
+  proved require row < @grammar.rows.size
 
-  not (@is_tidy and @grammar.roles[row] == :operand and @grammar.rules[rule].is_left_recursive())
+  not (@is_tidy and @grammar.roles[row] == :operand and @grammar.left_recursive.has(rule))
 }
 
 fn Problem.may_delete_last(self, row: Size) -> Bool {

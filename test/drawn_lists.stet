@@ -32,10 +32,11 @@ fn prose(edit rng: Rng) -> Shape {
 
 // It has one slip, and the grammar doesn't say how operators group.
 fn long_sum(edit rng: Rng) -> Shape {
-  (rules, operators): (Text, List<Text>) = match rng.below(4) {
+  (rules, operators): (Text, List<Text>) = match rng.below(5) {
     0 => ("E = E + E; E = n", ["+"])
     1 => ("E = E + E; E = E * E; E = - E; E = E !; E = ( E ); E = n", ["+", "*"])
     2 => ("E = E + E; E = T; T = T * T; T = n", ["+", "+", "+", "*"])
+    3 => ("E = Sum; E = Product; E = n; Sum = E + E; Product = E * E", ["+", "*"])
     else => ("S = S S; S = n; S = +", ["+"])
   }
 

@@ -241,7 +241,12 @@ test "random grammars and requests agree with the model" (seed: u64) {
 test "operators that may group either way agree with the model" (seed: u64) {
   set_time_limit(120s)
   var rng = random.new(seed)
-  rules = samples.rules_of("S = S a S; S = b S; S = S A; S = A; A = A A; A = a S a; A = b")
+  rules = samples.rules_of(match seed % 3 {
+    0 => "S = S a S; S = b S; S = S A; S = A; A = A A; A = a S a; A = b"
+    1 => "S = E; E = A; E = B; E = b; A = E a E; A = E E; B = a E; B = a"
+    else => "S = A; S = a B; E = A; E = B; E = E b; E = b; A = a E; B = E a E"
+  })
+
   compare(rules, language_of(rules), random_request(edit rng))
 }
 
