@@ -276,7 +276,6 @@ pub fn suggest(
   if first.edits.is_empty() { return Suggestions { repairs: [first], is_complete: true } }
 
   reach = first.cost + min(margin else max_cost, max_cost - first.cost)
-  proof is_best_alone(problem, Request { reach, count, max_nodes }, first)
   suggestions_from(problem, layers, reach, first, count, max_nodes, Patience(problem))
 }
 
@@ -309,7 +308,6 @@ internal fn suggestions_from(
     grammar = grammars.tidied(problem.grammar)
     tidy = problem.tidied(grammar)
     tidy_layers = chart.fill(tidy)
-    proof asks_the_same(problem, tidy, request, repairs)
     ending = extend(Scope(tidy, tidy_layers, reach), edit repairs, count, max_nodes, none)
     proof asks_the_same(problem, tidy, request, repairs)
   }
@@ -347,6 +345,8 @@ fn extend(
   loop {
     // The list keeps up with the search.
     invariant search.is_valid(scope) and mirrors(scope, repairs, listed, search.found(scope))
+
+    // It always has the best few, so another search can carry on from it.
     invariant repairs.first() == (old repairs).first() and are_best(scope.problem, request, repairs)
     invariant (patience is none) == (old patience is none)
       and search.found(scope).size <= repairs.size
@@ -386,11 +386,7 @@ fn readings_of(scope: Scope, repairs: [Repair]) -> Readings {
   claim are_readings_of(scope, repairs, result)
 
   var readings = Readings()
-  for at, each in repairs {
-    invariant are_readings_of(scope, repairs[..at], readings)
-
-    _ = readings.add(scope.vocabulary.reading(each.tokens))
-  }
+  for each in repairs { _ = readings.add(scope.vocabulary.reading(each.tokens)) }
 
   readings
 }

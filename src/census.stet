@@ -17,8 +17,6 @@ pub fn of_start(grammar: Grammar, vocabulary: Vocabulary) -> Census? {
   words = vocabulary.words_by_kind()
   var known = List<Census?>.filled(grammar.rows.size, none)
   for row in grammar.order {
-    invariant are_complete(grammar, vocabulary, known)
-
     known[row] = of_row(grammar, proof_only(vocabulary), words, known, row)
   }
 
@@ -138,16 +136,6 @@ proof fn token_has_all(
 ) {
   require vocabulary.is_indexed_by(words), grammar.rows.get(row) == :token(kind), words.has(kind)
   claim has_all(grammar, vocabulary, row, alone(words[kind]))
-
-  prove every phrase: Phrase {
-    if is_phrase_of(grammar, vocabulary, row, phrase) {
-      alone(words[kind]).has(phrase.words(vocabulary))
-    }
-  } by {
-    prove phrase.trees[0] is :leaf(token)
-      and token.kind == kind
-      and all_leaves(phrase.trees) == [token]
-  }
 }
 
 proof fn pair_has_all(
@@ -177,8 +165,6 @@ proof fn pair_has_all(
       grammar.phrases[right],
       phrase.trees,
     )
-    prove is_phrase_of(grammar, vocabulary, left, front)
-      and is_phrase_of(grammar, vocabulary, right, back)
     prove phrase.words(vocabulary) == front.words(vocabulary) + back.words(vocabulary)
   }
 }
@@ -215,7 +201,6 @@ proof fn name_has_all(
   } by {
     if phrase.trees[0] is :node(_, rule, children) {
       prove rules.has(rule) and all_leaves(phrase.trees) == all_leaves(children)
-      prove is_phrase_of(grammar, vocabulary, grammar.body_rows[rule], Phrase { trees: children })
     }
   }
 }

@@ -198,6 +198,7 @@ inline fn try_deletions(
   if size == 0 { return }
   rest = shorter[size - 1][row].scores[..]
   line.consider(:delete_first, start => {
+    // The test is slow in a tidy chart, where most stretches are over the limit without it.
     score = deletions[start].plus(rest[start + 1])
     if score >= problem.too_high or problem.may_delete_first(row, start, size) {
       score

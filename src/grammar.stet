@@ -90,9 +90,6 @@ fn grammar_for(start: Str, rules: [Rule], is_tidy: Bool) -> Grammar fails Undefi
   operators = if is_tidy { operators_in(start, rules) } else { Operators {} }
   var body_rows = List<Size>()
   for index, rule in rules {
-    invariant builder.rules == rules and body_rows.size == index
-    invariant end_as_allowed(start, rules, body_rows, builder.roles)
-
     role: Role = if operators.right_recursive.has(index) { :operand } else { :plain }
     body_rows.push(builder.add_body(rule.body, role))
   }
@@ -227,7 +224,6 @@ fn Builder.add_body(edit self, body: [Symbol], role: Role) -> Size fails Undefin
   var left = @add_symbol(body[0], role_after(body, 1, role))
   for at in 1..body.size {
     invariant @extends(old self) and @stands_for(left, body[..at], role_after(body, at, role))
-    invariant are_defined(@rules, body[..at])
 
     right = @add_symbol(body[at], role_after(body, at + 1, role))
     left = @add_row(:pair(left, right), role_after(body, at + 1, role))

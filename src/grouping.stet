@@ -147,13 +147,10 @@ proof fn regrouping_does_no_harm(grammar: Grammar, tree: Tree) {
         and is_ready(grammar, tidied[at])
         and is_parse(grammar.rules, grammar.rules[rule].body[at], tidied[at])
     } by {
-      prove is_parse(grammar.rules, grammar.rules[rule].body[at], child)
-      prove symbol_of(child) == grammar.rules[rule].body[at]
       regrouping_does_no_harm(grammar, child)
     }
 
     add_up_alike(children, tidied)
-    prove are_alike(grammar, parent, tree) and is_tree(grammar, parent)
     is_open_or_ready(grammar, parent)
     if is_open(grammar, parent) {
       last = last_of(grammar, parent)
@@ -171,14 +168,6 @@ proof fn has_one_parent(grammar: Grammar, tree: Tree) {
         and symbol_of(children_of(tree)[children_of(tree).size - 1]) == :name(rule.name)
     }
   }
-
-  if tree is :node(_, rule, children) {
-    prove is_parse(
-      grammar.rules,
-      grammar.rules[rule].body[children.size - 1],
-      children[children.size - 1],
-    )
-  }
 }
 
 proof fn is_open_or_ready(grammar: Grammar, tree: Tree) {
@@ -192,10 +181,6 @@ proof fn is_open_or_ready(grammar: Grammar, tree: Tree) {
   if tree is :node(_, rule, children) {
     prove every at, child in children {
       if needs_parent(grammar, child) { children.size == 1 and is_open(grammar, tree) }
-    } by {
-      prove is_parse(grammar.rules, grammar.rules[rule].body[at], child)
-      prove symbol_of(child) == grammar.rules[rule].body[at]
-      has_one_parent(grammar, child)
     }
   }
 }
@@ -222,8 +207,6 @@ proof fn rotating_does_no_harm(grammar: Grammar, tree: Tree, last: Tree) {
   decreases node_count(last)
   claim ends_with(grammar, rotated(grammar, tree, last), tree, last)
     and groups_left(grammar, rotated(grammar, tree, last))
-
-  prove symbol_of(last) == symbol_of(tree)
 
   if leans_left(grammar, last) {
     first = first_of(last)
@@ -275,7 +258,6 @@ proof fn replaces_first(grammar: Grammar, tree: Tree, first: Tree) {
   claim node_count(whole) == node_count(tree) - node_count(first_of(tree)) + node_count(first)
 
   has_first(grammar, tree)
-  prove symbol_of(first_of(tree)) == symbol_of(tree)
   if children_of(tree) is [only] {
     replaces_child(grammar, only, 0, first)
     prove groups_left(grammar, only) and groups_left(grammar, with_child(only, 0, first))
@@ -314,10 +296,6 @@ proof fn child_is_tree(grammar: Grammar, tree: Tree, at: Int) {
   require is_tree(grammar, tree), 0 <= at < children_of(tree).size
   claim is_tree(grammar, children_of(tree)[at])
   claim tree is :node(_, rule, children) and symbol_of(children[at]) == grammar.rules[rule].body[at]
-
-  if tree is :node(_, rule, children) {
-    prove is_parse(grammar.rules, grammar.rules[rule].body[at], children[at])
-  }
 }
 
 proof fn replaces_child(grammar: Grammar, tree: Tree, at: Int, child: Tree) {
@@ -332,11 +310,7 @@ proof fn replaces_child(grammar: Grammar, tree: Tree, at: Int, child: Tree) {
   claim leaves(whole) == all_leaves(children[..at]) + leaves(child) + all_leaves(children[at + 1..])
   claim node_count(whole) == node_count(tree) - node_count(children[at]) + node_count(child)
 
-  child_is_tree(grammar, tree, at)
-  splits_at(tree, at)
   splits_at(whole, at)
-  prove children_of(whole)[..at] == children[..at]
-    and children_of(whole)[at + 1..] == children[at + 1..]
 }
 
 proof fn splits_at(tree: Tree, at: Int) {
@@ -348,8 +322,6 @@ proof fn splits_at(tree: Tree, at: Int) {
     == all_leaves(children[..at]) + leaves(children[at]) + all_leaves(children[at + 1..])
   claim node_count(tree)
     == 1 + all_nodes(children[..at]) + node_count(children[at]) + all_nodes(children[at + 1..])
-
-  prove children == children[..at] + [children[at]] + children[at + 1..]
 }
 
 proof fn add_up_alike(trees: [Tree], others: [Tree]) {

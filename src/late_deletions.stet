@@ -48,7 +48,6 @@ pub proof fn blocks_none(problem: Problem, steps: [Step]) {
 
   last = steps.size - 1
   prove every at in 0..last { steps[at] is :delete(_) }
-  prove not is_too_soon(problem, steps, 0, last, steps[last])
 }
 
 pub spec fn delayed(problem: Problem, steps: [Step]) -> [Step] {
@@ -121,7 +120,6 @@ pub proof fn delaying_does_no_harm(problem: Problem, steps: [Step]) {
     delaying_does_no_harm(problem, front)
     following_does_no_harm(problem, delayed(problem, front), last)
     joins(problem, delayed(problem, front), front, [last], [last])
-    prove steps == front + [last]
   }
 }
 
@@ -141,17 +139,7 @@ proof fn following_does_no_harm(problem: Problem, steps: [Step], next: Step) {
     deletions_may_follow(problem, followed_by(problem, front, first), rest)
     joins(problem, followed_by(problem, front, first), front + [first], rest, rest)
     joins(problem, front, front, [first] + rest, deletions + [next])
-    prove front + [first] + rest == front + ([first] + rest)
-      and steps + [next] == front + (deletions + [next])
-  } else {
-    may_follow(problem, steps, next)
   }
-}
-
-proof fn may_follow(problem: Problem, steps: [Step], next: Step) {
-  require delete_late(problem, steps)
-  require every early in 0..steps.size { not is_too_soon(problem, steps, early, steps.size, next) }
-  claim delete_late(problem, steps + [next])
 }
 
 proof fn deletions_may_follow(problem: Problem, steps: [Step], deletions: [Step]) {
@@ -169,14 +157,29 @@ proof fn moving_does_no_harm(problem: Problem, deletions: [Step], deleted: Token
   claim will_do_for(problem, [first] + rest, deletions + [next])
   claim are_fair(problem, [first]) and every step in rest { step is :delete(_) }
 
-  prove target(deletions).size == 0 and target(rest).size == 0 and target(deletions[1..]).size == 0
-  prove deletions == [Step.delete(deleted)] + deletions[1..]
+  between = deletions[1..]
+  prove deletions == [Step.delete(deleted)] + between and target(between).size == 0
   if next is :keep(token) | :replace(token, _) {
     prove will_do_for(problem, [first, :delete(token)], [:delete(deleted), next])
-    prove source([first]) == [deleted] and source([next]) == [token]
-    prove source([first] + rest) == [deleted] + source(deletions[1..]) + [token]
-    prove source(deletions + [next]) == [deleted] + source(deletions[1..]) + [token]
+    passes_over(problem, between, first, :delete(token), :delete(deleted), next)
+  } else {
+    prove target(deletions).size == 0
   }
+}
+
+// Deletions between two steps don't change how those compare with two others.
+proof fn passes_over(
+  problem: Problem,
+  between: [Step],
+  first: Step,
+  last: Step,
+  old_first: Step,
+  old_last: Step,
+) {
+  require will_do_for(problem, [first, last], [old_first, old_last]),
+    first.before() == old_first.before()
+  require target(between).size == 0, every step in between { step is :delete(_) }
+  claim will_do_for(problem, [first] + (between + [last]), [old_first] + between + [old_last])
 }
 
 proof fn joins(problem: Problem, front: [Step], old_front: [Step], back: [Step], old_back: [Step]) {

@@ -93,23 +93,6 @@ spec fn are_best(problem: chart.Problem, request: Request, repairs: [Repair]) ->
     }
 }
 
-proof fn is_best_alone(problem: chart.Problem, request: Request, first: Repair) {
-  require is_listable(problem, request, first),
-    every other: Correction {
-      if solves(problem, other) { first.correction().score(problem) <= other.score(problem) }
-    }
-
-  claim are_best(problem, request, [first])
-
-  prove every other: Correction {
-    if solves(problem, other) {
-      first.correction().rank(problem.costs) <= other.rank(problem.costs)
-    }
-  } by {
-    ranks_like_scores(problem, first.correction(), other)
-  }
-}
-
 // Nothing that's claimed of a list depends on the grammar's rows.
 proof fn asks_the_same(
   problem: chart.Problem,
@@ -127,15 +110,12 @@ proof fn asks_the_same(
   claim every next: Correction {
     stops_before(tidy, request, repairs, next) == stops_before(problem, request, repairs, next)
   }
-
-  prove every other: Correction { solves(tidy, other) == solves(problem, other) }
 }
 
 proof fn knows_all(scope: Scope) {
   claim every other: Correction {
     if solves(scope.problem, other) { scope.vocabulary.knows_all(target(other.steps)) }
   } by {
-    scopes.has_vocabulary(scope)
     derivation.knows_corrections(scope.problem, scope.vocabulary, other.steps, other.tree)
   }
 }
@@ -161,8 +141,6 @@ proof fn lists_by_words(scope: Scope, request: Request, repairs: [Repair], other
     (found.words(scope) == words) == read_the_same(found.tokens, target(other.steps))
       and read_the_same(found.tokens, target(other.steps))
         == read_the_same(target(other.steps), found.tokens)
-  } by {
-    reading.words_tell_apart(scope.vocabulary, target(other.steps), found.tokens)
   }
 }
 
@@ -212,7 +190,6 @@ proof fn lists_all(
     }
   } by {
     searches.misses_none(scope, search, other.steps, other.tree)
-    prove has_words(scope, repairs, scope.vocabulary.words_for(target(other.steps)))
     lists_by_words(scope, request, repairs, other)
   }
 }
@@ -234,7 +211,6 @@ proof fn lists_every_reading(scope: Scope, request: Request, repairs: [Repair], 
   prove every at, later in repairs {
     every earlier in repairs[..at] { later.words(scope) != earlier.words(scope) }
   } by {
-    prove solves(scope.problem, later.correction())
     reading.words_tell_apart(scope.vocabulary, later.tokens, earlier.tokens)
   }
 
@@ -333,17 +309,6 @@ proof fn may_list(
 
   prove is_listable(problem, request, next)
     and not is_listed(problem.costs, repairs, next.correction())
-  prove every listed in repairs {
-    listed.correction().rank(problem.costs) <= next.correction().rank(problem.costs)
-  }
-
-  prove every other: Correction {
-    if solves(problem, other) and not is_listed(problem.costs, repairs, other) {
-      next.correction().rank(problem.costs) <= other.rank(problem.costs)
-    }
-  } by {
-    ranks_like_scores(problem, next.correction(), other)
-  }
 }
 
 spec fn stops_before(

@@ -158,16 +158,16 @@ proof fn chart_settles(scope: Scope, rankings: Rankings, choice: Choice) {
   claim rankings.settles(scope, choice)
 
   if is_choice(scope, choice) {
-    scopes.has_chart(scope)
     scopes.parts_are_alike(scope, choice.goal, choice.way)
     trace.offers_a_sum(scope.problem, scope.layers, choice.goal, choice.way)
     subgoals = trace.subgoals_by(scope.problem, choice.goal, choice.way)
     parts = scope.parts(choice.goal, choice.way)
+
+    // Each part stands in for a stretch with the same tokens.
     if parts.size > 0 { scopes.alike_scores_no_more(scope, subgoals[0], parts[0]) }
     if parts.size > 1 { scopes.alike_scores_no_more(scope, subgoals[1], parts[1]) }
     first = if parts.size > 0 { trace.score_of(scope.layers, subgoals[0]) } else { Score {} }
     second = if parts.size > 1 { trace.score_of(scope.layers, subgoals[1]) } else { Score {} }
-    prove trace.score_of(scope.layers, choice.goal) <= total(own(scope, choice), first, second)
     adds_in_order(
       own(scope, choice),
       first,
@@ -206,7 +206,6 @@ proof fn growth_follows(scope: Scope, before: Rankings, after: Rankings) {
   } by {
     prove before.has_parts(scope, choice)
     prove before.least(scope, choice) == after.least(scope, choice)
-    prove before.words(scope, choice) == after.words(scope, choice)
   }
 }
 

@@ -68,8 +68,6 @@ pub proof fn matches_whole(scope: Scope, rankings: Rankings, steps: [Step], pars
   grouping.regroups_whole(grammar, parse)
   if scope.problem.is_tidy {
     matches_all(scope, rankings, scope.root(), tidy_steps, [tidy_parse])
-    prove rival_for(scope, tidy_steps, node_count(parse)).score
-      <= rival_for(scope, steps, node_count(parse)).score
   } else {
     matches_all(scope, rankings, scope.root(), steps, [parse])
   }

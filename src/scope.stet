@@ -94,7 +94,6 @@ pub proof fn alike_scores_no_more(scope: Scope, goal: Goal, other: Goal) {
 
   claim score_of(layers, goal) <= score_of(layers, other)
 
-  cheapest.has_tried(scope.problem, layers, goal.row, goal.start, goal.size, :from_empty)
   if score_of(layers, other) < scope.problem.too_high {
     way = trace.way_of(layers, other)
     (parts, others) =
@@ -114,9 +113,7 @@ proof fn ways_are_alike(problem: Problem, goal: Goal, other: Goal, way: Way) {
   require suits(problem, other, way), are_alike(problem, goal, other)
 
   claim suits(problem, goal, way)
-      and own_score(problem, goal, way) == own_score(problem, other, way) by {
-    cases way
-  }
+    and own_score(problem, goal, way) == own_score(problem, other, way)
 
   claim subgoals_by(problem, goal, way).size == others.size
     and every at, part in subgoals_by(problem, goal, way) { are_alike(problem, part, others[at]) }

@@ -293,8 +293,6 @@ proof fn opening_keeps_order(scope: Scope, before: Search, after: Search, goal: 
   // A way's first choice leads to all its others.
   prove every choice: Choice {
     if choice.goal == goal and is_choice(scope, choice) { before.accounts_for(scope, choice) }
-  } by {
-    prove before.accounts_from(scope, Choice { goal, way: choice.way })
   }
 }
 
