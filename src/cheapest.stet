@@ -81,12 +81,18 @@ proof fn bounds_leaf(problem: Problem, layers: [Layer], row: Int, start: Int, st
     splits_steps(problem, start, steps, 1)
     bounds_leaf(problem, layers, row, start + 1, steps[1..])
     has_tried(problem, layers, row, start, size, :delete_first)
+    splits_score(problem, steps, 1, 0, target(steps).size)
+    prove steps[..1] == [Step.delete(problem.input[start])]
+    prove total_score(problem.costs, steps[..1], 0) == chart.deletion_at(problem, start)
   } else {
     if steps.size > 1 {
       splits_steps(problem, start, steps, steps.size - 1)
       prove steps[steps.size - 1] is :delete(_)
       bounds_leaf(problem, layers, row, start, steps[..steps.size - 1])
       has_tried(problem, layers, row, start, size, :delete_last)
+      prove total_score(problem.costs, steps, target(steps).size)
+        == total_score(problem.costs, steps[..steps.size - 1], target(steps).size)
+          .plus(chart.deletion_at(problem, start + size - 1))
     } else {
       has_tried(problem, layers, row, start, size, :from_empty)
       has_tried(problem, layers, row, start, size, :from_token)
@@ -94,14 +100,20 @@ proof fn bounds_leaf(problem: Problem, layers: [Layer], row: Int, start: Int, st
   }
 }
 
-pub proof fn has_tried(
+proof fn splits_score(
   problem: Problem,
-  layers: [Layer],
-  row: Int,
-  start: Int,
-  size: Int,
-  way: Way,
+  steps: [Step],
+  cut: Int,
+  front_nodes: Int,
+  back_nodes: Int,
 ) {
+  require 0 <= cut <= steps.size, min(front_nodes, back_nodes) >= 0
+  claim total_score(problem.costs, steps, front_nodes + back_nodes)
+    == total_score(problem.costs, steps[..cut], front_nodes)
+      .plus(total_score(problem.costs, steps[cut..], back_nodes))
+}
+
+proof fn has_tried(problem: Problem, layers: [Layer], row: Int, start: Int, size: Int, way: Way) {
   require is_filled(problem, layers), 0 <= row < problem.grammar.rows.size
   require 0 <= start, 0 <= size, start + size <= problem.input.size
   claim score_in(layers[size], row, start)

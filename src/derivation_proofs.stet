@@ -62,6 +62,20 @@ proof fn adds_scores(problem: Problem, goal: Goal, way: Way, first: Draft, secon
       == own_score(problem, goal, way).plus(first.score(problem)).plus(second.score(problem)) by {
     cases way
   }
+
+  prove problem.allows(goal.row, goal.start, goal.size, way)
+
+  match way {
+    :delete_first =>
+      trace.scores_add_up(problem, trace.draft_of(:delete(problem.input[goal.start])), first)
+    :delete_last => trace.scores_add_up(
+      problem,
+      first,
+      trace.draft_of(:delete(problem.input[goal.start + goal.size - 1])),
+    )
+    :split(_) => trace.scores_add_up(problem, first, second)
+    else => {}
+  }
 }
 
 proof fn adds_words(

@@ -2,7 +2,6 @@
 
 import ./agenda { Choice }
 import ./chart { Layer, Problem, Way }
-import ./cheapest
 import ./derivation { are_alike, is_goal, is_vocabulary }
 import ./reading { Vocabulary }
 import ./repeats
@@ -118,7 +117,5 @@ proof fn ways_are_alike(problem: Problem, goal: Goal, other: Goal, way: Way) {
   claim subgoals_by(problem, goal, way).size == others.size
     and every at, part in subgoals_by(problem, goal, way) { are_alike(problem, part, others[at]) }
 }
-
-pub proof fn has_chart(scope: Scope) { claim chart.is_filled(scope.problem, scope.layers) }
 
 pub proof fn has_vocabulary(scope: Scope) { claim is_vocabulary(scope.problem, scope.vocabulary) }

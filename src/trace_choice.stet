@@ -72,7 +72,7 @@ pub spec fn subgoals_by(problem: Problem, goal: Goal, way: Way) -> [Goal] {
 
 pub spec fn no_draft() -> Draft { Draft { steps: [], trees: [] } }
 
-spec fn draft_of(step: Step) -> Draft {
+pub spec fn draft_of(step: Step) -> Draft {
   if step is :keep(token) | :insert(token) | :replace(_, token) {
     Draft { steps: [step], trees: [Tree.leaf(token)] }
   } else {
@@ -85,7 +85,7 @@ spec fn draft_at(pieces: [Piece], at: Int) -> Draft {
   Draft { steps: piece.steps.items(), trees: piece.trees }
 }
 
-spec fn Draft.then(self, next: Draft) -> Draft {
+pub spec fn Draft.then(self, next: Draft) -> Draft {
   Draft { steps: @steps + next.steps, trees: @trees + next.trees }
 }
 
@@ -238,6 +238,10 @@ proof fn chosen_fits(problem: Problem, layers: [Layer], goal: Goal) {
 
 pub spec fn Draft.score(self, problem: Problem) -> Score {
   total_score(problem.costs, @steps, all_nodes(@trees))
+}
+
+pub proof fn scores_add_up(problem: Problem, first: Draft, second: Draft) {
+  claim first.then(second).score(problem) == first.score(problem).plus(second.score(problem))
 }
 
 proof fn built_has_score(
