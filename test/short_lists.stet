@@ -5,11 +5,12 @@ import nearest { Token }
 import ./requests { Request, formulas, passage }
 
 // Each group has suggestions that may come in any order, and a last group of "..." means that the
-// list isn't complete.
+// list isn't complete. A suggestion with just one edit shows it.
 fn lists(title: Str, request: Request, groups: [List<Text>]) -> Bool {
   found = request.quick_list(title) else return false
   var lines = found.repairs.map(each => {
-    "cost {each.cost} in {each.edits.size}: {each.tokens.map(token => token.text).join(" ")}"
+    edits = if each.edits is [only] { "{only}" } else { "{each.edits.size} edits" }
+    "cost {each.cost} by {edits}: {each.tokens.map(token => token.text).join(" ")}"
   })
 
   if not found.is_complete { lines.push("...") }
@@ -25,8 +26,10 @@ fn lists(title: Str, request: Request, groups: [List<Text>]) -> Bool {
 
 // Suggestions that tie, and take this many edits that each cost 1.
 fn at(cost: Size, readings: [Text]) -> List<Text> {
-  readings.map(reading => "cost {cost} in {cost}: {reading}")
+  readings.map(reading => "cost {cost} by {cost} edits: {reading}")
 }
+
+fn by_edit(change: Str, reading: Str) -> List<Text> { ["cost 1 by {change}: {reading}"] }
 
 fn lists_for_prose() -> Bool {
   input = passage(500).map(text => Token { kind: "word", text })
@@ -44,16 +47,18 @@ fn lists_for_a_long_sum() -> Bool {
   input = numbers.flat_map(text => [Token { kind: "n", text }, Token("+")])
   (sum, one) =
     (numbers.join(" + "), Request { rules: "E = E + E; E = n", input, count: 1, max_cost: 1 })
-  lists("one for a sum", one, [at(1, [sum]), ["..."]])
-    and lists("all for a sum", Request { ..one, count: 9 }, [at(1, [sum]), at(1, ["{sum} + n"])])
+  (shorter, longer) =
+    (by_edit(`delete "+" at 999`, sum), by_edit(`insert "n" at 1000`, "{sum} + n"))
+  lists("one for a sum", one, [shorter, ["..."]])
+    and lists("all for a sum", Request { ..one, count: 9 }, [shorter, longer])
 }
 
 fn lists_for_many_parses() -> Bool {
   texts = List.filled_by(400, at => "a{at + 1}")
   input = texts.map(text => Token { kind: "a", text }) + [Token("b")]
   lists("many parses", Request { rules: "S = S S; S = a", input, count: 9, margin: 0 }, [
-    at(1, [texts.join(" ")]),
-    at(1, ["{texts.join(" ")} a"]),
+    by_edit(`delete "b" at 400`, texts.join(" ")),
+    by_edit(`replace "b" with "a" at 400`, "{texts.join(" ")} a"),
   ])
 }
 
@@ -64,13 +69,14 @@ fn mistyped(words: [Text], typo: Str) -> List<Token> {
 fn lists_for_a_passage(size: Size) -> Bool {
   (words, text) = (passage(size), passage(size).join(" "))
   request = Request { rules: "S = {text}", input: mistyped(words, "w{size / 2}"), count: 1 }
-  lists("a passage of {size}", request, [at(1, [text])])
+  change = "replace \"?\" with \"w{size / 2}\" at {size / 2 - 1}"
+  lists("a passage of {size}", request, [by_edit(change, text)])
 }
 
 fn lists_for_two_endings() -> Bool {
   (input, text) = (mistyped(passage(99), "w50") + [Token("yes")], passage(99).join(" "))
   lists("two endings", Request { rules: "S = {text} X; X = yes; X = no", input, count: 9 }, [
-    at(1, ["{text} yes"]),
+    by_edit(`replace "?" with "w50" at 49`, "{text} yes"),
     at(2, ["{text} no"]),
   ])
 }
