@@ -20,6 +20,9 @@ Rules 1, 2, 6 and 10 hold for what `repair` returns, and for every suggestion.
 10. Every added token has the text that I gave for its kind, or else is spelled like its kind,
     wherever it appears.
 11. Spellings never change whether there's a correction, or what the best one costs.
+12. A short list takes little longer than the best correction, whatever my tokens' texts and however
+    generous my limit, except where README.md says otherwise.
+13. No number that README.md allows makes a call panic.
 
 ## Other rules
 - Even valid input is refused with `TooLarge`, if its every parse is over `max_nodes`.
@@ -36,7 +39,8 @@ Rules 1, 2, 6 and 10 hold for what `repair` returns, and for every suggestion.
   if the overrides would make that cheaper than replacing a with c.
 - A token that's inserted or put in place of another is never fixed.
 - If corrections or parses tie in cost, edits and nodes, one is chosen. The same call always gets the
-  same one, but the order of the rules sets no precedence.
+  same one, but the order of the rules sets no precedence. So one list may have a sum that's grouped
+  to the right, and another that's grouped to the left.
 - Trees and edits print a token's text as it is, with no escapes, so that text is only for reading.
 - Leaves count as nodes, for `max_nodes`.
 - Names and kinds of token are separate, so one may be spelled like the other. Both are compared byte

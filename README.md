@@ -84,7 +84,7 @@ It takes all that `repair` does, and two more:
 
 | | |
 |-|-|
-| `count` | The most suggestions to list, from 1. Raising it only adds to the end of the list. A huge one asks for everything, but with free insertions, everything may be more than fits in memory. |
+| `count` | The most suggestions to list, from 1. Raising it only adds to the end of the list. A huge one asks for everything within reach, which may be more than fits in memory. See [Keeping a list small](#keeping-a-list-small). |
 | `margin` | Optional, from 0. A suggestion is *within reach* if it costs no more than `max_cost`, and no more than the first one plus the margin. |
 
 It returns `Suggestions`:
@@ -100,6 +100,16 @@ It returns `Suggestions`:
 - Valid input is its own only suggestion, and that list is complete.
 - `max_nodes` applies to each tree alone. `suggest` fails just where `repair` does. If a later tree
   is too large, the list stops before it, and isn't complete.
+
+### Keeping a list small
+The number of suggestions within reach can multiply with each edit that the limit allows. No edit
+has to be free for that: a generous limit is enough. With the rules in bench/main.stet, `n +` has 16
+suggestions within a margin of 2, and 915 within a margin of 6. With a limit of 20 and a count of a
+billion, it passed 3 GB in 4 s, and was stopped.
+
+So ask for no more than you'll show, as with `count: 10`, and read `is_complete` to learn whether
+there are more. A small `margin` or `max_cost` helps too, but only `count` always bounds the list.
+Free insertions, or many errors, can put a vast number of suggestions within a margin of 0.
 
 ## Spellings
 A token is *added* if it's inserted, or put in place of another. It's spelled like its kind, as in
@@ -128,14 +138,39 @@ The time grows with the cube of the input's size, and the memory with its square
 grammar too, and a low `max_cost` saves little. With the 8 rules in bench/main.stet, 50 tokens take
 1 ms, 200 take 40 ms, and 1,000 take 9 s and 330 MB. With 1,000 rules, 30 tokens take about 0.2 s.
 
-`suggest` does that work once, and then searches only as far as its list needs. With the same rules,
+`suggest` does that work, and then searches only as far as its list needs. With the same rules,
 which are the demo's, ten suggestions take 2 ms for 50 tokens, and about as long as `repair` for 200
-or 1,000. For 50 tokens, a thousand take 50 ms, and 100,000 take 6 s and 3.5 GB.
+or 1,000. For 50 tokens, a thousand take 50 ms, and 100,000 take 4 s and 3.7 GB.
 
-In a very ambiguous grammar, the time can grow with the square of the list's length. That happens
-where nearly all edits lead to the same few sentences. In `S = S S | a`, with every edit free and 50
-tokens of which several are strays, ten suggestions take 0.4 s, thirty take 5 s, and a hundred take
-about a minute. The two suggestions for forty `a` and a `b`, with a limit of 1, take 2 ms.
+Some requests have a vast number of ways to reach each suggestion, and then `suggest` may do the
+work of `repair` a second time. Except as listed below, a list of about ten takes at most five
+times as long as `repair`, plus a second, whatever your tokens' texts and however generous your
+limit. Its search adds up to about 500 MB.
+
+| Request, with a limit of 1,000 | `repair` | Ten suggestions |
+|-|-|-|
+| 500 different words of prose, with the bench's rules | 0.8 s | 2 s, 300 MB |
+| `1 + 2 + … + 500 +`, in `E = E + E \| n` | 0.9 s | 3 s, 580 MB |
+| One typo in `S = w1 w2 … w200` | 2.6 s | 2.6 s, 300 MB |
+
+These shapes can still be slow:
+- **Long input that has many parses, other than by how its operators group.** It's fine to leave the
+  grouping open in `E = E + E`, `E = - E` or `S = S S`, or in `E = Sum` with `Sum = E + E`, as long
+  as `Sum` has no other use, and all its rules are like that one. But in `E = Binary | n`, with
+  `Binary = Sum` and `Sum = E + E`, the two suggestions for `1 + … + 200 +` take 4 s and 690 MB,
+  where `repair` takes 30 ms. In `S = S S S | a`, ten for 201 different `a` and a `b` take 1.6 s and
+  430 MB. Both grow with the cube of the input's size.
+- **A set passage that's split among several names, if its next suggestion is far dearer or ruled
+  out.** In `S = X A B`, with `X = yes | no` and 75 words each in `A` and `B`, one typo after a
+  fixed `yes` takes 9 s and 1.2 GB, where `repair` takes 0.8 s. Likewise in `S = S P | P`, where `P`
+  has 100 words, three suggestions for one typo take 4 s and 1.1 GB. A small `margin` avoids this.
+- **A correction that inserts thousands of tokens, if a stray could become any of them.** In a
+  grammar whose sentences all have 10,000 pairs of brackets, the two suggestions for `?` within a
+  margin of 0 can take 12 s, where `repair` takes 12 ms.
+- **A long list in a very ambiguous grammar,** where nearly all edits lead to the same few
+  sentences. The time can grow with the square of the list's length. In `S = S W | W` with
+  `W = W a | a`, with every edit free and 50 tokens of which five are strays, a hundred suggestions
+  take 2 s.
 
 The time usually grows in proportion to the grammar, but it can grow with its square if long chains
 of names derive each other both ways. Each node has a copy of its name, and each added token of its
@@ -194,12 +229,15 @@ those grammars that use a name with no rule.
   ambiguous grammar may parse `5 - 2 - 1` as `5 - (2 - 1)`.
 - They suppose that costs, `max_cost`, `max_nodes` and `margin` aren't negative, and that `count` is
   at least 1. Passing anything else panics in your own code, so check numbers from outside first, as
-  with `Cost.of` and `Count.of`.
+  with `Cost.of`, `NodeLimit.of` and `Count.of`.
 
 ## What's only tested
 - That raising `count` only adds to the end of the list, without reordering ties.
 - That a spelling for a kind that the grammar doesn't use changes nothing, even among ties.
 - That suggestions are quick for seven shapes of request, in test/quick_suggestions.stet.
+- That a short list keeps within five times `repair`, plus a second, and within 1 GB, for prose,
+  long sums and set passages. test/short_lists.stet has examples, and test/drawn_lists.stet draws
+  the grammars, texts, costs and limits.
 - How trees, edits and failures print, and the name or the limit that a failure reports.
 - That the shorthand `Token(kind, is_fixed: true)` marks its token as fixed.
 - That three shapes of very large grammar are quick, in test/large_grammars.stet.
@@ -210,5 +248,6 @@ The speeds above are only measured.
 The tests also check the proved rules against three models that share no code with the package.
 tests/model.tests tries every sentence of up to six tokens. tests/long_model.tests has no such
 limit, and takes random grammars of up to ten names, with inputs of up to about thirty tokens.
-tests/suggest_model.tests ranks every suggestion of up to five tokens, with random spellings.
+tests/suggest_model.tests ranks every suggestion of up to five tokens, with random spellings, and
+also makes the search start again early, as it would on a long input.
 test/long_input.stet repairs 600 tokens.
