@@ -99,7 +99,7 @@ It returns `Suggestions`:
   never replaced by one of its own kind.
 - Valid input is its own only suggestion, and that list is complete.
 - `max_nodes` applies to each tree alone. `suggest` fails just where `repair` does. If a later tree
-  is too large, the list stops before it, and isn't complete.
+  is too large, the list stops before it, even if a dearer one would fit, and isn't complete.
 
 ### Keeping a list small
 The number of suggestions within reach can multiply with each edit that the limit allows. No edit
