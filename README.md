@@ -234,9 +234,9 @@ those grammars that use a name with no rule.
 ## What's only tested
 - That raising `count` only adds to the end of the list, without reordering ties.
 - That a spelling for a kind that the grammar doesn't use changes nothing, even among ties.
-- That suggestions are quick for seven shapes of request, in test/quick_suggestions.stet.
+- That suggestions are quick for seven shapes of request, in test/many_ties.stet.
 - That a short list keeps within five times `repair`, plus a second, and within 1 GB, for prose,
-  long sums and set passages. test/short_lists.stet has examples, and test/drawn_lists.stet draws
+  long sums and set passages. test/short_lists_by_example.stet has examples, and test/short_lists_at_random.stet draws
   the grammars, texts, costs and limits.
 - How trees, edits and failures print, and the name or the limit that a failure reports.
 - That the shorthand `Token(kind, is_fixed: true)` marks its token as fixed.

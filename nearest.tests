@@ -1,10 +1,10 @@
-import ./src/samples { arithmetic, brackets, doubling_rules, grammar_of, tokens_of }
+import /test/samples {
+  arithmetic, brackets, chain_rules, doubling_rules, grammar_of, text_of, tokens_of,
+}
 
 fn repaired(rules: Str, text: Str, costs: Costs = Costs {}) -> Repair {
   repair(grammar_of(rules), tokens_of(text), 20, costs) else panic("there's a correction")
 }
-
-fn Repair.spelled(self) -> Text { @tokens.map(token => token.text).join(" ") }
 
 test "valid input comes back untouched, with its parse" {
   found = repaired(arithmetic, "n + n! * n")
@@ -27,9 +27,10 @@ test "a node names its rule, and a leaf has the caller's token" {
 
 test "the costs choose among the corrections" {
   rules = "S = a; S = a b c; S = a d"
-  expect repaired(rules, "a b", Costs { insert: 1, delete: 2, replace: 2 }).spelled() == "a b c"
-  expect repaired(rules, "a b", Costs { insert: 2, delete: 1, replace: 2 }).spelled() == "a"
-  expect repaired(rules, "a b", Costs { insert: 2, delete: 2, replace: 1 }).spelled() == "a d"
+  expect text_of(repaired(rules, "a b", Costs { insert: 1, delete: 2, replace: 2 }).tokens)
+    == "a b c"
+  expect text_of(repaired(rules, "a b", Costs { insert: 2, delete: 1, replace: 2 }).tokens) == "a"
+  expect text_of(repaired(rules, "a b", Costs { insert: 2, delete: 2, replace: 1 }).tokens) == "a d"
 }
 
 test "a token is replaced once, and not by way of a cheaper kind" {
@@ -40,19 +41,19 @@ test "a token is replaced once, and not by way of a cheaper kind" {
   }
 
   expect repaired("S = c", "a", costs).cost == 5
-  expect repaired("S = c; S = b", "a", costs).spelled() == "b"
+  expect text_of(repaired("S = c; S = b", "a", costs).tokens) == "b"
 }
 
 // A parser that mends each error where it notices it would change the last three tokens.
 test "an early edit is found when only later tokens show the need for it" {
   found = repaired("S = a x x x; S = b y y y", "a y y y")
-  expect found.cost == 1 and found.spelled() == "b y y y"
+  expect found.cost == 1 and text_of(found.tokens) == "b y y y"
   expect found.edits == [:replace(0, Token("a"), Token("b"))]
 }
 
 test "a fixed token stays, though that costs more" {
   found = repaired("S = a x x x; S = b y y y", "a! y y y")
-  expect found.cost == 3 and found.spelled() == "a x x x"
+  expect found.cost == 3 and text_of(found.tokens) == "a x x x"
   expect repaired(brackets, "(! (!").cost == 2
 }
 
@@ -62,13 +63,13 @@ test "there's no correction over the limit, or for a fixed token that can't fit"
 }
 
 test "empty input can be completed, and any input can be emptied" {
-  expect repaired(arithmetic, "").spelled() == "n"
+  expect text_of(repaired(arithmetic, "").tokens) == "n"
   expect "{repaired("S =", "a b c").tree}" == "S[]"
 }
 
 test "a long, deeply nested input is repaired" {
   found = repaired(arithmetic, "{"(! ".repeat(70)} n + {") ".repeat(68)}")
-  expect found.cost == 2 and found.spelled() == "{"( ".repeat(70)}n{" )".repeat(70)}"
+  expect found.cost == 2 and text_of(found.tokens) == "{"( ".repeat(70)}n{" )".repeat(70)}"
 }
 
 test "the largest costs don't overflow" {
@@ -91,13 +92,13 @@ test "a tree is refused if it has more than max_nodes nodes" {
 test "the largest Int is a limit on nodes like any other" {
   (grammar, most) = (grammar_of("S = a"), Int.max_value())
   kept = try repair(grammar, tokens_of("a"), 1, max_nodes: most)
-  expect kept.spelled() == "a" and kept.edits.is_empty()
+  expect text_of(kept.tokens) == "a" and kept.edits.is_empty()
   expect suggest(grammar, tokens_of("a"), 1, 9, max_nodes: most)
     == Suggestions { repairs: [kept], is_complete: true }
 
   (stray, over) = (tokens_of("b"), Int(2).pow(56) + 1)
   replaced = try repair(grammar, stray, 1, max_nodes: over)
-  expect replaced.spelled() == "a" and replaced.cost == 1
+  expect text_of(replaced.tokens) == "a" and replaced.cost == 1
   expect suggest(grammar, stray, 1, 9, max_nodes: over).repairs == [replaced]
 }
 
@@ -133,14 +134,8 @@ test "deleted tokens leave no empty nodes behind" {
   expect "{repaired("S = S S; S = ( S ); S =", "( ) x x x").tree}" == "S[( S[] )]"
 }
 
-// The only tree is a chain of this many nodes, and then a leaf.
-fn chain(depth: Size) -> Grammar {
-  rules = List.filled_by(depth - 1, n => "A{n} = A{n + 1}")
-  grammar_of("{rules.join(";")}; A{depth - 1} = a")
-}
-
 test "a tree may be deeper than the call stack" {
-  found = try repair(chain(100_000), tokens_of("a"), 0)
+  found = try repair(grammar_of(chain_rules(99_999, "a")), tokens_of("a"), 0)
   expect "{found.tree}".count("[") == 100_000
 }
 
@@ -170,5 +165,5 @@ test "kinds are compared byte for byte, and a token's text is ignored" {
 
 test "a rule that's unreachable or never ends is passed over" {
   found = repaired("S = A; S = b; A = a A; B = a", "a")
-  expect found.spelled() == "b" and found.cost == 1
+  expect text_of(found.tokens) == "b" and found.cost == 1
 }

@@ -1,4 +1,4 @@
-import ./samples { grammar_of, tokens_of }
+import /test/samples { grammar_of, tokens_of }
 import ./steps { Costs }
 
 // Every derivation of a goal. The grammar mustn't be recursive.

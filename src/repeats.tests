@@ -1,4 +1,4 @@
-import ./samples { tokens_of }
+import /test/samples { tokens_of }
 
 expect first_starts([]) == [[0]]
 

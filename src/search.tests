@@ -1,6 +1,6 @@
 import ./chart { Problem }
 import ./grammar as grammars
-import ./samples { grammar_of, tokens_of }
+import /test/samples { grammar_of, tokens_of }
 import ./steps { Cost, Costs }
 
 // The trees of up to five derivations.

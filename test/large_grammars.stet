@@ -1,9 +1,11 @@
 // Repairs short inputs with very large grammars. Each shape takes about a second, and would take a
 // minute or more if the work grew with the square of the grammar's size.
 
-import nearest { Grammar, Rule, Token }
+import nearest { Grammar, Rule }
 import random
-import tasks
+import tasks { Limits }
+import ./samples { nesting_rules, rules_of, tokens_of }
+import ./timing { within_limits }
 
 // Operators with this many levels of precedence.
 fn precedence(levels: Size) -> List<Rule> {
@@ -24,26 +26,15 @@ fn vocabulary(words: Size) -> List<Rule> {
     + [Rule { name: "0", body: [] }]
 }
 
-// The only sentence has twice this many tokens, and its tree grows on both sides.
-fn nesting(depth: Size) -> List<Rule> {
-  List.filled_by(depth, n => Rule {
-    name: "{n}",
-    body: [:token("("), :name("{n + 1}"), :token(")")],
-  }) + [Rule { name: "{depth}", body: [] }]
-}
-
-// Tries the rules as they're given, reversed and shuffled.
+// Tries the rules as they're given, reversed and shuffled. The first one's name is the start.
 fn is_quick(shape: Str, rules: [Rule], text: Str, cost: Size) -> Bool {
-  input = text.words().map(word => Token(word))
+  input = tokens_of(text)
   var shuffled = copy rules, rng = random.new(1)
   rng.shuffle(edit shuffled)
   for ordered in [copy rules, rules.reversed(), shuffled] {
-    found = tasks.isolated(limits: tasks.Limits { cpu: :total(15s) }, () => {
-      nearest.repair(Grammar("0", ordered), input, cost)?.cost
-    }) catch e {
-      Log.line("{shape}: {e}")
-      return false
-    }
+    found = within_limits(shape, Limits { cpu: :total(15s) }, () => {
+      nearest.repair(Grammar(rules[0].name, ordered), input, cost)?.cost
+    }) else return false
 
     if found != cost { panic("it isn't the cheapest correction") }
   }
@@ -55,7 +46,7 @@ fn main() -> u8 {
   passed = [
     is_quick("precedence", precedence(10_000), "( x op1 x op9999 ? ) op5000 x", 1),
     is_quick("vocabulary", vocabulary(250_000), "w1 ?", 1),
-    is_quick("nesting", nesting(200_000), "", 400_000),
+    is_quick("nesting", rules_of(nesting_rules(200_000, "")), "", 400_000),
   ]
 
   if passed.has(false) { 1 } else { 0 }

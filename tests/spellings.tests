@@ -1,8 +1,7 @@
 // Examples of each rule for spellings.
 
 import nearest { Costs, Spellings, Suggestions, Token, repair, suggest }
-import /src/samples { grammar_of }
-import ./suggest as examples { formula, spelled, sums }
+import /test/samples { formula, grammar_of, sums, texts_of }
 
 const zero: Spellings = Map.of_pairs([("number", "0")])
 
@@ -26,7 +25,7 @@ test "a token that's put in place of another is spelled too" {
 
 test "every suggestion is spelled" {
   found = suggest(grammar_of(sums), formula("7 +"), 2, 9, spellings: zero)
-  expect spelled(found) == ["7", "7 + 0", "0", "( 7 )"]
+  expect texts_of(found) == ["7", "7 + 0", "0", "( 7 )"]
   expect found.repairs.map(each => each.cost) == [1, 1, 2, 2]
 }
 
@@ -69,16 +68,16 @@ test "a spelling for a kind that the grammar doesn't use changes nothing, even a
 
 test "an added token that reads like a typed one makes no second suggestion" {
   found = suggest(grammar_of(sums), formula("0 +"), 2, each(3, 9), spellings: zero)
-  expect spelled(found) == ["0", "0 + 0", "( 0 )"]
+  expect texts_of(found) == ["0", "0 + 0", "( 0 )"]
   expect found.repairs.map(each => each.cost) == [1, 1, 2]
 }
 
 test "a typed token that's spelled like its kind keeps its text, and so reads differently" {
   found = suggest(grammar_of(sums), formula("number +"), 2, 9, spellings: zero)
-  expect spelled(found) == ["number", "number + 0", "0", "( number )"]
+  expect texts_of(found) == ["number", "number + 0", "0", "( number )"]
 }
 
 test "kinds that share a spelling still make different suggestions" {
   spellings: Spellings = Map.of_pairs([("a", "x"), ("b", "x")])
-  expect spelled(suggest(grammar_of("S = a; S = b"), [], 9, 9, spellings: spellings)) == ["x", "x"]
+  expect texts_of(suggest(grammar_of("S = a; S = b"), [], 9, 9, spellings: spellings)) == ["x", "x"]
 }

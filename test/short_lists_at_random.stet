@@ -5,7 +5,8 @@
 
 import nearest { Costs, Token }
 import random { Rng }
-import ./requests { Request, formulas, passage }
+import ./samples { brackets, formulas, passage }
+import ./timing { Request }
 
 // A grammar, and the kinds of an input's tokens.
 data Shape { rules: Text, kinds: List<Text> }
@@ -18,7 +19,7 @@ fn prose(edit rng: Rng) -> Shape {
     formulas,
     "E = E + E; E = E * E; E = - E; E = ( E ); E = n",
     "V = n; V = ( ); V = ( L ); L = V; L = L + V",
-    "S = ( S ) S; S =",
+    brackets,
   ])
 
   variety = 1 + 25 * rng.below(2)

@@ -2,7 +2,8 @@
 // their time, their memory and what they say.
 
 import nearest { Token }
-import ./requests { Request, formulas, passage }
+import ./samples { formulas, passage, text_of }
+import ./timing { Request }
 
 // Each group has suggestions that may come in any order, and a last group of "..." means that the
 // list isn't complete. A suggestion with just one edit shows it.
@@ -10,7 +11,7 @@ fn lists(title: Str, request: Request, groups: [List<Text>]) -> Bool {
   found = request.quick_list(title) else return false
   var lines = found.repairs.map(each => {
     edits = if each.edits is [only] { "{only}" } else { "{each.edits.size} edits" }
-    "cost {each.cost} by {edits}: {each.tokens.map(token => token.text).join(" ")}"
+    "cost {each.cost} by {edits}: {text_of(each.tokens)}"
   })
 
   if not found.is_complete { lines.push("...") }
