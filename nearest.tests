@@ -110,6 +110,17 @@ test "both calls need room for a node and its leaf" {
   expect suggest(grammar, input, 1, 9, max_nodes: 2).repairs.map(each => each.tokens) == [input]
 }
 
+test "an empty sentence still needs room for its node" {
+  grammar = grammar_of("S =")
+  expect repair(grammar, [], 0, max_nodes: 0) fails TooLarge { max_nodes: 0 }
+  expect suggest(grammar, [], 0, 9, max_nodes: 0) fails TooLarge { max_nodes: 0 }
+
+  found = try repair(grammar, [], 0, max_nodes: 1)
+  expect "{found.tree}" == "S[]" and found.edits.is_empty()
+  expect suggest(grammar, [], 0, 9, max_nodes: 1)
+    == Suggestions { repairs: [found], is_complete: true }
+}
+
 test "no number of free insertions adds up to a cost" {
   expect repair(doubling(200, "a"), [], 0, Costs { insert: 0 }) fails TooLarge { .. }
 }
@@ -118,6 +129,15 @@ test "a dearer correction isn't passed off as the cheapest, just because it fits
   grammar = grammar_of("S = A0; S = b; {doubling_rules(each(20, 57, 58, 200), "a")}")
   costs = Costs { insert_by_kind: Map.of_pairs([("a", 0)]) }
   expect repair(grammar, [], 9, costs) fails TooLarge { max_nodes: 1_000_000 }
+}
+
+// The tree has 3 * 2^levels nodes, and takes 2^levels edits. At 62 levels it's first over the
+// largest limit. At 63 a score stops counting its nodes, and at 64 its edits too.
+test "a tree that's over the largest limit is refused, and no dearer correction is offered" {
+  grammar = grammar_of("S = A0; S = b; {doubling_rules(each(62, 63, 64), "a")}")
+  (costs, most) = (Costs { insert_by_kind: Map.of_pairs([("a", 0)]) }, Int.max_value())
+  expect repair(grammar, [], 9, costs, max_nodes: most) fails TooLarge { .. }
+  expect suggest(grammar, [], 9, 9, costs, max_nodes: most) fails TooLarge { .. }
 }
 
 test "a tree that's too large is refused before any of it is built" {
@@ -166,4 +186,11 @@ test "kinds are compared byte for byte, and a token's text is ignored" {
 test "a rule that's unreachable or never ends is passed over" {
   found = repaired("S = A; S = b; A = a A; B = a", "a")
   expect text_of(found.tokens) == "b" and found.cost == 1
+}
+
+test "a grammar with no sentences has no correction, whatever the limit" {
+  (grammar, input) = (grammar_of("S = S a"), tokens_of("a"))
+  expect repair(grammar, input, Int.max_value()) is none
+  expect suggest(grammar, input, Int.max_value(), 9)
+    == Suggestions { repairs: [], is_complete: true }
 }

@@ -1,13 +1,17 @@
 // Examples of each rule for suggestions.
 
-import nearest { Costs, Suggestions, TooLarge, repair, suggest }
-import /test/samples { chain_rules, doubling_rules, formula, grammar_of, sums, texts_of, tokens_of }
+import nearest { Costs, Suggestions, Token, TooLarge, repair, suggest }
+import /test/samples {
+  chain_rules, doubling_rules, formula, formulas, grammar_of, passage, sums, texts_of, tokens_of,
+}
 import ./model { node_count }
 
 const free = Costs { insert: 0, delete: 0, replace: 0 }
 const billion = 1_000_000_000
 
 fn sizes(found: Suggestions) -> List<Int> { found.repairs.map(each => node_count(each.tree)) }
+
+fn costs_of(found: Suggestions) -> List<Int> { found.repairs.map(each => each.cost) }
 
 test "the margin and the count each cut the list" {
   (grammar, input) = (grammar_of(sums), formula("( 1 + 2"))
@@ -20,7 +24,7 @@ test "the margin and the count each cut the list" {
 
   wider = suggest(grammar, input, 9, billion, costs, margin: 1)
   expect texts_of(wider) == texts_of(tied) + ["1 + 2"]
-  expect wider.repairs.map(each => each.cost) == [1, 1, 2]
+  expect costs_of(wider) == [1, 1, 2]
   expect suggest(grammar, input, 9, 3, costs) == Suggestions { ..wider, is_complete: false }
 }
 
@@ -45,7 +49,7 @@ test "neither edits nor fixed marks tell suggestions apart" {
 test "a token isn't replaced by one of its own kind" {
   found = suggest(grammar_of(sums), formula("7 +"), 2, 9)
   expect texts_of(found) == ["7", "7 + number", "number", "( 7 )"]
-  expect found.repairs.map(each => each.cost) == [1, 1, 2, 2]
+  expect costs_of(found) == [1, 1, 2, 2]
 }
 
 test "valid input is its own only suggestion, even if edits are free" {
@@ -98,4 +102,48 @@ test "a later tree may be deeper than the call stack" {
   found = suggest(grammar_of("{chain_rules(99_999, "a")}; A99999 = b"), [], 1, 9)
   expect found.is_complete
   expect found.repairs.map(each => "{each.tree}".count("[")) == [100_000, 100_000]
+}
+
+test "fewer edits come before a smaller tree" {
+  costs = Costs { insert_by_kind: Map.of_pairs([("z", 2)]) }
+  found = suggest(grammar_of("S = x y; S = Z; Z = W; W = z"), [], 9, 9, costs)
+  expect texts_of(found) == ["z", "x y"] and costs_of(found) == [2, 2] and sizes(found) == [4, 3]
+}
+
+fn one_and_two(is_fixed: Bool) -> List<Token> {
+  [Token { kind: "n", text: "1", is_fixed }, Token { kind: "n", text: "2", is_fixed }]
+}
+
+test "a list is complete without the readings that no edits reach" {
+  found = suggest(grammar_of("S = n + n"), one_and_two(is_fixed: false), 1000, 99)
+  texts = texts_of(found)
+  expect costs_of(found) == [1, 2, 2, 3, 3, 4]
+  expect texts[0] == "1 + 2" and texts[5..] == ["n + n"]
+  expect texts[1..3].sorted() == ["1 + n", "n + 2"] and texts[3..5].sorted() == ["2 + n", "n + 1"]
+}
+
+test "fixed tokens can leave just one of a grammar's readings" {
+  found = suggest(grammar_of("S = n + n"), one_and_two(is_fixed: true), 1000, 99)
+  expect texts_of(found) == ["1 + 2"]
+  expect found.repairs[0].edits.map(change => "{change}") == [`insert "+" at 1`]
+}
+
+// There are so many ways to edit this that the search gives way to one of a tidy chart.
+fn prose() -> List<Token> { passage(300).map(text => Token { kind: "word", text }) }
+
+test "a fixed token and a spelling hold in a list for long prose" {
+  set_time_limit(120s)
+  var input = prose()
+  input.insert(150, Token { kind: "n", text: "7", is_fixed: true })
+  found = suggest(grammar_of(formulas), input, 1000, 5, spellings: Map.of_pairs([("n", "0")]))
+  texts = texts_of(found)
+  expect costs_of(found) == [300, 300, 300, 300, 300]
+  expect texts[0] == "7" and texts[5..] == ["..."]
+  expect texts[1..5].sorted() == ["0 * 7", "0 / 7", "7 * 0", "7 / 0"]
+}
+
+test "a list for long prose stops before a tree that's too large" {
+  set_time_limit(120s)
+  texts = texts_of(suggest(grammar_of(formulas), prose(), 1000, 10, max_nodes: 8))
+  expect texts[0] == "n" and texts[1..3].sorted() == ["n * n", "n / n"] and texts[3..] == ["..."]
 }
