@@ -96,7 +96,8 @@ test "the largest Int is a limit on nodes like any other" {
   expect suggest(grammar, tokens_of("a"), 1, 9, max_nodes: most)
     == Suggestions { repairs: [kept], is_complete: true }
 
-  (stray, over) = (tokens_of("b"), Int(2).pow(56) + 1)
+  // A limit needn't fit in a Size.
+  (stray, over) = (tokens_of("b"), Size.largest() + 1)
   replaced = try repair(grammar, stray, 1, max_nodes: over)
   expect text_of(replaced.tokens) == "a" and replaced.cost == 1
   expect suggest(grammar, stray, 1, 9, max_nodes: over).repairs == [replaced]
@@ -125,23 +126,34 @@ test "no number of free insertions adds up to a cost" {
   expect repair(doubling(200, "a"), [], 0, Costs { insert: 0 }) fails TooLarge { .. }
 }
 
+// A tree that doubles down to "a" has 3 * 2^levels nodes with its start, and takes 2^levels edits.
+const first_over_any_limit = 62        // It has more nodes than the largest Int.
+const first_with_countless_nodes = 63  // A score stops counting them, at the largest u64.
+const first_with_countless_edits = 64
+
+fn levels_at_an_edge() -> Size {
+  each(first_over_any_limit, first_with_countless_nodes, first_with_countless_edits)
+}
+
 test "a dearer correction isn't passed off as the cheapest, just because it fits" {
-  grammar = grammar_of("S = A0; S = b; {doubling_rules(each(20, 57, 58, 200), "a")}")
+  grammar = grammar_of("S = A0; S = b; {doubling_rules(each(20, levels_at_an_edge(), 200), "a")}")
   costs = Costs { insert_by_kind: Map.of_pairs([("a", 0)]) }
   expect repair(grammar, [], 9, costs) fails TooLarge { max_nodes: 1_000_000 }
 }
 
-// The tree has 3 * 2^levels nodes, and takes 2^levels edits. At 62 levels it's first over the
-// largest limit. At 63 a score stops counting its nodes, and at 64 its edits too.
 test "a tree that's over the largest limit is refused, and no dearer correction is offered" {
-  grammar = grammar_of("S = A0; S = b; {doubling_rules(each(62, 63, 64), "a")}")
+  grammar = grammar_of("S = A0; S = b; {doubling_rules(levels_at_an_edge(), "a")}")
   (costs, most) = (Costs { insert_by_kind: Map.of_pairs([("a", 0)]) }, Int.max_value())
   expect repair(grammar, [], 9, costs, max_nodes: most) fails TooLarge { .. }
   expect suggest(grammar, [], 9, 9, costs, max_nodes: most) fails TooLarge { .. }
 }
 
 test "a tree that's too large is refused before any of it is built" {
-  expect repair(doubling(200, ""), [], 0, max_nodes: 1 << 56) fails TooLarge { .. }
+  largest_limit = Int.max_value()
+  expect repair(doubling(200, ""), [], 0, max_nodes: largest_limit) fails TooLarge { .. }
+
+  // This one has just as many nodes as the largest limit.
+  expect repair(doubling(62, ""), [], 0, max_nodes: largest_limit - 1) fails TooLarge { .. }
 }
 
 test "a huge parse doesn't get input refused, if a small one is as good" {

@@ -79,10 +79,19 @@ test "the list stops before a tree that's too large" {
   expect suggest(grammar, [], 9, 9, costs, max_nodes: 1) fails TooLarge { max_nodes: 1 }
 }
 
+// The second suggestion has 2^(levels + 2) + 1 nodes, and takes 2^levels + 1 edits. It's last
+// within the largest limit at 60 levels, and first over it at 61. A score stops counting its nodes
+// at 62, and its edits at 64.
 test "a suggestion that isn't listed is never built" {
-  rules = "S = b; S = A0 a; S = a A0; {doubling_rules(each(40, 57, 58, 200), "X")}; X = a; X = c"
-  expect texts_of(suggest(grammar_of(rules), [], 0, billion, free)) == ["b", "..."]
-  expect texts_of(suggest(grammar_of(rules), [], 0, 1, free, max_nodes: 1 << 56)) == ["b", "..."]
+  levels = each(40, 60, 61, 62, 63, 64, 200)
+  grammar = grammar_of("S = b; S = A0 a; S = a A0; {doubling_rules(levels, "X")}; X = a; X = c")
+  largest_limit = Int.max_value()
+  expect texts_of(suggest(grammar, [], 0, billion, free)) == ["b", "..."]
+  expect texts_of(suggest(grammar, [], 0, 1, free, max_nodes: largest_limit)) == ["b", "..."]
+  if levels > 60 {
+    expect texts_of(suggest(grammar, [], 0, billion, free, max_nodes: largest_limit))
+      == ["b", "..."]
+  }
 }
 
 test "a huge parse of a listed suggestion doesn't stop the list" {
