@@ -9,7 +9,7 @@ part src/listing_proofs
 
 import ./src/census { Census }
 import ./src/chart
-import ./src/cheapest
+import ./src/cheapest_proofs
 import ./src/derivation { Derivation }
 import ./src/edits
 import ./src/grammar as grammars
@@ -154,7 +154,7 @@ pub fn repair(
         and edit_count(other.steps) <= input.size + node_count(other.tree)
     }
   } by {
-    cheapest.none_scores_less(problem, layers, other.steps, other.tree)
+    cheapest_proofs.none_scores_less(problem, layers, other.steps, other.tree)
     steps.edits_have_tokens(other.steps)
     tree.leaves_are_nodes([other.tree])
   }
@@ -167,7 +167,7 @@ pub fn repair(
       chart.best_score(problem, layers) <= score.score_for(0, 0, node_count(parse))
     }
   } by {
-    cheapest.none_scores_less(problem, layers, all_kept, parse)
+    cheapest_proofs.none_scores_less(problem, layers, all_kept, parse)
   }
 
   // The chart stands for a cheapest correction. That's what is returned, or else is too large.

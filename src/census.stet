@@ -1,7 +1,7 @@
 // Counts the readings that a grammar has at all. A list that has every one of them is complete,
 // which a search could only learn by trying all the dearer edits that come to the same thing.
 
-import ./cheapest
+import ./cheapest_proofs
 import ./grammar { Grammar }
 import ./reading { Vocabulary }
 import ./tree { Tree, all_leaves, are_parses, is_parse, leaves }
@@ -159,7 +159,7 @@ proof fn pair_has_all(
     count = grammar.phrases[left].size
     (front, back) =
       (Phrase { trees: phrase.trees[..count] }, Phrase { trees: phrase.trees[count..] })
-    cheapest.splits_trees(
+    cheapest_proofs.splits_trees(
       grammar.rules,
       grammar.phrases[left],
       grammar.phrases[right],

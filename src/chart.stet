@@ -1,6 +1,6 @@
 // The chart, which has the cheapest way to derive every stretch of the input from every row.
 
-part chart_cycles, chart_proofs, tidy
+part chart_cycle_proofs, chart_proofs, tidy
 
 import ./grammar { Grammar, is_part }
 import ./score as scores { Score, impossible, one_node }

@@ -29,7 +29,7 @@ proof fn traces_the_best(problem: chart.Problem, layers: [chart.Layer]) {
     if solves(problem, other) { least <= other.score(problem) }
   } by {
     // It's the same reason that `repair` gives.
-    cheapest.none_scores_less(problem, layers, other.steps, other.tree)
+    cheapest_proofs.none_scores_less(problem, layers, other.steps, other.tree)
   }
 
   claim every parse: Tree {
@@ -37,7 +37,7 @@ proof fn traces_the_best(problem: chart.Problem, layers: [chart.Layer]) {
   } by {
     all_kept = problem.input.map(token => Step.keep(token))
     steps.keeping_all(problem.costs, problem.input, all_kept)
-    cheapest.none_scores_less(problem, layers, all_kept, parse)
+    cheapest_proofs.none_scores_less(problem, layers, all_kept, parse)
   }
 
   claim if least < problem.too_high {

@@ -4,14 +4,14 @@
 // of the whole input's. Of all the choices that are wanted, the best is tried first, which keeps
 // the rankings in order even if rules form a cycle.
 
-part search_ends, search_proofs
+part search_end_proofs, search_proofs
 
 import ./agenda as agendas { Agenda, Candidate, Choice }
 import ./chart
 import ./derivation { Derivation, is_goal, ways_of }
 import ./patience { Patience, comparing_effort, goal_effort }
 import ./rankings as ranking { Raise, Rankings, is_choice }
-import ./rivals
+import ./rival_proofs
 import ./scope as scopes { Scope }
 import ./score { Score }
 import ./steps

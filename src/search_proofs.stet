@@ -387,10 +387,10 @@ proof fn successors_take_on(scope: Scope, search: Search, choice: Choice) {
 
 // Any correction has been found, with a score that's as good, or else is no better than the floor.
 pub proof fn misses_none(scope: Scope, search: Search, path: [steps.Step], parse: tree.Tree) {
-  spec rival = rivals.rival_for(scope, path, tree.node_count(parse))
+  spec rival = rival_proofs.rival_for(scope, path, tree.node_count(parse))
 
   require search.is_valid(scope),
-    rivals.are_steps_for(scope, scope.root(), path),
+    rival_proofs.are_steps_for(scope, scope.root(), path),
     steps.target(path) == tree.leaves(parse)
   require tree.is_parse(scope.problem.grammar.rules, :name(scope.problem.grammar.start), parse)
 
@@ -398,5 +398,5 @@ pub proof fn misses_none(scope: Scope, search: Search, path: [steps.Step], parse
     found.reading.words == rival.words and found.score <= rival.score
   }
 
-  rivals.matches_whole(scope, search.rankings, path, parse)
+  rival_proofs.matches_whole(scope, search.rankings, path, parse)
 }

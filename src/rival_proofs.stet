@@ -1,12 +1,13 @@
 // The proof that the rankings pass no correction over. Any rival comes apart into a way and its
-// parts, as in cheapest.stet, and the ranks of those parts make a choice that has been settled.
+// parts, as in cheapest_proofs.stet, and the ranks of those parts make a choice that has been
+// settled.
 
 import ./agenda { Choice }
 import ./chart { Problem, Way }
-import ./cheapest { begin_at, splits_steps, splits_trees, steps_for }
+import ./cheapest_proofs { begin_at, splits_steps, splits_trees, steps_for }
 import ./derivation { own_words }
-import ./grouping { ends_left_recursive, groups_left }
-import ./late_deletions { delete_late }
+import ./grouping_proofs { ends_left_recursive, groups_left }
+import ./late_deletion_proofs { delete_late }
 import ./rankings as ranking { Rankings, total, way_score, words_of }
 import ./scope as scopes { Scope }
 import ./score as scores { Score, total_score }
@@ -62,10 +63,10 @@ pub proof fn matches_whole(scope: Scope, rankings: Rankings, steps: [Step], pars
 
   claim is_matched(scope, rankings, scope.root(), rival_for(scope, steps, node_count(parse)))
 
-  tidy_steps = late_deletions.delayed(scope.problem, steps)
-  tidy_parse = grouping.regrouped(grammar, parse)
-  late_deletions.delaying_does_no_harm(scope.problem, steps)
-  grouping.regroups_whole(grammar, parse)
+  tidy_steps = late_deletion_proofs.delayed(scope.problem, steps)
+  tidy_parse = grouping_proofs.regrouped(grammar, parse)
+  late_deletion_proofs.delaying_does_no_harm(scope.problem, steps)
+  grouping_proofs.regroups_whole(grammar, parse)
   if scope.problem.is_tidy {
     matches_all(scope, rankings, scope.root(), tidy_steps, [tidy_parse])
   } else {
@@ -88,7 +89,7 @@ proof fn matches_all(scope: Scope, rankings: Rankings, goal: Goal, steps: [Step]
     cut = steps_for(steps, all_leaves(trees[..count]).size)
     splits_trees(grammar.rules, grammar.phrases[left], grammar.phrases[right], trees)
     splits_steps(scope.problem, goal.start, steps, cut)
-    late_deletions.splits(scope.problem, steps, cut)
+    late_deletion_proofs.splits(scope.problem, steps, cut)
     way = Way.split(Size(source(steps[..cut]).size))
     scopes.parts_are_alike(scope, goal, way)
     matches_all(scope, rankings, scope.parts(goal, way)[0], steps[..cut], trees[..count])
@@ -108,7 +109,7 @@ proof fn matches_all(scope: Scope, rankings: Rankings, goal: Goal, steps: [Step]
       if grammar.roles[goal.row] == :whole and ends_by_deleting(steps) {
         last = steps.size - 1
         splits_steps(scope.problem, goal.start, steps, last)
-        late_deletions.splits(scope.problem, steps, last)
+        late_deletion_proofs.splits(scope.problem, steps, last)
         scopes.parts_are_alike(scope, goal, :delete_last)
         matches_all(scope, rankings, scope.parts(goal, :delete_last)[0], steps[..last], trees)
         matches_delete_last(scope, rankings, goal, steps, all_nodes(trees))
@@ -200,7 +201,7 @@ proof fn matches_leaf(scope: Scope, rankings: Rankings, goal: Goal, steps: [Step
   nodes = target(steps).size
   if steps.size > 0 and steps[0] is :delete(_) {
     splits_steps(scope.problem, goal.start, steps, 1)
-    late_deletions.splits(scope.problem, steps, 1)
+    late_deletion_proofs.splits(scope.problem, steps, 1)
     may_delete_first(scope, goal, steps)
     scopes.parts_are_alike(scope, goal, :delete_first)
     matches_leaf(scope, rankings, scope.parts(goal, :delete_first)[0], steps[1..])
@@ -246,7 +247,7 @@ proof fn may_delete_first(scope: Scope, goal: Goal, steps: [Step]) {
     splits_steps(scope.problem, goal.start, steps, last)
     splits_steps(scope.problem, goal.start, steps, 1)
     prove target(steps[..last]).size == 0
-    late_deletions.blocks_none(scope.problem, steps)
+    late_deletion_proofs.blocks_none(scope.problem, steps)
     prove steps[last] is :keep(_) | :replace(_, _) and goal.size > 1
     prove steps[0] == :delete(scope.problem.input[goal.start])
     prove source([steps[last]]) == [scope.problem.input[goal.start + goal.size - 1]]
