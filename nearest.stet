@@ -325,13 +325,13 @@ fn extend(
   max_nodes: NodeLimit,
   take patience: Patience?,
 ) -> Ending {
-  spec request = Request { reach: scope.max_cost, count, max_nodes }
+  spec request = Request { reach: scope.reach, count, max_nodes }
 
   proved require are_best(scope.problem, request, repairs)
   claim terminates
   claim repairs.first() == (old repairs).first() and are_best(scope.problem, request, repairs)
   claim match result {
-    :complete => lists_all_below(scope.problem, repairs, over_limit(scope.max_cost))
+    :complete => lists_all_below(scope.problem, repairs, over_limit(scope.reach))
     :cut_short => any next: Correction { stops_before(scope.problem, request, repairs, next) }
     :gave_up => old patience is not none
   }
@@ -361,7 +361,7 @@ fn extend(
     found = match search.next(scope, patience) {
       :found(found) => found
       :no_more => {
-        proof lists_all(scope, request, search, before, repairs, listed, over_limit(scope.max_cost))
+        proof lists_all(scope, request, search, before, repairs, listed, over_limit(scope.reach))
         return :complete
       }
       :gave_up => return :gave_up

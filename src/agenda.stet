@@ -5,12 +5,12 @@ import ./chart { Way }
 import ./score { Score, impossible }
 import ./trace { Goal }
 
-// A way to meet a goal, and which derivations of its first and second subgoals to use. Each goal's
-// best one has rank 0, and so does a subgoal that the way doesn't have.
-pub data Choice { goal: Goal, way: Way, first_rank: Size = 0, second_rank: Size = 0 }
+// A way to meet a goal, and which derivations of its first and second subgoals to use, by their
+// indexes in those goals' rankings. A subgoal that the way doesn't have gets index 0.
+pub data Choice { goal: Goal, way: Way, first_index: Size = 0, second_index: Size = 0 }
 
-pub fn Choice.rank(self, at: Size) -> Size {
-  if at == 0 { @first_rank } else { @second_rank }
+pub fn Choice.index(self, at: Size) -> Size {
+  if at == 0 { @first_index } else { @second_index }
 }
 
 // A choice, and the least that it can score.
@@ -221,12 +221,17 @@ spec fn work_in(ready: Heap<Candidate>) -> Int {
 pub spec fn Candidate.work(self) -> Int {
   claim result > 0
 
-  @choice.work() - @bound.rank()
+  @choice.work() - @bound.measure()
 }
 
-// It's in proportion to the pairs of ranks that can follow from the choice, counting its own.
+// It's in proportion to the pairs of indexes that can follow from the choice, counting its own.
 pub spec fn Choice.work(self) -> Int {
-  ranks = (1 << 56) + 1
-  pairs = if @second_rank == 0 { (ranks - @first_rank) * ranks } else { ranks - @second_rank }
-  pairs * (impossible.rank() + 1)
+  indexes = Size.largest() + 1  // An index is a Size, so there are this many.
+  pairs = if @second_index == 0 {
+    (indexes - @first_index) * indexes
+  } else {
+    indexes - @second_index
+  }
+
+  pairs * (impossible.measure() + 1)
 }

@@ -230,12 +230,13 @@ pub spec fn best_score(problem: Problem, layers: [Layer]) -> Score {
 spec fn sum_of(line: Line) -> Int {
   claim result >= 0
 
-  line.scores.sum(score => score.rank())
+  line.scores.sum(score => score.measure())
 }
 
 proof fn has_lower_sum(scores: [Score], others: [Score]) {
   require scores.size == others.size, every at, score in scores { score <= others[at] }
-  claim scores == others or scores.sum(score => score.rank()) < others.sum(score => score.rank())
+  claim scores == others
+    or scores.sum(score => score.measure()) < others.sum(score => score.measure())
 
   if scores.size > 0 {
     has_lower_sum(scores[..scores.size - 1], others[..others.size - 1])

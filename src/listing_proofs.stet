@@ -250,7 +250,7 @@ proof fn comes_next(
   require search.is_valid(scope),
     search.found(scope) == known + [found],
     mirrors(scope, repairs, listed, known)
-  require are_best(scope.problem, request, repairs), request.reach == scope.max_cost
+  require are_best(scope.problem, request, repairs), request.reach == scope.reach
 
   claim is_whole(scope, found.value)
     and (found.score.nodes > request.max_nodes) == (node_count(next.tree) > request.max_nodes)
@@ -284,7 +284,7 @@ spec fn is_whole(scope: Scope, found: Derivation) -> Bool {
     and found.draft.trees.size == 1
     and derivation.is_buildable(scope.problem, found)
     and found.score == whole.score(scope.problem)
-    and total_cost(scope.problem.costs, whole.steps) <= scope.max_cost
+    and total_cost(scope.problem.costs, whole.steps) <= scope.reach
     and found.reading.words == scope.vocabulary.words_for(target(whole.steps))
     and steps.fixed_in(target(whole.steps)) == steps.fixed_in(scope.problem.input)
 }

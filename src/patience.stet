@@ -11,9 +11,13 @@ import ./chart { Problem }
 // and 100 bytes. A goal's heap and ranking take as much as this many.
 pub const goal_effort = 16
 
+// About this many words of two readings can be compared in the time that it takes to weigh a
+// choice.
+const words_per_choice = 128
+
 // Readings that are the same are compared word by word.
 pub fn comparing_effort(candidate: Candidate) -> Int {
-  Int(min(candidate.bound.nodes, u64(candidate.choice.goal.size))) / 128
+  Int(min(candidate.bound.nodes, u64(candidate.choice.goal.size))) / words_per_choice
 }
 
 pub data Patience {

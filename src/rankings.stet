@@ -48,7 +48,7 @@ pub fn Rankings.lacking(self, scope: Scope, choice: Choice) -> Goal? {
   }
 
   for at, subgoal in scope.subgoals(choice) {
-    if choice.rank(at) >= @of(subgoal).size { return subgoal }
+    if choice.index(at) >= @of(subgoal).size { return subgoal }
   }
 
   none
@@ -63,8 +63,8 @@ pub fn Rankings.bound(self, scope: Scope, choice: Choice) -> Score {
 
   proof scopes.parts_are_alike(scope, choice.goal, choice.way)
   subgoals = scope.subgoals(choice)
-  first = @part_bound(scope, subgoals.get(0), choice.first_rank)
-  second = @part_bound(scope, subgoals.get(1), choice.second_rank)
+  first = @part_bound(scope, subgoals.get(0), choice.first_index)
+  second = @part_bound(scope, subgoals.get(1), choice.second_index)
   proof adds_in_order(
     own(scope, choice),
     first,
@@ -75,11 +75,11 @@ pub fn Rankings.bound(self, scope: Scope, choice: Choice) -> Score {
   own_score(scope.problem, choice.goal, choice.way).plus(first).plus(second)
 }
 
-fn Rankings.part_bound(self, scope: Scope, subgoal: Goal?, rank: Size) -> Score {
+fn Rankings.part_bound(self, scope: Scope, subgoal: Goal?, index: Size) -> Score {
   proved require @is_valid(scope) and if subgoal is some(part) { is_goal(scope.problem, part) }
   claim if subgoal is some(part) {
-    result <= @score_at(scope, part, rank)
-      and (rank >= @of(part).size or result == @score_at(scope, part, rank))
+    result <= @score_at(scope, part, index)
+      and (index >= @of(part).size or result == @score_at(scope, part, index))
   } else {
     result == Score {}
   }
@@ -87,7 +87,7 @@ fn Rankings.part_bound(self, scope: Scope, subgoal: Goal?, rank: Size) -> Score 
   goal = subgoal else return Score {}
   known = @of(goal)
   if known.is_empty() { return scope.layers[goal.size][goal.row].scores[goal.start] }
-  known[min(rank, known.size - 1)].score
+  known[min(index, known.size - 1)].score
 }
 
 // Puts the choice's derivation last in its goal's ranking if its reading is new, and says if it
@@ -95,7 +95,7 @@ fn Rankings.part_bound(self, scope: Scope, subgoal: Goal?, rank: Size) -> Score 
 pub fn Rankings.add(edit self, scope: Scope, choice: Choice) -> Bool {
   proved require @is_valid(scope) and is_choice(scope, choice) and @has_parts(scope, choice)
   proved require @least(scope, choice) <= @floor(scope, choice.goal)
-    and @least(scope, choice).cost <= scope.max_cost
+    and @least(scope, choice).cost <= scope.reach
   claim @is_valid(scope) and @follows(scope, old self) and @covers(scope, choice)
   claim every goal: Goal {
     @of(goal).size == (old self).of(goal).size + Int(result and goal == choice.goal)
@@ -118,7 +118,7 @@ fn Rankings.derive(self, scope: Scope, choice: Choice) -> Derivation {
   proof scopes.parts_are_alike(scope, choice.goal, choice.way)
   proof scopes.has_vocabulary(scope)
   subgoals = scope.subgoals(choice)
-  parts = List.filled_by(subgoals.size, at => @of(subgoals[at])[choice.rank(at)])
+  parts = List.filled_by(subgoals.size, at => @of(subgoals[at])[choice.index(at)])
   Derivation(scope.problem, scope.vocabulary, choice.goal, choice.way, parts)
 }
 

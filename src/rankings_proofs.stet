@@ -29,8 +29,8 @@ pub spec fn words_of(found: Frozen<Derivation>) -> List<Int> { found.reading.wor
 pub spec fn is_choice(scope: Scope, choice: Choice) -> Bool {
   count = scope.parts(choice.goal, choice.way).size
   suits(scope.problem, choice.goal, choice.way)
-    and (count > 0 or choice.first_rank == 0)
-    and (count > 1 or choice.second_rank == 0)
+    and (count > 0 or choice.first_index == 0)
+    and (count > 1 or choice.second_index == 0)
 }
 
 pub spec fn part_of(scope: Scope, choice: Choice, at: Size) -> Goal? {
@@ -38,22 +38,22 @@ pub spec fn part_of(scope: Scope, choice: Choice, at: Size) -> Goal? {
 }
 
 pub spec fn Rankings.lacks(self, scope: Scope, choice: Choice, goal: Goal) -> Bool {
-  (part_of(scope, choice, 0) == goal and choice.first_rank >= @of(goal).size)
-    or (part_of(scope, choice, 1) == goal and choice.second_rank >= @of(goal).size)
+  (part_of(scope, choice, 0) == goal and choice.first_index >= @of(goal).size)
+    or (part_of(scope, choice, 1) == goal and choice.second_index >= @of(goal).size)
 }
 
 pub spec fn Rankings.has_parts(self, scope: Scope, choice: Choice) -> Bool {
-  (if part_of(scope, choice, 0) is some(first) { choice.first_rank < @of(first).size })
-    and if part_of(scope, choice, 1) is some(second) { choice.second_rank < @of(second).size }
+  (if part_of(scope, choice, 0) is some(first) { choice.first_index < @of(first).size })
+    and if part_of(scope, choice, 1) is some(second) { choice.second_index < @of(second).size }
 }
 
-pub spec fn Rankings.score_at(self, scope: Scope, goal: Goal, rank: Size) -> Score {
-  if rank < @of(goal).size { @of(goal)[rank].score } else { @floor(scope, goal) }
+pub spec fn Rankings.score_at(self, scope: Scope, goal: Goal, index: Size) -> Score {
+  if index < @of(goal).size { @of(goal)[index].score } else { @floor(scope, goal) }
 }
 
 pub spec fn Rankings.part_score(self, scope: Scope, choice: Choice, at: Size) -> Score {
   if part_of(scope, choice, at) is some(part) {
-    @score_at(scope, part, choice.rank(at))
+    @score_at(scope, part, choice.index(at))
   } else {
     Score {}
   }
@@ -61,7 +61,7 @@ pub spec fn Rankings.part_score(self, scope: Scope, choice: Choice, at: Size) ->
 
 pub spec fn Rankings.part_words(self, scope: Scope, choice: Choice, at: Size) -> [Int] {
   part = part_of(scope, choice, at) else return []
-  if choice.rank(at) < @of(part).size { words_of(@of(part)[choice.rank(at)]) } else { [] }
+  if choice.index(at) < @of(part).size { words_of(@of(part)[choice.index(at)]) } else { [] }
 }
 
 pub spec fn own(scope: Scope, choice: Choice) -> Score { way_score(scope, choice.goal, choice.way) }
@@ -108,12 +108,12 @@ pub spec fn is_ranking(
   ranking: [Frozen<Derivation>],
   floor: Score,
 ) -> Bool {
-  every rank, found in ranking {
+  every index, found in ranking {
     found.goal == goal
       and is_sound(scope.problem, scope.vocabulary, found.value)
       and found.score <= floor
-      and found.score.cost <= scope.max_cost
-      and every better in 0..rank {
+      and found.score.cost <= scope.reach
+      and every better in 0..index {
         ranking[better].score <= found.score and words_of(ranking[better]) != words_of(found)
       }
   }
@@ -192,8 +192,8 @@ pub proof fn adds_in_order(
 proof fn growth_follows(scope: Scope, before: Rankings, after: Rankings) {
   require every goal: Goal { before.of(goal).is_prefix_of(after.of(goal)) }
   require every goal: Goal {
-    every rank: Size {
-      before.score_at(scope, goal, rank) <= after.score_at(scope, goal, rank)
+    every index: Size {
+      before.score_at(scope, goal, index) <= after.score_at(scope, goal, index)
     }
   }
 
@@ -228,7 +228,7 @@ proof fn adding_keeps_order(
   require before.is_valid(scope), is_choice(scope, choice), before.has_parts(scope, choice)
   require before.is_made_by(scope, choice, found.value),
     found.score <= before.floor(scope, choice.goal)
-  require found.score.cost <= scope.max_cost
+  require found.score.cost <= scope.reach
   require is_new == every known in before.of(choice.goal) { words_of(known) != words_of(found) }
   require identical(after.raises, before.raises),
     every goal: Goal {

@@ -1,5 +1,5 @@
 // The proof that the rankings pass no correction over. Any rival comes apart into a way and its
-// parts, as in cheapest_proofs.stet, and the ranks of those parts make a choice that has been
+// parts, as in cheapest_proofs.stet, and the indexes of those parts make a choice that has been
 // settled.
 
 import ./agenda { Choice }
@@ -343,8 +343,8 @@ spec fn joined(scope: Scope, goal: Goal, way: Way, first: Rival, second: Rival) 
   }
 }
 
-// The rank of the derivation that matches a rival, or else the first rank that's still open.
-spec fn rank_for(rankings: Rankings, part: Goal?, rival: Rival) -> Size {
+// The index of the derivation that matches a rival, or else the first index that's still open.
+spec fn index_for(rankings: Rankings, part: Goal?, rival: Rival) -> Size {
   goal = part else return 0
   rankings.of(goal)
       .find_where(found => words_of(found) == rival.words and found.score <= rival.score)
@@ -366,8 +366,8 @@ proof fn matches_way(
   choice = Choice {
     goal,
     way,
-    first_rank: rank_for(rankings, parts.get(0), first),
-    second_rank: rank_for(rankings, parts.get(1), second),
+    first_index: index_for(rankings, parts.get(0), first),
+    second_index: index_for(rankings, parts.get(1), second),
   }
 
   ranking.adds_in_order(

@@ -11,22 +11,21 @@ import ./trace { Goal, own_score, score_of, subgoals_by, subgoals_of, suits }
 pub type Scope {
   pub readonly problem: Problem,
   pub readonly layers: [Layer],
-  pub readonly max_cost: Cost,
+  // The most that a suggestion may cost, by both the caller's limit and the margin.
+  pub readonly reach: Cost,
   pub readonly vocabulary: Vocabulary,
   first_starts: List<List<Size>>,
 }
   claim is_prepared(@problem, @layers, @vocabulary, @first_starts)
 
-pub fn Scope.new(problem: Problem, layers: [Layer], max_cost: Cost) -> Scope {
+pub fn Scope.new(problem: Problem, layers: [Layer], reach: Cost) -> Scope {
   proved require trace.is_traceable(problem, layers)
-  claim identical(result.problem, problem)
-    and result.layers == layers
-    and result.max_cost == max_cost
+  claim identical(result.problem, problem) and result.layers == layers and result.reach == reach
 
   Scope {
     problem,
     layers,
-    max_cost,
+    reach,
     vocabulary: derivation.vocabulary_of(problem),
     first_starts: repeats.first_starts(problem.input),
   }
@@ -89,7 +88,7 @@ pub proof fn alike_scores_no_more(scope: Scope, goal: Goal, other: Goal) {
   spec layers = scope.layers
 
   require is_goal(scope.problem, other), are_alike(scope.problem, goal, other)
-  decreases (other.size, score_of(layers, other).rank(), trace.turn_of(layers, other))
+  decreases (other.size, score_of(layers, other).measure(), trace.turn_of(layers, other))
 
   claim score_of(layers, goal) <= score_of(layers, other)
 

@@ -61,7 +61,7 @@ pub spec fn total_score(costs: Costs, steps: [Step], nodes: Int) -> Score {
 }
 
 // A number that falls whenever the score does, to show that a loop ends.
-pub spec fn Score.rank(self) -> Int {
+pub spec fn Score.measure(self) -> Int {
   claim result >= 0
 
   (@cost * (countless + 1) + @edits) * (countless + 1) + @nodes

@@ -45,21 +45,21 @@ pub fn Search.next(edit self, scope: Scope, patience: Patience?) -> Outcome {
   claim @is_valid(scope)
   claim match result {
     :found(found) => @found(scope) == (old self).found(scope) + [found]
-    :no_more => @found(scope) == (old self).found(scope) and @floor(scope).cost > scope.max_cost
+    :no_more => @found(scope) == (old self).found(scope) and @floor(scope).cost > scope.reach
     :gave_up => patience is not none
   }
 
-  rank = @rankings.of(scope.root()).size
+  count = @rankings.of(scope.root()).size
   loop {
     invariant @is_valid(scope) and @found(scope) == (old self).found(scope)
-    decreases (@room(scope, rank), @agenda.work())
+    decreases (@room(scope, count), @agenda.work())
 
     if patience is some(most) and @effort > most.effort { return :gave_up }
     spec before = self
     candidate = @pop(scope) else return :no_more
     @attempt(scope, candidate)
     @effort = @effort.saturating_add(comparing_effort(candidate))
-    if @rankings.of(scope.root()).get(rank) is some(found) { return :found(found) }
+    if @rankings.of(scope.root()).get(count) is some(found) { return :found(found) }
     proof uses_up_room(scope, before, self)
   }
 }
@@ -71,7 +71,7 @@ fn Search.pop(edit self, scope: Scope) -> Candidate? {
   claim if result is some(best) {
     @holds(scope, best) and @agenda.work() == (old @agenda).work() - best.work()
   } else {
-    @is_valid(scope) and @floor(scope).cost > scope.max_cost
+    @is_valid(scope) and @floor(scope).cost > scope.reach
   }
 
   spec before = self
@@ -81,7 +81,7 @@ fn Search.pop(edit self, scope: Scope) -> Candidate? {
     bound: if best is some(candidate) {
       candidate.bound
     } else {
-      Score { cost: u64(scope.max_cost) + 1 }
+      Score { cost: u64(scope.reach) + 1 }
     },
   }
 
@@ -129,7 +129,7 @@ fn Search.accept(edit self, scope: Scope, choice: Choice) {
   proved require @is_orderly(scope) and @can_accept(scope, choice)
   claim @is_orderly(scope) and @takes_on(scope, old self, choice) and @is_a_step_from(old self)
   claim @is_further_than(old self)
-    or @agenda.work() < (old @agenda).work() + choice.work() - score.impossible.rank()
+    or @agenda.work() < (old @agenda).work() + choice.work() - score.impossible.measure()
 
   @record(scope, choice)
   next = successors(choice, scope.subgoals(choice).size)
@@ -153,22 +153,23 @@ fn Search.record(edit self, scope: Scope, choice: Choice) {
   @offer_all(scope, released)
 }
 
-// The choices to try after this one. Every pair of ranks comes after just one other.
+// The choices to try after this one. Every pair of indexes comes after just one other.
 fn successors(choice: Choice, subgoal_count: Size) -> List<Choice> {
-  proved require max(choice.first_rank, choice.second_rank) < 1 << 56
+  // The next index has to be a Size too. It is, since no list is long enough to use them all up.
+  proved require max(choice.first_index, choice.second_index) < Size.largest()
   claim every other: Choice {
     result.has(other) == is_successor(choice, subgoal_count, other)
   }
 
-  claim work_of(result) < choice.work() - score.impossible.rank()
+  claim work_of(result) < choice.work() - score.impossible.measure()
 
   var next = List<Choice>()
-  if subgoal_count > 0 and choice.second_rank == 0 {
-    next.push(Choice { ..choice, first_rank: choice.first_rank + 1 })
+  if subgoal_count > 0 and choice.second_index == 0 {
+    next.push(Choice { ..choice, first_index: choice.first_index + 1 })
   }
 
   if subgoal_count > 1 {
-    next.push(Choice { ..choice, second_rank: choice.second_rank + 1 })
+    next.push(Choice { ..choice, second_index: choice.second_index + 1 })
   }
 
   next
@@ -210,11 +211,11 @@ fn Search.offer(edit self, scope: Scope, choice: Choice) {
   proved require @is_orderly(scope) and is_due(scope, @rankings, choice)
   claim @is_orderly(scope) and @has_only_offered(old self) and @takes_on(scope, old self, choice)
   claim @agenda.work()
-    <= (old @agenda).work() + choice.work() - (old @rankings).bound(scope, choice).rank()
+    <= (old @agenda).work() + choice.work() - (old @rankings).bound(scope, choice).measure()
 
   spec before = self
   @effort = @effort.saturating_add(1)
   bound = @rankings.bound(scope, choice)
-  if bound.cost <= u64(scope.max_cost) { @agenda.add(Candidate { choice, bound }) }
+  if bound.cost <= u64(scope.reach) { @agenda.add(Candidate { choice, bound }) }
   proof offering_keeps_order(scope, before, self, Candidate { choice, bound })
 }

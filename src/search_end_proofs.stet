@@ -98,23 +98,23 @@ proof fn uses_up_room_in(before: Search, after: Search, goals: [Goal], count: In
   }
 }
 
-// The choices that lead to this one gave its goal a different reading for each lower rank. So a
+// The choices that lead to this one gave its goal a different reading for each lower index. So a
 // goal never waits for a ranking that's longer than its own.
 proof fn stays_behind(scope: Scope, rankings: Rankings, choice: Choice) {
   require rankings.is_valid(scope), is_due(scope, rankings, choice)
-  claim max(choice.first_rank, choice.second_rank) <= rankings.of(choice.goal).size
+  claim max(choice.first_index, choice.second_index) <= rankings.of(choice.goal).size
 
-  rank_stays_behind(scope, rankings, choice, 0)
-  rank_stays_behind(scope, rankings, choice, 1)
+  index_stays_behind(scope, rankings, choice, 0)
+  index_stays_behind(scope, rankings, choice, 1)
 }
 
-// The choice that leads to this one, with a lower rank for one of its parts.
-spec fn lowered(choice: Choice, at: Size, rank: Int) -> Choice {
-  lower = Size.of(rank) else 0
+// The choice that leads to this one, with a lower index for one of its parts.
+spec fn lowered(choice: Choice, at: Size, index: Int) -> Choice {
+  lower = Size.of(index) else 0
   if at == 0 {
-    Choice { ..choice, first_rank: lower, second_rank: 0 }
+    Choice { ..choice, first_index: lower, second_index: 0 }
   } else {
-    Choice { ..choice, second_rank: lower }
+    Choice { ..choice, second_index: lower }
   }
 }
 
@@ -123,36 +123,36 @@ spec fn lowered_words(
   rankings: Rankings,
   choice: Choice,
   at: Size,
-  rank: Int,
+  index: Int,
 ) -> List<Int> {
   opaque
 
-  rankings.words(scope, lowered(choice, at, rank))
+  rankings.words(scope, lowered(choice, at, index))
 }
 
-proof fn rank_stays_behind(scope: Scope, rankings: Rankings, choice: Choice, at: Size) {
+proof fn index_stays_behind(scope: Scope, rankings: Rankings, choice: Choice, at: Size) {
   require rankings.is_valid(scope), is_due(scope, rankings, choice), at <= 1
-  claim choice.rank(at) <= rankings.of(choice.goal).size
+  claim choice.index(at) <= rankings.of(choice.goal).size
 
-  ranks = range_list(0, choice.rank(at))
+  indexes = range_list(0, choice.index(at))
   known = rankings.of(choice.goal).map(found => ranking.words_of(found))
-  prove every rank in ranks { known.has(lowered_words(scope, rankings, choice, at, rank)) } by {
-    prove rankings.covers(scope, lowered(choice, at, rank))
+  prove every index in indexes { known.has(lowered_words(scope, rankings, choice, at, index)) } by {
+    prove rankings.covers(scope, lowered(choice, at, index))
   }
 
-  prove every rank in 0..choice.rank(at) {
-    every lower in 0..rank {
+  prove every index in 0..choice.index(at) {
+    every lower in 0..index {
       lowered_words(scope, rankings, choice, at, lower)
-        != lowered_words(scope, rankings, choice, at, rank)
+        != lowered_words(scope, rankings, choice, at, index)
     }
   } by {
-    ranks_read_apart(scope, rankings, choice, at, lower, rank)
+    indexes_read_apart(scope, rankings, choice, at, lower, index)
   }
 
-  pigeonhole(ranks, rank => lowered_words(scope, rankings, choice, at, rank), known)
+  pigeonhole(indexes, index => lowered_words(scope, rankings, choice, at, index), known)
 }
 
-proof fn ranks_read_apart(
+proof fn indexes_read_apart(
   scope: Scope,
   rankings: Rankings,
   choice: Choice,
@@ -163,7 +163,7 @@ proof fn ranks_read_apart(
   require rankings.is_valid(scope),
     is_due(scope, rankings, choice),
     at <= 1,
-    0 <= lower < higher < choice.rank(at)
+    0 <= lower < higher < choice.index(at)
   claim lowered_words(scope, rankings, choice, at, lower)
     != lowered_words(scope, rankings, choice, at, higher)
 

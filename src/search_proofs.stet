@@ -18,15 +18,15 @@ pub spec fn Search.is_valid(self, scope: Scope) -> Bool {
 spec fn leads_to(earlier: Choice, later: Choice) -> Bool {
   earlier.goal == later.goal
     and earlier.way == later.way
-    and if earlier.second_rank == 0 {
-      earlier.first_rank <= later.first_rank
+    and if earlier.second_index == 0 {
+      earlier.first_index <= later.first_index
     } else {
-      earlier.first_rank == later.first_rank and earlier.second_rank <= later.second_rank
+      earlier.first_index == later.first_index and earlier.second_index <= later.second_index
     }
 }
 
 spec fn is_successor(choice: Choice, subgoal_count: Int, next: Choice) -> Bool {
-  rise = (next.first_rank - choice.first_rank, next.second_rank - choice.second_rank)
+  rise = (next.first_index - choice.first_index, next.second_index - choice.second_index)
   leads_to(choice, next)
     and ((subgoal_count > 0 and rise == (1, 0)) or (subgoal_count > 1 and rise == (0, 1)))
 }
@@ -58,7 +58,7 @@ spec fn Search.accounts_for(self, scope: Scope, choice: Choice) -> Bool {
 
   if is_choice(scope, choice) {
     @rankings.covers(scope, choice)
-      or @rankings.least(scope, choice).cost > scope.max_cost
+      or @rankings.least(scope, choice).cost > scope.reach
       or is_pending(@agenda, choice)
   }
 }
@@ -104,7 +104,7 @@ spec fn Search.has_sound_candidates(self, scope: Scope) -> Bool {
   every candidate: Candidate {
     if @agenda.is_ready(candidate) {
       is_due(scope, @rankings, candidate.choice)
-        and candidate.bound.cost <= scope.max_cost
+        and candidate.bound.cost <= scope.reach
         and candidate.bound <= @rankings.least(scope, candidate.choice)
     }
   }
@@ -140,7 +140,7 @@ spec fn Search.holds(self, scope: Scope, best: Candidate) -> Bool {
     and @agenda.is_wanted(best.choice.goal)
     and @opened.has(scope.root())
     and best.bound <= @rankings.floor(scope, best.choice.goal)
-    and best.bound.cost <= scope.max_cost
+    and best.bound.cost <= scope.reach
     and every choice: Choice {
       if @opened.has(choice.goal) {
         @accounts_for(scope, choice) or leads_to(best.choice, choice)
@@ -153,7 +153,7 @@ spec fn Search.can_accept(self, scope: Scope, choice: Choice) -> Bool {
     and @agenda.is_wanted(choice.goal)
     and @rankings.has_parts(scope, choice)
     and @rankings.least(scope, choice) <= @rankings.floor(scope, choice.goal)
-    and @rankings.least(scope, choice).cost <= scope.max_cost
+    and @rankings.least(scope, choice).cost <= scope.reach
 }
 
 proof fn later_scores_more(scope: Scope, rankings: Rankings, earlier: Choice, later: Choice) {
@@ -175,7 +175,7 @@ proof fn may_raise(scope: Scope, before: Search, after: Search, raise: Raise) {
   require before.is_valid(scope), identical(raise.agenda, before.agenda)
   require identical(after.agenda, before.agenda), identical(after.opened, before.opened)
   require after.rankings.is_raised(before.rankings, raise)
-  require raise.bound <= Score { cost: u64(scope.max_cost) + 1 },
+  require raise.bound <= Score { cost: u64(scope.reach) + 1 },
     every candidate: Candidate {
       if before.agenda.is_ready(candidate) and before.agenda.is_wanted(candidate.choice.goal) {
         raise.bound <= candidate.bound
@@ -262,7 +262,7 @@ proof fn offering_keeps_order(scope: Scope, before: Search, after: Search, added
     added.bound <= before.rankings.least(scope, added.choice)
   require every other: Candidate {
     after.agenda.is_ready(other)
-      == (before.agenda.is_ready(other) or (other == added and added.bound.cost <= scope.max_cost))
+      == (before.agenda.is_ready(other) or (other == added and added.bound.cost <= scope.reach))
   }
 
   claim after.is_orderly(scope) and after.takes_on(scope, before, added.choice)
@@ -271,7 +271,7 @@ proof fn offering_keeps_order(scope: Scope, before: Search, after: Search, added
     if leads_to(added.choice, later) { after.accounts_for(scope, later) }
   } by {
     later_scores_more(scope, after.rankings, added.choice, later)
-    prove if added.bound.cost <= scope.max_cost {
+    prove if added.bound.cost <= scope.reach {
       after.agenda.is_ready(added) and is_pending(after.agenda, later)
     }
   }
@@ -373,10 +373,10 @@ proof fn successors_take_on(scope: Scope, search: Search, choice: Choice) {
     if leads_to(choice, later) { search.accounts_for(scope, later) }
   } by {
     if is_choice(scope, later) and later != choice {
-      next = if later.first_rank > choice.first_rank {
-        Choice { ..choice, first_rank: choice.first_rank + 1 }
+      next = if later.first_index > choice.first_index {
+        Choice { ..choice, first_index: choice.first_index + 1 }
       } else {
-        Choice { ..choice, second_rank: choice.second_rank + 1 }
+        Choice { ..choice, second_index: choice.second_index + 1 }
       }
 
       prove is_successor(choice, scope.parts(choice.goal, choice.way).size, next)

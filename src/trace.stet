@@ -75,7 +75,7 @@ pub fn best_piece(problem: Problem, layers: [Layer], max_nodes: NodeLimit) -> Pi
 }
 
 fn open(problem: Problem, layers: [Layer], goal: Goal) -> Frame {
-  proved require is_traceable(problem, layers) and is_in_reach(problem, layers, goal)
+  proved require is_traceable(problem, layers) and is_within_limit(problem, layers, goal)
   claim result.goal == goal and result.pieces.is_empty() and is_sound(problem, layers, result)
   claim goals_for(problem, layers, result.subgoals) < goal_count(problem, layers, goal)
 

@@ -21,7 +21,8 @@ pub spec fn way_of(layers: [Layer], goal: Goal) -> Way {
   line.ways.get(goal.start) else :from_empty
 }
 
-pub spec fn is_in_reach(problem: Problem, layers: [Layer], goal: Goal) -> Bool {
+// The chart meets the goal within the caller's `max_cost`.
+pub spec fn is_within_limit(problem: Problem, layers: [Layer], goal: Goal) -> Bool {
   goal.row < problem.grammar.rows.size
     and goal.start + goal.size <= problem.input.size
     and score_of(layers, goal) < problem.too_high
@@ -111,7 +112,7 @@ pub spec fn built(problem: Problem, goal: Goal, way: Way, first: Draft, second: 
 }
 
 pub spec fn chosen(problem: Problem, layers: [Layer], goal: Goal) -> Draft {
-  decreases (goal.size, score_of(layers, goal).rank(), turn_of(layers, goal))
+  decreases (goal.size, score_of(layers, goal).measure(), turn_of(layers, goal))
 
   subgoals = subgoals_for(problem, layers, goal)
   first = if subgoals.size > 0 and is_below(layers, subgoals[0], goal) {
@@ -169,11 +170,11 @@ pub spec fn is_traceable(problem: Problem, layers: [Layer]) -> Bool {
 }
 
 pub proof fn leads_down(problem: Problem, layers: [Layer], goal: Goal) {
-  require is_traceable(problem, layers), is_in_reach(problem, layers, goal)
+  require is_traceable(problem, layers), is_within_limit(problem, layers, goal)
   claim is_backed(problem, layers, goal)
   claim suits(problem, goal, way_of(layers, goal))
   claim every subgoal in subgoals_for(problem, layers, goal) {
-    is_in_reach(problem, layers, subgoal) and is_below(layers, subgoal, goal)
+    is_within_limit(problem, layers, subgoal) and is_below(layers, subgoal, goal)
   }
 }
 
@@ -219,8 +220,8 @@ pub proof fn built_fits(problem: Problem, goal: Goal, way: Way, first: Draft, se
 }
 
 proof fn chosen_fits(problem: Problem, layers: [Layer], goal: Goal) {
-  require is_traceable(problem, layers), is_in_reach(problem, layers, goal)
-  decreases (goal.size, score_of(layers, goal).rank(), turn_of(layers, goal))
+  require is_traceable(problem, layers), is_within_limit(problem, layers, goal)
+  decreases (goal.size, score_of(layers, goal).measure(), turn_of(layers, goal))
   claim fits(problem, goal, chosen(problem, layers, goal))
 
   leads_down(problem, layers, goal)
@@ -253,7 +254,7 @@ proof fn built_has_score(
 ) {
   spec subgoals = subgoals_for(problem, layers, goal)
 
-  require is_in_reach(problem, layers, goal), is_backed(problem, layers, goal)
+  require is_within_limit(problem, layers, goal), is_backed(problem, layers, goal)
   require if subgoals.size > 0 {
     fits(problem, subgoals[0], first) and score_of(layers, subgoals[0]) == first.score(problem)
   }
@@ -267,8 +268,8 @@ proof fn built_has_score(
 }
 
 proof fn chosen_has_score(problem: Problem, layers: [Layer], goal: Goal) {
-  require is_traceable(problem, layers), is_in_reach(problem, layers, goal)
-  decreases (goal.size, score_of(layers, goal).rank(), turn_of(layers, goal))
+  require is_traceable(problem, layers), is_within_limit(problem, layers, goal)
+  decreases (goal.size, score_of(layers, goal).measure(), turn_of(layers, goal))
   claim score_of(layers, goal) == chosen(problem, layers, goal).score(problem)
 
   leads_down(problem, layers, goal)

@@ -8,9 +8,9 @@ spec fn is_chosen(problem: Problem, layers: [Layer], goal: Goal, piece: Piece) -
 }
 
 spec fn is_sound(problem: Problem, layers: [Layer], frame: Frame) -> Bool {
-  is_in_reach(problem, layers, frame.goal)
+  is_within_limit(problem, layers, frame.goal)
     and frame.subgoals == subgoals_for(problem, layers, frame.goal)
-    and (every subgoal in frame.subgoals { is_in_reach(problem, layers, subgoal) })
+    and (every subgoal in frame.subgoals { is_within_limit(problem, layers, subgoal) })
     and frame.pieces.size <= frame.subgoals.size
     and every at, piece in frame.pieces { is_chosen(problem, layers, frame.subgoals[at], piece) }
 }
@@ -43,7 +43,7 @@ spec fn agenda(parents: [Frame], frame: Frame) -> [Goal] {
 
 // How many goals are opened to meet this one.
 spec fn goal_count(problem: Problem, layers: [Layer], goal: Goal) -> Int {
-  decreases (goal.size, score_of(layers, goal).rank(), turn_of(layers, goal))
+  decreases (goal.size, score_of(layers, goal).measure(), turn_of(layers, goal))
   claim result >= 1
 
   subgoals = subgoals_for(problem, layers, goal)
@@ -73,7 +73,7 @@ spec fn goals_for(problem: Problem, layers: [Layer], goals: [Goal]) -> Int {
 proof fn counts_nodes(problem: Problem, layers: [Layer], goal: Goal, max_nodes: NodeLimit) {
   spec draft = chosen(problem, layers, goal)
 
-  require is_traceable(problem, layers), is_in_reach(problem, layers, goal)
+  require is_traceable(problem, layers), is_within_limit(problem, layers, goal)
 
   claim (score_of(layers, goal).nodes > max_nodes) == (all_nodes(draft.trees) > max_nodes)
 
