@@ -305,8 +305,7 @@ internal fn suggestions_from(
   var ending = extend(Scope(problem, layers, reach), edit repairs, count, max_nodes, patience)
   if ending is :gave_up {
     _ = take layers  // There may not be room for both charts.
-    grammar = grammars.tidied(problem.grammar)
-    tidy = problem.tidied(grammar)
+    tidy = problem.tidied()
     tidy_layers = chart.fill(tidy)
     ending = extend(Scope(tidy, tidy_layers, reach), edit repairs, count, max_nodes, none)
     proof asks_the_same(problem, tidy, request, repairs)
@@ -341,7 +340,7 @@ fn extend(
   // The search will come to these too, though maybe after others that tie with them.
   var listed = readings_of(scope, repairs), search = Search(scope)
   patience = patience.map(limit => limit.after(repairs[0].steps.size))
-  all_readings = census.of_start(scope.problem.grammar, scope.vocabulary)
+  all_readings = census.of_start(scope.problem.grammar(), scope.vocabulary)
   loop {
     // The list keeps up with the search.
     invariant search.is_valid(scope) and mirrors(scope, repairs, listed, search.found(scope))

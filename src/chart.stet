@@ -2,20 +2,22 @@
 
 part chart_cycle_proofs, chart_proofs, tidy
 
-import ./grammar { Grammar, is_part }
+import ./grammar as grammars { Grammar, is_part }
 import ./score as scores { Score, impossible, one_node }
 import ./steps { Cost, Costs, Spellings, Step, Token, added_token }
 
-pub data Problem {
-  grammar: read Grammar,
-  input: [Token],
-  costs: read Costs,
-  spellings: read Spellings,
+pub type Problem {
+  pub readonly given_grammar: read Grammar,
+  // It's only there if the chart is to be tidy. See tidy.stet.
+  tidy_grammar: Grammar? = none,
+  pub readonly input: [Token],
+  pub readonly costs: read Costs,
+  pub readonly spellings: read Spellings,
   // The lowest score that's over the caller's limit.
-  too_high: Score,
-  // Only tidy derivations count.
-  is_tidy: Bool = false,
-} where too_high.edits == 0 and too_high.nodes == 0 and (grammar.is_tidied() or not is_tidy)
+  pub readonly too_high: Score,
+}
+  claim @too_high.edits == 0 and @too_high.nodes == 0
+  claim if @tidy_grammar is some(tidy) { grammars.is_tidied_from(tidy, @given_grammar) }
 
 pub fn Problem.new(
   grammar: Grammar,
@@ -24,14 +26,18 @@ pub fn Problem.new(
   max_cost: Cost,
   spellings: Spellings,
 ) -> Problem {
-  Problem { grammar, input, costs, spellings, too_high: Score { cost: u64(max_cost) + 1 } }
+  Problem {
+    given_grammar: grammar,
+    input,
+    costs,
+    spellings,
+    too_high: Score { cost: u64(max_cost) + 1 },
+  }
 }
 
-// The same problem for a tidy chart, given the tidied grammar.
-pub fn Problem.tidied(self, grammar: Grammar) -> Problem {
-  proved require grammar.is_tidied()
-
-  Problem { ..self, grammar, is_tidy: true }
+// The grammar whose rows the chart has.
+pub fn Problem.grammar(self) -> read Grammar {
+  if @tidy_grammar is some(tidy) { tidy } else { @given_grammar }
 }
 
 // Every step but a deletion adds a leaf to the tree.
@@ -78,7 +84,7 @@ pub fn fill(problem: Problem) -> List<Layer> {
     invariant layers.size == size and are_final(problem, layers)
 
     var layer = Layer()
-    for row in 0..problem.grammar.rows.size {
+    for row in 0..problem.grammar().rows.size {
       layer.push(first_line(problem, deletions, layers, row))
     }
 
@@ -133,7 +139,7 @@ fn Line.consider_split(edit self, left_size: Size, lefts: [Score], rights: [Scor
 
 // A row's line in the next layer, by the ways that only need the shorter stretches.
 fn first_line(problem: Problem, deletions: [Score], shorter: [Layer], row: Size) -> Line {
-  proved require are_deletions(problem, deletions) and row < problem.grammar.rows.size
+  proved require are_deletions(problem, deletions) and row < problem.grammar().rows.size
   proved require shorter.size <= problem.input.size and have_shape(problem, shorter)
   claim is_first_line(problem, shorter, row, result)
 
@@ -144,7 +150,7 @@ fn first_line(problem: Problem, deletions: [Score], shorter: [Layer], row: Size)
     ways: List.filled(count, Way.from_empty),
   }
 
-  match problem.grammar.rows[row] {
+  match problem.grammar().rows[row] {
     :nothing => {
       if size == 0 { line.consider(:from_empty, _ => Score {}) }
       try_deletions(problem, deletions, shorter, row, edit line)
@@ -163,9 +169,7 @@ fn first_line(problem: Problem, deletions: [Score], shorter: [Layer], row: Size)
 
       try_deletions(problem, deletions, shorter, row, edit line)
     }
-    :name(_, _) => if problem.grammar.roles[row] == :whole {
-      try_delete_last(deletions, shorter, row, edit line)
-    }
+    :name(_, _) => try_delete_last(problem, deletions, shorter, row, edit line)
     // On a long input, the time goes here.
     :pair(left, right) => for left_size in 1..size {
       invariant every start in 0..count {
@@ -185,7 +189,7 @@ fn first_line(problem: Problem, deletions: [Score], shorter: [Layer], row: Size)
   line
 }
 
-// Only the rows without parts need these, since every token of the input falls to one of them.
+// A row without parts may delete the token at either end, as far as tidy.stet allows.
 inline fn try_deletions(
   problem: Problem,
   deletions: [Score],
@@ -193,7 +197,7 @@ inline fn try_deletions(
   row: Size,
   edit line: Line,
 ) {
-  if problem.may_delete_last(row) { try_delete_last(deletions, shorter, row, edit line) }
+  try_delete_last(problem, deletions, shorter, row, edit line)
   size = shorter.size
   if size == 0 { return }
   rest = shorter[size - 1][row].scores[..]
@@ -208,9 +212,15 @@ inline fn try_deletions(
   })
 }
 
-inline fn try_delete_last(deletions: [Score], shorter: [Layer], row: Size, edit line: Line) {
+inline fn try_delete_last(
+  problem: Problem,
+  deletions: [Score],
+  shorter: [Layer],
+  row: Size,
+  edit line: Line,
+) {
   size = shorter.size
-  if size == 0 { return }
+  if size == 0 or not problem.may_delete_last(row) { return }
   rest = shorter[size - 1][row].scores[..]
   line.consider(:delete_last, start => rest[start].plus(deletions[start + size - 1]))
 }
@@ -220,12 +230,12 @@ inline fn try_delete_last(deletions: [Score], shorter: [Layer], row: Size, edit 
 // with the parts makes that rare.
 fn settle(problem: Problem, shorter: [Layer], edit layer: Layer) {
   proved require shorter.size <= problem.input.size and have_shape(problem, shorter)
-  proved require layer.size == problem.grammar.rows.size
+  proved require layer.size == problem.grammar().rows.size
   proved require every row, line in layer { is_first_line(problem, shorter, row, line) }
   claim is_final(problem, shorter, layer) and has_no_cycle(problem, shorter.size, layer)
 
   spec var turn = 0
-  var queue = Deque.of(problem.grammar.order)
+  var queue = Deque.of(problem.grammar().order)
   var is_queued = List.filled(layer.size, true)
   while queue.pop_front() is some(row) {
     invariant has_shape(problem, shorter.size, layer) and is_queued.size == layer.size
@@ -248,7 +258,7 @@ fn settle(problem: Problem, shorter: [Layer], edit layer: Layer) {
     line.turns = proof_only(turns_after(layer[row], line, turn))
     layer[row] = line
     proof makes_no_cycle(problem, shorter, before, layer, row, turn)
-    enqueue(problem.grammar.users[row], edit queue, edit is_queued)
+    enqueue(problem.grammar().users[row], edit queue, edit is_queued)
     prove every each in 0..layer.size { is_backed(problem, shorter, layer, each, layer[each]) } by {
       stays_backed(problem, shorter, before, layer, each, layer[each])
     }
@@ -289,7 +299,7 @@ fn improved_line(problem: Problem, shorter: [Layer], layer: Layer, row: Size) ->
 
   size = shorter.size
   var line = copy layer[row]
-  match problem.grammar.rows[row] {
+  match problem.grammar().rows[row] {
     :nothing | :token(_) => {}
     :name(_, rules) => for at, rule in rules {
       invariant every start in 0..line.scores.size {
@@ -299,7 +309,7 @@ fn improved_line(problem: Problem, shorter: [Layer], layer: Layer, row: Size) ->
       }
 
       if not problem.may_use(row, rule) { continue }
-      bodies = layer[problem.grammar.body_rows[rule]].scores[..]
+      bodies = layer[problem.grammar().body_rows[rule]].scores[..]
       line.consider(:rule(rule), start => bodies[start].plus(one_node))
     }
     :pair(left, right) => {

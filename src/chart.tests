@@ -1,4 +1,3 @@
-import ./grammar as grammars
 import /test/samples { arithmetic, brackets, grammar_of, tokens_of }
 
 // The cost and the number of edits that the chart gives for the whole input.
@@ -43,9 +42,8 @@ test "rules may form a cycle, and may never end" {
 // The tidy chart's cost for a token of kind "a" from all of the text, if it has one.
 fn tidy_cost(text: Str, costs: Costs = Costs {}) -> u64? {
   (grammar, input) = (grammar_of("S = a"), tokens_of(text))
-  tidied = grammars.tidied(grammar)
-  problem = Problem(grammar, input, costs, 99, Map()).tidied(tidied)
-  score = fill(problem)[input.size][tidied.body_rows[0]].scores[0]
+  problem = Problem(grammar, input, costs, 99, Map()).tidied()
+  score = fill(problem)[input.size][problem.grammar().body_rows[0]].scores[0]
   if score < problem.too_high { score.cost } else { none }
 }
 
@@ -62,7 +60,8 @@ test "a tidy chart has the same score for the whole input" {
   grammar = grammar_of(each(arithmetic, brackets, "S = S S; S = S; S = n", "S ="))
   input = tokens_of(each("", "x x n x + x x", "x ( x! ) ) x", "n n! n ( n"))
   costs = each(Costs {}, Costs { insert: 0, replace: 3 }, Costs { delete: 0 })
-  (plain, tidied) = (Problem(grammar, input, costs, 9, Map()), grammars.tidied(grammar))
-  expect fill(plain.tidied(tidied))[input.size][tidied.start_row].scores[0]
+  plain = Problem(grammar, input, costs, 9, Map())
+  tidy = plain.tidied()
+  expect fill(tidy)[input.size][tidy.grammar().start_row].scores[0]
     == fill(plain)[input.size][grammar.start_row].scores[0]
 }

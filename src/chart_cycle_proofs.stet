@@ -20,10 +20,10 @@ internal spec fn turn_in(layer: [Line], row: Int, start: Int) -> Int {
 
 // Whether a row's way hands the whole of a stretch of this size to the part.
 internal spec fn hands_over(problem: Problem, size: Int, row: Int, way: Way, part: Int) -> Bool {
-  shape = problem.grammar.rows.get(row) else return false
+  shape = problem.grammar().rows.get(row) else return false
   match (shape, way) {
     (:name(_, _), :rule(rule)) =>
-      rule < problem.grammar.body_rows.size and problem.grammar.body_rows[rule] == part
+      rule < problem.grammar().body_rows.size and problem.grammar().body_rows[rule] == part
     (:pair(left, right), :split(left_size)) =>
       (left_size == size and part == left) or (left_size == 0 and part == right)
     else => false

@@ -17,7 +17,7 @@ internal spec fn deletion_at(problem: Problem, at: Int) -> Score {
 }
 
 internal spec fn is_allowed(problem: Problem, row: Int, start: Int, size: Int, way: Way) -> Bool {
-  0 <= row < problem.grammar.rows.size
+  0 <= row < problem.grammar().rows.size
     and 0 <= min(start, size)
     and start + size <= problem.input.size
     and problem.allows(row, start, size, way)
@@ -32,7 +32,7 @@ internal spec fn earlier_offer(
   way: Way,
 ) -> Score {
   size = shorter.size
-  shape = problem.grammar.rows.get(row) else return impossible
+  shape = problem.grammar().rows.get(row) else return impossible
   match (shape, way) {
     (:nothing, :from_empty) if size == 0 => Score {}
     (:token(kind), :from_empty) if size == 0 => problem.score(problem.insertion(kind))
@@ -44,7 +44,7 @@ internal spec fn earlier_offer(
     (:nothing | :token(_), :delete_last)
       if size > 0 and is_allowed(problem, row, start, size, way) =>
         score_in(shorter[size - 1], row, start).plus(deletion_at(problem, start + size - 1))
-    (:name(_, _), :delete_last) if size > 0 and problem.grammar.roles.get(row) == :whole =>
+    (:name(_, _), :delete_last) if size > 0 and problem.grammar().roles.get(row) == :whole =>
       score_in(shorter[size - 1], row, start).plus(deletion_at(problem, start + size - 1))
     (:pair(left, right), :split(left_size)) if 0 < left_size < size => score_in(
       shorter[left_size],
@@ -66,13 +66,13 @@ internal spec fn same_offer(
 ) -> Score {
   size = shorter.size
   empty = if size == 0 { layer } else { shorter[0] }
-  shape = problem.grammar.rows.get(row) else return impossible
+  shape = problem.grammar().rows.get(row) else return impossible
   match (shape, way) {
     (:name(_, rules), :rule(rule))
       if rules.has(rule)
-        and rule < problem.grammar.body_rows.size
+        and rule < problem.grammar().body_rows.size
         and is_allowed(problem, row, start, size, way) =>
-          score_in(layer, problem.grammar.body_rows[rule], start).plus(one_node)
+          score_in(layer, problem.grammar().body_rows[rule], start).plus(one_node)
     (:pair(left, right), :split(left_size)) if left_size == size =>
       score_in(layer, left, start).plus(score_in(empty, right, start + size))
     (:pair(left, right), :split(0)) =>
@@ -134,7 +134,7 @@ spec fn is_first_line(problem: Problem, shorter: [Layer], row: Int, line: Line) 
 }
 
 internal spec fn has_shape(problem: Problem, size: Int, layer: [Line]) -> Bool {
-  layer.size == problem.grammar.rows.size
+  layer.size == problem.grammar().rows.size
     and every line in layer { line.scores.size == problem.input.size + 1 - size }
 }
 
@@ -215,16 +215,16 @@ proof fn still_beats(
   row: Int,
   line: Line,
 ) {
-  require before.size == after.size, 0 <= row < problem.grammar.rows.size
+  require before.size == after.size, 0 <= row < problem.grammar().rows.size
   require every each in 0..before.size { each == changed or after[each] == before[each] }
   require beats_same(problem, shorter, before, row, line)
-  require not is_part(changed, problem.grammar.rows[row], problem.grammar.body_rows)
+  require not is_part(changed, problem.grammar().rows[row], problem.grammar().body_rows)
   claim beats_same(problem, shorter, after, row, line)
 }
 
 // The chart's score for the whole input.
 pub spec fn best_score(problem: Problem, layers: [Layer]) -> Score {
-  score_in(layers.get(problem.input.size) else [], problem.grammar.start_row, 0)
+  score_in(layers.get(problem.input.size) else [], problem.grammar().start_row, 0)
 }
 
 spec fn sum_of(line: Line) -> Int {

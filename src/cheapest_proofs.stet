@@ -1,5 +1,6 @@
-// The proof that no correction scores less than the chart says. Any tree, with any steps that lead
-// to its leaves, comes apart into the ways that the chart has tried.
+// The proof that no correction scores less than an ordinary chart says. Any tree, with any steps
+// that lead to its leaves, comes apart into the ways that the chart has tried. A tidy chart doesn't
+// try them all, so it's only used for a search, which rival_proofs.stet covers.
 
 import ./chart { Layer, Problem, Way, earlier_offer, is_filled, same_offer, score_in }
 import ./grammar { Rule, Symbol }
@@ -8,12 +9,12 @@ import ./steps { Step, source, target }
 import ./tree { Tree, all_leaves, all_nodes, are_parses, is_parse, leaves, node_count }
 
 pub proof fn none_scores_less(problem: Problem, layers: [Layer], steps: [Step], tree: Tree) {
-  require is_filled(problem, layers), not problem.is_tidy
-  require is_parse(problem.grammar.rules, :name(problem.grammar.start), tree)
+  require is_filled(problem, layers), not problem.is_tidy()
+  require is_parse(problem.grammar().rules, :name(problem.grammar().start), tree)
   require source(steps) == problem.input, target(steps) == leaves(tree)
   claim chart.best_score(problem, layers) <= total_score(problem.costs, steps, node_count(tree))
 
-  bounds_row(problem, layers, problem.grammar.start_row, 0, steps, [tree])
+  bounds_row(problem, layers, problem.grammar().start_row, 0, steps, [tree])
 }
 
 // The chart's score for the stretch that the steps begin with.
@@ -34,13 +35,13 @@ proof fn bounds_row(
   steps: [Step],
   trees: [Tree],
 ) {
-  require is_filled(problem, layers), not problem.is_tidy, 0 <= row < problem.grammar.rows.size
-  require are_parses(problem.grammar.rules, problem.grammar.phrases[row], trees)
+  require is_filled(problem, layers), not problem.is_tidy(), 0 <= row < problem.grammar().rows.size
+  require are_parses(problem.grammar().rules, problem.grammar().phrases[row], trees)
   require begin_at(problem, start, steps), target(steps) == all_leaves(trees)
   decreases (trees.sum(tree => node_count(tree)), row)
   claim best(layers, row, start, steps) <= total_score(problem.costs, steps, all_nodes(trees))
 
-  grammar = problem.grammar
+  grammar = problem.grammar()
   size = source(steps).size
   if grammar.rows[row] is :pair(left, right) {
     count = grammar.phrases[left].size
@@ -65,9 +66,9 @@ proof fn bounds_row(
 
 // A row without parts ends with one token or none, so all its other steps are deletions.
 proof fn bounds_leaf(problem: Problem, layers: [Layer], row: Int, start: Int, steps: [Step]) {
-  require is_filled(problem, layers), not problem.is_tidy, 0 <= row < problem.grammar.rows.size
+  require is_filled(problem, layers), not problem.is_tidy(), 0 <= row < problem.grammar().rows.size
   require begin_at(problem, start, steps)
-  require match problem.grammar.rows[row] {
+  require match problem.grammar().rows[row] {
     :nothing => target(steps).size == 0
     :token(kind) => target(steps).size == 1 and target(steps)[0].kind == kind
     else => false
@@ -114,7 +115,7 @@ proof fn splits_score(
 }
 
 proof fn has_tried(problem: Problem, layers: [Layer], row: Int, start: Int, size: Int, way: Way) {
-  require is_filled(problem, layers), 0 <= row < problem.grammar.rows.size
+  require is_filled(problem, layers), 0 <= row < problem.grammar().rows.size
   require 0 <= start, 0 <= size, start + size <= problem.input.size
   claim score_in(layers[size], row, start)
     <= earlier_offer(problem, layers[..size], row, start, way)

@@ -15,11 +15,11 @@ pub fn ways_of(problem: Problem, goal: Goal) -> List<Way> {
   proved require is_goal(problem, goal)
   claim every way: Way { result.has(way) == suits(problem, goal, way) }
 
-  match problem.grammar.rows[goal.row] {
+  match problem.grammar().rows[goal.row] {
     :nothing | :token(_) if goal.size == 0 => [:from_empty]
     :token(_) if goal.size == 1 => [:from_token, :delete_last, :delete_first]
     :nothing | :token(_) => [:delete_last, :delete_first]
-    :name(_, rules) if goal.size > 0 and problem.grammar.roles[goal.row] == :whole =>
+    :name(_, rules) if goal.size > 0 and problem.may_delete_last(goal.row) =>
       rules.map(rule => Way.rule(rule)) + [Way.delete_last]
     :name(_, rules) => rules.map(rule => Way.rule(rule))
     :pair(_, _) => List.filled_by(goal.size + 1, left_size => Way.split(left_size))
@@ -31,8 +31,8 @@ pub fn vocabulary_of(problem: Problem) -> Vocabulary {
   claim is_vocabulary(problem, result)
 
   var tokens = copy problem.input
-  for at, row in problem.grammar.rows {
-    invariant every earlier in problem.grammar.rows[..at] {
+  for at, row in problem.grammar().rows {
+    invariant every earlier in problem.grammar().rows[..at] {
       if earlier is :token(kind) { tokens.has(added_token(problem.spellings, kind)) }
     }
 

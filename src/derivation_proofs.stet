@@ -3,7 +3,7 @@
 part of derivation
 
 pub spec fn is_goal(problem: Problem, goal: Goal) -> Bool {
-  goal.row < problem.grammar.rows.size and goal.start + goal.size <= problem.input.size
+  goal.row < problem.grammar().rows.size and goal.start + goal.size <= problem.input.size
 }
 
 // They ask one row to derive the same tokens.
@@ -14,9 +14,10 @@ pub spec fn are_alike(problem: Problem, goal: Goal, other: Goal) -> Bool {
 }
 
 pub spec fn is_vocabulary(problem: Problem, vocabulary: Vocabulary) -> Bool {
-  (every token in problem.input { vocabulary.knows(token) }) and every row in problem.grammar.rows {
-    if row is :token(kind) { vocabulary.knows(added_token(problem.spellings, kind)) }
-  }
+  (every token in problem.input { vocabulary.knows(token) })
+    and every row in problem.grammar().rows {
+      if row is :token(kind) { vocabulary.knows(added_token(problem.spellings, kind)) }
+    }
 }
 
 pub spec fn is_sound(problem: Problem, vocabulary: Vocabulary, found: Derivation) -> Bool {
@@ -153,11 +154,11 @@ pub proof fn knows_corrections(
   require is_vocabulary(problem, vocabulary),
     source(path) == problem.input,
     adds_as_spelled(problem.spellings, path)
-  require is_parse(problem.grammar.rules, :name(problem.grammar.start), parse),
+  require is_parse(problem.grammar().rules, :name(problem.grammar().start), parse),
     target(path) == leaves(parse)
   claim every token in target(path) { vocabulary.knows(token) }
 
-  leaves_have_rows(problem.grammar, problem.grammar.start_row, 0, parse)
+  leaves_have_rows(problem.grammar(), problem.grammar().start_row, 0, parse)
   are_kept_or_added(problem.spellings, path)
 }
 

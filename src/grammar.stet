@@ -69,20 +69,20 @@ pub fn Grammar.new(start: Str, rules: [Rule]) -> Grammar fails UndefinedName {
 }
 
 // The same rules, with the rows that a tidy chart needs.
-pub fn tidied(grammar: Grammar) -> Grammar {
-  claim result.start == grammar.start and result.rules == grammar.rules and result.is_tidied()
+internal fn tidied(grammar: Grammar) -> Grammar {
+  claim is_tidied_from(result, grammar)
 
   grammar_for(grammar.start, grammar.rules, is_tidy: true) catch _ {
     panic("its names are defined")
   }
 }
 
-internal fn Grammar.is_tidied(self) -> Bool { @roles[@start_row] == :whole }
-
 fn grammar_for(start: Str, rules: [Rule], is_tidy: Bool) -> Grammar fails UndefinedName {
   claim succeeds == is_closed(start, rules)
   claim if succeeds {
-    result.start == start and result.rules == rules and result.is_tidied() == is_tidy
+    result.start == start
+      and result.rules == rules
+      and if is_tidy { result.roles[result.start_row] == :whole }
   }
 
   var builder = Builder { rules: proof_only(rules), rules_by_name: rules_by_name(rules) }
@@ -277,6 +277,10 @@ pub spec fn are_defined(rules: [Rule], body: [Symbol]) -> Bool {
   every symbol in body {
     if symbol is :name(name) { defines(rules, name) }
   }
+}
+
+internal spec fn is_tidied_from(tidy: Grammar, given: Grammar) -> Bool {
+  tidy.start == given.start and tidy.rules == given.rules and tidy.roles[tidy.start_row] == :whole
 }
 
 spec fn is_closed(start: Str, rules: [Rule]) -> Bool {

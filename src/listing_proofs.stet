@@ -16,14 +16,14 @@ spec fn Repair.words(self, scope: Scope) -> [Int] { scope.vocabulary.words_for(@
 spec fn over_limit(reach: Cost) -> score.Score { score.Score { cost: u64(reach) + 1 } }
 
 spec fn solves(problem: chart.Problem, other: Correction) -> Bool {
-  may_suggest_with(problem.grammar, problem.input, other, problem.spellings)
+  may_suggest_with(problem.given_grammar, problem.input, other, problem.spellings)
 }
 
 proof fn traces_the_best(problem: chart.Problem, layers: [chart.Layer]) {
   spec best = correction_in(trace.best_draft(problem, layers))
   spec least = chart.best_score(problem, layers)
 
-  require trace.is_traceable(problem, layers), not problem.is_tidy
+  require trace.is_traceable(problem, layers), not problem.is_tidy()
 
   claim every other: Correction {
     if solves(problem, other) { least <= other.score(problem) }
@@ -33,7 +33,9 @@ proof fn traces_the_best(problem: chart.Problem, layers: [chart.Layer]) {
   }
 
   claim every parse: Tree {
-    if is_parse_of(problem.grammar, problem.input, parse) { least.cost == 0 and least.edits == 0 }
+    if is_parse_of(problem.given_grammar, problem.input, parse) {
+      least.cost == 0 and least.edits == 0
+    }
   } by {
     all_kept = problem.input.map(token => Step.keep(token))
     steps.keeping_all(problem.costs, problem.input, all_kept)
@@ -45,7 +47,9 @@ proof fn traces_the_best(problem: chart.Problem, layers: [chart.Layer]) {
       and least == best.score(problem)
       and trace.best_draft(problem, layers).trees.size == 1
       and steps.fixed_in(target(best.steps)) == steps.fixed_in(problem.input)
-      and if edit_count(best.steps) == 0 { is_parse_of(problem.grammar, problem.input, best.tree) }
+      and if edit_count(best.steps) == 0 {
+        is_parse_of(problem.given_grammar, problem.input, best.tree)
+      }
   } by {
     trace.best_is_correction(problem, layers)
     steps.no_edits_change_nothing(best.steps)
@@ -76,7 +80,7 @@ proof fn edits_have_nodes(problem: chart.Problem, other: Correction) {
 spec data Request { reach: Cost, count: Count, max_nodes: NodeLimit }
 
 spec fn is_listable(problem: chart.Problem, request: Request, found: Repair) -> Bool {
-  is_honest_with(problem.grammar, problem.input, problem.costs, found, problem.spellings)
+  is_honest_with(problem.given_grammar, problem.input, problem.costs, found, problem.spellings)
     and found.cost <= request.reach
     and node_count(found.tree) <= request.max_nodes
 }
@@ -100,7 +104,7 @@ proof fn asks_the_same(
   request: Request,
   repairs: [Repair],
 ) {
-  require tidy.grammar.rules == problem.grammar.rules, tidy.grammar.start == problem.grammar.start
+  require identical(tidy.given_grammar, problem.given_grammar)
   require tidy.input == problem.input,
     identical(tidy.costs, problem.costs),
     identical(tidy.spellings, problem.spellings)
@@ -196,7 +200,7 @@ proof fn lists_all(
 
 // The repairs read differently, so if they're as many as the grammar has, none is missing.
 proof fn lists_every_reading(scope: Scope, request: Request, repairs: [Repair], all: Census) {
-  spec grammar = scope.problem.grammar
+  spec grammar = scope.problem.grammar()
 
   require are_best(scope.problem, request, repairs), all.count == repairs.size
   require census.has_sentences(grammar, scope.vocabulary, all)
@@ -317,7 +321,7 @@ spec fn stops_before(
   repairs: [Repair],
   next: Correction,
 ) -> Bool {
-  chart.Problem { grammar, input, costs, spellings, .. } = problem
+  chart.Problem { given_grammar: grammar, input, costs, spellings, .. } = problem
   solves(problem, next)
     and total_cost(costs, next.steps) <= request.reach
     and is_new(repairs, next)

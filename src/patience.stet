@@ -35,7 +35,7 @@ const most_effort = 4_500_000
 const splits_per_choice = 50
 
 pub fn Patience.new(problem: Problem) -> Patience {
-  (size, pairs) = (problem.input.size, problem.grammar.rows.count(row => row is :pair(_, _)))
+  (size, pairs) = (problem.input.size, problem.grammar().rows.count(row => row is :pair(_, _)))
   splits = size.saturating_mul(size).saturating_mul(size).saturating_mul(pairs) / 6
   Patience { effort: min(least_effort + splits / splits_per_choice, most_effort), per_step: 50 }
 }

@@ -34,12 +34,12 @@ pub spec fn is_matched(scope: Scope, rankings: Rankings, goal: Goal, rival: Riva
 
 // In a tidy chart, a row only answers for the tidy derivations that suit its role.
 spec fn is_open_to(problem: Problem, row: Size, steps: [Step], trees: [Tree]) -> Bool {
-  role = problem.grammar.roles.get(row)
-  if problem.is_tidy {
+  role = problem.grammar().roles.get(row)
+  if problem.is_tidy() {
     delete_late(problem, steps)
-      and (every tree in trees { groups_left(problem.grammar, tree) })
+      and (every tree in trees { groups_left(problem.grammar(), tree) })
       and (role == :whole or not ends_by_deleting(steps))
-      and (role != :operand or not ends_left_recursive(problem.grammar, trees))
+      and (role != :operand or not ends_left_recursive(problem.grammar(), trees))
   }
 }
 
@@ -47,7 +47,7 @@ spec fn ends_by_deleting(steps: [Step]) -> Bool { steps.last() is some(:delete(_
 
 // The steps go through the goal's stretch, and only make the edits that a suggestion may.
 pub spec fn are_steps_for(scope: Scope, goal: Goal, steps: [Step]) -> Bool {
-  goal.row < scope.problem.grammar.rows.size
+  goal.row < scope.problem.grammar().rows.size
     and goal.size == source(steps).size
     and begin_at(scope.problem, goal.start, steps)
     and adds_as_spelled(scope.problem.spellings, steps)
@@ -56,7 +56,7 @@ pub spec fn are_steps_for(scope: Scope, goal: Goal, steps: [Step]) -> Bool {
 
 // A rival of the whole input reads like a tidy one that's as good.
 pub proof fn matches_whole(scope: Scope, rankings: Rankings, steps: [Step], parse: Tree) {
-  spec grammar = scope.problem.grammar
+  spec grammar = scope.problem.grammar()
 
   require rankings.is_valid(scope), are_steps_for(scope, scope.root(), steps)
   require target(steps) == leaves(parse), is_parse(grammar.rules, :name(grammar.start), parse)
@@ -67,7 +67,7 @@ pub proof fn matches_whole(scope: Scope, rankings: Rankings, steps: [Step], pars
   tidy_parse = grouping_proofs.regrouped(grammar, parse)
   late_deletion_proofs.delaying_does_no_harm(scope.problem, steps)
   grouping_proofs.regroups_whole(grammar, parse)
-  if scope.problem.is_tidy {
+  if scope.problem.is_tidy() {
     matches_all(scope, rankings, scope.root(), tidy_steps, [tidy_parse])
   } else {
     matches_all(scope, rankings, scope.root(), steps, [parse])
@@ -78,12 +78,16 @@ proof fn matches_all(scope: Scope, rankings: Rankings, goal: Goal, steps: [Step]
   require rankings.is_valid(scope),
     are_steps_for(scope, goal, steps),
     target(steps) == all_leaves(trees)
-  require are_parses(scope.problem.grammar.rules, scope.problem.grammar.phrases[goal.row], trees)
+  require are_parses(
+    scope.problem.grammar().rules,
+    scope.problem.grammar().phrases[goal.row],
+    trees,
+  )
   require is_open_to(scope.problem, goal.row, steps, trees)
   decreases (trees.sum(tree => node_count(tree)), goal.row, steps.size)
   claim is_matched(scope, rankings, goal, rival_for(scope, steps, all_nodes(trees)))
 
-  grammar = scope.problem.grammar
+  grammar = scope.problem.grammar()
   if grammar.rows[goal.row] is :pair(left, right) {
     count = grammar.phrases[left].size
     cut = steps_for(steps, all_leaves(trees[..count]).size)
@@ -184,7 +188,7 @@ proof fn matches_rule(
 }
 
 spec fn is_leaf_for(scope: Scope, goal: Goal, steps: [Step]) -> Bool {
-  match scope.problem.grammar.rows.get(goal.row) {
+  match scope.problem.grammar().rows.get(goal.row) {
     some(:nothing) => target(steps).size == 0
     some(:token(kind)) => target(steps).size == 1 and target(steps)[0].kind == kind
     else => false
@@ -242,7 +246,7 @@ proof fn may_delete_first(scope: Scope, goal: Goal, steps: [Step]) {
 
   claim chart.is_allowed(scope.problem, goal.row, goal.start, goal.size, :delete_first)
 
-  if scope.problem.is_tidy {
+  if scope.problem.is_tidy() {
     last = steps.size - 1
     splits_steps(scope.problem, goal.start, steps, last)
     splits_steps(scope.problem, goal.start, steps, 1)
@@ -291,7 +295,7 @@ proof fn matches_delete_last(
 
   require rankings.is_valid(scope), are_steps_for(scope, goal, steps), ends_by_deleting(steps)
   require nodes >= 0, are_matched(scope, rankings, goal, :delete_last, rest, no_rival())
-  require not scope.problem.is_tidy or scope.problem.grammar.roles[goal.row] == :whole
+  require not scope.problem.is_tidy() or scope.problem.grammar().roles[goal.row] == :whole
 
   claim is_matched(scope, rankings, goal, rival_for(scope, steps, nodes))
 

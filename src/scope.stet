@@ -9,7 +9,7 @@ import ./steps { Cost }
 import ./trace { Goal, own_score, score_of, subgoals_by, subgoals_of, suits }
 
 pub type Scope {
-  pub readonly problem: Problem,
+  pub readonly problem: read Problem,
   pub readonly layers: [Layer],
   // The most that a suggestion may cost, by both the caller's limit and the margin.
   pub readonly reach: Cost,
@@ -32,7 +32,7 @@ pub fn Scope.new(problem: Problem, layers: [Layer], reach: Cost) -> Scope {
 }
 
 pub fn Scope.root(self) -> Goal {
-  Goal { row: @problem.grammar.start_row, start: 0, size: @problem.input.size }
+  Goal { row: @problem.grammar().start_row, start: 0, size: @problem.input.size }
 }
 
 // Stretches with the same tokens share a ranking. It's repetitive input that has the most ways to

@@ -1,5 +1,4 @@
 import ./chart { Problem }
-import ./grammar as grammars
 import /test/samples { grammar_of, tokens_of }
 import ./steps { Cost, Costs }
 
@@ -38,8 +37,7 @@ test "endless free insertions don't hold up a search that can't use them" {
 // The one tree that a tidy chart has for valid input.
 fn tidy_tree(rules: Str, text: Str) -> Text {
   (grammar, input, costs) = (grammar_of(rules), tokens_of(text), Costs {})
-  tidied = grammars.tidied(grammar)
-  trees_for(Problem(grammar, input, costs, 0, Map()).tidied(tidied), 0).join(" or ")
+  trees_for(Problem(grammar, input, costs, 0, Map()).tidied(), 0).join(" or ")
 }
 
 test "in a tidy chart, operators group to the left" {

@@ -30,7 +30,7 @@ spec fn Search.is_a_step_from(self, before: Search) -> Bool {
 spec fn all_goals(scope: Scope) -> [Goal] {
   opaque
 
-  range_list(0, scope.problem.grammar.rows.size).flat_map(row => goals_of(scope, row))
+  range_list(0, scope.problem.grammar().rows.size).flat_map(row => goals_of(scope, row))
 }
 
 spec fn goals_of(scope: Scope, row: Int) -> [Goal] {
@@ -52,7 +52,7 @@ proof fn lists_goal(scope: Scope, goal: Goal) {
   prove goals_at(scope, goal.row, goal.start)[goal.size] == goal
   prove range_list(0, scope.problem.input.size + 1)[goal.start] == goal.start
   prove goals_of(scope, goal.row).has(goal)
-  prove range_list(0, scope.problem.grammar.rows.size)[goal.row] == goal.row
+  prove range_list(0, scope.problem.grammar().rows.size)[goal.row] == goal.row
 }
 
 // How much progress can be made while the whole input has this many derivations.

@@ -392,7 +392,7 @@ pub proof fn misses_none(scope: Scope, search: Search, path: [steps.Step], parse
   require search.is_valid(scope),
     rival_proofs.are_steps_for(scope, scope.root(), path),
     steps.target(path) == tree.leaves(parse)
-  require tree.is_parse(scope.problem.grammar.rules, :name(scope.problem.grammar.start), parse)
+  require tree.is_parse(scope.problem.grammar().rules, :name(scope.problem.grammar().start), parse)
 
   claim search.floor(scope) <= rival.score or any found in search.found(scope) {
     found.reading.words == rival.words and found.score <= rival.score

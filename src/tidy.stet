@@ -11,9 +11,16 @@
 
 part of chart
 
+// The same problem, for a tidy chart.
+pub fn Problem.tidied(self) -> Problem {
+  Problem { ..self, tidy_grammar: grammars.tidied(@given_grammar) }
+}
+
+pub fn Problem.is_tidy(self) -> Bool { @tidy_grammar is not none }
+
 // Whether a derivation may use one of the ways that a row has for a stretch.
 internal fn Problem.allows(self, row: Size, start: Size, size: Size, way: Way) -> Bool {
-  proved require row < @grammar.rows.size and start + size <= @input.size
+  proved require row < @grammar().rows.size and start + size <= @input.size
 
   match way {
     :from_empty | :from_token | :split(_) => true
@@ -24,22 +31,29 @@ internal fn Problem.allows(self, row: Size, start: Size, size: Size, way: Way) -
 }
 
 fn Problem.may_use(self, row: Size, rule: Size) -> Bool {
-  proved require row < @grammar.rows.size
+  proved require row < @grammar().rows.size
 
-  not (@is_tidy and @grammar.roles[row] == :operand and @grammar.left_recursive.has(rule))
+  not (@is_tidy() and @grammar().roles[row] == :operand and @grammar().left_recursive.has(rule))
 }
 
-fn Problem.may_delete_last(self, row: Size) -> Bool {
-  proved require row < @grammar.rows.size
+// In an ordinary chart, only the rows without parts delete, since every token of the input falls to
+// one of them. In a tidy chart, those leave a deletion to whatever comes next. Nothing comes after
+// the end of the input, so the row for the whole of it deletes the tokens there.
+internal fn Problem.may_delete_last(self, row: Size) -> Bool {
+  proved require row < @grammar().rows.size
 
-  not @is_tidy or @grammar.roles[row] == :whole
+  match @grammar().rows[row] {
+    :nothing | :token(_) => not @is_tidy()
+    :name(_, _) => @grammar().roles[row] == :whole
+    :pair(_, _) => false
+  }
 }
 
 fn Problem.may_delete_first(self, row: Size, start: Size, size: Size) -> Bool {
-  require row < @grammar.rows.size and start + size <= @input.size
+  require row < @grammar().rows.size and start + size <= @input.size
 
-  if not @is_tidy { return true }
-  :token(kind) = @grammar.rows[row] else return false
+  if not @is_tidy() { return true }
+  :token(kind) = @grammar().rows[row] else return false
   size > 1 and not @can_stand_in(kind, @input[start], @input[start + size - 1])
 }
 

@@ -42,7 +42,7 @@ pub fn best_piece(problem: Problem, layers: [Layer], max_nodes: NodeLimit) -> Pi
     piece.steps.items() == best.steps and piece.trees == best.trees
   }
 
-  whole = Goal { row: problem.grammar.start_row, start: 0, size: problem.input.size }
+  whole = Goal { row: problem.grammar().start_row, start: 0, size: problem.input.size }
   best_score = layers[whole.size][whole.row].scores[0]
   if best_score >= problem.too_high { return none }
   proof counts_nodes(problem, layers, whole, max_nodes)
@@ -103,10 +103,10 @@ pub fn subgoals_of(problem: Problem, goal: Goal, way: Way) -> List<Goal> {
   claim result == subgoals_by(problem, goal, way)
 
   Goal { row, start, size } = goal
-  match (problem.grammar.rows[row], way) {
+  match (problem.grammar().rows[row], way) {
     (_, :delete_first) => [Goal { row, start: start + 1, size: size - 1 }]
     (_, :delete_last) => [Goal { row, start, size: size - 1 }]
-    (_, :rule(rule)) => [Goal { row: problem.grammar.body_rows[rule], start, size }]
+    (_, :rule(rule)) => [Goal { row: problem.grammar().body_rows[rule], start, size }]
     (:pair(left, right), :split(left_size)) => [
       Goal { row: left, start, size: left_size },
       Goal { row: right, start: start + left_size, size: size - left_size },
@@ -119,7 +119,7 @@ pub fn subgoals_of(problem: Problem, goal: Goal, way: Way) -> List<Goal> {
 pub fn own_step(problem: Problem, goal: Goal, way: Way) -> Step? {
   proved require suits(problem, goal, way)
 
-  match (problem.grammar.rows[goal.row], way) {
+  match (problem.grammar().rows[goal.row], way) {
     (:token(kind), :from_empty) => problem.insertion(kind)
     (:token(kind), :from_token) => problem.step_to(kind, problem.input[goal.start])
     (_, :delete_first) => :delete(problem.input[goal.start])
@@ -149,7 +149,7 @@ pub fn assemble(problem: Problem, goal: Goal, way: Way, take pieces: List<Piece>
   claim result.steps.items() == draft.steps and result.trees == draft.trees
 
   Goal { row, start, size } = goal
-  match (problem.grammar.rows[row], way) {
+  match (problem.grammar().rows[row], way) {
     (:nothing, :from_empty) => Piece { steps: Deque(), trees: [] }
     (:token(kind), :from_empty) => one_step(problem.insertion(kind))
     (:token(kind), :from_token) => one_step(problem.step_to(kind, problem.input[start]))

@@ -23,7 +23,7 @@ pub spec fn way_of(layers: [Layer], goal: Goal) -> Way {
 
 // The chart meets the goal within the caller's `max_cost`.
 pub spec fn is_within_limit(problem: Problem, layers: [Layer], goal: Goal) -> Bool {
-  goal.row < problem.grammar.rows.size
+  goal.row < problem.grammar().rows.size
     and goal.start + goal.size <= problem.input.size
     and score_of(layers, goal) < problem.too_high
 }
@@ -35,14 +35,14 @@ pub spec fn is_below(layers: [Layer], goal: Goal, other: Goal) -> Bool {
 
 // The way is one that the goal's row has for a stretch of that size.
 pub spec fn suits(problem: Problem, goal: Goal, way: Way) -> Bool {
-  shape = problem.grammar.rows.get(goal.row) else return false
+  shape = problem.grammar().rows.get(goal.row) else return false
   goal.start + goal.size <= problem.input.size and match (shape, way) {
     (:nothing | :token(_), :from_empty) => goal.size == 0
     (:token(_), :from_token) => goal.size == 1
     (:nothing | :token(_), :delete_first | :delete_last) => goal.size > 0
     (:pair(_, _), :split(left_size)) => left_size <= goal.size
     (:name(_, rules), :rule(rule)) => rules.has(rule)
-    (:name(_, _), :delete_last) => goal.size > 0 and problem.grammar.roles.get(goal.row) == :whole
+    (:name(_, _), :delete_last) => goal.size > 0 and problem.grammar().roles.get(goal.row) == :whole
     else => false
   }
 }
@@ -55,13 +55,13 @@ pub spec fn subgoals_by(problem: Problem, goal: Goal, way: Way) -> [Goal] {
   claim result.size <= 2
 
   Goal { row, start, size } = goal
-  shape = problem.grammar.rows.get(row) else return []
+  shape = problem.grammar().rows.get(row) else return []
   if start + size > problem.input.size { return [] }
   match (shape, way) {
     (_, :delete_first) if size > 0 => [Goal { row, start: start + 1, size: size - 1 }]
     (_, :delete_last) if size > 0 => [Goal { row, start, size: size - 1 }]
-    (_, :rule(rule)) if rule < problem.grammar.body_rows.size => [
-      Goal { row: problem.grammar.body_rows[rule], start, size },
+    (_, :rule(rule)) if rule < problem.grammar().body_rows.size => [
+      Goal { row: problem.grammar().body_rows[rule], start, size },
     ]
     (:pair(left, right), :split(left_size)) if left_size <= size => [
       Goal { row: left, start, size: left_size },
@@ -93,7 +93,7 @@ pub spec fn Draft.then(self, next: Draft) -> Draft {
 // A goal's draft, given those of its subgoals.
 pub spec fn built(problem: Problem, goal: Goal, way: Way, first: Draft, second: Draft) -> Draft {
   Goal { row, start, size } = goal
-  shape = problem.grammar.rows.get(row) else return no_draft()
+  shape = problem.grammar().rows.get(row) else return no_draft()
   if start + size > problem.input.size { return no_draft() }
   match (shape, way) {
     (:token(kind), :from_empty) => draft_of(problem.insertion(kind))
@@ -102,8 +102,8 @@ pub spec fn built(problem: Problem, goal: Goal, way: Way, first: Draft, second: 
     (_, :delete_last) if size > 0 => first.then(draft_of(:delete(problem.input[start + size - 1])))
     (:pair(_, _), :split(_)) => first.then(second)
     (:name(name, _), :rule(rule))
-      if rule < problem.grammar.rules.size
-        and first.trees.size == problem.grammar.rules[rule].body.size => Draft {
+      if rule < problem.grammar().rules.size
+        and first.trees.size == problem.grammar().rules[rule].body.size => Draft {
           steps: first.steps,
           trees: [Tree.node(name, rule, first.trees)],
         }
@@ -180,9 +180,9 @@ pub proof fn leads_down(problem: Problem, layers: [Layer], goal: Goal) {
 
 // The draft corrects the goal's stretch to fit its phrase.
 pub spec fn fits(problem: Problem, goal: Goal, draft: Draft) -> Bool {
-  goal.row < problem.grammar.rows.size
+  goal.row < problem.grammar().rows.size
     and goal.start + goal.size <= problem.input.size
-    and are_parses(problem.grammar.rules, problem.grammar.phrases[goal.row], draft.trees)
+    and are_parses(problem.grammar().rules, problem.grammar().phrases[goal.row], draft.trees)
     and source(draft.steps) == problem.input[goal.start..goal.start + goal.size]
     and target(draft.steps) == all_leaves(draft.trees)
     and fixed_in(target(draft.steps)) == fixed_in(source(draft.steps))
@@ -292,7 +292,7 @@ proof fn chosen_has_score(problem: Problem, layers: [Layer], goal: Goal) {
 // The chosen correction of the whole input.
 pub spec fn best_draft(problem: Problem, layers: [Layer]) -> Draft {
   chosen(problem, layers, Goal {
-    row: problem.grammar.start_row,
+    row: problem.grammar().start_row,
     start: 0,
     size: problem.input.size,
   })
@@ -304,13 +304,13 @@ pub proof fn best_is_correction(problem: Problem, layers: [Layer]) {
   require is_traceable(problem, layers), chart.best_score(problem, layers) < problem.too_high
 
   claim best.trees.size == 1
-    and is_parse(problem.grammar.rules, :name(problem.grammar.start), best.trees[0])
+    and is_parse(problem.grammar().rules, :name(problem.grammar().start), best.trees[0])
   claim source(best.steps) == problem.input and target(best.steps) == leaves(best.trees[0])
   claim fixed_in(target(best.steps)) == fixed_in(problem.input)
     and adds_as_spelled(problem.spellings, best.steps)
   claim chart.best_score(problem, layers) == best.score(problem) and steps.changes_kinds(best.steps)
 
-  whole = Goal { row: problem.grammar.start_row, start: 0, size: problem.input.size }
+  whole = Goal { row: problem.grammar().start_row, start: 0, size: problem.input.size }
   chosen_fits(problem, layers, whole)
   chosen_has_score(problem, layers, whole)
 }
