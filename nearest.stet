@@ -17,7 +17,7 @@ import ./src/patience { Patience }
 import ./src/rankings
 import ./src/reading { Readings }
 import ./src/scope as scopes { Scope }
-import ./src/score
+import ./src/score { just_over }
 import ./src/search as searches { Search }
 import ./src/steps { edit_count, read_the_same, source, spares_fixed, target, total_cost }
 import ./src/trace
@@ -296,7 +296,7 @@ internal fn suggestions_from(
   claim terminates
   claim result.repairs.first() == old first and are_best(problem, request, result.repairs)
   claim if result.is_complete {
-    lists_all_below(problem, result.repairs, over_limit(reach))
+    lists_all_below(problem, result.repairs, just_over(reach))
   } else {
     any next: Correction { stops_before(problem, request, result.repairs, next) }
   }
@@ -330,7 +330,7 @@ fn extend(
   claim terminates
   claim repairs.first() == (old repairs).first() and are_best(scope.problem, request, repairs)
   claim match result {
-    :complete => lists_all_below(scope.problem, repairs, over_limit(scope.reach))
+    :complete => lists_all_below(scope.problem, repairs, just_over(scope.reach))
     :cut_short => any next: Correction { stops_before(scope.problem, request, repairs, next) }
     :gave_up => old patience is not none
   }
@@ -360,7 +360,7 @@ fn extend(
     found = match search.next(scope, patience) {
       :found(found) => found
       :no_more => {
-        proof lists_all(scope, request, search, before, repairs, listed, over_limit(scope.reach))
+        proof lists_all(scope, request, search, before, repairs, listed, just_over(scope.reach))
         return :complete
       }
       :gave_up => return :gave_up

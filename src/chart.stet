@@ -26,13 +26,7 @@ pub fn Problem.new(
   max_cost: Cost,
   spellings: Spellings,
 ) -> Problem {
-  Problem {
-    given_grammar: grammar,
-    input,
-    costs,
-    spellings,
-    too_high: Score { cost: u64(max_cost) + 1 },
-  }
+  Problem { given_grammar: grammar, input, costs, spellings, too_high: scores.just_over(max_cost) }
 }
 
 // The grammar whose rows the chart has.

@@ -76,7 +76,7 @@ pub fn Derivation.new(
 
   spec draft = built(problem, goal, way, draft_at(parts, 0), draft_at(parts, 1))
   proof trace.built_fits(problem, goal, way, draft_at(parts, 0), draft_at(parts, 1))
-  proof adds_scores(problem, goal, way, draft_at(parts, 0), draft_at(parts, 1))
+  proof trace.built_has_score(problem, goal, way, draft_at(parts, 0), draft_at(parts, 1))
   proof adds_words(problem, vocabulary, goal, way, draft_at(parts, 0), draft_at(parts, 1))
   own = own_score(problem, goal, way)
   (score, reading) = match parts {
@@ -93,7 +93,7 @@ fn own_reading(problem: Problem, vocabulary: Vocabulary, goal: Goal, way: Way) -
   proved require is_vocabulary(problem, vocabulary) and suits(problem, goal, way)
   claim result.words == own_words(problem, vocabulary, goal, way)
 
-  if own_step(problem, goal, way) is some(:keep(token) | :insert(token) | :replace(_, token)) {
+  if own_step(problem, goal, way) is some(step) and step.made() is some(token) {
     vocabulary.reading([token])
   } else {
     readings.blank()

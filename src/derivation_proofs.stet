@@ -49,36 +49,6 @@ pub spec fn own_words(problem: Problem, vocabulary: Vocabulary, goal: Goal, way:
   }
 }
 
-// The drafts fit the way's subgoals, and are empty where it has none.
-spec fn are_parts(problem: Problem, goal: Goal, way: Way, first: Draft, second: Draft) -> Bool {
-  subgoals = subgoals_by(problem, goal, way)
-  (if subgoals.size > 0 { fits(problem, subgoals[0], first) } else { first == trace.no_draft() })
-    and (subgoals.size > 1 or second == trace.no_draft())
-}
-
-proof fn adds_scores(problem: Problem, goal: Goal, way: Way, first: Draft, second: Draft) {
-  require suits(problem, goal, way), are_parts(problem, goal, way, first, second)
-  require own_score(problem, goal, way) < impossible
-  claim built(problem, goal, way, first, second).score(problem)
-      == own_score(problem, goal, way).plus(first.score(problem)).plus(second.score(problem)) by {
-    cases way
-  }
-
-  prove problem.allows(goal.row, goal.start, goal.size, way)
-
-  match way {
-    :delete_first =>
-      trace.scores_add_up(problem, trace.draft_of(:delete(problem.input[goal.start])), first)
-    :delete_last => trace.scores_add_up(
-      problem,
-      first,
-      trace.draft_of(:delete(problem.input[goal.start + goal.size - 1])),
-    )
-    :split(_) => trace.scores_add_up(problem, first, second)
-    else => {}
-  }
-}
-
 proof fn adds_words(
   problem: Problem,
   vocabulary: Vocabulary,
@@ -89,7 +59,7 @@ proof fn adds_words(
 ) {
   spec both = built(problem, goal, way, first, second)
 
-  require suits(problem, goal, way), are_parts(problem, goal, way, first, second)
+  require suits(problem, goal, way), trace.are_parts(problem, goal, way, first, second)
 
   claim vocabulary.words_for(target(both.steps))
       == own_words(problem, vocabulary, goal, way)

@@ -13,8 +13,6 @@ spec fn Correction.score(self, problem: chart.Problem) -> score.Score {
 
 spec fn Repair.words(self, scope: Scope) -> [Int] { scope.vocabulary.words_for(@tokens) }
 
-spec fn over_limit(reach: Cost) -> score.Score { score.Score { cost: u64(reach) + 1 } }
-
 spec fn solves(problem: chart.Problem, other: Correction) -> Bool {
   may_suggest_with(problem.given_grammar, problem.input, other, problem.spellings)
 }
@@ -109,8 +107,8 @@ proof fn asks_the_same(
     identical(tidy.costs, problem.costs),
     identical(tidy.spellings, problem.spellings)
   claim are_best(tidy, request, repairs) == are_best(problem, request, repairs)
-  claim lists_all_below(tidy, repairs, over_limit(request.reach))
-    == lists_all_below(problem, repairs, over_limit(request.reach))
+  claim lists_all_below(tidy, repairs, just_over(request.reach))
+    == lists_all_below(problem, repairs, just_over(request.reach))
   claim every next: Correction {
     stops_before(tidy, request, repairs, next) == stops_before(problem, request, repairs, next)
   }
@@ -205,7 +203,7 @@ proof fn lists_every_reading(scope: Scope, request: Request, repairs: [Repair], 
   require are_best(scope.problem, request, repairs), all.count == repairs.size
   require census.has_sentences(grammar, scope.vocabulary, all)
 
-  claim lists_all_below(scope.problem, repairs, over_limit(request.reach))
+  claim lists_all_below(scope.problem, repairs, just_over(request.reach))
 
   knows_all(scope)
   prove every found in repairs { all.readings.has(found.words(scope)) } by {

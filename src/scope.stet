@@ -31,9 +31,7 @@ pub fn Scope.new(problem: Problem, layers: [Layer], reach: Cost) -> Scope {
   }
 }
 
-pub fn Scope.root(self) -> Goal {
-  Goal { row: @problem.grammar().start_row, start: 0, size: @problem.input.size }
-}
+pub fn Scope.root(self) -> Goal { trace.root_of(@problem) }
 
 // Stretches with the same tokens share a ranking. It's repetitive input that has the most ways to
 // reach each reading, so that's where this saves the most.

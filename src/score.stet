@@ -1,7 +1,7 @@
 // Scores, which rank corrections by their cost, then by their number of edits, and then by the
 // number of nodes in their trees.
 
-import ./steps { Costs, Step, edit_count, spares_fixed, total_cost }
+import ./steps { Cost, Costs, Step, edit_count, spares_fixed, total_cost }
 
 // A grammar can call for any number of nodes and free insertions. The counts stop here, which is
 // more than any limit on nodes and any input's size put together.
@@ -18,6 +18,9 @@ pub Score is Ordered
 pub const impossible = Score { cost: u64.max_value(), edits: countless, nodes: countless }
 
 pub const one_node = Score { nodes: 1 }
+
+// The lowest score that costs more than the limit.
+pub fn just_over(limit: Cost) -> Score { Score { cost: u64(limit) + 1 } }
 
 pub fn Score.plus(self, other: Score) -> Score {
   cost = @cost.checked_add(other.cost) else return impossible

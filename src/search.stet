@@ -13,7 +13,7 @@ import ./patience { Patience, comparing_effort, goal_effort }
 import ./rankings as ranking { Raise, Rankings, is_choice }
 import ./rival_proofs
 import ./scope as scopes { Scope }
-import ./score { Score }
+import ./score { Score, just_over }
 import ./steps
 import ./trace { Goal }
 import ./tree
@@ -78,11 +78,7 @@ fn Search.pop(edit self, scope: Scope) -> Candidate? {
   best = @agenda.pop()
   spec raise = Raise {
     agenda: before.agenda,
-    bound: if best is some(candidate) {
-      candidate.bound
-    } else {
-      Score { cost: u64(scope.reach) + 1 }
-    },
+    bound: if best is some(candidate) { candidate.bound } else { just_over(scope.reach) },
   }
 
   @rankings.raise(proof_only(raise))

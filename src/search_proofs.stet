@@ -175,7 +175,7 @@ proof fn may_raise(scope: Scope, before: Search, after: Search, raise: Raise) {
   require before.is_valid(scope), identical(raise.agenda, before.agenda)
   require identical(after.agenda, before.agenda), identical(after.opened, before.opened)
   require after.rankings.is_raised(before.rankings, raise)
-  require raise.bound <= Score { cost: u64(scope.reach) + 1 },
+  require raise.bound <= just_over(scope.reach),
     every candidate: Candidate {
       if before.agenda.is_ready(candidate) and before.agenda.is_wanted(candidate.choice.goal) {
         raise.bound <= candidate.bound

@@ -76,7 +76,7 @@ pub fn corrected(steps: [Step]) -> List<Token> {
 
   var tokens = List<Token>()
   for step in steps {
-    if step is :keep(token) | :insert(token) | :replace(_, token) { tokens.push(token) }
+    if step.made() is some(token) { tokens.push(token) }
   }
 
   tokens

@@ -22,6 +22,11 @@ TooLarge is Shown {
 // A row and a stretch of the input that it has to derive.
 pub data Goal { row: Size, start: Size, size: Size }
 
+// The goal for the whole input.
+pub fn root_of(problem: Problem) -> Goal {
+  Goal { row: problem.grammar().start_row, start: 0, size: problem.input.size }
+}
+
 // How a goal is met: the steps that correct its stretch, and a tree for each symbol of its phrase.
 pub data Piece { steps: Deque<Step>, trees: List<Tree> }
 
@@ -42,7 +47,7 @@ pub fn best_piece(problem: Problem, layers: [Layer], max_nodes: NodeLimit) -> Pi
     piece.steps.items() == best.steps and piece.trees == best.trees
   }
 
-  whole = Goal { row: problem.grammar().start_row, start: 0, size: problem.input.size }
+  whole = root_of(problem)
   best_score = layers[whole.size][whole.row].scores[0]
   if best_score >= problem.too_high { return none }
   proof counts_nodes(problem, layers, whole, max_nodes)
@@ -148,15 +153,11 @@ pub fn assemble(problem: Problem, goal: Goal, way: Way, take pieces: List<Piece>
 
   claim result.steps.items() == draft.steps and result.trees == draft.trees
 
-  Goal { row, start, size } = goal
-  match (problem.grammar().rows[row], way) {
-    (:nothing, :from_empty) => Piece { steps: Deque(), trees: [] }
-    (:token(kind), :from_empty) => one_step(problem.insertion(kind))
-    (:token(kind), :from_token) => one_step(problem.step_to(kind, problem.input[start]))
-    (_, :delete_first) => joined(one_step(:delete(problem.input[start])), pieces.remove(0))
-    (_, :delete_last) =>
-      joined(pieces.remove(0), one_step(:delete(problem.input[start + size - 1])))
-    (:pair(_, _), :split(_)) => {
+  match (problem.grammar().rows[goal.row], way) {
+    (_, :from_empty | :from_token) => own_piece(problem, goal, way)
+    (_, :delete_first) => joined(own_piece(problem, goal, way), pieces.remove(0))
+    (_, :delete_last) => joined(pieces.remove(0), own_piece(problem, goal, way))
+    (_, :split(_)) => {
       first = pieces.remove(0)
       joined(first, pieces.remove(0))
     }
@@ -168,16 +169,13 @@ pub fn assemble(problem: Problem, goal: Goal, way: Way, take pieces: List<Piece>
   }
 }
 
-fn one_step(step: Step) -> Piece {
-  claim result.steps.items() == [step] and result.trees == draft_of(step).trees
+// The piece for a way's own step, which is empty if it takes none.
+fn own_piece(problem: Problem, goal: Goal, way: Way) -> Piece {
+  proved require suits(problem, goal, way)
 
-  match step {
-    :keep(token) | :insert(token) | :replace(_, token) => Piece {
-      steps: Deque.of([step]),
-      trees: [:leaf(token)],
-    }
-    :delete(_) => Piece { steps: Deque.of([step]), trees: [] }
-  }
+  step = own_step(problem, goal, way) else return Piece { steps: Deque(), trees: [] }
+  trees: List<Tree> = if step.made() is some(token) { [:leaf(token)] } else { [] }
+  Piece { steps: Deque.of([step]), trees }
 }
 
 fn joined(take first: Piece, take second: Piece) -> Piece {

@@ -241,29 +241,33 @@ pub spec fn Draft.score(self, problem: Problem) -> Score {
   total_score(problem.costs, @steps, all_nodes(@trees))
 }
 
-pub proof fn scores_add_up(problem: Problem, first: Draft, second: Draft) {
+proof fn scores_add_up(problem: Problem, first: Draft, second: Draft) {
   claim first.then(second).score(problem) == first.score(problem).plus(second.score(problem))
 }
 
-proof fn built_has_score(
-  problem: Problem,
-  layers: [Layer],
-  goal: Goal,
-  first: Draft,
-  second: Draft,
-) {
-  spec subgoals = subgoals_for(problem, layers, goal)
+// The drafts fit the way's subgoals, and are empty where it has none.
+pub spec fn are_parts(problem: Problem, goal: Goal, way: Way, first: Draft, second: Draft) -> Bool {
+  subgoals = subgoals_by(problem, goal, way)
+  (if subgoals.size > 0 { fits(problem, subgoals[0], first) } else { first == no_draft() })
+    and (subgoals.size > 1 or second == no_draft())
+}
 
-  require is_within_limit(problem, layers, goal), is_backed(problem, layers, goal)
-  require if subgoals.size > 0 {
-    fits(problem, subgoals[0], first) and score_of(layers, subgoals[0]) == first.score(problem)
+pub proof fn built_has_score(problem: Problem, goal: Goal, way: Way, first: Draft, second: Draft) {
+  require suits(problem, goal, way), are_parts(problem, goal, way, first, second)
+  require own_score(problem, goal, way) < impossible
+  claim built(problem, goal, way, first, second).score(problem)
+      == own_score(problem, goal, way).plus(first.score(problem)).plus(second.score(problem)) by {
+    cases way
   }
 
-  require if subgoals.size > 1 { score_of(layers, subgoals[1]) == second.score(problem) }
+  prove problem.allows(goal.row, goal.start, goal.size, way)
 
-  claim score_of(layers, goal)
-      == built(problem, goal, way_of(layers, goal), first, second).score(problem) by {
-    cases way_of(layers, goal)
+  match way {
+    :delete_first => scores_add_up(problem, draft_of(:delete(problem.input[goal.start])), first)
+    :delete_last =>
+      scores_add_up(problem, first, draft_of(:delete(problem.input[goal.start + goal.size - 1])))
+    :split(_) => scores_add_up(problem, first, second)
+    else => {}
   }
 }
 
@@ -280,10 +284,11 @@ proof fn chosen_has_score(problem: Problem, layers: [Layer], goal: Goal) {
   }
 
   if subgoals.size > 1 { chosen_has_score(problem, layers, subgoals[1]) }
+  offers_a_sum(problem, layers, goal, way_of(layers, goal))
   built_has_score(
     problem,
-    layers,
     goal,
+    way_of(layers, goal),
     chosen_for(problem, layers, subgoals, 0),
     chosen_for(problem, layers, subgoals, 1),
   )
@@ -291,11 +296,7 @@ proof fn chosen_has_score(problem: Problem, layers: [Layer], goal: Goal) {
 
 // The chosen correction of the whole input.
 pub spec fn best_draft(problem: Problem, layers: [Layer]) -> Draft {
-  chosen(problem, layers, Goal {
-    row: problem.grammar().start_row,
-    start: 0,
-    size: problem.input.size,
-  })
+  chosen(problem, layers, root_of(problem))
 }
 
 pub proof fn best_is_correction(problem: Problem, layers: [Layer]) {
@@ -310,7 +311,6 @@ pub proof fn best_is_correction(problem: Problem, layers: [Layer]) {
     and adds_as_spelled(problem.spellings, best.steps)
   claim chart.best_score(problem, layers) == best.score(problem) and steps.changes_kinds(best.steps)
 
-  whole = Goal { row: problem.grammar().start_row, start: 0, size: problem.input.size }
-  chosen_fits(problem, layers, whole)
-  chosen_has_score(problem, layers, whole)
+  chosen_fits(problem, layers, root_of(problem))
+  chosen_has_score(problem, layers, root_of(problem))
 }
