@@ -7,6 +7,7 @@ must only panic explicitly
 
 part src/listing_proofs
 
+import ./src/building
 import ./src/census { Census }
 import ./src/chart
 import ./src/cheapest_proofs
@@ -34,8 +35,8 @@ pub type Cost = steps.Cost
 pub type Costs = steps.Costs
 pub type Spellings = steps.Spellings
 pub type Tree = tree.Tree
-pub type NodeLimit = trace.NodeLimit
-pub type TooLarge = trace.TooLarge
+pub type NodeLimit = building.NodeLimit
+pub type TooLarge = building.TooLarge
 
 pub data Repair {
   cost: Cost,
@@ -182,7 +183,7 @@ pub fn repair(
     }
   }
 
-  repair_of(costs, try trace.best_piece(problem, layers, max_nodes))
+  repair_of(costs, try building.best_piece(problem, layers, max_nodes))
 }
 
 // How many suggestions a caller wants, at most.
@@ -270,7 +271,7 @@ pub fn suggest(
   problem = chart.Problem(grammar, input, costs, max_cost, spellings)
   layers = chart.fill(problem)
   proof traces_the_best(problem, layers)
-  best = trace.best_piece(problem, layers, max_nodes)
+  best = building.best_piece(problem, layers, max_nodes)
     else return Suggestions { repairs: [], is_complete: true }
   first = repair_of(costs, best)
   if first.edits.is_empty() { return Suggestions { repairs: [first], is_complete: true } }
@@ -373,7 +374,7 @@ fn extend(
       return :cut_short
     }
 
-    next = repair_of(scope.problem.costs, found.piece(scope.problem))
+    next = repair_of(scope.problem.costs, building.piece_of(scope.problem, found.value))
     proof may_list(scope, request, repairs, found, next)
     patience = patience.map(limit => limit.after(next.steps.size))
     repairs.push(next)
@@ -390,7 +391,7 @@ fn readings_of(scope: Scope, repairs: [Repair]) -> Readings {
   readings
 }
 
-fn repair_of(costs: Costs, take piece: trace.Piece) -> Repair {
+fn repair_of(costs: Costs, take piece: building.Piece) -> Repair {
   proved require piece.trees.size == 1 and total_cost(costs, piece.steps.items()) <= Int.max_value()
   claim result.steps == old piece.steps.items() and result.tree == old piece.trees[0]
   claim describes_steps(costs, result)

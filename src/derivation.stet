@@ -8,7 +8,7 @@ import ./reading as readings { Reading, Vocabulary }
 import ./repeats { is_repeat }
 import ./score as scores { Score, impossible }
 import ./steps { Spellings, Step, Token, added_token, adds_as_spelled, source, target }
-import ./trace { Draft, Goal, Piece, built, fits, own_score, own_step, subgoals_by, suits }
+import ./trace { Draft, Goal, built, fits, own_score, own_step, subgoals_by, suits }
 import ./tree { Tree, is_parse, leaves }
 
 pub fn ways_of(problem: Problem, goal: Goal) -> List<Way> {
@@ -49,8 +49,8 @@ pub type Derivation {
   pub readonly reading: Reading,
   pub readonly goal: Goal,
   pub readonly draft: ProofOnly<Draft>,
-  way: Way,
-  parts: List<Frozen<Derivation>>,
+  pub readonly way: Way,
+  pub readonly parts: List<Frozen<Derivation>>,
 }
 
 pub fn Derivation.new(
@@ -97,30 +97,5 @@ fn own_reading(problem: Problem, vocabulary: Vocabulary, goal: Goal, way: Way) -
     vocabulary.reading([token])
   } else {
     readings.blank()
-  }
-}
-
-// A derivation that's being built, with the pieces for the first of its parts.
-type Frame { derivation: read Derivation, pieces: List<Piece> = [] }
-
-pub fn Derivation.piece(self, problem: Problem) -> Piece {
-  proved require is_buildable(problem, self)
-  claim terminates
-  claim result.steps.items() == @draft.steps and result.trees == @draft.trees
-
-  // A tree can be deeper than the call stack, so this keeps its own.
-  var parents = List<Frame>(), frame = Frame { derivation: self }
-  loop {
-    invariant is_under_way(problem, frame) and leads_up(problem, self, parents, frame.derivation)
-    decreases parents.sum(parent => moves_left(parent, 1)) + moves_left(frame, 0)
-
-    if frame.derivation.parts.get(frame.pieces.size) is some(next) {
-      parents.push(replace(edit frame, Frame { derivation: next.value }))
-    } else {
-      piece =
-        trace.assemble(problem, frame.derivation.goal, frame.derivation.way, take frame.pieces)
-      frame = parents.pop() else return piece
-      frame.pieces.push(piece)
-    }
   }
 }

@@ -1,3 +1,4 @@
+import ./building { piece_of }
 import /test/samples { grammar_of, tokens_of }
 import ./steps { Costs }
 
@@ -23,14 +24,14 @@ test "the ways lead to every correction, each with its score" {
   (a, x) = (Token("a"), Token("x"))
 
   // The empty rule can delete the token from either end.
-  expect found.map(each => each.piece(problem).steps.into_list()) == [
+  expect found.map(each => piece_of(problem, each).steps.into_list()) == [
     [:replace(x, a)],
     [:insert(a), :delete(x)],
     [:delete(x), :insert(a)],
     [:delete(x)],
     [:delete(x)],
   ]
-  expect found.map(each => "{each.piece(problem).trees[0]}")
+  expect found.map(each => "{piece_of(problem, each).trees[0]}")
     == ["S[a]", "S[a]", "S[a]", "S[]", "S[]"]
   expect found.map(each => (Int(each.score.cost), each.score.edits, each.score.nodes))
     == [(4, 1, 2), (3, 2, 2), (3, 2, 2), (2, 1, 1), (2, 1, 1)]

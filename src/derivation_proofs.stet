@@ -69,8 +69,7 @@ proof fn adds_words(
   }
 }
 
-// Why `piece` builds the draft, and comes to an end.
-
+// Its draft is made from those of its parts, all the way down.
 pub spec fn is_buildable(problem: Problem, found: Derivation) -> Bool {
   subgoals = subgoals_by(problem, found.goal, found.way)
   suits(problem, found.goal, found.way)
@@ -79,38 +78,6 @@ pub spec fn is_buildable(problem: Problem, found: Derivation) -> Bool {
     and found.draft
       == built(problem, found.goal, found.way, draft_at(found.parts, 0), draft_at(found.parts, 1))
     and every part in found.parts { is_buildable(problem, part.value) }
-}
-
-spec fn is_under_way(problem: Problem, frame: Frame) -> Bool {
-  parts = frame.derivation.parts
-  is_buildable(problem, frame.derivation)
-    and frame.pieces.size <= parts.size
-    and every at, piece in frame.pieces {
-      piece.steps.items() == parts[at].draft.steps and piece.trees == parts[at].draft.trees
-    }
-}
-
-// Each parent is waiting for the next, and the last is waiting for `inner`.
-spec fn leads_up(problem: Problem, whole: Derivation, parents: [Frame], inner: Derivation) -> Bool {
-  parent = parents.last() else return inner.draft == whole.draft
-  is_under_way(problem, parent)
-    and parent.pieces.size < parent.derivation.parts.size
-    and inner.draft == parent.derivation.parts[parent.pieces.size].draft
-    and leads_up(problem, whole, parents[..parents.size - 1], parent.derivation)
-}
-
-// It takes one move to go down to a derivation, and one to come back.
-spec fn move_count(found: Derivation) -> Int {
-  claim result >= 2
-
-  2 + found.parts.sum(part => move_count(part.value))
-}
-
-spec fn moves_left(frame: Frame, begun: Size) -> Int {
-  claim result >= 1
-
-  parts = frame.derivation.parts
-  1 + parts[min(frame.pieces.size + begun, parts.size)..].sum(part => move_count(part.value))
 }
 
 // Why the vocabulary has every token that a correction ends with.

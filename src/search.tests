@@ -1,3 +1,4 @@
+import ./building { piece_of }
 import ./chart { Problem }
 import /test/samples { grammar_of, tokens_of }
 import ./steps { Cost, Costs }
@@ -12,7 +13,7 @@ fn trees_for(problem: Problem, max_cost: Cost) -> List<Text> {
   scope = Scope(problem, layers, max_cost)
   var search = Search(scope), trees = List<Text>()
   while trees.size < 5 and search.next(scope, none) is :found(found) {
-    trees.push("{found.piece(problem).trees[0]}")
+    trees.push("{piece_of(problem, found.value).trees[0]}")
   }
 
   trees
