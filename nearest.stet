@@ -5,23 +5,14 @@ pub module
 // No grammar, input or cost can put an index out of range, or make a sum overflow.
 must only panic explicitly
 
-part src/listing_proofs
+part src/listing, src/listing_proofs
 
 import ./src/building
-import ./src/census { Census }
 import ./src/chart
-import ./src/cheapest_proofs
-import ./src/derivation { Derivation }
 import ./src/edits
 import ./src/grammar as grammars
 import ./src/patience { Patience }
-import ./src/rankings
-import ./src/reading { Readings }
-import ./src/scope as scopes { Scope }
-import ./src/score { just_over }
-import ./src/search as searches { Search }
 import ./src/steps { edit_count, read_the_same, source, spares_fixed, target, total_cost }
-import ./src/trace
 import ./src/tree { is_parse, leaves, node_count }
 
 pub type Symbol = grammars.Symbol
@@ -146,43 +137,7 @@ pub fn repair(
 
   problem = chart.Problem(grammar, input, costs, max_cost, spellings)
   layers = chart.fill(problem)
-
-  // No correction scores less than the chart says, and the one that's traced scores no more.
-  prove every other: Correction {
-    if is_correction(grammar, input, other.steps, other.tree) {
-      chart.best_score(problem, layers)
-          <= score.total_score(costs, other.steps, node_count(other.tree))
-        and edit_count(other.steps) <= input.size + node_count(other.tree)
-    }
-  } by {
-    cheapest_proofs.none_scores_less(problem, layers, other.steps, other.tree)
-    steps.edits_have_tokens(other.steps)
-    tree.leaves_are_nodes([other.tree])
-  }
-
-  // If the input is valid, keeping all of it is a correction with no cost and no edits.
-  spec all_kept = input.map(token => Step.keep(token))
-  proof steps.keeping_all(costs, input, all_kept)
-  prove every parse: Tree {
-    if is_parse_of(grammar, input, parse) {
-      chart.best_score(problem, layers) <= score.score_for(0, 0, node_count(parse))
-    }
-  } by {
-    cheapest_proofs.none_scores_less(problem, layers, all_kept, parse)
-  }
-
-  // The chart stands for a cheapest correction. That's what is returned, or else is too large.
-  spec draft = trace.best_draft(problem, layers)
-  spec chosen = Correction { steps: draft.steps, tree: draft.trees.first() else :node("", 0, []) }
-  proof {
-    if chart.best_score(problem, layers) < problem.too_high {
-      trace.best_is_correction(problem, layers)
-      steps.no_edits_change_nothing(chosen.steps)
-      prove is_correction(grammar, input, chosen.steps, chosen.tree)
-        and total_cost(costs, chosen.steps) <= max_cost
-    }
-  }
-
+  proof traces_the_best(problem, layers)
   repair_of(costs, try building.best_piece(problem, layers, max_nodes))
 }
 
@@ -277,118 +232,7 @@ pub fn suggest(
   if first.edits.is_empty() { return Suggestions { repairs: [first], is_complete: true } }
 
   reach = first.cost + min(margin else max_cost, max_cost - first.cost)
-  suggestions_from(problem, layers, reach, first, count, max_nodes, Patience(problem))
-}
-
-// Searches the chart that gave the first suggestion. If that takes too long, it's because the same
-// readings keep coming up, so a tidy chart is searched for the rest of the list.
-internal fn suggestions_from(
-  problem: chart.Problem,
-  take layers: List<chart.Layer>,
-  reach: Cost,
-  take first: Repair,
-  count: Count,
-  max_nodes: NodeLimit,
-  patience: Patience,
-) -> Suggestions {
-  spec request = Request { reach, count, max_nodes }
-
-  proved require trace.is_traceable(problem, layers) and are_best(problem, request, [first])
-  claim terminates
-  claim result.repairs.first() == old first and are_best(problem, request, result.repairs)
-  claim if result.is_complete {
-    lists_all_below(problem, result.repairs, just_over(reach))
-  } else {
-    any next: Correction { stops_before(problem, request, result.repairs, next) }
-  }
-
-  var repairs: List<Repair> = [first]
-  var ending = extend(Scope(problem, layers, reach), edit repairs, count, max_nodes, patience)
-  if ending is :gave_up {
-    _ = take layers  // There may not be room for both charts.
-    tidy = problem.tidied()
-    tidy_layers = chart.fill(tidy)
-    ending = extend(Scope(tidy, tidy_layers, reach), edit repairs, count, max_nodes, none)
-    proof asks_the_same(problem, tidy, request, repairs)
-  }
-
-  Suggestions { repairs, is_complete: ending is :complete }
-}
-
-type Ending = complete | cut_short | gave_up
-
-// Adds to a list that has the best few suggestions.
-fn extend(
-  scope: Scope,
-  edit repairs: List<Repair>,
-  count: Count,
-  max_nodes: NodeLimit,
-  take patience: Patience?,
-) -> Ending {
-  spec request = Request { reach: scope.reach, count, max_nodes }
-
-  proved require are_best(scope.problem, request, repairs)
-  claim terminates
-  claim repairs.first() == (old repairs).first() and are_best(scope.problem, request, repairs)
-  claim match result {
-    :complete => lists_all_below(scope.problem, repairs, just_over(scope.reach))
-    :cut_short => any next: Correction { stops_before(scope.problem, request, repairs, next) }
-    :gave_up => old patience is not none
-  }
-
-  proof knows_all(scope)
-
-  // The search will come to these too, though maybe after others that tie with them.
-  var listed = readings_of(scope, repairs), search = Search(scope)
-  patience = patience.map(limit => limit.after(repairs[0].steps.size))
-  all_readings = census.of_start(scope.problem.grammar(), scope.vocabulary)
-  loop {
-    // The list keeps up with the search.
-    invariant search.is_valid(scope) and mirrors(scope, repairs, listed, search.found(scope))
-
-    // It always has the best few, so another search can carry on from it.
-    invariant repairs.first() == (old repairs).first() and are_best(scope.problem, request, repairs)
-    invariant (patience is none) == (old patience is none)
-      and search.found(scope).size <= repairs.size
-    decreases (count - repairs.size, repairs.size - search.found(scope).size)
-
-    if all_readings is some(all) and all.count == repairs.size {
-      proof lists_every_reading(scope, request, repairs, all)
-      return :complete
-    }
-
-    spec before = search.found(scope)
-    found = match search.next(scope, patience) {
-      :found(found) => found
-      :no_more => {
-        proof lists_all(scope, request, search, before, repairs, listed, just_over(scope.reach))
-        return :complete
-      }
-      :gave_up => return :gave_up
-    }
-
-    proof comes_next(scope, request, search, before, repairs, listed, found)
-    if not listed.add(found.reading) { continue }
-    if repairs.size == count or found.score.nodes > max_nodes {
-      proof may_stop(scope.problem, request, repairs, correction_in(found.draft))
-      return :cut_short
-    }
-
-    next = repair_of(scope.problem.costs, building.piece_of(scope.problem, found.value))
-    proof may_list(scope, request, repairs, found, next)
-    patience = patience.map(limit => limit.after(next.steps.size))
-    repairs.push(next)
-  }
-}
-
-fn readings_of(scope: Scope, repairs: [Repair]) -> Readings {
-  proved require every each in repairs { scope.vocabulary.knows_all(each.tokens) }
-  claim are_readings_of(scope, repairs, result)
-
-  var readings = Readings()
-  for each in repairs { _ = readings.add(scope.vocabulary.reading(each.tokens)) }
-
-  readings
+  suggestions_from(problem, layers, first, Limits { reach, count, max_nodes }, Patience(problem))
 }
 
 fn repair_of(costs: Costs, take piece: building.Piece) -> Repair {

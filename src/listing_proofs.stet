@@ -1,5 +1,6 @@
-// Why the list that's made from a search keeps the claims of `suggest`. A search knows corrections
-// by their words and scores, and those claims by their tokens and ranks.
+// Why the chart's correction keeps the claims of `repair`, and the list that's made from a search
+// keeps those of `suggest`. A search knows corrections by their words and scores, and those claims
+// by their tokens and ranks.
 
 part of nearest
 
@@ -17,22 +18,28 @@ spec fn solves(problem: chart.Problem, other: Correction) -> Bool {
   may_suggest_with(problem.given_grammar, problem.input, other, problem.spellings)
 }
 
+// The chart stands for a cheapest correction, which is what both calls begin with.
 proof fn traces_the_best(problem: chart.Problem, layers: [chart.Layer]) {
   spec best = correction_in(trace.best_draft(problem, layers))
   spec least = chart.best_score(problem, layers)
 
   require trace.is_traceable(problem, layers), not problem.is_tidy()
 
+  // No correction scores less than the chart says.
   claim every other: Correction {
-    if solves(problem, other) { least <= other.score(problem) }
+    if is_correction(problem.given_grammar, problem.input, other.steps, other.tree) {
+      least <= other.score(problem)
+        and edit_count(other.steps) <= problem.input.size + node_count(other.tree)
+    }
   } by {
-    // It's the same reason that `repair` gives.
     cheapest_proofs.none_scores_less(problem, layers, other.steps, other.tree)
+    edits_have_nodes(problem, other)
   }
 
+  // If the input is valid, keeping all of it is a correction with no cost and no edits.
   claim every parse: Tree {
     if is_parse_of(problem.given_grammar, problem.input, parse) {
-      least.cost == 0 and least.edits == 0
+      least <= score.score_for(0, 0, node_count(parse))
     }
   } by {
     all_kept = problem.input.map(token => Step.keep(token))
@@ -40,6 +47,7 @@ proof fn traces_the_best(problem: chart.Problem, layers: [chart.Layer]) {
     cheapest_proofs.none_scores_less(problem, layers, all_kept, parse)
   }
 
+  // The one that's traced scores just what the chart says.
   claim if least < problem.too_high {
     solves(problem, best)
       and least == best.score(problem)
@@ -67,27 +75,24 @@ proof fn ranks_like_scores(problem: chart.Problem, better: Correction, worse: Co
 }
 
 proof fn edits_have_nodes(problem: chart.Problem, other: Correction) {
-  require solves(problem, other)
+  require is_correction(problem.given_grammar, problem.input, other.steps, other.tree)
   claim edit_count(other.steps) <= problem.input.size + node_count(other.tree)
 
   steps.edits_have_tokens(other.steps)
   tree.leaves_are_nodes([other.tree])
 }
 
-// The limits on a list.
-spec data Request { reach: Cost, count: Count, max_nodes: NodeLimit }
-
-spec fn is_listable(problem: chart.Problem, request: Request, found: Repair) -> Bool {
+spec fn is_listable(problem: chart.Problem, limits: Limits, found: Repair) -> Bool {
   is_honest_with(problem.given_grammar, problem.input, problem.costs, found, problem.spellings)
-    and found.cost <= request.reach
-    and node_count(found.tree) <= request.max_nodes
+    and found.cost <= limits.reach
+    and node_count(found.tree) <= limits.max_nodes
 }
 
 // They're in order, and whatever they leave out is no better than the last.
-spec fn are_best(problem: chart.Problem, request: Request, repairs: [Repair]) -> Bool {
-  0 < repairs.size <= request.count
+spec fn are_best(problem: chart.Problem, limits: Limits, repairs: [Repair]) -> Bool {
+  0 < repairs.size <= limits.count
     and are_ranked(problem.costs, repairs)
-    and (every found in repairs { is_listable(problem, request, found) })
+    and (every found in repairs { is_listable(problem, limits, found) })
     and every other: Correction {
       if solves(problem, other) and not is_listed(problem.costs, repairs, other) {
         repairs[repairs.size - 1].correction().rank(problem.costs) <= other.rank(problem.costs)
@@ -99,18 +104,18 @@ spec fn are_best(problem: chart.Problem, request: Request, repairs: [Repair]) ->
 proof fn asks_the_same(
   problem: chart.Problem,
   tidy: chart.Problem,
-  request: Request,
+  limits: Limits,
   repairs: [Repair],
 ) {
   require identical(tidy.given_grammar, problem.given_grammar)
   require tidy.input == problem.input,
     identical(tidy.costs, problem.costs),
     identical(tidy.spellings, problem.spellings)
-  claim are_best(tidy, request, repairs) == are_best(problem, request, repairs)
-  claim lists_all_below(tidy, repairs, just_over(request.reach))
-    == lists_all_below(problem, repairs, just_over(request.reach))
+  claim are_best(tidy, limits, repairs) == are_best(problem, limits, repairs)
+  claim lists_all_below(tidy, repairs, just_over(limits.reach))
+    == lists_all_below(problem, repairs, just_over(limits.reach))
   claim every next: Correction {
-    stops_before(tidy, request, repairs, next) == stops_before(problem, request, repairs, next)
+    stops_before(tidy, limits, repairs, next) == stops_before(problem, limits, repairs, next)
   }
 }
 
@@ -127,10 +132,10 @@ spec fn has_words(scope: Scope, repairs: [Repair], words: [Int]) -> Bool {
 }
 
 // A list has the best correction for each reading that it has.
-proof fn lists_by_words(scope: Scope, request: Request, repairs: [Repair], other: Correction) {
+proof fn lists_by_words(scope: Scope, limits: Limits, repairs: [Repair], other: Correction) {
   spec words = scope.vocabulary.words_for(target(other.steps))
 
-  require are_best(scope.problem, request, repairs), solves(scope.problem, other)
+  require are_best(scope.problem, limits, repairs), solves(scope.problem, other)
 
   claim if has_words(scope, repairs, words) {
     is_listed(scope.problem.costs, repairs, other)
@@ -172,7 +177,7 @@ spec fn lists_all_below(problem: chart.Problem, repairs: [Repair], bound: score.
 
 proof fn lists_all(
   scope: Scope,
-  request: Request,
+  limits: Limits,
   search: Search,
   known: [Frozen<Derivation>],
   repairs: [Repair],
@@ -182,7 +187,7 @@ proof fn lists_all(
   require search.is_valid(scope),
     mirrors(scope, repairs, listed, known),
     bound <= search.floor(scope)
-  require are_best(scope.problem, request, repairs)
+  require are_best(scope.problem, limits, repairs)
   require every found in search.found(scope) { known.has(found) or bound <= found.score }
   claim lists_all_below(scope.problem, repairs, bound)
 
@@ -192,18 +197,18 @@ proof fn lists_all(
     }
   } by {
     searches.misses_none(scope, search, other.steps, other.tree)
-    lists_by_words(scope, request, repairs, other)
+    lists_by_words(scope, limits, repairs, other)
   }
 }
 
 // The repairs read differently, so if they're as many as the grammar has, none is missing.
-proof fn lists_every_reading(scope: Scope, request: Request, repairs: [Repair], all: Census) {
+proof fn lists_every_reading(scope: Scope, limits: Limits, repairs: [Repair], all: Census) {
   spec grammar = scope.problem.grammar()
 
-  require are_best(scope.problem, request, repairs), all.count == repairs.size
+  require are_best(scope.problem, limits, repairs), all.count == repairs.size
   require census.has_sentences(grammar, scope.vocabulary, all)
 
-  claim lists_all_below(scope.problem, repairs, just_over(request.reach))
+  claim lists_all_below(scope.problem, repairs, just_over(limits.reach))
 
   knows_all(scope)
   prove every found in repairs { all.readings.has(found.words(scope)) } by {
@@ -221,26 +226,26 @@ proof fn lists_every_reading(scope: Scope, request: Request, repairs: [Repair], 
     if solves(scope.problem, other) { is_listed(scope.problem.costs, repairs, other) }
   } by {
     prove all.readings.has(scope.vocabulary.words_for(target(other.steps)))
-    lists_by_words(scope, request, repairs, other)
+    lists_by_words(scope, limits, repairs, other)
   }
 }
 
 // It's the best correction that reads like none of the repairs.
 spec fn is_next(
   problem: chart.Problem,
-  request: Request,
+  limits: Limits,
   repairs: [Repair],
   next: Correction,
 ) -> Bool {
   solves(problem, next)
-    and total_cost(problem.costs, next.steps) <= request.reach
+    and total_cost(problem.costs, next.steps) <= limits.reach
     and is_new(repairs, next)
     and lists_all_below(problem, repairs, next.score(problem))
 }
 
 proof fn comes_next(
   scope: Scope,
-  request: Request,
+  limits: Limits,
   search: Search,
   known: [Frozen<Derivation>],
   repairs: [Repair],
@@ -252,14 +257,14 @@ proof fn comes_next(
   require search.is_valid(scope),
     search.found(scope) == known + [found],
     mirrors(scope, repairs, listed, known)
-  require are_best(scope.problem, request, repairs), request.reach == scope.reach
+  require are_best(scope.problem, limits, repairs), limits.reach == scope.reach
 
   claim is_whole(scope, found.value)
-    and (found.score.nodes > request.max_nodes) == (node_count(next.tree) > request.max_nodes)
+    and (found.score.nodes > limits.max_nodes) == (node_count(next.tree) > limits.max_nodes)
   claim if listed.added.has(found.reading.words) {
     known.size < repairs.size
   } else {
-    is_next(scope.problem, request, repairs, next)
+    is_next(scope.problem, limits, repairs, next)
   }
 
   prove search.found(scope)[known.size] == found
@@ -274,8 +279,8 @@ proof fn comes_next(
       repairs.map(each => each.words(scope)),
     )
   } else {
-    lists_all(scope, request, search, known, repairs, listed, found.score)
-    lists_by_words(scope, request, repairs, next)
+    lists_all(scope, limits, search, known, repairs, listed, found.score)
+    lists_by_words(scope, limits, repairs, next)
   }
 }
 
@@ -293,51 +298,51 @@ spec fn is_whole(scope: Scope, found: Derivation) -> Bool {
 
 proof fn may_list(
   scope: Scope,
-  request: Request,
+  limits: Limits,
   repairs: [Repair],
   found: Frozen<Derivation>,
   next: Repair,
 ) {
   spec problem = scope.problem
 
-  require are_best(problem, request, repairs),
+  require are_best(problem, limits, repairs),
     is_whole(scope, found.value),
-    repairs.size < request.count
+    repairs.size < limits.count
   require next.correction() == correction_in(found.draft),
-    is_next(problem, request, repairs, next.correction())
-  require describes_steps(problem.costs, next), node_count(next.tree) <= request.max_nodes
+    is_next(problem, limits, repairs, next.correction())
+  require describes_steps(problem.costs, next), node_count(next.tree) <= limits.max_nodes
 
-  claim are_best(problem, request, repairs + [next]) and next.words(scope) == found.reading.words
+  claim are_best(problem, limits, repairs + [next]) and next.words(scope) == found.reading.words
 
-  prove is_listable(problem, request, next)
+  prove is_listable(problem, limits, next)
     and not is_listed(problem.costs, repairs, next.correction())
 }
 
 spec fn stops_before(
   problem: chart.Problem,
-  request: Request,
+  limits: Limits,
   repairs: [Repair],
   next: Correction,
 ) -> Bool {
   chart.Problem { given_grammar: grammar, input, costs, spellings, .. } = problem
   solves(problem, next)
-    and total_cost(costs, next.steps) <= request.reach
+    and total_cost(costs, next.steps) <= limits.reach
     and is_new(repairs, next)
-    and (repairs.size == request.count
-      or is_in_the_way_with(grammar, input, costs, request.max_nodes, repairs, next, spellings))
+    and (repairs.size == limits.count
+      or is_in_the_way_with(grammar, input, costs, limits.max_nodes, repairs, next, spellings))
 }
 
-proof fn may_stop(problem: chart.Problem, request: Request, repairs: [Repair], next: Correction) {
-  require is_next(problem, request, repairs, next)
-  require repairs.size == request.count or node_count(next.tree) > request.max_nodes
-  claim stops_before(problem, request, repairs, next)
+proof fn may_stop(problem: chart.Problem, limits: Limits, repairs: [Repair], next: Correction) {
+  require is_next(problem, limits, repairs, next)
+  require repairs.size == limits.count or node_count(next.tree) > limits.max_nodes
+  claim stops_before(problem, limits, repairs, next)
 
   prove every other: Correction {
     if solves(problem, other) and not is_listed(problem.costs, repairs, other) {
-      node_count(other.tree) > request.max_nodes
+      node_count(other.tree) > limits.max_nodes
         or next.rank(problem.costs) <= other.rank(problem.costs)
     }
   } by {
-    if node_count(other.tree) <= request.max_nodes { ranks_like_scores(problem, next, other) }
+    if node_count(other.tree) <= limits.max_nodes { ranks_like_scores(problem, next, other) }
   }
 }

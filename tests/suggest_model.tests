@@ -134,7 +134,8 @@ fn Request.answer(self, grammar: Grammar, max_nodes: Size = 1_000_000) -> Sugges
 
   problem = Problem(grammar, @input, @costs, @max_cost, @spellings)
   reach = min(@max_cost, first.cost + (@margin else @max_cost))
-  nearest.suggestions_from(problem, chart.fill(problem), reach, first, @count, max_nodes, patience)
+  limits = nearest.Limits { reach, count: @count, max_nodes }
+  nearest.suggestions_from(problem, chart.fill(problem), first, limits, patience)
 }
 
 fn compare(rules: [Rule], language: Language, request: Request) {
