@@ -195,10 +195,11 @@ inline fn try_deletions(
   size = shorter.size
   if size == 0 { return }
   rest = shorter[size - 1][row].scores[..]
+  is_tidy = problem.is_tidy()
   line.consider(:delete_first, start => {
-    // The test is slow in a tidy chart, where most stretches are over the limit without it.
+    // Only a tidy chart needs this slow test, and most of its stretches are over the limit anyway.
     score = deletions[start].plus(rest[start + 1])
-    if score >= problem.too_high or problem.may_delete_first(row, start, size) {
+    if not is_tidy or score >= problem.too_high or problem.may_delete_first(row, start, size) {
       score
     } else {
       impossible
@@ -291,9 +292,9 @@ fn improved_line(problem: Problem, shorter: [Layer], layer: Layer, row: Size) ->
   claim is_backed(problem, shorter, layer, row, result)
   claim beats_same(problem, shorter, layer, row, result)
 
-  size = shorter.size
+  (grammar, size) = (problem.grammar(), shorter.size)
   var line = copy layer[row]
-  match problem.grammar().rows[row] {
+  match grammar.rows[row] {
     :nothing | :token(_) => {}
     :name(_, rules) => for at, rule in rules {
       invariant every start in 0..line.scores.size {
@@ -303,7 +304,7 @@ fn improved_line(problem: Problem, shorter: [Layer], layer: Layer, row: Size) ->
       }
 
       if not problem.may_use(row, rule) { continue }
-      bodies = layer[problem.grammar().body_rows[rule]].scores[..]
+      bodies = layer[grammar.body_rows[rule]].scores[..]
       line.consider(:rule(rule), start => bodies[start].plus(one_node))
     }
     :pair(left, right) => {

@@ -39,8 +39,10 @@ pub fn Scope.subgoals(self, choice: Choice) -> List<Goal> {
   proved require suits(@problem, choice.goal, choice.way)
   claim result == @parts(choice.goal, choice.way)
 
-  subgoals_of(@problem, choice.goal, choice.way)
-    .map(goal => Goal { ..goal, start: @first_starts[goal.size][goal.start] })
+  // A search calls this for every choice, so it makes no second list.
+  var subgoals = subgoals_of(@problem, choice.goal, choice.way)
+  for edit goal in subgoals { goal.start = @first_starts[goal.size][goal.start] }
+  subgoals
 }
 
 // The claims above are written in terms of these definitions.
