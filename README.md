@@ -1,11 +1,46 @@
 # nearest
 
-Finds the cheapest insertions, deletions and replacements that make a short token sequence fit a
-context-free grammar, and returns the repaired parse. It weighs all the errors together, so a
-teaching tool or a formula field can suggest a complete correction. `repair` gives the best one, and
-`suggest` gives a choice.
+This Stet package corrects a short input that doesn't fit a grammar, such as a formula with a missing
+bracket. It's for programs like teaching tools and formula fields, which can help more by offering a
+whole correction than by pointing at the first error.
 
-Add it to a Stet program with `stet add PATH/TO/THIS/FOLDER local/nearest`.
+You give it a context-free grammar, the input's tokens and a cost for each kind of edit. It weighs
+all the errors together, and finds the cheapest insertions, deletions and replacements that make the
+input fit. `repair` returns the best correction with its parse tree, and `suggest` lists the best few.
+
+It's proved that every correction fits your grammar, that none is cheaper than the one that `repair`
+returns, and that `suggest` passes no better one over. How long a call takes is only tested. See
+[What's proved](#whats-proved) and [What's only tested](#whats-only-tested).
+
+## Try it
+demo/main.stet is a formula field, with a tokenizer and up to five suggestions. Run it from this
+folder:
+
+```sh
+stet run demo/main.stet -- '3 /'
+```
+```text
+3 /
+  did you mean 3
+    cost 2: delete "/" at 1
+    sum[product[value[3]]]
+  did you mean 3 / 1
+    cost 3: insert "1" at 2
+    sum[product[product[value[3]] / value[1]]]
+```
+
+## Repair an input
+To use the package in a program of your own, make a project and add this folder to it:
+
+```sh
+stet new formulas tool empty
+cd formulas
+stet add PATH/TO/THIS/FOLDER local/nearest
+```
+
+Each example on this page is a whole program, and is followed by what it prints. Save one as
+src/main.stet, and run it with `stet run src/main.stet`. This one repairs `( 7 +`, whose bracket is
+marked as fixed, so that it has to stay.
 
 ```stet
 import local/nearest { Costs, Grammar, Rule, Token }
@@ -33,45 +68,61 @@ replace "+" with ")" at 2
 cost 1: sum[value[( sum[value[7]] )]]
 ```
 
-demo/main.stet is a whole formula field, with a tokenizer and up to five suggestions. Try
-`stet run demo/main.stet -- '(1 + * 2'`.
+### What you give it
+- `Grammar(start, rules)` takes any context-free grammar. It may be ambiguous, left-recursive or
+  cyclic, and have empty rules. It fails with `UndefinedName` if a name has no rule. Build it once,
+  and reuse it.
+- The input is a list of `Token`s. The grammar only sees a token's `kind`. Its `text` is yours, and
+  comes back in the tree. A token with `is_fixed` is never deleted or replaced. `Token("+")` makes
+  one whose text is its kind.
+- `max_cost` is the most that a correction may cost.
+- `costs` has a whole number, from 0, for each of `insert`, `delete` and `replace`. Each is 1 by
+  default. The maps `insert_by_kind`, `delete_by_kind` and `replace_by_kinds` override them for
+  particular kinds of token.
+- `max_nodes` limits the size of the tree. It's any whole number from 0, and a million by default.
+  `repair` fails with `TooLarge` if the smallest tree would have more nodes than this. A tree within
+  the limit is built, whether or not it fits in memory, and forty short rules can call for a trillion
+  nodes.
+- `spellings` is optional, and gives the text for the tokens that a correction adds. See
+  [Spellings](#spellings).
 
-## What you give it
-| | |
-|-|-|
-| `Grammar(start, rules)` | Any context-free grammar. It may be ambiguous, left-recursive or cyclic, and have empty rules. It fails with `UndefinedName` if a name has no rule. Build it once, and reuse it. |
-| `Token` | The grammar sees its `kind`. Its `text` is yours, and comes back in the tree. With `is_fixed`, it's never deleted or replaced. `Token("+")` is one whose text is its kind. |
-| `max_cost` | The most that a correction may cost. |
-| `Costs` | Whole numbers, from 0, for `insert`, `delete` and `replace`. Each is 1 by default. The maps `insert_by_kind`, `delete_by_kind` and `replace_by_kinds` override them for particular kinds of token. |
-| `max_nodes` | Any whole number from 0, and a million by default. `repair` fails with `TooLarge` if the smallest tree would have more nodes than this. A tree within it is built, whether or not it fits in memory, and forty short rules can call for a trillion nodes. |
-| `spellings` | Optional. For any kind, the text that an added token of that kind gets. See [Spellings](#spellings). |
+### What you get
+`repair` returns none if no correction is within `max_cost`. Otherwise it returns a `Repair`:
 
-## What you get
-`repair` returns none if no correction is within the limit, and otherwise a `Repair`.
-
-| | |
-|-|-|
-| `cost` | What the edits cost in all. |
-| `edits` | Each is `:insert(at, added)`, `:delete(at, removed)` or `:replace(at, removed, added)`, where `at` is an index into your input. To make them in place, go from the last to the first. |
-| `steps` | The same changes with the kept tokens among them, as a diff would show them. |
-| `tokens` | The corrected input. |
-| `tree` | A `:node(name, rule, children)`, where `rule` is an index into your rules. Each child is another node or a `:leaf(token)`. |
+- `cost` is what the edits cost in all.
+- `edits` lists the changes. Each is `:insert(at, added)`, `:delete(at, removed)` or
+  `:replace(at, removed, added)`, where `at` is an index into your input. To make them in place, go
+  from the last to the first.
+- `steps` has the same changes with the kept tokens among them, as a diff would show them.
+- `tokens` is the corrected input.
+- `tree` is a `:node(name, rule, children)`, where `rule` is an index into your rules. Each child is
+  another node or a `:leaf(token)`.
 
 ## Several suggestions
-The input seldom settles what was meant, so `suggest` lists the best few corrections. With the
-grammar above:
+The input seldom settles what was meant, so `suggest` lists the best few corrections.
 
 ```stet
-(one, two) = (Token { kind: "number", text: "1" }, Token { kind: "number", text: "2" })
-input = [Token("("), one, Token("+"), two]
-costs = Costs { insert: 1, delete: 2, replace: 3 }
-found = nearest.suggest(grammar, input, max_cost: 9, count: 5, costs: costs, margin: 1)
+import local/nearest { Costs, Grammar, Rule, Token }
 
-for each in found.repairs {
-  Console.print("cost {each.cost}: {each.tokens.map(token => token.text).join(" ")}")
+fn main() {
+  grammar = Grammar("sum", [
+    Rule { name: "sum", body: [:name("value")] },
+    Rule { name: "sum", body: [:name("sum"), :token("+"), :name("value")] },
+    Rule { name: "value", body: [:token("number")] },
+    Rule { name: "value", body: [:token("("), :name("sum"), :token(")")] },
+  ])
+
+  (one, two) = (Token { kind: "number", text: "1" }, Token { kind: "number", text: "2" })
+  input = [Token("("), one, Token("+"), two]
+  costs = Costs { insert: 1, delete: 2, replace: 3 }
+  found = nearest.suggest(grammar, input, max_cost: 9, count: 5, costs: costs, margin: 1)
+
+  for each in found.repairs {
+    Console.print("cost {each.cost}: {each.tokens.map(token => token.text).join(" ")}")
+  }
+
+  Console.print(if found.is_complete { "that's all" } else { "there are more" })
 }
-
-Console.print(if found.is_complete { "that's all" } else { "there are more" })
 ```
 ```text
 cost 1: ( 1 + 2 )
@@ -80,19 +131,21 @@ cost 2: 1 + 2
 that's all
 ```
 
-It takes all that `repair` does, and two more:
+`suggest` takes all that `repair` does, and two more limits:
 
-| | |
-|-|-|
-| `count` | The most suggestions to list, from 1. Raising it only adds to the end of the list. A huge one asks for everything within reach, which may be more than fits in memory. See [Keeping a list small](#keeping-a-list-small). |
-| `margin` | Optional, from 0. A suggestion is *within reach* if it costs no more than `max_cost`, and no more than the first one plus the margin. |
+- `count` is the most suggestions to list, from 1. Raising it only adds to the end of the list. A huge
+  one asks for everything within reach, which may be more than fits in memory. See
+  [Keeping a list small](#keeping-a-list-small).
+- `margin` is optional, and is a whole number from 0. A suggestion is *within reach* if it costs no
+  more than `max_cost`, and no more than the first one plus the margin.
 
 It returns `Suggestions`:
 
-| | |
-|-|-|
-| `repairs` | A `Repair` for each suggestion. Cheaper comes first, then fewer edits, then the smaller tree. The first is what `repair` returns, so the list is empty if that's none. |
-| `is_complete` | No other suggestion is within reach. |
+- `repairs` has a `Repair` for each suggestion. Cheaper comes first, then fewer edits, then the
+  smaller tree. The first is what `repair` returns, so the list is empty if that's none.
+- `is_complete` is true if no other suggestion is within reach.
+
+These rules say what goes in the list:
 
 - Corrections are one suggestion if their tokens *read the same*: the same kinds and texts, in order.
   It comes with the cheapest edits that reach it, then the fewest, and its smallest tree. A token is
@@ -113,14 +166,25 @@ Free insertions, or many errors, can put a vast number of suggestions within a m
 
 ## Spellings
 A token is *added* if it's inserted, or put in place of another. It's spelled like its kind, as in
-`7 + number`, unless you give `repair` or `suggest` a text for that kind. With the grammar above:
+`7 + number`, unless you give `repair` or `suggest` a text for that kind.
 
 ```stet
-spellings: nearest.Spellings = Map.of_pairs([("number", "0")])
-input = [Token { kind: "number", text: "7" }, Token("+"), Token("?")]
-found = nearest.repair(grammar, input, max_cost: 1, spellings: spellings) else return
+import local/nearest { Grammar, Rule, Spellings, Token }
 
-Console.print("{found.edits[0]}: {found.tree}")
+fn main() {
+  grammar = Grammar("sum", [
+    Rule { name: "sum", body: [:name("value")] },
+    Rule { name: "sum", body: [:name("sum"), :token("+"), :name("value")] },
+    Rule { name: "value", body: [:token("number")] },
+    Rule { name: "value", body: [:token("("), :name("sum"), :token(")")] },
+  ])
+
+  spellings: Spellings = Map.of_pairs([("number", "0")])
+  input = [Token { kind: "number", text: "7" }, Token("+"), Token("?")]
+  found = nearest.repair(grammar, input, max_cost: 1, spellings: spellings) else return
+
+  Console.print("{found.edits[0]}: {found.tree}")
+}
 ```
 ```text
 replace "?" with "0" at 2: sum[sum[value[7]] + value[0]]
@@ -132,50 +196,6 @@ replace "?" with "0" at 2: sum[sum[value[7]] + value[0]]
   go by kind alone. A spelling for a kind that the grammar doesn't use is ignored.
 - Suggestions are told apart as they're spelled. An added `0` reads the same as one that was typed,
   so `0 +` gets the suggestion `0` just once.
-
-## Speed
-The time grows with the cube of the input's size, and the memory with its square. Both grow with the
-grammar too, and a low `max_cost` saves little. With the 8 rules in bench/main.stet, 50 tokens take
-1 ms, 200 take 40 ms, and 1,000 take 9 s and 330 MB. With 1,000 rules, 30 tokens take about 0.2 s.
-
-`suggest` does that work, and then searches only as far as its list needs. With the same rules,
-which are the demo's, ten suggestions take 2 ms for 50 tokens, and about as long as `repair` for 200
-or 1,000. For 50 tokens, a thousand take 50 ms, and 100,000 take 4 s and 3.7 GB.
-
-Some requests have a vast number of ways to reach each suggestion, and then `suggest` may do the
-work of `repair` a second time. Except as listed below, a list of about ten takes at most five
-times as long as `repair`, plus a second, whatever your tokens' texts and however generous your
-limit. Its search adds up to about 500 MB.
-
-| Request, with a limit of 1,000 | `repair` | Ten suggestions |
-|-|-|-|
-| 500 different words of prose, with the bench's rules | 0.8 s | 2 s, 300 MB |
-| `1 + 2 + … + 500 +`, in `E = E + E \| n` | 0.9 s | 3 s, 580 MB |
-| One typo in `S = w1 w2 … w200` | 2.6 s | 2.6 s, 300 MB |
-
-These shapes can still be slow:
-- **Long input that has many parses, other than by how its operators group.** It's fine to leave the
-  grouping open in `E = E + E`, `E = - E` or `S = S S`, or in `E = Sum` with `Sum = E + E`, as long
-  as `Sum` has no other use, and all its rules are like that one. But in `E = Binary | n`, with
-  `Binary = Sum` and `Sum = E + E`, the two suggestions for `1 + … + 200 +` take 4 s and 690 MB,
-  where `repair` takes 30 ms. In `S = S S S | a`, ten for 201 different `a` and a `b` take 1.6 s and
-  430 MB. Both grow with the cube of the input's size.
-- **A set passage that's split among several names, if its next suggestion is far dearer or ruled
-  out.** In `S = X A B`, with `X = yes | no` and 75 words each in `A` and `B`, one typo after a
-  fixed `yes` takes 9 s and 1.2 GB, where `repair` takes 0.8 s. Likewise in `S = S P | P`, where `P`
-  has 100 words, three suggestions for one typo take 4 s and 1.1 GB. A small `margin` avoids this.
-- **A correction that inserts thousands of tokens, if a stray could become any of them.** In a
-  grammar whose sentences all have 10,000 pairs of brackets, the two suggestions for `?` within a
-  margin of 0 can take 12 s, where `repair` takes 12 ms.
-- **A long list in a very ambiguous grammar,** where nearly all edits lead to the same few
-  sentences. The time can grow with the square of the list's length. In `S = S W | W` with
-  `W = W a | a`, with every edit free and 50 tokens of which five are strays, a hundred suggestions
-  take 2 s.
-
-The time usually grows in proportion to the grammar, but it can grow with its square if long chains
-of names derive each other both ways. Each node has a copy of its name, and each added token of its
-spelling, so `max_nodes` doesn't limit bytes. If strangers send the input, the grammar or the
-spellings, limit their size first.
 
 ## What's proved
 For every grammar, input, set of costs and spellings, `repair` and `suggest` come to an end and never
@@ -232,18 +252,21 @@ those grammars that use a name with no rule.
   with `Cost.of`, `NodeLimit.of` and `Count.of`.
 
 ## What's only tested
-- That raising `count` only adds to the end of the list, without reordering ties.
-- That a spelling for a kind that the grammar doesn't use changes nothing, even among ties.
-- That suggestions are quick for seven shapes of request, in test/many_ties.stet.
-- That a short list keeps within five times `repair`, plus a second, and within 1 GB, for prose,
-  long sums and set passages. test/short_lists_by_example.stet has examples, and test/short_lists_at_random.stet draws
-  the grammars, texts, costs and limits.
-- How trees, edits and failures print, and the name or the limit that a failure reports.
-- That the shorthand `Token(kind, is_fixed: true)` marks its token as fixed.
-- That three shapes of very large grammar are quick, in test/large_grammars.stet.
-- The demo's tokenizer and its output.
+These hold in the tests, but aren't proved:
 
-The speeds above are only measured.
+- Raising `count` only adds to the end of the list, without reordering ties.
+- A spelling for a kind that the grammar doesn't use changes nothing, even among ties.
+- Trees, edits and failures print as they should, and a failure reports the right name or limit.
+- The shorthand `Token(kind, is_fixed: true)` marks its token as fixed.
+- The demo splits a formula into the right tokens, and prints its suggestions.
+- A short list keeps within five times as long as `repair`, plus a second, and within 1 GB, for prose,
+  long sums and set passages. test/short_lists_by_example.stet has examples, and
+  test/short_lists_at_random.stet draws the grammars, texts, costs and limits.
+- Suggestions are quick for seven requests with vast numbers of parses, edits or ties, which are in
+  test/many_ties.stet.
+- `repair` is quick for three shapes of very large grammar, which are in test/large_grammars.stet.
+
+The other times and sizes on this page are only measured.
 
 The tests also check the proved rules against three models that share no code with the package.
 tests/model.tests tries every sentence of up to six tokens. tests/long_model.tests has no such
@@ -251,3 +274,53 @@ limit, and takes random grammars of up to ten names, with inputs of up to about 
 tests/suggest_model.tests ranks every suggestion of up to five tokens, with random spellings, and
 also makes the search start again early, as it would on a long input.
 test/long_input.stet repairs 600 tokens.
+
+To check all of this yourself, run `stet prove --thorough` and then `stet test --thorough --scripts`
+in this folder.
+
+## Speed
+The time grows with the cube of the input's size, and the memory with its square. Both grow with the
+grammar too, and a low `max_cost` saves little. With the 8 rules in bench/main.stet, 50 tokens take
+1 ms, 200 take 40 ms, and 1,000 take 9 s and 330 MB. With 1,000 rules, 30 tokens take about 0.2 s.
+
+`suggest` does that work, and then searches only as far as its list needs. With the same rules,
+which are the demo's, ten suggestions take 2 ms for 50 tokens, and about as long as `repair` for 200
+or 1,000. For 50 tokens, a thousand take 50 ms, and 100,000 take 4 s and 3.7 GB.
+
+Some requests have a vast number of ways to reach each suggestion, and then `suggest` may do the
+work of `repair` a second time. Except for [the shapes below](#requests-that-can-be-slow), a list of
+about ten takes at most five times as long as `repair`, plus a second, whatever your tokens' texts
+and however generous your limit. Its search adds up to about 500 MB.
+
+| Request, with a limit of 1,000 | `repair` | Ten suggestions |
+|-|-|-|
+| 500 different words of prose, with the bench's rules | 0.8 s | 2 s, 300 MB |
+| `1 + 2 + … + 500 +`, in `E = E + E \| n` | 0.9 s | 3 s, 580 MB |
+| One typo in `S = w1 w2 … w200` | 2.6 s | 2.6 s, 300 MB |
+
+### Requests that can be slow
+A list can take much longer than that for these shapes of request:
+
+- **Long input that has many parses, other than by how its operators group.** It's fine to leave the
+  grouping open in `E = E + E`, `E = - E` or `S = S S`, or in `E = Sum` with `Sum = E + E`, as long
+  as `Sum` has no other use, and all its rules are like that one. But in `E = Binary | n`, with
+  `Binary = Sum` and `Sum = E + E`, the two suggestions for `1 + … + 200 +` take 4 s and 690 MB,
+  where `repair` takes 30 ms. In `S = S S S | a`, ten for 201 different `a` and a `b` take 1.6 s and
+  430 MB. Both grow with the cube of the input's size.
+- **A set passage that's split among several names, if its next suggestion is far dearer or ruled
+  out.** In `S = X A B`, with `X = yes | no` and 75 words each in `A` and `B`, one typo after a
+  fixed `yes` takes 9 s and 1.2 GB, where `repair` takes 0.8 s. Likewise in `S = S P | P`, where `P`
+  has 100 words, three suggestions for one typo take 4 s and 1.1 GB. A small `margin` avoids this.
+- **A correction that inserts thousands of tokens, if a stray could become any of them.** In a
+  grammar whose sentences all have 10,000 pairs of brackets, the two suggestions for `?` within a
+  margin of 0 can take 12 s, where `repair` takes 12 ms.
+- **A long list in a very ambiguous grammar,** where nearly all edits lead to the same few
+  sentences. The time can grow with the square of the list's length. In `S = S W | W` with
+  `W = W a | a`, with every edit free and 50 tokens of which five are strays, a hundred suggestions
+  take 2 s.
+
+### Large grammars, and requests from strangers
+The time usually grows in proportion to the grammar, but it can grow with its square if long chains
+of names derive each other both ways. Each node has a copy of its name, and each added token of its
+spelling, so `max_nodes` doesn't limit bytes. If strangers send the input, the grammar or the
+spellings, limit their size first.
