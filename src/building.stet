@@ -161,6 +161,7 @@ fn chained(take front: Deque<Step>, take back: Deque<Step>) -> Deque<Step> {
 
   if front.size < back.size {
     while front.pop_back() is some(step) {
+      // A step only crosses from one side to the other.
       invariant front.items() + back.items() == both
       decreases front.size
 

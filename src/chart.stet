@@ -261,7 +261,12 @@ fn settle(problem: Problem, shorter: [Layer], edit layer: Layer) {
     prove every each in 0..layer.size {
       is_queued[each] or beats_same(problem, shorter, layer, each, layer[each])
     } by {
-      still_beats(problem, shorter, before, layer, row, each, layer[each])
+      // A row that isn't queued isn't made from the one that changed.
+      if not is_queued[each] {
+        prove not is_part(row, problem.grammar().rows[each], problem.grammar().body_rows)
+        prove beats_same(problem, shorter, before, each, layer[each])
+        still_beats(problem, shorter, before, layer, row, each, layer[each])
+      }
     }
   }
 }

@@ -45,9 +45,6 @@ pub proof fn blocks_none(problem: Problem, steps: [Step]) {
   require delete_late(problem, steps), steps.size > 1, target(steps[..steps.size - 1]).size == 0
   claim steps[0] is :delete(deleted)
     and not could_come_first(problem, steps[steps.size - 1], deleted)
-
-  last = steps.size - 1
-  prove every at in 0..last { steps[at] is :delete(_) }
 }
 
 pub spec fn delayed(problem: Problem, steps: [Step]) -> [Step] {

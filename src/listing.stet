@@ -39,6 +39,8 @@ internal fn suggestions_from(
     _ = take layers  // There may not be room for both charts.
     tidy = problem.tidied()
     ending = extend(tidy, chart.fill(tidy), limits, edit repairs, none)
+
+    // The best list for the tidy problem is the best for the first one too.
     proof asks_the_same(problem, tidy, limits, repairs)
   }
 

@@ -211,9 +211,7 @@ proof fn lists_every_reading(scope: Scope, limits: Limits, repairs: [Repair], al
   claim lists_all_below(scope.problem, repairs, just_over(limits.reach))
 
   knows_all(scope)
-  prove every found in repairs { all.readings.has(found.words(scope)) } by {
-    prove solves(scope.problem, found.correction())
-  }
+  prove every found in repairs { all.readings.has(found.words(scope)) }
 
   prove every at, later in repairs {
     every earlier in repairs[..at] { later.words(scope) != earlier.words(scope) }
