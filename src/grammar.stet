@@ -82,7 +82,7 @@ fn grammar_for(start: Str, rules: [Rule], is_tidy: Bool) -> Grammar fails Undefi
   claim if succeeds {
     result.start == start
       and result.rules == rules
-      and if is_tidy { result.roles[result.start_row] == :whole }
+      and (result.roles[result.start_row] == :whole) == is_tidy
   }
 
   var builder = Builder { rules: proof_only(rules), rules_by_name: rules_by_name(rules) }
