@@ -1,4 +1,4 @@
-import /test/samples {
+import ./src/samples {
   arithmetic, brackets, chain_rules, doubling_rules, grammar_of, text_of, tokens_of,
 }
 

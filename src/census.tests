@@ -1,6 +1,6 @@
 import ./chart { Problem }
 import ./derivation { vocabulary_of }
-import /test/samples { doubling_rules, grammar_of }
+import ./samples { doubling_rules, grammar_of }
 import ./steps { Costs, Token }
 
 fn counted(rules: Str, input: [Token] = []) -> Int? {

@@ -1,4 +1,4 @@
-import /test/samples { arithmetic, brackets, grammar_of, tokens_of }
+import ./samples { arithmetic, brackets, grammar_of, tokens_of }
 
 // The cost and the number of edits that the chart gives for the whole input.
 fn best(rules: Str, text: Str, costs: Costs = Costs {}, max_cost: Cost = 9) -> (u64, u64)? {

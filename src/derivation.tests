@@ -1,5 +1,5 @@
 import ./building { piece_of }
-import /test/samples { grammar_of, tokens_of }
+import ./samples { grammar_of, tokens_of }
 import ./steps { Costs }
 
 // Every derivation of a goal. The grammar mustn't be recursive.

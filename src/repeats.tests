@@ -1,4 +1,4 @@
-import /test/samples { tokens_of }
+import ./samples { tokens_of }
 
 expect first_starts([]) == [[0]]
 

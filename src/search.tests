@@ -1,6 +1,6 @@
 import ./building { piece_of }
 import ./chart { Problem }
-import /test/samples { grammar_of, tokens_of }
+import ./samples { grammar_of, tokens_of }
 import ./steps { Cost, Costs }
 
 // The trees of up to five derivations.

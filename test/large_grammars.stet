@@ -4,7 +4,7 @@
 import nearest { Grammar, Rule }
 import random
 import tasks { Limits }
-import ./samples { nesting_rules, rules_of, tokens_of }
+import /src/samples { nesting_rules, rules_of, tokens_of }
 import ./timing { within_limits }
 
 // Operators with this many levels of precedence.

@@ -4,7 +4,7 @@
 
 import nearest { Costs }
 import tasks { Limits }
-import ./samples { formulas, grammar_of, nesting_rules, tokens_of }
+import /src/samples { formulas, grammar_of, nesting_rules, tokens_of }
 import ./timing { within_limits }
 
 const free = Costs { insert: 0, delete: 0, replace: 0 }

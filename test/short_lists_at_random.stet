@@ -5,7 +5,7 @@
 
 import nearest { Costs, Token }
 import random { Rng }
-import ./samples { brackets, formulas, passage }
+import /src/samples { brackets, formulas, passage }
 import ./timing { Request }
 
 // A grammar, and the kinds of an input's tokens.

@@ -2,7 +2,7 @@
 // their time, their memory and what they say.
 
 import nearest { Token }
-import ./samples { formulas, passage, text_of }
+import /src/samples { formulas, passage, text_of }
 import ./timing { Request }
 
 // Each group has suggestions that may come in any order, and a last group of "..." means that the

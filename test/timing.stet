@@ -2,7 +2,7 @@
 
 import nearest { Cost, Costs, Count, Suggestions, Token }
 import tasks { Limits }
-import ./samples { grammar_of }
+import /src/samples { grammar_of }
 
 // Returns none, and logs why, if the work fails or goes over its limits.
 pub fn within_limits<Answer: Copy + Owned, Failure: Copy + Shown>(

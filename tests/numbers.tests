@@ -3,7 +3,7 @@
 
 import nearest { Costs, TooLarge, repair, suggest }
 import random
-import /test/samples { doubling_rules, grammar_of, tokens_of }
+import /src/samples { doubling_rules, grammar_of, tokens_of }
 
 // It's at most one away from a power of two, and anywhere from 0 to the largest Int.
 fn near_a_power(edit rng: random.Rng) -> Int {

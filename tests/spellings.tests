@@ -1,7 +1,7 @@
 // Examples of each rule for spellings.
 
 import nearest { Costs, Spellings, Suggestions, Token, repair, suggest }
-import /test/samples { formula, grammar_of, sums, texts_of }
+import /src/samples { formula, grammar_of, sums, texts_of }
 
 const zero: Spellings = Map.of_pairs([("number", "0")])
 

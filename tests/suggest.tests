@@ -1,7 +1,7 @@
 // Examples of each rule for suggestions.
 
 import nearest { Costs, Suggestions, Token, TooLarge, repair, suggest }
-import /test/samples {
+import /src/samples {
   chain_rules, doubling_rules, formula, formulas, grammar_of, passage, sums, texts_of, tokens_of,
 }
 import ./model { node_count }

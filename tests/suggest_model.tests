@@ -5,7 +5,7 @@ import random
 import /nearest { Costs, Grammar, Rule, Spellings, Suggestions, Symbol, Token, TooLarge, suggest }
 import /src/chart { Problem }
 import /src/patience { Patience }
-import /test/samples
+import /src/samples
 import ./model { Price, checked_price, deletion, edited, insertion, node_count, replacement }
 
 // The model only sees sentences of up to this many tokens.

@@ -1,15 +1,20 @@
 // Grammars, inputs and answers in a short notation, for the tests and the scripts alike. It isn't a
-// .tests file because a script can't import one.
+// .tests file because a script can't import one. It isn't in test/ because a release has the tests,
+// but leaves that folder out.
 
-import nearest { Grammar, Rule, Suggestions, Symbol, Token }
+import ../nearest { Grammar, Rule, Suggestions, Symbol, Token }
 
 // Reads rules such as "S = ( S ) S; S =". A word that begins with a capital is a name.
 pub fn rules_of(text: Str) -> List<Rule> {
+  require are_rules(text)
+
   text.split(';').map(line => {
     (name, body) = line.cut('=')
     Rule { name: name.trim(), body: (body else panic("a rule has an =")).words().map(symbol_of) }
   })
 }
+
+fn are_rules(text: Str) -> Bool { text.split(';').all(line => line.has('=')) }
 
 fn symbol_of(word: Str) -> Symbol {
   if word[0] is 'A'..='Z' { :name(word) } else { :token(word) }
@@ -17,6 +22,8 @@ fn symbol_of(word: Str) -> Symbol {
 
 // The first rule's name is the start.
 pub fn grammar_of(text: Str) -> Grammar {
+  require are_rules(text)
+
   rules = rules_of(text)
   Grammar(rules[0].name, rules)
 }
@@ -58,7 +65,8 @@ pub fn tokens_of(text: Str) -> List<Token> {
 // The same, but a digit is a token of kind "number", as `sums` has it.
 pub fn formula(text: Str) -> List<Token> {
   tokens_of(text).map(token => {
-    if token.text[0].is_digit() { Token { ..token, kind: "number" } } else { token }
+    is_number = token.text.get(0) is some(first) and first.is_digit()
+    if is_number { Token { ..token, kind: "number" } } else { token }
   })
 }
 
